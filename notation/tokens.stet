@@ -1,0 +1,93 @@
+// The names and quoted texts that the notations for trees and for tables share.
+import scan { Scanner }
+
+const word_bytes =
+  ascii_set_where(c => c is 'a'..='z' | 'A'..='Z' | '0'..='9' | '_' | '-' | '.' | ':' | '/')
+
+// Reading is recursive, so without a limit a hostile text could overflow the stack.
+pub const max_nesting = 2_000
+
+pub fn new_scanner(text: Str) -> Scanner { scan.new(text, scan.Comments { line: "#" }) }
+
+pub fn is_at_name(edit input: Scanner) -> Bool {
+  claim input.remaining() <= (old input).remaining()
+
+  input.skip_to_token() is some(byte) and (word_bytes.has(byte) or byte == '\'')
+}
+
+// Reads a word, or any other name in single quotes. `what` says what was expected, for the error.
+pub fn read_name(edit input: Scanner, what: Str) -> Text {
+  claim if succeeds { input.remaining() < (old input).remaining() }
+
+  if input.eat_token("'") { return read_until_quote(edit input, "'") }
+  word = input.eat_word(word_bytes)
+  if word.is_empty() { fail input.error("expected {what}") }
+  word
+}
+
+// Reads a text in double quotes, if one comes next.
+pub fn read_text(edit input: Scanner) -> Text? {
+  claim input.remaining() <= (old input).remaining()
+
+  if input.eat_token(`"`) { read_until_quote(edit input, `"`) } else { none }
+}
+
+fn read_until_quote(edit input: Scanner, quote: Str) -> Text {
+  claim input.remaining() <= (old input).remaining()
+
+  start = input.offset()
+  var text = ""
+  while not input.eat(quote) {
+    decreases input.remaining()
+
+    char = input.next() else fail input.error_at(start, "the closing {quote} is missing")
+    text.push_char(if char == '\\' { read_escape(edit input) } else { char })
+  }
+
+  text
+}
+
+fn read_escape(edit input: Scanner) -> Char {
+  claim input.remaining() <= (old input).remaining()
+
+  start = input.offset()
+  match input.next() {
+    some('n') => '\n'
+    some('r') => '\r'
+    some('t') => '\t'
+    some(char) if char is '\\' | '"' | '\'' => char
+    else => fail input.error_at(start, `expected n, r, t, \, " or ' after the backslash`)
+  }
+}
+
+pub fn write_name(edit out: Text, name: Str) {
+  if not name.is_empty() and name.bytes.all(byte => word_bytes.has(byte)) {
+    out.add(name)
+  } else {
+    write_quoted(edit out, name, '\'')
+  }
+}
+
+pub fn write_quoted(edit out: Text, text: Str, quote: Char) {
+  out.push_char(quote)
+  for char in text.chars {
+    match char {
+      '\n' => out.add(`\n`)
+      '\r' => out.add(`\r`)
+      '\t' => out.add(`\t`)
+      else => {
+        if char == quote or char == '\\' { out.push('\\') }
+        out.push_char(char)
+      }
+    }
+  }
+
+  out.push_char(quote)
+}
+
+// Writes a node's text, with the space before it. An empty text is left out.
+pub fn write_text(edit out: Text, text: Str) {
+  if text.is_empty() { return }
+  out.push(' ')
+  write_quoted(edit out, text, '"')
+}

@@ -4,10 +4,21 @@
 pub module
 
 import scan
+import ./notation/tables as table_notation
 import ./notation/trees as tree_notation
+import ./table as tables
 import ./tree
 
 pub type Tree = tree.Tree
+
+pub type Table = tables.Table
+pub type Kind = tables.Kind
+pub type Rule = tables.Rule
+pub type Pattern = tables.Pattern
+pub type Output = tables.Output
+pub type Node = tables.Node
+pub type Call = tables.Call
+pub type Label = tables.Label
 
 // Reads trees such as `para(text "Hello" emph(text "world"))`. It fails with a `scan.ParseError`,
 // or with TooDeep if they're nested 2,000 levels deep.
@@ -19,5 +30,17 @@ pub fn parse_trees(text: Str) -> List<Tree> fails scan.ParseError | TooDeep {
 pub fn format_trees(trees: [Tree]) -> Text {
   var out = ""
   tree_notation.write(edit out, trees)
+  out
+}
+
+// Reads a table without checking it. It fails as `parse_trees` does.
+pub fn parse_table(text: Str) -> Table fails scan.ParseError | TooDeep {
+  table_notation.parse(text)
+}
+
+// Writes a table in the notation that `parse_table` reads, with one rule on each line.
+pub fn format_table(table: Table) -> Text {
+  var out = ""
+  table_notation.write(edit out, table)
   out
 }

@@ -7,12 +7,25 @@ const word_bytes =
 // Reading is recursive, so without a limit a hostile text could overflow the stack.
 pub const max_nesting = 2_000
 
+// The pattern that matches a state's other kinds. A name that's spelled this way is quoted.
+pub const otherwise = "else"
+
 pub fn new_scanner(text: Str) -> Scanner { scan.new(text, scan.Comments { line: "#" }) }
 
 pub fn is_at_name(edit input: Scanner) -> Bool {
   claim input.remaining() <= (old input).remaining()
 
   input.skip_to_token() is some(byte) and (word_bytes.has(byte) or byte == '\'')
+}
+
+pub fn eat_keyword(edit input: Scanner, keyword: Str) -> Bool {
+  claim input.remaining() <= (old input).remaining()
+
+  input.eat_keyword(keyword, word_bytes)
+}
+
+pub fn expect_keyword(edit input: Scanner, keyword: Str) {
+  if not eat_keyword(edit input, keyword) { fail input.error("expected {keyword}") }
 }
 
 // Reads a word, or any other name in single quotes. `what` says what was expected, for the error.
@@ -61,14 +74,20 @@ fn read_escape(edit input: Scanner) -> Char {
 }
 
 pub fn write_name(edit out: Text, name: Str) {
-  if not name.is_empty() and name.bytes.all(byte => word_bytes.has(byte)) {
+  if name != "" and name != otherwise and name.bytes.all(byte => word_bytes.has(byte)) {
     out.add(name)
   } else {
     write_quoted(edit out, name, '\'')
   }
 }
 
-pub fn write_quoted(edit out: Text, text: Str, quote: Char) {
+pub fn format_name(name: Str) -> Text {
+  var out = ""
+  write_name(edit out, name)
+  out
+}
+
+fn write_quoted(edit out: Text, text: Str, quote: Char) {
   out.push_char(quote)
   for char in text.chars {
     match char {

@@ -1,0 +1,151 @@
+// Tables as text. README.md describes the notation.
+//
+//     kinds section(title, body) note(body) text;
+//     start strip;
+//     strip note => ;
+//     strip section => div(h1(strip@title) strip@body);
+//     strip else => *(strip);
+import scan { Scanner }
+import ../table { Call, Kind, Label, Node, Output, Pattern, Rule, Table }
+import ./tokens
+
+pub fn parse(text: Str) -> Table {
+  var input = tokens.new_scanner(text)
+  tokens.expect_keyword(edit input, "kinds")
+  var kinds = List<Kind>()
+  while tokens.is_at_name(edit input) { kinds.push(read_kind(edit input)) }
+  input.expect_token(";")
+
+  tokens.expect_keyword(edit input, "start")
+  start = tokens.read_name(edit input, "a state")
+  input.expect_token(";")
+
+  var rules = List<Rule>()
+  while tokens.is_at_name(edit input) { rules.push(read_rule(edit input)) }
+  input.expect_end()
+  Table { kinds, start, rules }
+}
+
+fn read_kind(edit input: Scanner) -> Kind {
+  claim if succeeds { input.remaining() < (old input).remaining() }
+
+  name = tokens.read_name(edit input, "a kind")
+  var branches = List<Text>()
+  if input.eat_token("(") {
+    branches.push(tokens.read_name(edit input, "a branch"))
+    while input.eat_token(",") { branches.push(tokens.read_name(edit input, "a branch")) }
+    input.expect_token(")")
+  }
+
+  Kind { name, branches }
+}
+
+fn read_rule(edit input: Scanner) -> Rule {
+  claim if succeeds { input.remaining() < (old input).remaining() }
+
+  state = tokens.read_name(edit input, "a state")
+  pattern: Pattern = if tokens.eat_keyword(edit input, tokens.otherwise) {
+    :otherwise
+  } else {
+    :kind(tokens.read_name(edit input, "a kind"))
+  }
+
+  input.expect_token("=>")
+  output = read_outputs(edit input)
+  input.expect_token(";")
+  Rule { state, pattern, output }
+}
+
+fn read_outputs(edit input: Scanner) -> List<Output> {
+  max_depth tokens.max_nesting
+  claim if succeeds { input.remaining() <= (old input).remaining() }
+
+  var outputs = List<Output>()
+  while input.skip_to_token() == '*' or tokens.is_at_name(edit input) {
+    outputs.push(read_output(edit input))
+  }
+
+  outputs
+}
+
+fn read_output(edit input: Scanner) -> Output {
+  claim if succeeds { input.remaining() < (old input).remaining() }
+
+  if input.eat_token("*") {
+    input.expect_token("(")
+    state = tokens.read_name(edit input, "a state")
+    input.expect_token(")")
+    return :rebuild(state)
+  }
+
+  name = tokens.read_name(edit input, "a kind or a state")
+  if input.eat_token("@") {
+    if input.eat_token("*") { return :call_all(name) }
+    return :call(Call { state: name, branch: tokens.read_name(edit input, "a branch") })
+  }
+
+  label: Label = if input.eat_token("$") {
+    :matched
+  } else {
+    :fixed(tokens.read_text(edit input) else "")
+  }
+
+  var branches = List<List<Output>>()
+  if input.eat_token("(") {
+    branches.push(read_outputs(edit input))
+    while input.eat_token(",") { branches.push(read_outputs(edit input)) }
+    input.expect_token(")")
+  }
+
+  :node(Node { kind: name, label, branches })
+}
+
+pub fn write(edit out: Text, table: Table) {
+  out.add("kinds")
+  for kind in table.kinds {
+    out.add(" {tokens.format_name(kind.name)}")
+    if not kind.branches.is_empty() {
+      out.add("({kind.branches.map(branch => tokens.format_name(branch)).join(", ")})")
+    }
+  }
+
+  out.add(";\nstart {tokens.format_name(table.start)};\n")
+  for rule in table.rules {
+    out.add("{tokens.format_name(rule.state)} ")
+    match rule.pattern {
+      :kind(name) => tokens.write_name(edit out, name)
+      :otherwise => out.add(tokens.otherwise)
+    }
+
+    out.add(" => ")
+    write_outputs(edit out, rule.output)
+    out.add(";\n")
+  }
+}
+
+fn write_outputs(edit out: Text, outputs: [Output]) {
+  for at, output in outputs {
+    if at > 0 { out.push(' ') }
+    match output {
+      :node(node) => write_node(edit out, node)
+      :call(call) => out.add("{tokens.format_name(call.state)}@{tokens.format_name(call.branch)}")
+      :call_all(state) => out.add("{tokens.format_name(state)}@*")
+      :rebuild(state) => out.add("*({tokens.format_name(state)})")
+    }
+  }
+}
+
+fn write_node(edit out: Text, node: Node) {
+  tokens.write_name(edit out, node.kind)
+  match node.label {
+    :fixed(text) => tokens.write_text(edit out, text)
+    :matched => out.add(" $")
+  }
+
+  for number, branch in node.branches {
+    out.add(if number == 0 { "(" } else { ", " })
+    write_outputs(edit out, branch)
+  }
+
+  if not node.branches.is_empty() { out.push(')') }
+}

@@ -1,0 +1,66 @@
+import scan { ParseError }
+import treefuse { Call, Kind, Node, Rule, Table, format_table, parse_table }
+
+const sample = """
+  kinds pair(left, right) leaf 'else';
+  start swap;
+  swap pair => pair $(swap@right, mark "!" keep@*);
+  swap 'else' => ;
+  swap else => *(keep);
+
+  """
+
+test "each part of the notation is read" {
+  pair = Node {
+    kind: "pair",
+    label: :matched,
+    branches: [
+      [:call(Call { state: "swap", branch: "right" })],
+      [:node(Node { kind: "mark", label: :fixed("!") }), :call_all("keep")],
+    ],
+  }
+
+  expect parse_table(sample) == Table {
+    kinds: [
+      Kind { name: "pair", branches: ["left", "right"] },
+      Kind { name: "leaf" },
+      Kind { name: "else" },
+    ],
+    start: "swap",
+    rules: [
+      Rule { state: "swap", pattern: :kind("pair"), output: [:node(pair)] },
+      Rule { state: "swap", pattern: :kind("else"), output: [] },
+      Rule { state: "swap", pattern: :otherwise, output: [:rebuild("keep")] },
+    ],
+  }
+}
+
+expect format_table(parse_table(sample)) == sample
+
+test "any table reads back as it was written" (table: Table) {
+  expect parse_table(format_table(table)) == table
+}
+
+test "a kind may begin with a keyword" {
+  expect parse_table("kinds elsewhere; start s; s elsewhere => ;").rules[0].pattern
+    == :kind("elsewhere")
+}
+
+test "a mistake is reported with its place" {
+  expect parse_table("start s;") fails ParseError { message: "expected kinds", .. }
+  expect parse_table("kinds a;\n# Note\ns a => ;") fails ParseError {
+    message: "expected start",
+    line: 3,
+    column: 1,
+    ..,
+  }
+
+  expect parse_table("kinds a(); start s;") fails ParseError { message: "expected a branch", .. }
+  expect parse_table("kinds a; start s;\ns a => b\ns a => c;") fails ParseError { line: 3, .. }
+}
+
+test "nesting is limited" {
+  header = "kinds a; start s; s a => "
+  expect parse_table(header + "a(".repeat(1_999) + ")".repeat(1_999) + ";").rules.size == 1
+  expect parse_table(header + "a(".repeat(2_000) + ")".repeat(2_000) + ";") fails TooDeep {}
+}

@@ -28,3 +28,41 @@ pub data Call { state: Text, branch: Text }
 
 // A new node's text, which is either given by the rule or taken from the matched node.
 pub type Label = fixed(Text) | matched
+
+// Returns every state that the table mentions, beginning with the start state.
+pub fn Table.states(self) -> List<Text> {
+  var states = Set.of([@start])
+  for rule in @rules { states.add(rule.state) }
+  for rule in @rules {
+    each_output(rule.output, output => match output {
+      :node(_) => {}
+      :call(Call { state, .. }) | :call_all(state) | :rebuild(state) => { states.add(state) }
+    })
+  }
+
+  states.keys()
+}
+
+// Visits each part of a rule's output, including those inside new nodes.
+pub fn each_output(outputs: [Output], visit: fn(Output)) {
+  for output in outputs {
+    visit(output)
+    if output is :node(node) {
+      for branch in node.branches { each_output(branch, visit) }
+    }
+  }
+}
+
+// Finds the rules for a state and a kind without searching the whole table.
+pub type RuleIndex { groups: Map<(Text, Pattern), List<Rule>> }
+
+pub fn RuleIndex.new(rules: [Rule]) -> RuleIndex {
+  RuleIndex { groups: rules.group_by(rule => (rule.state, rule.pattern)) }
+}
+
+// A table that's fit to run has exactly one such rule for each state and kind.
+pub fn RuleIndex.matching(self, state: Text, kind: Text) -> [Rule] {
+  if @groups.get((state, :kind(kind))) is some(rules) { return rules }
+  if @groups.get((state, :otherwise)) is some(rules) { return rules }
+  []
+}

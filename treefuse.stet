@@ -4,6 +4,7 @@
 pub module
 
 import scan
+import ./check as checking
 import ./notation/tables as table_notation
 import ./notation/trees as tree_notation
 import ./table as tables
@@ -19,6 +20,14 @@ pub type Output = tables.Output
 pub type Node = tables.Node
 pub type Call = tables.Call
 pub type Label = tables.Label
+
+pub type Refused = checking.Refused
+pub type Problem = checking.Problem
+pub type Case = checking.Case
+
+// Fails with all of a table's problems, unless it has exactly one rule for each state that it
+// mentions and each kind that it declares.
+pub fn check(table: Table) fails Refused { checking.check(table) }
 
 // Reads trees such as `para(text "Hello" emph(text "world"))`. It fails with a `scan.ParseError`,
 // or with TooDeep if they're nested 2,000 levels deep.

@@ -5,6 +5,8 @@ pub module
 
 import scan
 import ./check as checking
+import ./compile { compile }
+import ./machine { Machine }
 import ./notation/tables as table_notation
 import ./notation/trees as tree_notation
 import ./table as tables
@@ -24,6 +26,24 @@ pub type Label = tables.Label
 pub type Refused = checking.Refused
 pub type Problem = checking.Problem
 pub type Case = checking.Case
+pub type Misfit = machine.Misfit
+
+// A table that has been checked, and is ready to run.
+pub type Translation { machine: Machine }
+
+// Fails if `check` would.
+pub fn Translation.new(table: Table) -> Translation fails Refused {
+  Translation { machine: compile(table) }
+}
+
+// Reads a table and checks it.
+pub fn Translation.parse(text: Str) -> Translation fails Refused | scan.ParseError | TooDeep {
+  Translation.new(parse_table(text))
+}
+
+// Translates each tree in the start state, and joins the results. It fails if it reaches a node
+// whose kind or number of branches isn't as the table declares.
+pub fn Translation.run(self, trees: [Tree]) -> List<Tree> fails Misfit { @machine.run(trees) }
 
 // Fails with all of a table's problems, unless it has exactly one rule for each state that it
 // mentions and each kind that it declares.

@@ -1,0 +1,71 @@
+// A checked table, with numbers in place of the names of its states and branches.
+import ./table { Label }
+import ./tree { Tree }
+
+// `kinds` gives each input kind's branch names. The first state is the start.
+pub data Machine { kinds: Map<Text, List<Text>>, states: List<State> }
+
+// A state has one rule for each of the machine's kinds, in the same order.
+pub data State { name: Text, rules: List<List<Piece>> }
+
+pub type Piece = build(Build) | call(Call)
+pub data Build { kind: Text, label: Label, branches: List<List<Piece>> }
+pub data Call { state: Size, branch: Size }
+
+// A state met a node that it has no rule for. `declared` is how many branches the table says that
+// this kind has, or none if it doesn't declare the kind.
+pub data Misfit { state: Text, kind: Text, branches: Int, declared: Int? }
+
+Misfit is Shown {
+  fn text(self) -> Text {
+    gap = "state {@state} has no rule for kind {@kind}"
+    declared = @declared else return gap
+    "{gap} with {@branches.with_noun("branch", "branches")}, only with {declared}"
+  }
+}
+
+// Returns a state's rule for a node of this kind with this many branches.
+pub fn Machine.rule(self, state: Size, kind: Text, branches: Size) -> [Piece] fails Misfit {
+  position = @kinds.position(kind)
+  declared = position.map(at => @kinds.value_at(at).size)
+  if position is some(at) and declared == branches { return @states[state].rules[at] }
+  fail Misfit { state: @states[state].name, kind, branches, declared }
+}
+
+// Nodes are checked as they're reached. Checking them first would visit the discarded branches.
+pub fn Machine.run(self, trees: [Tree]) -> List<Tree> fails Misfit {
+  var out = List<Tree>()
+  @translate(0, trees, edit out)
+  out
+}
+
+fn Machine.translate(self, state: Size, trees: [Tree], edit out: List<Tree>) fails Misfit {
+  for tree in trees {
+    @fill(@rule(state, tree.kind, tree.branches.size), tree, edit out)
+  }
+}
+
+fn Machine.fill(self, pieces: [Piece], matched: Tree, edit out: List<Tree>) fails Misfit {
+  for piece in pieces {
+    match piece {
+      :call(call) => @translate(call.state, matched.branches[call.branch], edit out)
+      :build(build) => out.push(@build(build, matched))
+    }
+  }
+}
+
+fn Machine.build(self, build: Build, matched: Tree) -> Tree fails Misfit {
+  var branches = List<List<Tree>>()
+  for pieces in build.branches {
+    var branch = List<Tree>()
+    @fill(pieces, matched, edit branch)
+    branches.push(branch)
+  }
+
+  text = match build.label {
+    :fixed(fixed) => fixed
+    :matched => matched.text
+  }
+
+  Tree { kind: build.kind, text, branches }
+}

@@ -6,6 +6,7 @@ pub module
 import scan
 import ./check as checking
 import ./compile { compile }
+import ./decompile { decompile }
 import ./machine { Machine }
 import ./notation/tables as table_notation
 import ./notation/trees as tree_notation
@@ -44,6 +45,9 @@ pub fn Translation.parse(text: Str) -> Translation fails Refused | scan.ParseErr
 // Translates each tree in the start state, and joins the results. It fails if it reaches a node
 // whose kind or number of branches isn't as the table declares.
 pub fn Translation.run(self, trees: [Tree]) -> List<Tree> fails Misfit { @machine.run(trees) }
+
+// Returns the rules that it runs, one for each state and kind. `Translation.new` accepts them.
+pub fn Translation.table(self) -> Table { decompile(@machine) }
 
 // Fails with all of a table's problems, unless it has exactly one rule for each state that it
 // mentions and each kind that it declares.

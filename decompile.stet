@@ -1,0 +1,30 @@
+// Turns a machine back into a table, so that it can be read or saved.
+import ./machine { Machine, Piece }
+import ./table { Call, Kind, Node, Output, Rule, Table }
+
+pub fn decompile(machine: Machine) -> Table {
+  kinds = machine.kinds.map((name, branches) => Kind { name, branches })
+  var rules = List<Rule>()
+  for state in machine.states {
+    for at, kind in kinds {
+      output = outputs_of(state.rules[at], kind, machine)
+      rules.push(Rule { state: state.name, pattern: :kind(kind.name), output })
+    }
+  }
+
+  Table { kinds, start: machine.states[0].name, rules }
+}
+
+fn outputs_of(pieces: [Piece], kind: Kind, machine: Machine) -> List<Output> {
+  pieces.map(piece => match piece {
+    :build(build) => Output.node(Node {
+      kind: build.kind,
+      label: build.label,
+      branches: build.branches.map(branch => outputs_of(branch, kind, machine)),
+    })
+    :call(call) => Output.call(Call {
+      state: machine.states[call.state].name,
+      branch: kind.branches[call.branch],
+    })
+  })
+}

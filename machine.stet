@@ -12,6 +12,14 @@ pub type Piece = build(Build) | call(Call)
 pub data Build { kind: Text, label: Label, branches: List<List<Piece>> }
 pub data Call { state: Size, branch: Size }
 
+// Returns all of a rule's calls, including those inside the nodes that it builds.
+pub fn calls_in(pieces: [Piece]) -> List<Call> {
+  pieces.flat_map(piece => match piece {
+    :call(call) => List.filled(1, call)
+    :build(build) => build.branches.flat_map(branch => calls_in(branch))
+  })
+}
+
 // A state met a node that it has no rule for. `declared` is how many branches the table says that
 // this kind has, or none if it doesn't declare the kind.
 pub data Misfit { state: Text, kind: Text, branches: Int, declared: Int? }

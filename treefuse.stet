@@ -12,6 +12,7 @@ import ./notation/tables as table_notation
 import ./notation/trees as tree_notation
 import ./table as tables
 import ./tree
+import ./trim as trimming
 
 pub type Tree = tree.Tree
 
@@ -28,13 +29,16 @@ pub type Refused = checking.Refused
 pub type Problem = checking.Problem
 pub type Case = checking.Case
 pub type Misfit = machine.Misfit
+pub type Removal = trimming.Removal
 
-// A table that has been checked, and is ready to run.
-pub type Translation { machine: Machine }
+// A table that has been checked, and is ready to run. `removals` lists the states that it did
+// without.
+pub type Translation { machine: Machine, pub readonly removals: List<Removal> }
 
 // Fails if `check` would.
 pub fn Translation.new(table: Table) -> Translation fails Refused {
-  Translation { machine: compile(table) }
+  trimmed = trimming.trim(compile(table))
+  Translation { machine: trimmed.machine, removals: trimmed.removals }
 }
 
 // Reads a table and checks it.

@@ -36,7 +36,7 @@ test "a table with a gap can't be run" {
 }
 
 test "a node that doesn't fit is named, with the state that met it" {
-  rules = "s else => *(t); t else => ;"
+  rules = "s else => *(t); t else => leaf;"
   unknown = Misfit { state: "t", kind: "other", branches: 0, declared: none }
   expect translated(rules, "list(other)") fails Misfit(misfit) and misfit == unknown
   expect "{unknown}" == "state t has no rule for kind other"

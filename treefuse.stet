@@ -7,6 +7,7 @@ import scan
 import ./check as checking
 import ./compile { compile }
 import ./decompile { decompile }
+import ./fusion
 import ./machine { Machine }
 import ./notation/tables as table_notation
 import ./notation/trees as tree_notation
@@ -36,9 +37,11 @@ pub type Removal = trimming.Removal
 pub type Translation { machine: Machine, pub readonly removals: List<Removal> }
 
 // Fails if `check` would.
-pub fn Translation.new(table: Table) -> Translation fails Refused {
-  trimmed = trimming.trim(compile(table))
-  Translation { machine: trimmed.machine, removals: trimmed.removals }
+pub fn Translation.new(table: Table) -> Translation fails Refused { trimmed(compile(table)) }
+
+fn trimmed(untrimmed: Machine) -> Translation {
+  kept = trimming.trim(untrimmed)
+  Translation { machine: kept.machine, removals: kept.removals }
 }
 
 // Reads a table and checks it.
@@ -49,6 +52,12 @@ pub fn Translation.parse(text: Str) -> Translation fails Refused | scan.ParseErr
 // Translates each tree in the start state, and joins the results. It fails if it reaches a node
 // whose kind or number of branches isn't as the table declares.
 pub fn Translation.run(self, trees: [Tree]) -> List<Tree> fails Misfit { @machine.run(trees) }
+
+// Returns one translation that gives what running this one and then `next` would. It fails if this
+// one can give a node that `next` would reach and has no rule for.
+pub fn Translation.then(self, next: Translation) -> Translation fails Misfit {
+  trimmed(fusion.fuse(@machine, next.machine))
+}
 
 // Returns the rules that it runs, one for each state and kind. `Translation.new` accepts them.
 pub fn Translation.table(self) -> Table { decompile(@machine) }

@@ -69,3 +69,7 @@ pub fn random_trees(edit rng: Rng, depth: Int) -> List<Tree> {
 }
 
 fn pick<T: Copy>(edit rng: Rng, items: [T]) -> T { rng.choice(items) else panic("nothing to pick") }
+
+pub fn node_count(trees: [Tree]) -> Int {
+  trees.sum(tree => 1 + tree.branches.sum(branch => node_count(branch)))
+}

@@ -1,0 +1,82 @@
+import random
+import treefuse { Misfit, Translation, format_table, format_trees, parse_trees }
+import ./model
+import ./samples { node_count, random_table, random_trees }
+
+fn stage(rules: Str) -> Translation {
+  Translation.parse("kinds pair(left, right) leaf; start s; {rules}")
+}
+
+test "the fused table has a state for each pair that's reached" {
+  mirror = stage("s pair => pair(s@right, s@left); s leaf => *(s);")
+  leftmost = stage("s pair => s@left; s leaf => found $;")
+  expect format_table(mirror.then(leftmost).table()) == """
+    kinds pair(left, right) leaf;
+    start s/s;
+    s/s pair => s/s@right;
+    s/s leaf => found $;
+
+    """
+}
+
+test "a text comes from the last stage that set it" {
+  first = stage(`s else => leaf $ leaf "first";`)
+  second = stage(`s else => a $ b "second";`)
+  expect format_trees(first.then(second).run(parse_trees(`leaf "input"`)))
+    == `a "input" b "second" a "first" b "second"`
+}
+
+test "a stage that can give what the next has no rule for is refused" {
+  next = stage("s else => *(t); t else => leaf;")
+  expect stage("s else => pair(leaf, other);").then(next) fails Misfit {
+    state: "t",
+    kind: "other",
+    branches: 0,
+    declared: none,
+  }
+
+  expect stage("s pair => pair(s@left); s leaf => leaf;").then(next) fails Misfit {
+    state: "s",
+    kind: "pair",
+    branches: 1,
+    declared: 2,
+  }
+}
+
+test "a node that the next stage never reaches needs no rule there" {
+  fused = stage("s else => pair(leaf, other);").then(stage("s pair => s@left; s leaf => leaf;"))
+  expect format_trees(fused.run(parse_trees("leaf"))) == "leaf"
+}
+
+test "pairs whose names would be the same are told apart" {
+  first = Translation.parse("kinds k(x); start a; a k => k(a/b@x); a/b k => k(a@x);")
+  second = Translation.parse("kinds k(x); start b/c; b/c k => one(c@x); c k => two(b/c@x);")
+  table = first.then(second).table()
+  expect table.rules.map(rule => rule.state) == ["a/b/c", "a/b/c.2"]
+  expect format_trees(Translation(table).run(parse_trees("k(k(k()))"))) == "one(two(one()))"
+}
+
+test "a fused chain gives what the model's stages do in order" (seed: u32) {
+  var rng = random.new(seed)
+  first = random_table(edit rng)
+  inputs = List.filled_by(4, _ => random_trees(edit rng, 3))
+  var fused = Translation(first), expected = inputs.map(trees => model.run(first, trees))
+  for _ in 0..4 {
+    // Copying can make each stage's output exponentially larger than the last.
+    if expected.any(trees => node_count(trees) > 200) { break }
+    next = random_table(edit rng)
+    fused = fused.then(Translation(next))
+    expected = expected.map(trees => model.run(next, trees))
+    expect inputs.map(trees => fused.run(trees)) == expected
+    expect inputs.map(trees => model.run(fused.table(), trees)) == expected
+  }
+}
+
+test "it doesn't matter which stages are fused first" (seed: u32) {
+  var rng = random.new(seed)
+  a = Translation(random_table(edit rng))
+  b = Translation(random_table(edit rng))
+  c = Translation(random_table(edit rng))
+  trees = random_trees(edit rng, 2)
+  expect a.then(b).then(c).run(trees) == a.then(b.then(c)).run(trees)
+}

@@ -59,6 +59,32 @@ pub fn Translation.then(self, next: Translation) -> Translation fails Misfit {
   trimmed(fusion.fuse(@machine, next.machine))
 }
 
+pub type FuseError = no_stages | mismatch(Mismatch)
+
+// `stage` is the position, from 0, of the stage that can't take what those before it give.
+pub data Mismatch { stage: Size, misfit: Misfit }
+
+FuseError is Shown {
+  fn text(self) -> Text {
+    match self {
+      :no_stages => "there are no stages to fuse"
+      :mismatch(mismatch) => "in the stage at position {mismatch.stage}, {mismatch.misfit}"
+    }
+  }
+}
+
+// Returns one translation that gives what running the stages in order would.
+pub fn fuse(stages: [Translation]) -> Translation fails FuseError {
+  var fused = stages.first() else fail FuseError.no_stages
+  for stage in 1..stages.size {
+    fused = fused.then(stages[stage]) catch misfit {
+      fail FuseError.mismatch(Mismatch { stage, misfit })
+    }
+  }
+
+  fused
+}
+
 // Returns the rules that it runs, one for each state and kind. `Translation.new` accepts them.
 pub fn Translation.table(self) -> Table { decompile(@machine) }
 

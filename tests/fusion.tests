@@ -1,5 +1,5 @@
 import random
-import treefuse { Misfit, Translation, format_table, format_trees, parse_trees }
+import treefuse { Misfit, Translation, format_table, format_trees, fuse, parse_trees }
 import ./model
 import ./samples { node_count, random_table, random_trees }
 
@@ -79,4 +79,20 @@ test "it doesn't matter which stages are fused first" (seed: u32) {
   c = Translation(random_table(edit rng))
   trees = random_trees(edit rng, 2)
   expect a.then(b).then(c).run(trees) == a.then(b.then(c)).run(trees)
+}
+
+test "a list of stages is fused in order" {
+  stages = ["a", "b", "c"].map(
+    name => stage(`s pair => *(s); s leaf => pair(leaf $, leaf "` + name + `");`)
+  )
+  input = parse_trees("leaf")
+  expect fuse(stages).run(input) == stages[2].run(stages[1].run(stages[0].run(input)))
+  expect fuse(stages[..1]).table() == stages[0].table()
+}
+
+test "a list is refused if it's empty, or with the stage that doesn't fit" {
+  same = stage("s else => *(s);")
+  expect fuse([]) fails error and "{error}" == "there are no stages to fuse"
+  expect fuse([same, stage("s else => other;"), same]) fails error
+    and "{error}" == "in the stage at position 2, state s has no rule for kind other"
 }

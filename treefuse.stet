@@ -7,6 +7,7 @@ import scan
 import ./check as checking
 import ./compile { compile }
 import ./decompile { decompile }
+import ./findings as finding
 import ./fusion
 import ./machine { Machine }
 import ./notation/tables as table_notation
@@ -31,6 +32,8 @@ pub type Problem = checking.Problem
 pub type Case = checking.Case
 pub type Misfit = machine.Misfit
 pub type Removal = trimming.Removal
+pub type Finding = finding.Finding
+pub type Site = finding.Site
 
 // A table that has been checked, and is ready to run. `removals` lists the states that it did
 // without.
@@ -84,6 +87,9 @@ pub fn fuse(stages: [Translation]) -> Translation fails FuseError {
 
   fused
 }
+
+// Lists each branch that one of its rules copies or discards.
+pub fn Translation.findings(self) -> List<Finding> { finding.findings(@machine) }
 
 // Returns the rules that it runs, one for each state and kind. `Translation.new` accepts them.
 pub fn Translation.table(self) -> Table { decompile(@machine) }

@@ -1,4 +1,8 @@
 // A checked table, with numbers in place of the names of its states and branches.
+import ./meaning {
+  built, filled, filled_step, fits, given_by, length_of, length_of_all, rule_for, size_of,
+  size_of_all, term, terms, translated,
+}
 import ./table { Label }
 import ./tree { Tree }
 
@@ -34,6 +38,8 @@ Misfit is Shown {
 
 // Returns a state's rule for a node of this kind with this many branches.
 pub fn Machine.rule(self, state: Size, kind: Text, branches: Size) -> [Piece] fails Misfit {
+  claim if succeeds { result == rule_for(self, state, kind, branches) }
+
   position = @kinds.position(kind)
   declared = position.map(at => @kinds.value_at(at).size)
   if position is some(at) and declared == branches { return @states[state].rules[at] }
@@ -42,29 +48,76 @@ pub fn Machine.rule(self, state: Size, kind: Text, branches: Size) -> [Piece] fa
 
 // Nodes are checked as they're reached. Checking them first would visit the discarded branches.
 pub fn Machine.run(self, trees: [Tree]) -> List<Tree> fails Misfit {
+  claim if succeeds { terms(result) == translated(self, 0, terms(trees)) }
+  claim if fits(@kinds, trees) { succeeds }
+  claim terminates
+
   var out = List<Tree>()
   @translate(0, trees, edit out)
   out
 }
 
 fn Machine.translate(self, state: Size, trees: [Tree], edit out: List<Tree>) fails Misfit {
-  for tree in trees {
+  decreases (size_of_all(terms(trees)), 1, 0, 0)
+  claim if succeeds {
+    terms(out) == terms(old out) + translated(self, state, terms(trees))
+  }
+
+  claim if fits(@kinds, trees) { succeeds }
+
+  for at, tree in trees {
+    invariant terms(out) == terms(old out) + translated(self, state, terms(trees)[..at])
+
+    prove size_of(terms(trees)[at]) <= size_of_all(terms(trees))
+    prove if fits(@kinds, trees) {
+      every branch in tree.branches { fits(@kinds, branch) }
+    }
+
     @fill(@rule(state, tree.kind, tree.branches.size), tree, edit out)
   }
 }
 
 fn Machine.fill(self, pieces: [Piece], matched: Tree, edit out: List<Tree>) fails Misfit {
-  for piece in pieces {
+  decreases (size_of(term(matched)), 0, length_of_all(pieces), 1)
+  claim if succeeds {
+    terms(out) == terms(old out) + filled(self, pieces, term(matched))
+  }
+
+  claim if every branch in matched.branches { fits(@kinds, branch) } { succeeds }
+
+  for at, piece in pieces {
+    invariant terms(out) == terms(old out) + filled(self, pieces[..at], term(matched))
+
+    spec before = terms(out)
+    prove length_of(piece) <= length_of_all(pieces)
     match piece {
-      :call(call) => @translate(call.state, matched.branches[call.branch], edit out)
+      :call(call) => {
+        branch = matched.branches[call.branch]
+        prove term(matched).branches[call.branch] == terms(branch)
+        prove given_by(self, piece, term(matched)) == translated(self, call.state, terms(branch))
+        @translate(call.state, branch, edit out)
+      }
       :build(build) => out.push(@build(build, matched))
     }
+
+    prove terms(out) == before + given_by(self, piece, term(matched))
+    proof filled_step(self, pieces, at, term(matched))
   }
 }
 
 fn Machine.build(self, build: Build, matched: Tree) -> Tree fails Misfit {
+  decreases (size_of(term(matched)), 0, length_of(:build(build)), 0)
+  claim if succeeds { term(result) == built(self, build, term(matched)) }
+  claim if every branch in matched.branches { fits(@kinds, branch) } { succeeds }
+
   var branches = List<List<Tree>>()
-  for pieces in build.branches {
+  for at, pieces in build.branches {
+    invariant branches.size == at
+    invariant every i in 0..at {
+      terms(branches[i]) == filled(self, build.branches[i], term(matched))
+    }
+
+    prove length_of_all(pieces) < length_of(:build(build))
     var branch = List<Tree>()
     @fill(pieces, matched, edit branch)
     branches.push(branch)

@@ -1,0 +1,133 @@
+// What a machine gives, defined for the claims. None of this is compiled.
+import ./machine { Build, Machine, Piece }
+import ./tree { Tree }
+
+// A Tree with no limit on its size, since an intermediate one needn't fit in memory.
+pub spec data Term { kind: Text, text: Text, branches: List<List<Term>> }
+
+pub spec fn terms(trees: [Tree]) -> [Term] {
+  claim result.size == trees.size
+  claim every i in 0..trees.size { result[i] == term(trees[i]) }
+
+  trees.map(tree => term(tree))
+}
+
+pub spec fn term(tree: Tree) -> Term {
+  Term { kind: tree.kind, text: tree.text, branches: tree.branches.map(branch => terms(branch)) }
+}
+
+// Whether every node is of a declared kind, and has as many branches as that kind does.
+pub spec fn fits(kinds: Map<Text, List<Text>>, trees: [Tree]) -> Bool {
+  every tree in trees {
+    kinds.get(tree.kind) is some(names)
+      and names.size == tree.branches.size
+      and every branch in tree.branches { fits(kinds, branch) }
+  }
+}
+
+// A node that has no rule gives nothing here. The real run fails on it.
+pub spec fn rule_for(machine: Machine, state: Int, kind: Text, branches: Int) -> [Piece] {
+  at = machine.kinds.position(kind) else return []
+  if machine.kinds.value_at(at).size != branches { return [] }
+  if not 0 <= state < machine.states.size { return [] }
+  if at >= machine.states[state].rules.size { return [] }
+  machine.states[state].rules[at]
+}
+
+// What a state makes of each of these nodes, joined.
+pub spec fn translated(machine: Machine, state: Int, nodes: [Term]) -> [Term] {
+  decreases (size_of_all(nodes), 1, 0, 0)
+
+  node = nodes.last() else return []
+  rule = rule_for(machine, state, node.kind, node.branches.size)
+  translated(machine, state, nodes[..nodes.size - 1]) + filled(machine, rule, node)
+}
+
+// What part of a rule gives, for the node that it matched.
+pub spec fn filled(machine: Machine, pieces: [Piece], node: Term) -> [Term] {
+  decreases (size_of(node), 0, length_of_all(pieces), 1)
+
+  piece = pieces.last() else return []
+  filled(machine, pieces[..pieces.size - 1], node) + given_by(machine, piece, node)
+}
+
+pub spec fn given_by(machine: Machine, piece: Piece, node: Term) -> [Term] {
+  decreases (size_of(node), 0, length_of(piece), 0)
+
+  match piece {
+    :build(build) => [built(machine, build, node)]
+    :call(call) => if call.branch < node.branches.size {
+      translated(machine, call.state, node.branches[call.branch])
+    } else {
+      []
+    }
+  }
+}
+
+pub spec fn built(machine: Machine, build: Build, node: Term) -> Term {
+  decreases (size_of(node), 0, length_of(:build(build)) - 1, build.branches.size + 3)
+
+  Term {
+    kind: build.kind,
+    text: if build.label is :fixed(text) { text } else { node.text },
+    branches: filled_branches(machine, build, build.branches.size, node),
+  }
+}
+
+// The first `count` branches of a node that's built.
+pub spec fn filled_branches(
+  machine: Machine,
+  build: Build,
+  count: Int,
+  node: Term,
+) -> [List<Term>] {
+  require 0 <= count <= build.branches.size
+  decreases (size_of(node), 0, length_of(:build(build)) - 1, count + 2)
+  claim result.size == count
+  claim every i in 0..count { result[i] == filled(machine, build.branches[i], node) }
+
+  if count == 0 { return [] }
+  filled_branches(machine, build, count - 1, node)
+    + [filled(machine, build.branches[count - 1], node)]
+}
+
+pub proof fn filled_step(machine: Machine, pieces: [Piece], at: Int, node: Term) {
+  require 0 <= at < pieces.size
+  claim filled(machine, pieces[..at + 1], node)
+    == filled(machine, pieces[..at], node) + given_by(machine, pieces[at], node)
+}
+
+// These sizes only show that the definitions above, and the proofs by induction, come to an end.
+
+pub spec fn size_of(node: Term) -> Int {
+  claim result >= 1
+  claim every branch in node.branches { size_of_all(branch) < result }
+
+  1 + node.branches.sum(branch => size_of_all(branch))
+}
+
+pub spec fn size_of_all(nodes: [Term]) -> Int {
+  claim result >= 0
+  claim every node in nodes { size_of(node) <= result }
+
+  nodes.sum(node => size_of(node))
+}
+
+pub spec fn length_of(piece: Piece) -> Int {
+  claim result >= 1
+  claim if piece is :build(build) {
+    every branch in build.branches { length_of_all(branch) < result }
+  }
+
+  match piece {
+    :build(build) => 1 + build.branches.sum(branch => length_of_all(branch))
+    :call(_) => 1
+  }
+}
+
+pub spec fn length_of_all(pieces: [Piece]) -> Int {
+  claim result >= 0
+  claim every piece in pieces { length_of(piece) <= result }
+
+  pieces.sum(piece => length_of(piece))
+}

@@ -4,7 +4,13 @@
 // Where the second meets a node that a rule of the first builds, its own rule is applied there and
 // then. Where it meets a call, whose output isn't known yet, that becomes a call of the pair.
 import ./machine { Build, Call, Machine, Misfit, Piece, State }
+import ./meaning {
+  Term, built, filled, filled_join, filled_one, rule_for, size_of, size_of_all, translated,
+  translated_join, translated_one,
+}
 import ./table { Label }
+
+part proofs/fusion
 
 data Pair { first: Size, second: Size }
 
@@ -14,59 +20,188 @@ type Pairs = Map<Pair, ()>
 // Only the pairs that the start leads to are made. It fails if some input would make the first
 // machine give a node that the second reaches and has no rule for.
 pub fn fuse(first: Machine, second: Machine) -> Machine fails Misfit {
+  claim if succeeds { identical(result.kinds, first.kinds) }
+  claim if succeeds {
+    every nodes: List<Term> {
+      translated(result, 0, nodes) == translated(second, 0, translated(first, 0, nodes))
+    }
+  }
+
   var pairs = Pairs(), states = List<State>(), names = Set<Text>()
   pairs[Pair { first: 0, second: 0 }] = ()
   while states.size < pairs.size {
+    invariant states.size <= pairs.size
+      and pairs.size > 0
+      and pairs.keys()[0] == Pair { first: 0, second: 0 }
+    invariant every number in 0..states.size {
+      is_state_of(first, second, pairs.keys(), states[number].rules, pairs.keys()[number])
+    }
+
+    spec before = pairs.keys()
     pair = pairs.key_at(states.size)
-    var rules = List<List<Piece>>()
-    for rule in first.states[pair.first].rules {
-      rules.push(translate(second, pair.second, rule, edit pairs))
+    rules = rules_of(first, second, pair, edit pairs)
+    prove every number in 0..states.size {
+      is_state_of(first, second, pairs.keys(), states[number].rules, before[number])
+    } by {
+      state_lasts(first, second, before, pairs.keys(), states[number].rules, before[number])
     }
 
     name = "{first.states[pair.first].name}/{second.states[pair.second].name}"
     states.push(State { name: reserve_name(name, edit names), rules })
   }
 
-  Machine { kinds: first.kinds, states }
+  fused = Machine { kinds: copy first.kinds, states }
+  prove every nodes: List<Term> {
+    translated(fused, 0, nodes) == translated(second, 0, translated(first, 0, nodes))
+  } by {
+    product_agrees(first, second, fused, pairs.keys(), nodes)
+  }
+
+  fused
+}
+
+fn rules_of(first: Machine, second: Machine, pair: Pair, edit pairs: Pairs) -> List<List<Piece>> {
+  claim if succeeds { (old pairs).keys().is_prefix_of(pairs.keys()) }
+  claim if succeeds { is_state_of(first, second, pairs.keys(), result, pair) }
+
+  originals = first.states[pair.first].rules
+  var rules = List<List<Piece>>()
+  for at, original in originals {
+    invariant rules.size == at and (old pairs).keys().is_prefix_of(pairs.keys())
+    invariant every i in 0..at {
+      is_translation(second, pairs.keys(), rules[i], pair.second, originals[i])
+    }
+
+    spec before = pairs.keys()
+    rule = translate(second, pair.second, original, edit pairs)
+    prove every i in 0..at {
+      is_translation(second, pairs.keys(), rules[i], pair.second, originals[i])
+    } by {
+      translation_lasts(second, before, pairs.keys(), rules[i], pair.second, originals[i])
+    }
+
+    rules.push(rule)
+  }
+
+  rules
 }
 
 // Returns what a state of the second machine makes of part of a rule of the first.
 fn translate(second: Machine, state: Size, pieces: [Piece], edit pairs: Pairs) -> List<Piece> {
+  claim if succeeds { (old pairs).keys().is_prefix_of(pairs.keys()) }
+  claim if succeeds { is_translation(second, pairs.keys(), result, state, pieces) }
+
   var out = List<Piece>()
-  for piece in pieces {
-    match piece {
-      :call(call) => {
-        number = pairs.position_or_insert(Pair { first: call.state, second: state }, ())
-        out.push(:call(Call { state: number, branch: call.branch }))
-      }
-      :build(build) => {
-        rule = second.rule(state, build.kind, build.branches.size)
-        out.append(fill(second, rule, build, edit pairs))
-      }
-    }
+  for at, piece in pieces {
+    invariant (old pairs).keys().is_prefix_of(pairs.keys())
+    invariant is_translation(second, pairs.keys(), out, state, pieces[..at])
+
+    spec before = pairs.keys()
+    next = translate_piece(second, state, piece, edit pairs)
+    proof translation_lasts(second, before, pairs.keys(), out, state, pieces[..at])
+    proof translations_join(second, pairs.keys(), out, next, state, pieces, at)
+    out.append(next)
   }
 
   out
+}
+
+fn translate_piece(second: Machine, state: Size, piece: Piece, edit pairs: Pairs) -> List<Piece> {
+  claim if succeeds { (old pairs).keys().is_prefix_of(pairs.keys()) }
+  claim if succeeds { is_translation(second, pairs.keys(), result, state, [piece]) }
+
+  match piece {
+    :call(call) => {
+      number = pairs.position_or_insert(Pair { first: call.state, second: state }, ())
+      made = Call { state: number, branch: call.branch }
+      proof call_is_translated(second, pairs.keys(), made, state, call)
+      [:call(made)]
+    }
+    :build(build) => {
+      made = fill(second, second.rule(state, build.kind, build.branches.size), build, edit pairs)
+      proof build_is_translated(second, pairs.keys(), made, state, build)
+      made
+    }
+  }
 }
 
 // Returns what part of a rule of the second machine gives, when it matches a node that the first
 // builds.
 fn fill(second: Machine, pieces: [Piece], matched: Build, edit pairs: Pairs) -> List<Piece> {
+  claim if succeeds { (old pairs).keys().is_prefix_of(pairs.keys()) }
+  claim if succeeds { is_filling(second, pairs.keys(), result, pieces, matched) }
+
   var out = List<Piece>()
-  for piece in pieces {
-    match piece {
-      :call(call) =>
-        out.append(translate(second, call.state, matched.branches[call.branch], edit pairs))
-      :build(build) => {
-        var branches = List<List<Piece>>()
-        for branch in build.branches { branches.push(fill(second, branch, matched, edit pairs)) }
-        label: Label = if build.label is :matched { matched.label } else { build.label }
-        out.push(:build(Build { kind: build.kind, label, branches }))
-      }
-    }
+  for at, piece in pieces {
+    invariant (old pairs).keys().is_prefix_of(pairs.keys())
+    invariant is_filling(second, pairs.keys(), out, pieces[..at], matched)
+
+    spec before = pairs.keys()
+    next = fill_piece(second, piece, matched, edit pairs)
+    proof filling_lasts(second, before, pairs.keys(), out, pieces[..at], matched)
+    proof fillings_join(second, pairs.keys(), out, next, pieces, at, matched)
+    out.append(next)
   }
 
   out
+}
+
+fn fill_piece(second: Machine, piece: Piece, matched: Build, edit pairs: Pairs) -> List<Piece> {
+  claim if succeeds { (old pairs).keys().is_prefix_of(pairs.keys()) }
+  claim if succeeds { is_filling(second, pairs.keys(), result, [piece], matched) }
+
+  match piece {
+    :call(call) => {
+      made = translate(second, call.state, matched.branches[call.branch], edit pairs)
+      proof call_is_filled(second, pairs.keys(), made, call, matched)
+      made
+    }
+    :build(build) => {
+      label: Label = if build.label is :matched { matched.label } else { build.label }
+      made = Build {
+        kind: build.kind,
+        label,
+        branches: fill_branches(second, build, matched, edit pairs),
+      }
+
+      proof build_is_filled(second, pairs.keys(), made, build, matched)
+      [:build(made)]
+    }
+  }
+}
+
+fn fill_branches(
+  second: Machine,
+  build: Build,
+  matched: Build,
+  edit pairs: Pairs,
+) -> List<List<Piece>> {
+  claim if succeeds { (old pairs).keys().is_prefix_of(pairs.keys()) }
+  claim if succeeds {
+    result.size == build.branches.size and every i in 0..result.size {
+      is_filling(second, pairs.keys(), result[i], build.branches[i], matched)
+    }
+  }
+
+  var branches = List<List<Piece>>()
+  for at, pieces in build.branches {
+    invariant branches.size == at and (old pairs).keys().is_prefix_of(pairs.keys())
+    invariant every i in 0..at {
+      is_filling(second, pairs.keys(), branches[i], build.branches[i], matched)
+    }
+
+    spec before = pairs.keys()
+    branch = fill(second, pieces, matched, edit pairs)
+    prove every i in 0..at {
+      is_filling(second, pairs.keys(), branches[i], build.branches[i], matched)
+    } by {
+      filling_lasts(second, before, pairs.keys(), branches[i], build.branches[i], matched)
+    }
+
+    branches.push(branch)
+  }
+
+  branches
 }
 
 // Two pairs can have the same joined name, as "a/b" with "c" and "a" with "b/c" do.

@@ -97,6 +97,36 @@ pub proof fn filled_step(machine: Machine, pieces: [Piece], at: Int, node: Term)
     == filled(machine, pieces[..at], node) + given_by(machine, pieces[at], node)
 }
 
+pub proof fn filled_one(machine: Machine, piece: Piece, node: Term) {
+  claim filled(machine, [piece], node) == given_by(machine, piece, node)
+}
+
+pub proof fn filled_join(machine: Machine, a: [Piece], b: [Piece], node: Term) {
+  decreases b.size
+  claim filled(machine, a + b, node) == filled(machine, a, node) + filled(machine, b, node)
+
+  if b.size > 0 {
+    filled_join(machine, a, b[..b.size - 1], node)
+    prove (a + b)[..a.size + b.size - 1] == a + b[..b.size - 1]
+  }
+}
+
+pub proof fn translated_one(machine: Machine, state: Int, node: Term) {
+  claim translated(machine, state, [node])
+    == filled(machine, rule_for(machine, state, node.kind, node.branches.size), node)
+}
+
+pub proof fn translated_join(machine: Machine, state: Int, a: [Term], b: [Term]) {
+  decreases b.size
+  claim translated(machine, state, a + b)
+    == translated(machine, state, a) + translated(machine, state, b)
+
+  if b.size > 0 {
+    translated_join(machine, state, a, b[..b.size - 1])
+    prove (a + b)[..a.size + b.size - 1] == a + b[..b.size - 1]
+  }
+}
+
 // These sizes only show that the definitions above, and the proofs by induction, come to an end.
 
 pub spec fn size_of(node: Term) -> Int {

@@ -1,0 +1,356 @@
+// Why a fused machine gives what its two machines do in order.
+//
+// The proof is by induction on the input. If each fused state is right on a node's branches, then
+// each fused rule is right on that node. `translate` and `fill` show that step as they make the
+// rules.
+part of fusion
+
+// A node of the input, and two machines that might meet it. The fused one isn't finished while its
+// rules are being made, so what's said of them is said for any.
+spec data Scene { first: Machine, fused: Machine, node: Term }
+
+// Whether the fused machine's states give what their pairs do, on these nodes.
+spec fn agree(
+  first: Machine,
+  second: Machine,
+  fused: Machine,
+  pairs: [Pair],
+  nodes: [Term],
+) -> Bool {
+  every number in 0..pairs.size {
+    translated(fused, number, nodes)
+      == translated(second, pairs[number].second, translated(first, pairs[number].first, nodes))
+  }
+}
+
+spec fn agree_below(second: Machine, pairs: [Pair], scene: Scene) -> Bool {
+  every branch in scene.node.branches { agree(scene.first, second, scene.fused, pairs, branch) }
+}
+
+// Whether `made` gives what this state of the second machine makes of what `pieces` give.
+spec fn is_translation(
+  second: Machine,
+  pairs: [Pair],
+  made: [Piece],
+  state: Int,
+  pieces: [Piece],
+) -> Bool {
+  opaque
+  every scene: Scene {
+    if agree_below(second, pairs, scene) {
+      filled(scene.fused, made, scene.node)
+        == translated(second, state, filled(scene.first, pieces, scene.node))
+    }
+  }
+}
+
+// Whether `made` gives what the second machine's `pieces` do, for the node that `matched` builds.
+spec fn is_filling(
+  second: Machine,
+  pairs: [Pair],
+  made: [Piece],
+  pieces: [Piece],
+  matched: Build,
+) -> Bool {
+  opaque
+  every scene: Scene {
+    if agree_below(second, pairs, scene) {
+      filled(scene.fused, made, scene.node)
+        == filled(second, pieces, built(scene.first, matched, scene.node))
+    }
+  }
+}
+
+// Whether these are the rules of a pair's state.
+spec fn is_state_of(
+  first: Machine,
+  second: Machine,
+  pairs: [Pair],
+  rules: [List<Piece>],
+  pair: Pair,
+) -> Bool {
+  pair.first < first.states.size
+    and rules.size == first.states[pair.first].rules.size
+    and every at in 0..rules.size {
+      is_translation(second, pairs, rules[at], pair.second, first.states[pair.first].rules[at])
+    }
+}
+
+spec fn is_product(first: Machine, second: Machine, fused: Machine, pairs: [Pair]) -> Bool {
+  identical(fused.kinds, first.kinds)
+    and fused.states.size == pairs.size
+    and every number in 0..pairs.size {
+      is_state_of(first, second, pairs, fused.states[number].rules, pairs[number])
+    }
+}
+
+// What has been shown still holds when more pairs are added.
+
+proof fn fewer_agree(second: Machine, pairs: [Pair], more: [Pair], scene: Scene) {
+  require pairs.is_prefix_of(more)
+  claim if agree_below(second, more, scene) { agree_below(second, pairs, scene) }
+}
+
+proof fn translation_lasts(
+  second: Machine,
+  pairs: [Pair],
+  more: [Pair],
+  made: [Piece],
+  state: Int,
+  pieces: [Piece],
+) {
+  require pairs.is_prefix_of(more), is_translation(second, pairs, made, state, pieces)
+  claim is_translation(second, more, made, state, pieces)
+
+  prove every scene: Scene {
+    if agree_below(second, more, scene) { agree_below(second, pairs, scene) }
+  } by {
+    fewer_agree(second, pairs, more, scene)
+  }
+}
+
+proof fn filling_lasts(
+  second: Machine,
+  pairs: [Pair],
+  more: [Pair],
+  made: [Piece],
+  pieces: [Piece],
+  matched: Build,
+) {
+  require pairs.is_prefix_of(more), is_filling(second, pairs, made, pieces, matched)
+  claim is_filling(second, more, made, pieces, matched)
+
+  prove every scene: Scene {
+    if agree_below(second, more, scene) { agree_below(second, pairs, scene) }
+  } by {
+    fewer_agree(second, pairs, more, scene)
+  }
+}
+
+proof fn state_lasts(
+  first: Machine,
+  second: Machine,
+  pairs: [Pair],
+  more: [Pair],
+  rules: [List<Piece>],
+  pair: Pair,
+) {
+  require pairs.is_prefix_of(more), is_state_of(first, second, pairs, rules, pair)
+  claim is_state_of(first, second, more, rules, pair)
+
+  prove every at in 0..rules.size {
+    is_translation(second, more, rules[at], pair.second, first.states[pair.first].rules[at])
+  } by {
+    translation_lasts(
+      second,
+      pairs,
+      more,
+      rules[at],
+      pair.second,
+      first.states[pair.first].rules[at],
+    )
+  }
+}
+
+// A rule is made one piece at a time.
+
+proof fn translations_join(
+  second: Machine,
+  pairs: [Pair],
+  made: [Piece],
+  next: [Piece],
+  state: Int,
+  pieces: [Piece],
+  at: Int,
+) {
+  require 0 <= at < pieces.size
+  require is_translation(second, pairs, made, state, pieces[..at])
+  require is_translation(second, pairs, next, state, [pieces[at]])
+  claim is_translation(second, pairs, made + next, state, pieces[..at + 1])
+
+  prove pieces[..at + 1] == pieces[..at] + [pieces[at]]
+  prove every scene: Scene {
+    if agree_below(second, pairs, scene) {
+      filled(scene.fused, made + next, scene.node)
+        == translated(second, state, filled(scene.first, pieces[..at + 1], scene.node))
+    }
+  } by {
+    filled_join(scene.fused, made, next, scene.node)
+    filled_join(scene.first, pieces[..at], [pieces[at]], scene.node)
+    translated_join(
+      second,
+      state,
+      filled(scene.first, pieces[..at], scene.node),
+      filled(scene.first, [pieces[at]], scene.node),
+    )
+  }
+}
+
+proof fn fillings_join(
+  second: Machine,
+  pairs: [Pair],
+  made: [Piece],
+  next: [Piece],
+  pieces: [Piece],
+  at: Int,
+  matched: Build,
+) {
+  require 0 <= at < pieces.size
+  require is_filling(second, pairs, made, pieces[..at], matched)
+  require is_filling(second, pairs, next, [pieces[at]], matched)
+  claim is_filling(second, pairs, made + next, pieces[..at + 1], matched)
+
+  prove pieces[..at + 1] == pieces[..at] + [pieces[at]]
+  prove every scene: Scene {
+    if agree_below(second, pairs, scene) {
+      filled(scene.fused, made + next, scene.node)
+        == filled(second, pieces[..at + 1], built(scene.first, matched, scene.node))
+    }
+  } by {
+    filled_join(scene.fused, made, next, scene.node)
+    filled_join(second, pieces[..at], [pieces[at]], built(scene.first, matched, scene.node))
+  }
+}
+
+// The four ways in which one piece is handled.
+
+proof fn call_is_translated(second: Machine, pairs: [Pair], made: Call, state: Int, call: Call) {
+  require made.state < pairs.size, made.branch == call.branch
+  require pairs[made.state].first == call.state, pairs[made.state].second == state
+  claim is_translation(second, pairs, [:call(made)], state, [:call(call)])
+
+  prove every scene: Scene {
+    if agree_below(second, pairs, scene) {
+      filled(scene.fused, [:call(made)], scene.node)
+        == translated(second, state, filled(scene.first, [:call(call)], scene.node))
+    }
+  } by {
+    filled_one(scene.fused, :call(made), scene.node)
+    filled_one(scene.first, :call(call), scene.node)
+  }
+}
+
+proof fn build_is_translated(
+  second: Machine,
+  pairs: [Pair],
+  made: [Piece],
+  state: Int,
+  build: Build,
+) {
+  require is_filling(
+    second,
+    pairs,
+    made,
+    rule_for(second, state, build.kind, build.branches.size),
+    build,
+  )
+  claim is_translation(second, pairs, made, state, [:build(build)])
+
+  prove every scene: Scene {
+    if agree_below(second, pairs, scene) {
+      filled(scene.fused, made, scene.node)
+        == translated(second, state, filled(scene.first, [:build(build)], scene.node))
+    }
+  } by {
+    filled_one(scene.first, :build(build), scene.node)
+    translated_one(second, state, built(scene.first, build, scene.node))
+  }
+}
+
+proof fn call_is_filled(second: Machine, pairs: [Pair], made: [Piece], call: Call, matched: Build) {
+  require call.branch < matched.branches.size
+  require is_translation(second, pairs, made, call.state, matched.branches[call.branch])
+  claim is_filling(second, pairs, made, [:call(call)], matched)
+
+  prove every scene: Scene {
+    if agree_below(second, pairs, scene) {
+      filled(scene.fused, made, scene.node)
+        == filled(second, [:call(call)], built(scene.first, matched, scene.node))
+    }
+  } by {
+    filled_one(second, :call(call), built(scene.first, matched, scene.node))
+  }
+}
+
+proof fn build_is_filled(
+  second: Machine,
+  pairs: [Pair],
+  made: Build,
+  build: Build,
+  matched: Build,
+) {
+  require made.kind == build.kind, made.branches.size == build.branches.size
+  require made.label == if build.label is :matched { matched.label } else { build.label }
+  require every at in 0..build.branches.size {
+    is_filling(second, pairs, made.branches[at], build.branches[at], matched)
+  }
+
+  claim is_filling(second, pairs, [:build(made)], [:build(build)], matched)
+
+  prove every scene: Scene {
+    if agree_below(second, pairs, scene) {
+      filled(scene.fused, [:build(made)], scene.node)
+        == filled(second, [:build(build)], built(scene.first, matched, scene.node))
+    }
+  } by {
+    spec between = built(scene.first, matched, scene.node)
+    prove every at in 0..build.branches.size {
+      filled(scene.fused, made.branches[at], scene.node)
+        == filled(second, build.branches[at], between)
+    }
+
+    prove built(scene.fused, made, scene.node).branches == built(second, build, between).branches
+    filled_one(scene.fused, :build(made), scene.node)
+    filled_one(second, :build(build), between)
+  }
+}
+
+// The induction.
+
+proof fn product_agrees(
+  first: Machine,
+  second: Machine,
+  fused: Machine,
+  pairs: [Pair],
+  nodes: [Term],
+) {
+  require is_product(first, second, fused, pairs)
+  decreases size_of_all(nodes)
+  claim agree(first, second, fused, pairs, nodes)
+
+  if nodes.last() is some(node) {
+    product_agrees(first, second, fused, pairs, nodes[..nodes.size - 1])
+    prove size_of(node) <= size_of_all(nodes)
+    prove every branch in node.branches { agree(first, second, fused, pairs, branch) } by {
+      product_agrees(first, second, fused, pairs, branch)
+    }
+
+    prove every number in 0..pairs.size {
+      translated(fused, number, nodes)
+        == translated(second, pairs[number].second, translated(first, pairs[number].first, nodes))
+    } by {
+      spec pair = pairs[number]
+      spec rule = rule_for(first, pair.first, node.kind, node.branches.size)
+      rule_agrees(second, pairs, number, Scene { first, fused, node })
+      translated_join(
+        second,
+        pair.second,
+        translated(first, pair.first, nodes[..nodes.size - 1]),
+        filled(first, rule, node),
+      )
+    }
+  }
+}
+
+proof fn rule_agrees(second: Machine, pairs: [Pair], number: Int, scene: Scene) {
+  require is_product(scene.first, second, scene.fused, pairs), agree_below(second, pairs, scene)
+  require 0 <= number < pairs.size
+
+  spec made = rule_for(scene.fused, number, scene.node.kind, scene.node.branches.size)
+  spec rule = rule_for(scene.first, pairs[number].first, scene.node.kind, scene.node.branches.size)
+  claim filled(scene.fused, made, scene.node)
+    == translated(second, pairs[number].second, filled(scene.first, rule, scene.node))
+
+  prove is_state_of(scene.first, second, pairs, scene.fused.states[number].rules, pairs[number])
+  prove is_translation(second, pairs, made, pairs[number].second, rule)
+}

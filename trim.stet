@@ -1,6 +1,11 @@
 // Removes the states that can't add anything to a machine's output.
 import graph { Graph }
 import ./machine { Build, Call, Machine, Piece, State, calls_in }
+import ./meaning {
+  Term, built, filled, filled_join, filled_one, rule_for, size_of, size_of_all, translated,
+}
+
+part proofs/trim
 
 pub type Removal =
   // No chain of calls leads to this state from the start.
@@ -19,29 +24,49 @@ Removal is Shown {
 
 pub data Trimmed { machine: Machine, removals: List<Removal> }
 
+// For each of the original states, whether it can ever build a node, and its new number if it
+// stays.
+data Plan { is_productive: List<Bool>, numbers: List<Size?> }
+
 pub fn trim(machine: Machine) -> Trimmed {
+  claim identical(result.machine.kinds, machine.kinds)
+  claim every nodes: List<Term> {
+    translated(result.machine, 0, nodes) == translated(machine, 0, nodes)
+  }
+
   calls = Graph.of_lists(machine.states.map(callees))
-  is_reached = calls.reached([0])
+  is_reached = calls.reached([0])  // allow(slow-guard): the list has one item.
   is_productive = calls.ancestors(machine.states.map(builds_a_node))
+  if not covers_builders(machine, is_productive) { panic("a silent state can build a node") }
 
   // The start state stays even if it's silent, but calls to it are then dropped like any others.
-  var kept = List<Size>(), numbers = List<Size?>(), removals = List<Removal>()
-  for number, state in machine.states {
-    is_useful = is_reached[number] and is_productive[number]
-    numbers.push(if is_useful { kept.size } else { none })
-    if is_useful or number == 0 {
-      kept.push(number)
+  var kept: List<Size> = [0], numbers: List<Size?> = [0], removals = List<Removal>()
+  for state in 1..machine.states.size {
+    invariant numbers.size == state and numbers[0] == 0
+    invariant every earlier in 0..state {
+      if numbers[earlier] is some(number) { number < kept.size and kept[number] == earlier }
+    }
+
+    if is_reached[state] and is_productive[state] {
+      numbers.push(kept.size)
+      kept.push(state)
     } else {
-      removals.push(if is_reached[number] { :silent(state.name) } else { :unreachable(state.name) })
+      name = machine.states[state].name
+      numbers.push(none)
+      removals.push(if is_reached[state] { :silent(name) } else { :unreachable(name) })
     }
   }
 
-  states = kept.map(number => State {
-    name: machine.states[number].name,
-    rules: machine.states[number].rules.map(rule => renumbered(rule, numbers)),
-  })
+  plan = Plan { is_productive, numbers }
+  trimmed = Machine { kinds: machine.kinds, states: plan.states(machine, kept) }
+  prove follows(plan, machine, trimmed)
+  prove every nodes: List<Term> {
+    translated(trimmed, 0, nodes) == translated(machine, 0, nodes)
+  } by {
+    kept_states_agree(plan, machine, trimmed, nodes)
+  }
 
-  Trimmed { machine: Machine { kinds: machine.kinds, states }, removals }
+  Trimmed { machine: trimmed, removals }
 }
 
 fn callees(state: State) -> List<Int> {
@@ -52,17 +77,78 @@ fn builds_a_node(state: State) -> Bool {
   state.rules.any(rule => rule.any(piece => piece is :build(_)))
 }
 
-// Drops each call to a state that has no new number.
-fn renumbered(pieces: [Piece], numbers: [Size?]) -> List<Piece> {
+// Whether the states that aren't marked only call each other. The proof needs this of the graph
+// search, which doesn't claim it.
+fn covers_builders(machine: Machine, is_productive: [Bool]) -> Bool {
+  is_productive.size == machine.states.size and every number, state in machine.states {
+    is_productive[number]
+      or state.rules.all(rule => rule.all(piece => is_silent_call(piece, is_productive)))
+  }
+}
+
+fn is_silent_call(piece: Piece, is_productive: [Bool]) -> Bool {
+  piece is :call(call) and is_productive.get(call.state) == false
+}
+
+fn Plan.states(self, machine: Machine, kept: [Size]) -> List<State> {
+  claim result.size == kept.size
+  claim every at in 0..kept.size {
+    kept[at] < machine.states.size
+      and each_stands_for(self, result[at].rules, machine.states[kept[at]].rules)
+  }
+
+  var states = List<State>()
+  for number in kept {
+    state = machine.states[number]
+    states.push(State { name: state.name, rules: @renumber_each(state.rules) })
+  }
+
+  states
+}
+
+fn Plan.renumber_each(self, lists: [List<Piece>]) -> List<List<Piece>> {
+  claim each_stands_for(self, result, lists)
+
+  var out = List<List<Piece>>()
+  for at, pieces in lists {
+    invariant each_stands_for(self, out, lists[..at])
+
+    out.push(@renumber(pieces))
+  }
+
+  out
+}
+
+// Gives each call its state's new number, and drops the calls to silent states.
+fn Plan.renumber(self, pieces: [Piece]) -> List<Piece> {
+  claim stands_for(self, result, pieces)
+
   var out = List<Piece>()
-  for piece in pieces {
+  for at, piece in pieces {
+    invariant stands_for(self, out, pieces[..at])
+
     match piece {
-      :call(call) => if numbers[call.state] is some(state) {
-        out.push(:call(Call { state, branch: call.branch }))
+      :call(call) if not @is_productive[call.state] => {
+        proof call_is_dropped(self, call)
+        proof pieces_join(self, out, [], pieces, at)
+      }
+      :call(call) => {
+        state = @numbers[call.state] else panic("what a reachable state calls is reachable")
+        made = Call { state, branch: call.branch }
+        proof call_is_renumbered(self, made, call)
+        proof pieces_join(self, out, [:call(made)], pieces, at)
+        out.push(:call(made))
       }
       :build(build) => {
-        branches = build.branches.map(branch => renumbered(branch, numbers))
-        out.push(:build(Build { kind: build.kind, label: build.label, branches }))
+        made = Build {
+          kind: build.kind,
+          label: build.label,
+          branches: @renumber_each(build.branches),
+        }
+
+        proof build_is_renumbered(self, made, build)
+        proof pieces_join(self, out, [:build(made)], pieces, at)
+        out.push(:build(made))
       }
     }
   }

@@ -1,0 +1,207 @@
+// Why a trimmed machine gives what the original does. Both halves are by induction on the input.
+part of trim
+
+// A silent state gives nothing.
+
+spec fn are_quiet(machine: Machine, is_productive: [Bool], nodes: [Term]) -> Bool {
+  every state in 0..is_productive.size {
+    is_productive[state] or translated(machine, state, nodes).size == 0
+  }
+}
+
+proof fn silent_states_give_nothing(machine: Machine, is_productive: [Bool], nodes: [Term]) {
+  require covers_builders(machine, is_productive)
+  decreases size_of_all(nodes)
+  claim are_quiet(machine, is_productive, nodes)
+
+  if nodes.last() is some(node) {
+    silent_states_give_nothing(machine, is_productive, nodes[..nodes.size - 1])
+    prove size_of(node) <= size_of_all(nodes)
+    prove every branch in node.branches { are_quiet(machine, is_productive, branch) } by {
+      silent_states_give_nothing(machine, is_productive, branch)
+    }
+
+    prove every state in 0..is_productive.size {
+      is_productive[state] or translated(machine, state, nodes).size == 0
+    } by {
+      if not is_productive[state] {
+        silent_rule_gives_nothing(
+          machine,
+          is_productive,
+          rule_for(machine, state, node.kind, node.branches.size),
+          node,
+        )
+      }
+    }
+  }
+}
+
+proof fn silent_rule_gives_nothing(
+  machine: Machine,
+  is_productive: [Bool],
+  rule: [Piece],
+  node: Term,
+) {
+  require every branch in node.branches { are_quiet(machine, is_productive, branch) }
+  require every piece in rule { is_silent_call(piece, is_productive) }
+  decreases rule.size
+  claim filled(machine, rule, node).size == 0
+
+  if rule.last() is some(piece) {
+    silent_rule_gives_nothing(machine, is_productive, rule[..rule.size - 1], node)
+    prove is_silent_call(piece, is_productive)
+  }
+}
+
+// A state that's kept gives what it did.
+
+// A node of the input, and a machine before and after it's trimmed.
+spec data Scene { original: Machine, trimmed: Machine, node: Term }
+
+spec fn agree(original: Machine, trimmed: Machine, numbers: [Size?], nodes: [Term]) -> Bool {
+  every state in 0..numbers.size {
+    if numbers[state] is some(number) {
+      translated(trimmed, number, nodes) == translated(original, state, nodes)
+    }
+  }
+}
+
+spec fn agree_below(plan: Plan, scene: Scene) -> Bool {
+  every branch in scene.node.branches {
+    agree(scene.original, scene.trimmed, plan.numbers, branch)
+      and are_quiet(scene.original, plan.is_productive, branch)
+  }
+}
+
+// Whether `made` gives in the trimmed machine what `pieces` do in the original.
+spec fn stands_for(plan: Plan, made: [Piece], pieces: [Piece]) -> Bool {
+  opaque
+  every scene: Scene {
+    if agree_below(plan, scene) {
+      filled(scene.trimmed, made, scene.node) == filled(scene.original, pieces, scene.node)
+    }
+  }
+}
+
+spec fn each_stands_for(plan: Plan, made: [List<Piece>], lists: [List<Piece>]) -> Bool {
+  made.size == lists.size and every at in 0..made.size { stands_for(plan, made[at], lists[at]) }
+}
+
+spec fn follows(plan: Plan, original: Machine, trimmed: Machine) -> Bool {
+  identical(trimmed.kinds, original.kinds)
+    and plan.numbers.size == original.states.size
+    and every state in 0..plan.numbers.size {
+      if plan.numbers[state] is some(number) {
+        number < trimmed.states.size
+          and each_stands_for(plan, trimmed.states[number].rules, original.states[state].rules)
+      }
+    }
+}
+
+proof fn pieces_join(plan: Plan, made: [Piece], next: [Piece], pieces: [Piece], at: Int) {
+  require 0 <= at < pieces.size,
+    stands_for(plan, made, pieces[..at]),
+    stands_for(plan, next, [pieces[at]])
+  claim stands_for(plan, made + next, pieces[..at + 1])
+
+  prove pieces[..at + 1] == pieces[..at] + [pieces[at]]
+  prove every scene: Scene {
+    if agree_below(plan, scene) {
+      filled(scene.trimmed, made + next, scene.node)
+        == filled(scene.original, pieces[..at + 1], scene.node)
+    }
+  } by {
+    filled_join(scene.trimmed, made, next, scene.node)
+    filled_join(scene.original, pieces[..at], [pieces[at]], scene.node)
+  }
+}
+
+proof fn call_is_dropped(plan: Plan, call: Call) {
+  require is_silent_call(:call(call), plan.is_productive)
+  claim stands_for(plan, [], [:call(call)])
+
+  prove every scene: Scene {
+    if agree_below(plan, scene) { filled(scene.original, [:call(call)], scene.node).size == 0 }
+  } by {
+    filled_one(scene.original, :call(call), scene.node)
+  }
+}
+
+proof fn call_is_renumbered(plan: Plan, made: Call, call: Call) {
+  require call.state < plan.numbers.size,
+    plan.numbers[call.state] == made.state,
+    made.branch == call.branch
+  claim stands_for(plan, [:call(made)], [:call(call)])
+
+  prove every scene: Scene {
+    if agree_below(plan, scene) {
+      filled(scene.trimmed, [:call(made)], scene.node)
+        == filled(scene.original, [:call(call)], scene.node)
+    }
+  } by {
+    filled_one(scene.trimmed, :call(made), scene.node)
+    filled_one(scene.original, :call(call), scene.node)
+  }
+}
+
+proof fn build_is_renumbered(plan: Plan, made: Build, build: Build) {
+  require made.kind == build.kind, made.label == build.label
+  require each_stands_for(plan, made.branches, build.branches)
+  claim stands_for(plan, [:build(made)], [:build(build)])
+
+  prove every scene: Scene {
+    if agree_below(plan, scene) {
+      filled(scene.trimmed, [:build(made)], scene.node)
+        == filled(scene.original, [:build(build)], scene.node)
+    }
+  } by {
+    prove every at in 0..build.branches.size {
+      filled(scene.trimmed, made.branches[at], scene.node)
+        == filled(scene.original, build.branches[at], scene.node)
+    }
+
+    prove built(scene.trimmed, made, scene.node).branches
+      == built(scene.original, build, scene.node).branches
+    filled_one(scene.trimmed, :build(made), scene.node)
+    filled_one(scene.original, :build(build), scene.node)
+  }
+}
+
+proof fn kept_states_agree(plan: Plan, original: Machine, trimmed: Machine, nodes: [Term]) {
+  require covers_builders(original, plan.is_productive), follows(plan, original, trimmed)
+  decreases size_of_all(nodes)
+  claim agree(original, trimmed, plan.numbers, nodes)
+
+  if nodes.last() is some(node) {
+    kept_states_agree(plan, original, trimmed, nodes[..nodes.size - 1])
+    prove size_of(node) <= size_of_all(nodes)
+    prove every branch in node.branches {
+      agree(original, trimmed, plan.numbers, branch)
+        and are_quiet(original, plan.is_productive, branch)
+    } by {
+      kept_states_agree(plan, original, trimmed, branch)
+      silent_states_give_nothing(original, plan.is_productive, branch)
+    }
+
+    prove every state in 0..plan.numbers.size {
+      if plan.numbers[state] is some(number) {
+        translated(trimmed, number, nodes) == translated(original, state, nodes)
+      }
+    } by {
+      if plan.numbers[state] is some(kept) {
+        rule_agrees(plan, state, kept, Scene { original, trimmed, node })
+      }
+    }
+  }
+}
+
+proof fn rule_agrees(plan: Plan, state: Int, number: Int, scene: Scene) {
+  require follows(plan, scene.original, scene.trimmed), agree_below(plan, scene)
+  require 0 <= state < plan.numbers.size, plan.numbers[state] is some(kept) and kept == number
+
+  spec made = rule_for(scene.trimmed, number, scene.node.kind, scene.node.branches.size)
+  spec rule = rule_for(scene.original, state, scene.node.kind, scene.node.branches.size)
+  claim filled(scene.trimmed, made, scene.node) == filled(scene.original, rule, scene.node)
+
+  prove stands_for(plan, made, rule)
+}

@@ -91,6 +91,22 @@ pub spec fn filled_branches(
     + [filled(machine, build.branches[count - 1], node)]
 }
 
+// Terms tell trees apart, so a claim about them is a claim about the trees.
+pub proof fn same_trees(a: [Tree], b: [Tree]) {
+  require terms(a) == terms(b)
+  decreases size_of_all(terms(a))
+  claim a == b
+
+  prove every at in 0..a.size { a[at] == b[at] } by {
+    prove term(a[at]) == term(b[at]) and size_of(terms(a)[at]) <= size_of_all(terms(a))
+    prove every i in 0..a[at].branches.size { a[at].branches[i] == b[at].branches[i] } by {
+      prove term(a[at]).branches[i] == terms(a[at].branches[i])
+      prove term(b[at]).branches[i] == terms(b[at].branches[i])
+      same_trees(a[at].branches[i], b[at].branches[i])
+    }
+  }
+}
+
 pub proof fn filled_step(machine: Machine, pieces: [Piece], at: Int, node: Term) {
   require 0 <= at < pieces.size
   claim filled(machine, pieces[..at + 1], node)

@@ -10,11 +10,14 @@ import ./decompile { decompile }
 import ./findings as finding
 import ./fusion
 import ./machine { Machine }
+import ./meaning { fits, terms, translated }
 import ./notation/tables as table_notation
 import ./notation/trees as tree_notation
 import ./table as tables
 import ./tree
 import ./trim as trimming
+
+pub type Term = meaning.Term
 
 pub type Tree = tree.Tree
 
@@ -43,6 +46,9 @@ pub type Translation { machine: Machine, pub readonly removals: List<Removal> }
 pub fn Translation.new(table: Table) -> Translation fails Refused { trimmed(compile(table)) }
 
 fn trimmed(untrimmed: Machine) -> Translation {
+  claim identical(result.machine.kinds, untrimmed.kinds)
+  claim every nodes: List<Term> { result.gives(nodes) == translated(untrimmed, 0, nodes) }
+
   kept = trimming.trim(untrimmed)
   Translation { machine: kept.machine, removals: kept.removals }
 }
@@ -54,11 +60,24 @@ pub fn Translation.parse(text: Str) -> Translation fails Refused | scan.ParseErr
 
 // Translates each tree in the start state, and joins the results. It fails if it reaches a node
 // whose kind or number of branches isn't as the table declares.
-pub fn Translation.run(self, trees: [Tree]) -> List<Tree> fails Misfit { @machine.run(trees) }
+pub fn Translation.run(self, trees: [Tree]) -> List<Tree> fails Misfit {
+  claim if succeeds { terms(result) == @gives(terms(trees)) }
+  claim if @accepts(trees) { succeeds }
+
+  @machine.run(trees)
+}
 
 // Returns one translation that gives what running this one and then `next` would. It fails if this
 // one can give a node that `next` would reach and has no rule for.
 pub fn Translation.then(self, next: Translation) -> Translation fails Misfit {
+  claim if succeeds {
+    every trees: List<Tree> { result.accepts(trees) == @accepts(trees) }
+  }
+
+  claim if succeeds {
+    every nodes: List<Term> { result.gives(nodes) == next.gives(@gives(nodes)) }
+  }
+
   trimmed(fusion.fuse(@machine, next.machine))
 }
 
@@ -78,8 +97,19 @@ FuseError is Shown {
 
 // Returns one translation that gives what running the stages in order would.
 pub fn fuse(stages: [Translation]) -> Translation fails FuseError {
+  claim if succeeds {
+    every trees: List<Tree> { result.accepts(trees) == stages[0].accepts(trees) }
+  }
+
+  claim if succeeds {
+    every nodes: List<Term> { result.gives(nodes) == in_order(stages, nodes) }
+  }
+
   var fused = stages.first() else fail FuseError.no_stages
   for stage in 1..stages.size {
+    invariant every trees: List<Tree> { fused.accepts(trees) == stages[0].accepts(trees) }
+    invariant every nodes: List<Term> { fused.gives(nodes) == in_order(stages[..stage], nodes) }
+
     fused = fused.then(stages[stage]) catch misfit {
       fail FuseError.mismatch(Mismatch { stage, misfit })
     }
@@ -121,4 +151,16 @@ pub fn format_table(table: Table) -> Text {
   var out = ""
   table_notation.write(edit out, table)
   out
+}
+
+// The claims above are written in terms of these definitions, which are never compiled.
+
+// Whether every node is of a kind that its table declares, and has that kind's branches.
+pub spec fn Translation.accepts(self, trees: [Tree]) -> Bool { fits(@machine.kinds, trees) }
+
+pub spec fn Translation.gives(self, nodes: [Term]) -> [Term] { translated(@machine, 0, nodes) }
+
+pub spec fn in_order(stages: [Translation], nodes: [Term]) -> [Term] {
+  last = stages.last() else return nodes
+  last.gives(in_order(stages[..stages.size - 1], nodes))
 }

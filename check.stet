@@ -1,5 +1,5 @@
 // Finds what would keep a table from giving exactly one translation of every tree.
-import ./table { Kind, Rule, RuleIndex, Table, each_output }
+import ./table { Kind, Rule, RuleIndex, Table, each_output, match_count }
 
 // A cell of a table.
 pub data Case { state: Text, kind: Text }
@@ -40,7 +40,23 @@ Refused is Shown {
 }
 
 pub fn check(table: Table) fails Refused {
-  problems = declaration_problems(table) + rule_problems(table)
+  claim if table.states() returns states {
+    every state in states {
+      every kind in table.kinds {
+        if fails Refused(refused) {
+          reports_gap(refused.problems, table, state, kind.name)
+        } else {
+          match_count(table.rules, state, kind.name) == 1
+        }
+      }
+    }
+  }
+
+  claim if fails Refused(refused) {
+    every problem in refused.problems { is_no_false_gap(problem, table) }
+  }
+
+  problems = declaration_problems(table) + rule_problems(table, table.states())
   if not problems.is_empty() { fail Refused { problems } }
 }
 
@@ -63,13 +79,22 @@ fn declaration_problems(table: Table) -> List<Problem> {
   problems
 }
 
-fn rule_problems(table: Table) -> List<Problem> {
+fn rule_problems(table: Table, states: [Text]) -> List<Problem> {
+  claim every state in states {
+    every kind in table.kinds { reports_gap(result, table, state, kind.name) }
+  }
+
+  claim every problem in result { is_no_false_gap(problem, table) }
+
   index = RuleIndex.new(table.rules)
-  table.states().flat_map(
-    state => table.kinds.flat_map(
-      kind => case_problems(state, kind, index.matching(state, kind.name))
-    )
-  )
+  var problems = List<Problem>()
+  for state in states {
+    for kind in table.kinds {
+      problems.append(case_problems(state, kind, index.matching(state, kind.name)))
+    }
+  }
+
+  problems
 }
 
 fn case_problems(state: Text, kind: Kind, rules: [Rule]) -> List<Problem> {
@@ -88,4 +113,21 @@ fn unknown_branches(rule: Rule, kind: Kind) -> List<Text> {
   })
 
   unknown.keys()
+}
+
+// Whether the problems name this state and kind, if they have no rule or several.
+spec fn reports_gap(problems: [Problem], table: Table, state: Text, kind: Text) -> Bool {
+  count = match_count(table.rules, state, kind)
+  count == 1
+    or problems.has(
+      if count == 0 { :missing(Case { state, kind }) } else { :competing(Case { state, kind }) }
+    )
+}
+
+spec fn is_no_false_gap(problem: Problem, table: Table) -> Bool {
+  match problem {
+    :missing(case) => match_count(table.rules, case.state, case.kind) == 0
+    :competing(case) => match_count(table.rules, case.state, case.kind) > 1
+    :unknown_kind(_) | :unknown_branch(_, _) | :repeated_kind(_) | :repeated_branch(_, _) => true
+  }
 }

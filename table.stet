@@ -57,7 +57,19 @@ pub fn each_output(outputs: [Output], visit: fn(Output)) {
 pub type RuleIndex { groups: Map<(Text, Pattern), List<Rule>> }
 
 pub fn RuleIndex.new(rules: [Rule]) -> RuleIndex {
-  RuleIndex { groups: rules.group_by(rule => (rule.state, rule.pattern)) }
+  claim every state: Text {
+    every kind: Text {
+      result.matching(state, kind).size == match_count(rules, state, kind)
+    }
+  }
+
+  groups = rules.group_by(rule => (rule.state, rule.pattern))
+  prove every key: (Text, Pattern) {
+    spec count = rules.count(rule => (rule.state, rule.pattern) == key)
+    if groups.get(key) is some(group) { group.size == count and count > 0 } else { count == 0 }
+  }
+
+  RuleIndex { groups }
 }
 
 // A table that's fit to run has exactly one such rule for each state and kind.
@@ -65,4 +77,14 @@ pub fn RuleIndex.matching(self, state: Text, kind: Text) -> [Rule] {
   if @groups.get((state, :kind(kind))) is some(rules) { return rules }
   if @groups.get((state, :otherwise)) is some(rules) { return rules }
   []
+}
+
+// How many rules match a state and a kind.
+pub spec fn match_count(rules: [Rule], state: Text, kind: Text) -> Int {
+  named = rules.count(rule => (rule.state, rule.pattern) == (state, Pattern.kind(kind)))
+  if named > 0 {
+    named
+  } else {
+    rules.count(rule => (rule.state, rule.pattern) == (state, Pattern.otherwise))
+  }
 }

@@ -5,8 +5,7 @@
 // then. Where it meets a call, whose output isn't known yet, that becomes a call of the pair.
 import ./machine { Build, Call, Machine, Misfit, Piece, State }
 import ./meaning {
-  Term, built, filled, filled_join, filled_one, rule_for, size_of, size_of_all, translated,
-  translated_join, translated_one,
+  Term, built, filled, filled_join, rule_for, size_of_all, translated, translated_join,
 }
 import ./table { Label }
 
@@ -33,6 +32,8 @@ pub fn fuse(first: Machine, second: Machine) -> Machine fails Misfit {
     invariant states.size <= pairs.size
       and pairs.size > 0
       and pairs.keys()[0] == Pair { first: 0, second: 0 }
+
+    // The heart of the proof: each finished state has the rules of its pair.
     invariant every number in 0..states.size {
       is_state_of(first, second, pairs.keys(), states[number].rules, pairs.keys()[number])
     }
@@ -68,19 +69,8 @@ fn rules_of(first: Machine, second: Machine, pair: Pair, edit pairs: Pairs) -> L
   var rules = List<List<Piece>>()
   for at, original in originals {
     invariant rules.size == at and (old pairs).keys().is_prefix_of(pairs.keys())
-    invariant every i in 0..at {
-      is_translation(second, pairs.keys(), rules[i], pair.second, originals[i])
-    }
 
-    spec before = pairs.keys()
-    rule = translate(second, pair.second, original, edit pairs)
-    prove every i in 0..at {
-      is_translation(second, pairs.keys(), rules[i], pair.second, originals[i])
-    } by {
-      translation_lasts(second, before, pairs.keys(), rules[i], pair.second, originals[i])
-    }
-
-    rules.push(rule)
+    rules.push(translate(second, pair.second, original, edit pairs))
   }
 
   rules
@@ -93,12 +83,7 @@ fn translate(second: Machine, state: Size, pieces: [Piece], edit pairs: Pairs) -
 
   var out = List<Piece>()
   for at, piece in pieces {
-    invariant (old pairs).keys().is_prefix_of(pairs.keys())
-    invariant is_translation(second, pairs.keys(), out, state, pieces[..at])
-
-    spec before = pairs.keys()
     next = translate_piece(second, state, piece, edit pairs)
-    proof translation_lasts(second, before, pairs.keys(), out, state, pieces[..at])
     proof translations_join(second, pairs.keys(), out, next, state, pieces, at)
     out.append(next)
   }
@@ -113,15 +98,10 @@ fn translate_piece(second: Machine, state: Size, piece: Piece, edit pairs: Pairs
   match piece {
     :call(call) => {
       number = pairs.position_or_insert(Pair { first: call.state, second: state }, ())
-      made = Call { state: number, branch: call.branch }
-      proof call_is_translated(second, pairs.keys(), made, state, call)
-      [:call(made)]
+      [:call(Call { state: number, branch: call.branch })]
     }
-    :build(build) => {
-      made = fill(second, second.rule(state, build.kind, build.branches.size), build, edit pairs)
-      proof build_is_translated(second, pairs.keys(), made, state, build)
-      made
-    }
+    :build(build) =>
+      fill(second, second.rule(state, build.kind, build.branches.size), build, edit pairs)
   }
 }
 
@@ -133,12 +113,7 @@ fn fill(second: Machine, pieces: [Piece], matched: Build, edit pairs: Pairs) -> 
 
   var out = List<Piece>()
   for at, piece in pieces {
-    invariant (old pairs).keys().is_prefix_of(pairs.keys())
-    invariant is_filling(second, pairs.keys(), out, pieces[..at], matched)
-
-    spec before = pairs.keys()
     next = fill_piece(second, piece, matched, edit pairs)
-    proof filling_lasts(second, before, pairs.keys(), out, pieces[..at], matched)
     proof fillings_join(second, pairs.keys(), out, next, pieces, at, matched)
     out.append(next)
   }
@@ -151,21 +126,11 @@ fn fill_piece(second: Machine, piece: Piece, matched: Build, edit pairs: Pairs) 
   claim if succeeds { is_filling(second, pairs.keys(), result, [piece], matched) }
 
   match piece {
-    :call(call) => {
-      made = translate(second, call.state, matched.branches[call.branch], edit pairs)
-      proof call_is_filled(second, pairs.keys(), made, call, matched)
-      made
-    }
+    :call(call) => translate(second, call.state, matched.branches[call.branch], edit pairs)
     :build(build) => {
       label: Label = if build.label is :matched { matched.label } else { build.label }
-      made = Build {
-        kind: build.kind,
-        label,
-        branches: fill_branches(second, build, matched, edit pairs),
-      }
-
-      proof build_is_filled(second, pairs.keys(), made, build, matched)
-      [:build(made)]
+      branches = fill_branches(second, build, matched, edit pairs)
+      [:build(Build { kind: build.kind, label, branches })]
     }
   }
 }
@@ -186,19 +151,8 @@ fn fill_branches(
   var branches = List<List<Piece>>()
   for at, pieces in build.branches {
     invariant branches.size == at and (old pairs).keys().is_prefix_of(pairs.keys())
-    invariant every i in 0..at {
-      is_filling(second, pairs.keys(), branches[i], build.branches[i], matched)
-    }
 
-    spec before = pairs.keys()
-    branch = fill(second, pieces, matched, edit pairs)
-    prove every i in 0..at {
-      is_filling(second, pairs.keys(), branches[i], build.branches[i], matched)
-    } by {
-      filling_lasts(second, before, pairs.keys(), branches[i], build.branches[i], matched)
-    }
-
-    branches.push(branch)
+    branches.push(fill(second, pieces, matched, edit pairs))
   }
 
   branches

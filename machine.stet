@@ -1,7 +1,7 @@
 // A checked table, with numbers in place of the names of its states and branches.
 import ./meaning {
-  built, filled, filled_step, fits, given_by, length_of, length_of_all, rule_for, size_of,
-  size_of_all, term, terms, translated,
+  built, filled, fits, length_of, length_of_all, rule_for, size_of, size_of_all, term, terms,
+  translated,
 }
 import ./table { Label }
 import ./tree { Tree }
@@ -68,11 +68,6 @@ fn Machine.translate(self, state: Size, trees: [Tree], edit out: List<Tree>) fai
   for at, tree in trees {
     invariant terms(out) == terms(old out) + translated(self, state, terms(trees)[..at])
 
-    prove size_of(terms(trees)[at]) <= size_of_all(terms(trees))
-    prove if fits(@kinds, trees) {
-      every branch in tree.branches { fits(@kinds, branch) }
-    }
-
     @fill(@rule(state, tree.kind, tree.branches.size), tree, edit out)
   }
 }
@@ -85,23 +80,11 @@ fn Machine.fill(self, pieces: [Piece], matched: Tree, edit out: List<Tree>) fail
 
   claim if every branch in matched.branches { fits(@kinds, branch) } { succeeds }
 
-  for at, piece in pieces {
-    invariant terms(out) == terms(old out) + filled(self, pieces[..at], term(matched))
-
-    spec before = terms(out)
-    prove length_of(piece) <= length_of_all(pieces)
+  for piece in pieces {
     match piece {
-      :call(call) => {
-        branch = matched.branches[call.branch]
-        prove term(matched).branches[call.branch] == terms(branch)
-        prove given_by(self, piece, term(matched)) == translated(self, call.state, terms(branch))
-        @translate(call.state, branch, edit out)
-      }
+      :call(call) => @translate(call.state, matched.branches[call.branch], edit out)
       :build(build) => out.push(@build(build, matched))
     }
-
-    prove terms(out) == before + given_by(self, piece, term(matched))
-    proof filled_step(self, pieces, at, term(matched))
   }
 }
 
@@ -117,7 +100,6 @@ fn Machine.build(self, build: Build, matched: Tree) -> Tree fails Misfit {
       terms(branches[i]) == filled(self, build.branches[i], term(matched))
     }
 
-    prove length_of_all(pieces) < length_of(:build(build))
     var branch = List<Tree>()
     @fill(pieces, matched, edit branch)
     branches.push(branch)

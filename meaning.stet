@@ -98,38 +98,17 @@ pub proof fn same_trees(a: [Tree], b: [Tree]) {
   claim a == b
 
   prove every at in 0..a.size { a[at] == b[at] } by {
-    prove term(a[at]) == term(b[at]) and size_of(terms(a)[at]) <= size_of_all(terms(a))
     prove every i in 0..a[at].branches.size { a[at].branches[i] == b[at].branches[i] } by {
-      prove term(a[at]).branches[i] == terms(a[at].branches[i])
-      prove term(b[at]).branches[i] == terms(b[at].branches[i])
       same_trees(a[at].branches[i], b[at].branches[i])
     }
   }
-}
-
-pub proof fn filled_step(machine: Machine, pieces: [Piece], at: Int, node: Term) {
-  require 0 <= at < pieces.size
-  claim filled(machine, pieces[..at + 1], node)
-    == filled(machine, pieces[..at], node) + given_by(machine, pieces[at], node)
-}
-
-pub proof fn filled_one(machine: Machine, piece: Piece, node: Term) {
-  claim filled(machine, [piece], node) == given_by(machine, piece, node)
 }
 
 pub proof fn filled_join(machine: Machine, a: [Piece], b: [Piece], node: Term) {
   decreases b.size
   claim filled(machine, a + b, node) == filled(machine, a, node) + filled(machine, b, node)
 
-  if b.size > 0 {
-    filled_join(machine, a, b[..b.size - 1], node)
-    prove (a + b)[..a.size + b.size - 1] == a + b[..b.size - 1]
-  }
-}
-
-pub proof fn translated_one(machine: Machine, state: Int, node: Term) {
-  claim translated(machine, state, [node])
-    == filled(machine, rule_for(machine, state, node.kind, node.branches.size), node)
+  if b.size > 0 { filled_join(machine, a, b[..b.size - 1], node) }
 }
 
 pub proof fn translated_join(machine: Machine, state: Int, a: [Term], b: [Term]) {
@@ -137,10 +116,7 @@ pub proof fn translated_join(machine: Machine, state: Int, a: [Term], b: [Term])
   claim translated(machine, state, a + b)
     == translated(machine, state, a) + translated(machine, state, b)
 
-  if b.size > 0 {
-    translated_join(machine, state, a, b[..b.size - 1])
-    prove (a + b)[..a.size + b.size - 1] == a + b[..b.size - 1]
-  }
+  if b.size > 0 { translated_join(machine, state, a, b[..b.size - 1]) }
 }
 
 // These sizes only show that the definitions above, and the proofs by induction, come to an end.

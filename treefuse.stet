@@ -107,9 +107,6 @@ pub fn fuse(stages: [Translation]) -> Translation fails FuseError {
 
   var fused = stages.first() else fail FuseError.no_stages
   for stage in 1..stages.size {
-    invariant every trees: List<Tree> { fused.accepts(trees) == stages[0].accepts(trees) }
-    invariant every nodes: List<Term> { fused.gives(nodes) == in_order(stages[..stage], nodes) }
-
     fused = fused.then(stages[stage]) catch misfit {
       fail FuseError.mismatch(Mismatch { stage, misfit })
     }

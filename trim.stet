@@ -1,9 +1,7 @@
 // Removes the states that can't add anything to a machine's output.
 import graph { Graph }
 import ./machine { Build, Call, Machine, Piece, State, calls_in }
-import ./meaning {
-  Term, built, filled, filled_join, filled_one, rule_for, size_of, size_of_all, translated,
-}
+import ./meaning { Term, filled, rule_for, size_of, size_of_all, translated }
 
 part proofs/trim
 
@@ -59,7 +57,6 @@ pub fn trim(machine: Machine) -> Trimmed {
 
   plan = Plan { is_productive, numbers }
   trimmed = Machine { kinds: machine.kinds, states: plan.states(machine, kept) }
-  prove follows(plan, machine, trimmed)
   prove every nodes: List<Term> {
     translated(trimmed, 0, nodes) == translated(machine, 0, nodes)
   } by {
@@ -110,11 +107,7 @@ fn Plan.renumber_each(self, lists: [List<Piece>]) -> List<List<Piece>> {
   claim each_stands_for(self, result, lists)
 
   var out = List<List<Piece>>()
-  for at, pieces in lists {
-    invariant each_stands_for(self, out, lists[..at])
-
-    out.push(@renumber(pieces))
-  }
+  for pieces in lists { out.push(@renumber(pieces)) }
 
   out
 }
@@ -124,19 +117,13 @@ fn Plan.renumber(self, pieces: [Piece]) -> List<Piece> {
   claim stands_for(self, result, pieces)
 
   var out = List<Piece>()
-  for at, piece in pieces {
-    invariant stands_for(self, out, pieces[..at])
-
+  for piece in pieces {
     match piece {
-      :call(call) if not @is_productive[call.state] => {
-        proof call_is_dropped(self, call)
-        proof pieces_join(self, out, [], pieces, at)
-      }
+      :call(call) if not @is_productive[call.state] => {}
       :call(call) => {
         state = @numbers[call.state] else panic("what a reachable state calls is reachable")
         made = Call { state, branch: call.branch }
         proof call_is_renumbered(self, made, call)
-        proof pieces_join(self, out, [:call(made)], pieces, at)
         out.push(:call(made))
       }
       :build(build) => {
@@ -147,7 +134,6 @@ fn Plan.renumber(self, pieces: [Piece]) -> List<Piece> {
         }
 
         proof build_is_renumbered(self, made, build)
-        proof pieces_join(self, out, [:build(made)], pieces, at)
         out.push(:build(made))
       }
     }

@@ -86,47 +86,6 @@ spec fn is_product(first: Machine, second: Machine, fused: Machine, pairs: [Pair
 
 // What has been shown still holds when more pairs are added.
 
-proof fn fewer_agree(second: Machine, pairs: [Pair], more: [Pair], scene: Scene) {
-  require pairs.is_prefix_of(more)
-  claim if agree_below(second, more, scene) { agree_below(second, pairs, scene) }
-}
-
-proof fn translation_lasts(
-  second: Machine,
-  pairs: [Pair],
-  more: [Pair],
-  made: [Piece],
-  state: Int,
-  pieces: [Piece],
-) {
-  require pairs.is_prefix_of(more), is_translation(second, pairs, made, state, pieces)
-  claim is_translation(second, more, made, state, pieces)
-
-  prove every scene: Scene {
-    if agree_below(second, more, scene) { agree_below(second, pairs, scene) }
-  } by {
-    fewer_agree(second, pairs, more, scene)
-  }
-}
-
-proof fn filling_lasts(
-  second: Machine,
-  pairs: [Pair],
-  more: [Pair],
-  made: [Piece],
-  pieces: [Piece],
-  matched: Build,
-) {
-  require pairs.is_prefix_of(more), is_filling(second, pairs, made, pieces, matched)
-  claim is_filling(second, more, made, pieces, matched)
-
-  prove every scene: Scene {
-    if agree_below(second, more, scene) { agree_below(second, pairs, scene) }
-  } by {
-    fewer_agree(second, pairs, more, scene)
-  }
-}
-
 proof fn state_lasts(
   first: Machine,
   second: Machine,
@@ -137,19 +96,6 @@ proof fn state_lasts(
 ) {
   require pairs.is_prefix_of(more), is_state_of(first, second, pairs, rules, pair)
   claim is_state_of(first, second, more, rules, pair)
-
-  prove every at in 0..rules.size {
-    is_translation(second, more, rules[at], pair.second, first.states[pair.first].rules[at])
-  } by {
-    translation_lasts(
-      second,
-      pairs,
-      more,
-      rules[at],
-      pair.second,
-      first.states[pair.first].rules[at],
-    )
-  }
 }
 
 // A rule is made one piece at a time.
@@ -168,7 +114,6 @@ proof fn translations_join(
   require is_translation(second, pairs, next, state, [pieces[at]])
   claim is_translation(second, pairs, made + next, state, pieces[..at + 1])
 
-  prove pieces[..at + 1] == pieces[..at] + [pieces[at]]
   prove every scene: Scene {
     if agree_below(second, pairs, scene) {
       filled(scene.fused, made + next, scene.node)
@@ -176,7 +121,6 @@ proof fn translations_join(
     }
   } by {
     filled_join(scene.fused, made, next, scene.node)
-    filled_join(scene.first, pieces[..at], [pieces[at]], scene.node)
     translated_join(
       second,
       state,
@@ -201,108 +145,6 @@ proof fn fillings_join(
   claim is_filling(second, pairs, made + next, pieces[..at + 1], matched)
 
   prove pieces[..at + 1] == pieces[..at] + [pieces[at]]
-  prove every scene: Scene {
-    if agree_below(second, pairs, scene) {
-      filled(scene.fused, made + next, scene.node)
-        == filled(second, pieces[..at + 1], built(scene.first, matched, scene.node))
-    }
-  } by {
-    filled_join(scene.fused, made, next, scene.node)
-    filled_join(second, pieces[..at], [pieces[at]], built(scene.first, matched, scene.node))
-  }
-}
-
-// The four ways in which one piece is handled.
-
-proof fn call_is_translated(second: Machine, pairs: [Pair], made: Call, state: Int, call: Call) {
-  require made.state < pairs.size, made.branch == call.branch
-  require pairs[made.state].first == call.state, pairs[made.state].second == state
-  claim is_translation(second, pairs, [:call(made)], state, [:call(call)])
-
-  prove every scene: Scene {
-    if agree_below(second, pairs, scene) {
-      filled(scene.fused, [:call(made)], scene.node)
-        == translated(second, state, filled(scene.first, [:call(call)], scene.node))
-    }
-  } by {
-    filled_one(scene.fused, :call(made), scene.node)
-    filled_one(scene.first, :call(call), scene.node)
-  }
-}
-
-proof fn build_is_translated(
-  second: Machine,
-  pairs: [Pair],
-  made: [Piece],
-  state: Int,
-  build: Build,
-) {
-  require is_filling(
-    second,
-    pairs,
-    made,
-    rule_for(second, state, build.kind, build.branches.size),
-    build,
-  )
-  claim is_translation(second, pairs, made, state, [:build(build)])
-
-  prove every scene: Scene {
-    if agree_below(second, pairs, scene) {
-      filled(scene.fused, made, scene.node)
-        == translated(second, state, filled(scene.first, [:build(build)], scene.node))
-    }
-  } by {
-    filled_one(scene.first, :build(build), scene.node)
-    translated_one(second, state, built(scene.first, build, scene.node))
-  }
-}
-
-proof fn call_is_filled(second: Machine, pairs: [Pair], made: [Piece], call: Call, matched: Build) {
-  require call.branch < matched.branches.size
-  require is_translation(second, pairs, made, call.state, matched.branches[call.branch])
-  claim is_filling(second, pairs, made, [:call(call)], matched)
-
-  prove every scene: Scene {
-    if agree_below(second, pairs, scene) {
-      filled(scene.fused, made, scene.node)
-        == filled(second, [:call(call)], built(scene.first, matched, scene.node))
-    }
-  } by {
-    filled_one(second, :call(call), built(scene.first, matched, scene.node))
-  }
-}
-
-proof fn build_is_filled(
-  second: Machine,
-  pairs: [Pair],
-  made: Build,
-  build: Build,
-  matched: Build,
-) {
-  require made.kind == build.kind, made.branches.size == build.branches.size
-  require made.label == if build.label is :matched { matched.label } else { build.label }
-  require every at in 0..build.branches.size {
-    is_filling(second, pairs, made.branches[at], build.branches[at], matched)
-  }
-
-  claim is_filling(second, pairs, [:build(made)], [:build(build)], matched)
-
-  prove every scene: Scene {
-    if agree_below(second, pairs, scene) {
-      filled(scene.fused, [:build(made)], scene.node)
-        == filled(second, [:build(build)], built(scene.first, matched, scene.node))
-    }
-  } by {
-    spec between = built(scene.first, matched, scene.node)
-    prove every at in 0..build.branches.size {
-      filled(scene.fused, made.branches[at], scene.node)
-        == filled(second, build.branches[at], between)
-    }
-
-    prove built(scene.fused, made, scene.node).branches == built(second, build, between).branches
-    filled_one(scene.fused, :build(made), scene.node)
-    filled_one(second, :build(build), between)
-  }
 }
 
 // The induction.
@@ -320,7 +162,6 @@ proof fn product_agrees(
 
   if nodes.last() is some(node) {
     product_agrees(first, second, fused, pairs, nodes[..nodes.size - 1])
-    prove size_of(node) <= size_of_all(nodes)
     prove every branch in node.branches { agree(first, second, fused, pairs, branch) } by {
       product_agrees(first, second, fused, pairs, branch)
     }
@@ -350,7 +191,4 @@ proof fn rule_agrees(second: Machine, pairs: [Pair], number: Int, scene: Scene) 
   spec rule = rule_for(scene.first, pairs[number].first, scene.node.kind, scene.node.branches.size)
   claim filled(scene.fused, made, scene.node)
     == translated(second, pairs[number].second, filled(scene.first, rule, scene.node))
-
-  prove is_state_of(scene.first, second, pairs, scene.fused.states[number].rules, pairs[number])
-  prove is_translation(second, pairs, made, pairs[number].second, rule)
 }

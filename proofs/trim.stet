@@ -49,7 +49,6 @@ proof fn silent_rule_gives_nothing(
 
   if rule.last() is some(piece) {
     silent_rule_gives_nothing(machine, is_productive, rule[..rule.size - 1], node)
-    prove is_silent_call(piece, is_productive)
   }
 }
 
@@ -98,73 +97,17 @@ spec fn follows(plan: Plan, original: Machine, trimmed: Machine) -> Bool {
     }
 }
 
-proof fn pieces_join(plan: Plan, made: [Piece], next: [Piece], pieces: [Piece], at: Int) {
-  require 0 <= at < pieces.size,
-    stands_for(plan, made, pieces[..at]),
-    stands_for(plan, next, [pieces[at]])
-  claim stands_for(plan, made + next, pieces[..at + 1])
-
-  prove pieces[..at + 1] == pieces[..at] + [pieces[at]]
-  prove every scene: Scene {
-    if agree_below(plan, scene) {
-      filled(scene.trimmed, made + next, scene.node)
-        == filled(scene.original, pieces[..at + 1], scene.node)
-    }
-  } by {
-    filled_join(scene.trimmed, made, next, scene.node)
-    filled_join(scene.original, pieces[..at], [pieces[at]], scene.node)
-  }
-}
-
-proof fn call_is_dropped(plan: Plan, call: Call) {
-  require is_silent_call(:call(call), plan.is_productive)
-  claim stands_for(plan, [], [:call(call)])
-
-  prove every scene: Scene {
-    if agree_below(plan, scene) { filled(scene.original, [:call(call)], scene.node).size == 0 }
-  } by {
-    filled_one(scene.original, :call(call), scene.node)
-  }
-}
-
 proof fn call_is_renumbered(plan: Plan, made: Call, call: Call) {
   require call.state < plan.numbers.size,
     plan.numbers[call.state] == made.state,
     made.branch == call.branch
   claim stands_for(plan, [:call(made)], [:call(call)])
-
-  prove every scene: Scene {
-    if agree_below(plan, scene) {
-      filled(scene.trimmed, [:call(made)], scene.node)
-        == filled(scene.original, [:call(call)], scene.node)
-    }
-  } by {
-    filled_one(scene.trimmed, :call(made), scene.node)
-    filled_one(scene.original, :call(call), scene.node)
-  }
 }
 
 proof fn build_is_renumbered(plan: Plan, made: Build, build: Build) {
   require made.kind == build.kind, made.label == build.label
   require each_stands_for(plan, made.branches, build.branches)
   claim stands_for(plan, [:build(made)], [:build(build)])
-
-  prove every scene: Scene {
-    if agree_below(plan, scene) {
-      filled(scene.trimmed, [:build(made)], scene.node)
-        == filled(scene.original, [:build(build)], scene.node)
-    }
-  } by {
-    prove every at in 0..build.branches.size {
-      filled(scene.trimmed, made.branches[at], scene.node)
-        == filled(scene.original, build.branches[at], scene.node)
-    }
-
-    prove built(scene.trimmed, made, scene.node).branches
-      == built(scene.original, build, scene.node).branches
-    filled_one(scene.trimmed, :build(made), scene.node)
-    filled_one(scene.original, :build(build), scene.node)
-  }
 }
 
 proof fn kept_states_agree(plan: Plan, original: Machine, trimmed: Machine, nodes: [Term]) {
@@ -202,6 +145,4 @@ proof fn rule_agrees(plan: Plan, state: Int, number: Int, scene: Scene) {
   spec made = rule_for(scene.trimmed, number, scene.node.kind, scene.node.branches.size)
   spec rule = rule_for(scene.original, state, scene.node.kind, scene.node.branches.size)
   claim filled(scene.trimmed, made, scene.node) == filled(scene.original, rule, scene.node)
-
-  prove stands_for(plan, made, rule)
 }

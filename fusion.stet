@@ -5,7 +5,8 @@
 // then. Where it meets a call, whose output isn't known yet, that becomes a call of the pair.
 import ./machine { Build, Call, Machine, Misfit, Piece, State }
 import ./meaning {
-  Term, built, filled, filled_join, rule_for, size_of_all, translated, translated_join,
+  Term, built, filled, filled_join, length_of, length_of_all, rule_for, size_of_all, translated,
+  translated_join,
 }
 import ./table { Label }
 
@@ -78,11 +79,14 @@ fn rules_of(first: Machine, second: Machine, pair: Pair, edit pairs: Pairs) -> L
 
 // Returns what a state of the second machine makes of part of a rule of the first.
 fn translate(second: Machine, state: Size, pieces: [Piece], edit pairs: Pairs) -> List<Piece> {
+  decreases (length_of_all(pieces), 2, 0, 0)
+  claim terminates
   claim if succeeds { (old pairs).keys().is_prefix_of(pairs.keys()) }
   claim if succeeds { is_translation(second, pairs.keys(), result, state, pieces) }
 
   var out = List<Piece>()
   for at, piece in pieces {
+    // allow(deep-input): this goes as deep as running the second machine on the rule's output would.
     next = translate_piece(second, state, piece, edit pairs)
     proof translations_join(second, pairs.keys(), out, next, state, pieces, at)
     out.append(next)
@@ -92,6 +96,7 @@ fn translate(second: Machine, state: Size, pieces: [Piece], edit pairs: Pairs) -
 }
 
 fn translate_piece(second: Machine, state: Size, piece: Piece, edit pairs: Pairs) -> List<Piece> {
+  decreases (length_of(piece), 1, 0, 0)
   claim if succeeds { (old pairs).keys().is_prefix_of(pairs.keys()) }
   claim if succeeds { is_translation(second, pairs.keys(), result, state, [piece]) }
 
@@ -108,6 +113,7 @@ fn translate_piece(second: Machine, state: Size, piece: Piece, edit pairs: Pairs
 // Returns what part of a rule of the second machine gives, when it matches a node that the first
 // builds.
 fn fill(second: Machine, pieces: [Piece], matched: Build, edit pairs: Pairs) -> List<Piece> {
+  decreases (length_of(:build(matched)), 0, length_of_all(pieces), 2)
   claim if succeeds { (old pairs).keys().is_prefix_of(pairs.keys()) }
   claim if succeeds { is_filling(second, pairs.keys(), result, pieces, matched) }
 
@@ -122,6 +128,7 @@ fn fill(second: Machine, pieces: [Piece], matched: Build, edit pairs: Pairs) -> 
 }
 
 fn fill_piece(second: Machine, piece: Piece, matched: Build, edit pairs: Pairs) -> List<Piece> {
+  decreases (length_of(:build(matched)), 0, length_of(piece), 1)
   claim if succeeds { (old pairs).keys().is_prefix_of(pairs.keys()) }
   claim if succeeds { is_filling(second, pairs.keys(), result, [piece], matched) }
 
@@ -141,6 +148,7 @@ fn fill_branches(
   matched: Build,
   edit pairs: Pairs,
 ) -> List<List<Piece>> {
+  decreases (length_of(:build(matched)), 0, length_of(:build(build)), 0)
   claim if succeeds { (old pairs).keys().is_prefix_of(pairs.keys()) }
   claim if succeeds {
     result.size == build.branches.size and every i in 0..result.size {

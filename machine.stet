@@ -59,6 +59,7 @@ pub fn Machine.run(self, trees: [Tree]) -> List<Tree> fails Misfit {
 
 fn Machine.translate(self, state: Size, trees: [Tree], edit out: List<Tree>) fails Misfit {
   decreases (size_of_all(terms(trees)), 1, 0, 0)
+  claim terminates
   claim if succeeds {
     terms(out) == terms(old out) + translated(self, state, terms(trees))
   }
@@ -68,6 +69,7 @@ fn Machine.translate(self, state: Size, trees: [Tree], edit out: List<Tree>) fai
   for at, tree in trees {
     invariant terms(out) == terms(old out) + translated(self, state, terms(trees)[..at])
 
+    // allow(deep-input): the trees that are read and built set the depth, and it has no other limit.
     @fill(@rule(state, tree.kind, tree.branches.size), tree, edit out)
   }
 }

@@ -17,8 +17,6 @@ import ./table as tables
 import ./tree
 import ./trim as trimming
 
-pub type Term = meaning.Term
-
 pub type Tree = tree.Tree
 
 pub type Table = tables.Table
@@ -43,7 +41,11 @@ pub type Site = finding.Site
 pub type Translation { machine: Machine, pub readonly removals: List<Removal> }
 
 // Fails if `check` would.
-pub fn Translation.new(table: Table) -> Translation fails Refused { trimmed(compile(table)) }
+pub fn Translation.new(table: Table) -> Translation fails Refused {
+  claim if succeeds { checking.check(table) returns _ }
+
+  trimmed(compile(table))
+}
 
 fn trimmed(untrimmed: Machine) -> Translation {
   claim identical(result.machine.kinds, untrimmed.kinds)
@@ -151,6 +153,8 @@ pub fn format_table(table: Table) -> Text {
 }
 
 // The claims above are written in terms of these definitions, which are never compiled.
+
+pub type Term = meaning.Term
 
 // Whether every node is of a kind that its table declares, and has that kind's branches.
 pub spec fn Translation.accepts(self, trees: [Tree]) -> Bool { fits(@machine.kinds, trees) }

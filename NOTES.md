@@ -11,3 +11,15 @@
 4. Removing states never changes what a translation gives.
 5. A translation that was accepted never gets stuck on a tree of the kinds that its table declares.
 6. Every rule that copies or discards a branch is pointed out, and no other rule is.
+
+## Other rules
+- Rules that compete are refused even if their outputs are the same. Two `else` rules compete only over the kinds that they both cover.
+- A state exists as soon as the table mentions it, so a misspelled one is reported as missing a rule for each kind.
+- A table is also refused for a rule on an undeclared kind, a call on a branch that the kind doesn't have, and a kind or a branch that's declared twice.
+- Output kinds aren't declared. They're checked when another stage is fused on.
+- Input is checked only where it's visited. So a fused translation may accept a tree that its first stage would refuse, if the bad node is in a branch that the output never uses.
+- The roots are always visited, and the start state is never removed, even if it builds nothing.
+- Findings are about the rules that remain after states are removed, so a call to a state that builds nothing doesn't count as a use. An `else` rule is reported once for each kind.
+- A fused state's name is its stages' names joined by `/`, with `.2`, `.3` and so on added if that name is taken.
+- A fused translation's `removals` lists only the pairs that its last fusion made and then removed. Unreachable pairs are never made.
+- Fusing an empty list of stages fails.

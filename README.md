@@ -1,3 +1,86 @@
 # treefuse
 
-A Stet package that expresses tree-to-tree translations as tables of rules with states, and fuses several into one pass.
+A Stet package for tree-to-tree translations. You write each one as a table of rules with states (a top-down tree transducer). The package checks the tables, runs them, and fuses several into one pass that builds no intermediate tree.
+
+Add it with `stet add DIR local/treefuse`, where DIR is this folder.
+
+```stet
+import local/treefuse { Translation }
+
+const publish = """
+  kinds doc(body) draft(body) emph(body) text;
+  start keep;
+  keep draft => ;        # Drop each draft.
+  keep else => *(keep);  # Keep any other node, and go on inside it.
+  """
+
+const to_html = """
+  kinds doc(body) emph(body) text;
+  start html;
+  html doc => p(html@body);
+  html emph => em(html@body);
+  html text => text $;
+  """
+
+fn main() {
+  converter = treefuse.fuse([Translation.parse(publish), Translation.parse(to_html)])
+  document = treefuse.parse_trees(`doc(text "Hello" draft(text "um") emph(text "world"))`)
+  Console.print(treefuse.format_trees(converter.run(document)))
+  for finding in converter.findings() { Console.print("{finding}") }
+}
+```
+```text
+p(text "Hello" em(text "world"))
+state keep/html on kind draft discards branch body
+```
+
+demo/ has a converter of five stages, and bench/ times it. On a million nodes, the fused pass took 0.16 s and the stages in order 0.89 s.
+
+## Trees
+A `Tree` has a `kind`, a `text` and `branches`. Each kind has a fixed number of branches, and each branch is a list of trees. In the notation, commas separate branches and spaces separate the trees in one, so `section(text "Title", para() para())` has two branches, of one tree and two.
+
+## Tables
+A table declares the kinds of its input, with names for their branches, and then its start state. Each rule is `STATE KIND => OUTPUT;`. With `else` for the kind, it covers the kinds that the state has no other rule for. An output is any number of these:
+
+| Write | To give |
+|-|-|
+| `kind` or `kind(OUTPUT, OUTPUT)` | A new node, with its branches |
+| `kind "text"` or `kind $` | One with that text, or with the matched node's. Branches may follow |
+| `state@branch` | What that state makes of each node in the branch, joined |
+| `state@*` | The same, for all of the branches |
+| `*(state)` | The matched node's kind and text, around what the state makes of each branch |
+
+A rule sees only its state and the node's kind. It can't test a text or look at the children first, which is what lets tables be fused.
+
+`#` starts a comment. A name with anything but ASCII letters, digits and `_-.:/` goes in single quotes, as does the name `else`. Both kinds of quotes have the escapes `\n \r \t \\ \" \'`. You can also build a `Table` as data, from the types in table.stet.
+
+## Calls
+| Call | What it does |
+|-|-|
+| `Translation.parse(text)`, `Translation.new(table)` | Checks a table, and fails with `Refused`, which lists all of its problems |
+| `translation.run(trees)` | Translates a list of trees. It fails with `Misfit` on reaching a node that isn't as the table declares |
+| `fuse(stages)`, `first.then(second)` | Makes one translation. It fails if a stage can give a node that the next would reach and has no rule for |
+| `translation.findings()` | Lists the rules that copy or discard a branch |
+| `translation.removals` | Lists the states that were removed, as unreachable or as never building a node |
+| `translation.table()` | Gives its rules back as a `Table`, to read or save |
+| `check(table)` | Only checks a table |
+| `parse_table`, `format_table`, `parse_trees`, `format_trees` | Read and write the notation |
+
+## Costs and limits
+- Fusing makes a state for each combination of the stages' states that can occur, so their numbers can multiply, as can the sizes of rules that copy.
+- If a stage copies a branch, the fused pass repeats the earlier stages' work on it for each copy. `findings` shows where.
+- The notation is read up to 1,999 levels deep, and fails with `TooDeep` beyond that.
+- Running is recursive. A tree 50,000 levels deep fits a program's stack, and one of 100,000 panics. A long list in one branch needs no depth.
+
+## What's proved
+These hold for calls that don't panic. That the package's own indexes stay in range is checked at run time.
+- If the stages run in order and the fused translation runs too, they give exactly the same trees (proved.stet).
+- A run always ends, and it doesn't fail if every node is as the table declares. For a fused translation, that's the first stage's table. Carrying the declarations over from the table is only tested.
+- Removing states doesn't change the trees that a translation gives. That the states found to build nothing really do is checked each time.
+- A table is refused if one of its states has no rule, or several, for a declared kind. The refusal names that state and kind, and never names a missing or competing rule falsely. Finding all the states that a table mentions is only tested.
+
+## What's only tested
+- A translation does what its table says, as compared with a plain interpreter on random tables.
+- A branch is visited only if something in it could change the final output.
+- Sound tables, and stages that fit, are accepted. Stages that don't fit, and a table's other mistakes, are refused.
+- Which states are removed, the findings, `table()` and the notation.

@@ -122,19 +122,11 @@ fn Plan.renumber(self, pieces: [Piece]) -> List<Piece> {
       :call(call) if not @is_productive[call.state] => {}
       :call(call) => {
         state = @numbers[call.state] else panic("what a reachable state calls is reachable")
-        made = Call { state, branch: call.branch }
-        proof call_is_renumbered(self, made, call)
-        out.push(:call(made))
+        out.push(:call(Call { state, branch: call.branch }))
       }
       :build(build) => {
-        made = Build {
-          kind: build.kind,
-          label: build.label,
-          branches: @renumber_each(build.branches),
-        }
-
-        proof build_is_renumbered(self, made, build)
-        out.push(:build(made))
+        branches = @renumber_each(build.branches)
+        out.push(:build(Build { kind: build.kind, label: build.label, branches }))
       }
     }
   }

@@ -97,19 +97,6 @@ spec fn follows(plan: Plan, original: Machine, trimmed: Machine) -> Bool {
     }
 }
 
-proof fn call_is_renumbered(plan: Plan, made: Call, call: Call) {
-  require call.state < plan.numbers.size,
-    plan.numbers[call.state] == made.state,
-    made.branch == call.branch
-  claim stands_for(plan, [:call(made)], [:call(call)])
-}
-
-proof fn build_is_renumbered(plan: Plan, made: Build, build: Build) {
-  require made.kind == build.kind, made.label == build.label
-  require each_stands_for(plan, made.branches, build.branches)
-  claim stands_for(plan, [:build(made)], [:build(build)])
-}
-
 proof fn kept_states_agree(plan: Plan, original: Machine, trimmed: Machine, nodes: [Term]) {
   require covers_builders(original, plan.is_productive), follows(plan, original, trimmed)
   decreases size_of_all(nodes)

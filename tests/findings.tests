@@ -1,5 +1,6 @@
 import random
-import treefuse { Finding, Output, Site, Translation }
+import treefuse { Finding, Site, Translation }
+import ./model { uses_of }
 import ./samples { random_table }
 
 fn stage(rules: Str) -> Translation {
@@ -31,14 +32,6 @@ test "a fused translation is judged by its own rules" {
   expect report(doubled) == ["state s on kind pair copies branch left (2 calls)"]
   expect report(doubled.then(rightmost)) == ["state s/s on kind pair discards branch left"]
   expect report(doubled.then(doubled)) == ["state s/s on kind pair copies branch left (4 calls)"]
-}
-
-fn uses_of(branch: Text, outputs: [Output]) -> Int {
-  outputs.sum(output => match output {
-    :node(node) => node.branches.sum(inner => uses_of(branch, inner))
-    :call(call) => Int(call.branch == branch)
-    :call_all(_) | :rebuild(_) => 1
-  })
 }
 
 test "just the branches that aren't used once are pointed out" (seed: u32) {

@@ -46,3 +46,12 @@ fn fill(table: Table, outputs: [Output], branch_names: [Text], tree: Tree) -> Li
 
   out
 }
+
+// How many times these outputs translate a branch.
+pub fn uses_of(branch: Text, outputs: [Output]) -> Int {
+  outputs.sum(output => match output {
+    :node(node) => node.branches.sum(inner => uses_of(branch, inner))
+    :call(call) => Int(call.branch == branch)
+    :call_all(_) | :rebuild(_) => 1
+  })
+}

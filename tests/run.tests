@@ -1,7 +1,7 @@
 import random
 import treefuse { Misfit, Refused, Translation, Tree, format_trees, parse_trees }
 import ./model
-import ./samples { random_table, random_trees }
+import ./samples { random_kinds, random_table, random_trees }
 
 fn translated(rules: Str, trees: Str) -> Text {
   translation = Translation.parse("kinds pair(left, right) list(items) leaf; start s; {rules}")
@@ -57,6 +57,17 @@ test "a translation gives what the model does" (seed: u32) {
   translation = Translation(table)
   for _ in 0..5 {
     trees = random_trees(edit rng, 4)
+    expect translation.run(trees) == model.run(table, trees)
+  }
+}
+
+test "a translation gives what the model does, whatever its kinds are" (seed: u32) {
+  var rng = random.new(seed)
+  kinds = random_kinds(edit rng)
+  table = random_table(edit rng, kinds, random_kinds(edit rng))
+  translation = Translation(table)
+  for _ in 0..5 {
+    trees = random_trees(edit rng, 3, kinds)
     expect translation.run(trees) == model.run(table, trees)
   }
 }

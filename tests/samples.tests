@@ -1,6 +1,8 @@
-// Random tables and trees over the same few kinds, so that any table can follow any other.
+// Random tables and trees. By default they have the same few kinds, so that any table can follow
+// any other.
 import random { Rng }
 import treefuse { Call, Kind, Node, Output, Pattern, Rule, Table, Tree }
+import ./model { uses_of }
 
 pub const kinds: List<Kind> = [
   Kind { name: "leaf" },
@@ -9,30 +11,75 @@ pub const kinds: List<Kind> = [
 ]
 
 // Returns a table with no gaps. Some of its states may be unreachable, or never build a node.
-pub fn random_table(edit rng: Rng) -> Table {
+pub fn random_table(edit rng: Rng, input: [Kind] = kinds, built: [Kind] = kinds) -> Table {
   states = List.filled_by(rng.between(1, 3), number => "s{number}")
   var rules = List<Rule>()
   for state in states {
     depth = if rng.chance(0.2) { 0 } else { 2 }
     has_else = rng.chance(0.3)
-    for kind in kinds {
+    for kind in input {
       if has_else and rng.chance(0.5) { continue }
-      output = random_outputs(edit rng, states, kind.branches, depth)
+      output = random_outputs(edit rng, states, built, kind.branches, depth)
       rules.push(Rule { state, pattern: :kind(kind.name), output })
     }
 
     if has_else {
-      output = random_outputs(edit rng, states, [], depth)
+      output = random_outputs(edit rng, states, built, [], depth)
       rules.push(Rule { state, pattern: :otherwise, output })
     }
   }
 
   rng.shuffle(edit rules)
-  Table { kinds: rng.sample(kinds, kinds.size), start: pick(edit rng, states), rules }
+  Table { kinds: rng.sample(input, input.size), start: pick(edit rng, states), rules }
 }
 
+// Returns the tables of a converter whose kinds change from stage to stage. Each mostly builds what
+// the next declares, but may pass on a node that the next doesn't, so only some of these lists fit.
+pub fn random_stages(edit rng: Rng, count: Int) -> List<Table> {
+  var tables = List<Table>(), input = random_kinds(edit rng)
+  copier = rng.below(2)
+  while tables.size < count {
+    next = changed_kinds(edit rng, input)
+    built = if rng.chance(0.5) { changed_kinds(edit rng, next) } else { next }
+    table = random_table(edit rng, input, built)
+
+    // Copying is exponential in a tree's depth, which each stage can double. So that the trees fit
+    // in memory, only one early stage may translate a branch twice in a rule.
+    if tables.size != copier and most_uses(table) > 1 { continue }
+    tables.push(table)
+    input = next
+  }
+
+  tables
+}
+
+fn most_uses(table: Table) -> Int {
+  table.rules.flat_map(rule => branch_names.map(name => uses_of(name, rule.output))).max() else 0
+}
+
+pub fn random_kinds(edit rng: Rng) -> List<Kind> {
+  changed_kinds(edit rng, changed_kinds(edit rng, kinds))
+}
+
+// Drops, adds or reshapes one kind, and gives all of the branches new names.
+fn changed_kinds(edit rng: Rng, original: [Kind]) -> List<Kind> {
+  name = pick(edit rng, ["leaf", "one", "two", "extra"])
+  var shapes =
+    original.filter(kind => kind.name != name).map(kind => (kind.name, kind.branches.size))
+  if shapes.is_empty() or rng.chance(0.7) { shapes.push((name, rng.below(4))) }
+  shapes.map(((kind, count)) => Kind { name: kind, branches: rng.sample(branch_names, count) })
+}
+
+const branch_names: List<Text> = ["x", "y", "z"]
+
 // At depth 0 there are only calls.
-fn random_outputs(edit rng: Rng, states: [Text], branches: [Text], depth: Int) -> List<Output> {
+fn random_outputs(
+  edit rng: Rng,
+  states: [Text],
+  built: [Kind],
+  branches: [Text],
+  depth: Int,
+) -> List<Output> {
   var outputs = List<Output>()
   for _ in 0..pick(edit rng, [0, 1, 1, 1, 2]) {
     state = pick(edit rng, states)
@@ -44,11 +91,13 @@ fn random_outputs(edit rng: Rng, states: [Text], branches: [Text], depth: Int) -
     } else if choice == 4 {
       outputs.push(:rebuild(state))
     } else {
-      kind = pick(edit rng, kinds)
+      kind = pick(edit rng, built)
       outputs.push(:node(Node {
         kind: kind.name,
         label: if rng.chance(0.5) { :matched } else { :fixed("f{rng.below(100)}") },
-        branches: kind.branches.map(_ => random_outputs(edit rng, states, branches, depth - 1)),
+        branches: kind.branches.map(
+          _ => random_outputs(edit rng, states, built, branches, depth - 1)
+        ),
       }))
     }
   }
@@ -56,14 +105,14 @@ fn random_outputs(edit rng: Rng, states: [Text], branches: [Text], depth: Int) -
   outputs
 }
 
-pub fn random_trees(edit rng: Rng, depth: Int) -> List<Tree> {
+pub fn random_trees(edit rng: Rng, depth: Int, input: [Kind] = kinds) -> List<Tree> {
   if depth == 0 { return [] }
   List.filled_by(pick(edit rng, [0, 1, 1, 2, 2]), _ => {
-    kind = pick(edit rng, kinds)
+    kind = pick(edit rng, input)
     Tree {
       kind: kind.name,
       text: "t{rng.below(100)}",
-      branches: kind.branches.map(_ => random_trees(edit rng, depth - 1)),
+      branches: kind.branches.map(_ => random_trees(edit rng, depth - 1, input)),
     }
   })
 }

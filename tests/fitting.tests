@@ -1,0 +1,69 @@
+// Which stages can be fused, when their kinds differ.
+import random
+import treefuse { Misfit, Translation, Tree, format_trees, fuse, parse_trees }
+import ./chains { any_chain }
+import ./samples { random_stages, random_trees }
+
+fn verdict(first: Str, second: Str) -> Text {
+  _ = Translation.parse(first).then(Translation.parse(second)) catch Misfit(misfit) {
+    return "{misfit}"
+  }
+
+  "fits"
+}
+
+const only_b = "kinds b(y); start t; t b => *(t);"
+
+test "only the nodes that the first stage can really give have to fit" {
+  expect verdict("kinds a(x); start s; s a => b(s@x);", only_b) == "fits"
+  expect verdict("kinds a(x) c; start s; s a => b(s@x); s c => ;", only_b) == "fits"
+  expect verdict("kinds a(x); start s; s a => b(s@x); lost a => c;", only_b) == "fits"
+  expect verdict("kinds; start s;", "kinds; start t;") == "fits"
+  expect verdict("kinds a(x) c; start s; s a => b(s@x); s c => *(s);", only_b)
+    == "state t has no rule for kind c"
+}
+
+test "only the nodes that the second stage would reach have to fit" {
+  first = "kinds a(x); start s; s a => b(deep@x); deep a => c;"
+  expect verdict(first, "kinds b(y); start t; t b => b;") == "fits"
+  expect verdict(first, "kinds b(y); start t; t b => b(quiet@y); quiet b => quiet@y;") == "fits"
+  expect verdict(first, only_b) == "state t has no rule for kind c"
+}
+
+test "branches are matched by their position, whatever their names are" {
+  first = Translation.parse("kinds pair(x, y) leaf; start s; s else => *(s);")
+  second = Translation.parse("kinds leaf pair(y, x); start t; t pair => t@x; t leaf => *(t);")
+  expect format_trees(first.then(second).run(parse_trees(`pair(leaf "1", leaf "2")`))) == `leaf "2"`
+}
+
+fn in_order(stages: [Translation], input: [Tree]) -> List<Tree> {
+  var trees = copy input
+  for stage in stages { trees = stage.run(trees) }
+  trees
+}
+
+fn misfit_in(stages: [Translation], input: [Tree]) -> Misfit? {
+  _ = in_order(stages, input) catch misfit { return misfit }
+  none
+}
+
+test "a list is refused just if some input would get its stages stuck" (seed: u32) {
+  var rng = random.new(seed)
+  tables = random_stages(edit rng, rng.between(2, 4))
+  kinds = tables[0].kinds
+  stages = tables.map(table => Translation(table))
+  fused = fuse(stages) catch error {
+    :mismatch(mismatch) = error else panic("there are stages")
+    expect any_chain(kinds, 9, input => misfit_in(stages[..mismatch.stage + 1], input) is not none)
+    expect not any_chain(kinds, 3, input => misfit_in(stages[..mismatch.stage], input) is not none)
+    expect tables[mismatch.stage].kinds.all(
+      kind => (kind.name, kind.branches.size) != (mismatch.misfit.kind, mismatch.misfit.branches)
+    )
+
+    return
+  }
+
+  expect not any_chain(kinds, 3, input => fused.run(input) != in_order(stages, input))
+  input = random_trees(edit rng, 2, kinds)
+  expect fused.run(input) == in_order(stages, input)
+}

@@ -1,7 +1,7 @@
 import random
-import treefuse { Finding, Site, Translation }
-import ./model { uses_of }
-import ./samples { random_table }
+import treefuse { Finding, Site, Table, Translation }
+import ./model
+import ./samples { random_kinds, random_table }
 
 fn stage(rules: Str) -> Translation {
   Translation.parse("kinds pair(left, right) leaf; start s; {rules}")
@@ -34,21 +34,35 @@ test "a fused translation is judged by its own rules" {
   expect report(doubled.then(doubled)) == ["state s/s on kind pair copies branch left (4 calls)"]
 }
 
-test "just the branches that aren't used once are pointed out" (seed: u32) {
-  var rng = random.new(seed)
-  translation = Translation(random_table(edit rng))
-  table = translation.table()
+// Works from a table as it was written, with the states and calls that are to be removed.
+fn expected_findings(table: Table) -> List<Finding> {
+  reached = model.reached_from(table, table.start)
+  builders = Set.of(model.states_of(table).filter(state => model.can_build(table, state)))
   var expected = List<Finding>()
-  for rule in table.rules {
-    for kind in table.kinds.filter(each_kind => rule.pattern == :kind(each_kind.name)) {
+  for state in model.states_of(table) {
+    if state != table.start and not (reached.has(state) and builders.has(state)) { continue }
+    for kind in table.kinds {
+      output = model.rule_for(table, state, kind.name).output
       for branch in kind.branches {
-        site = Site { state: rule.state, kind: kind.name, branch }
-        times = uses_of(branch, rule.output)
+        site = Site { state, kind: kind.name, branch }
+        times = model.states_on(branch, output).count(called => builders.has(called))
         if times == 0 { expected.push(:discards(site)) }
         if times > 1 { expected.push(:copies(site, times)) }
       }
     }
   }
 
-  expect translation.findings() == expected
+  expected
+}
+
+test "just the branches that aren't used once are pointed out" (seed: u32) {
+  var rng = random.new(seed)
+  table = random_table(edit rng, random_kinds(edit rng))
+  expect Translation(table).findings() == expected_findings(table)
+}
+
+test "a fused translation's findings count no useless state or call" (seed: u32) {
+  var rng = random.new(seed)
+  fused = Translation(random_table(edit rng)).then(Translation(random_table(edit rng)))
+  expect fused.findings() == expected_findings(fused.table())
 }

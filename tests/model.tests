@@ -47,11 +47,40 @@ fn fill(table: Table, outputs: [Output], branch_names: [Text], tree: Tree) -> Li
   out
 }
 
-// How many times these outputs translate a branch.
-pub fn uses_of(branch: Text, outputs: [Output]) -> Int {
-  outputs.sum(output => match output {
-    :node(node) => node.branches.sum(inner => uses_of(branch, inner))
-    :call(call) => Int(call.branch == branch)
-    :call_all(_) | :rebuild(_) => 1
+// The states in which these outputs translate a branch, once for each time that they do.
+pub fn states_on(branch: Text, outputs: [Output]) -> List<Text> {
+  outputs.flat_map(output => match output {
+    :node(node) => node.branches.flat_map(inner => states_on(branch, inner))
+    :call(call) => List.filled(Int(call.branch == branch), call.state)
+    :call_all(state) | :rebuild(state) => List.filled(1, state)
   })
+}
+
+// The states that some input leads to from this one, which is among them.
+pub fn reached_from(table: Table, start: Text) -> Set<Text> {
+  var reached = Set.of([start]), size = 0
+  while size < reached.size {
+    size = reached.size
+    for state in reached.keys() {
+      for kind in table.kinds {
+        output = rule_for(table, state, kind.name).output
+        for branch in kind.branches { reached.extend(states_on(branch, output)) }
+      }
+    }
+  }
+
+  reached
+}
+
+pub fn can_build(table: Table, start: Text) -> Bool {
+  reached_from(table, start).any(state => table.kinds.any(kind => {
+    rule_for(table, state, kind.name).output.any(output => output is :node(_) | :rebuild(_))
+  }))
+}
+
+// The states of a table with no gaps, beginning with the start.
+pub fn states_of(table: Table) -> List<Text> {
+  var states = Set.of([table.start])
+  for rule in table.rules { states.add(rule.state) }
+  states.keys()
 }

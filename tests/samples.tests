@@ -2,7 +2,7 @@
 // any other.
 import random { Rng }
 import treefuse { Call, Kind, Node, Output, Pattern, Rule, Table, Tree }
-import ./model { uses_of }
+import ./model { states_on }
 
 pub const kinds: List<Kind> = [
   Kind { name: "leaf" },
@@ -54,7 +54,8 @@ pub fn random_stages(edit rng: Rng, count: Int) -> List<Table> {
 }
 
 fn most_uses(table: Table) -> Int {
-  table.rules.flat_map(rule => branch_names.map(name => uses_of(name, rule.output))).max() else 0
+  table.rules.flat_map(rule => branch_names.map(name => states_on(name, rule.output).size)).max()
+    else 0
 }
 
 pub fn random_kinds(edit rng: Rng) -> List<Kind> {

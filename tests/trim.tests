@@ -1,4 +1,8 @@
-import treefuse { Translation, format_table, format_trees, parse_trees }
+import random
+import treefuse { Removal, Table, Translation, format_table, format_trees, parse_trees }
+import ./chains { any_chain }
+import ./model
+import ./samples { random_kinds, random_table }
 
 test "unreachable states are removed, even if they call each other" {
   translation = Translation.parse("""
@@ -42,4 +46,73 @@ test "a state is kept if it only builds at the end of a long chain of calls" {
   translation = Translation.parse(table)
   expect translation.removals.is_empty()
   expect format_trees(translation.run(parse_trees("a(".repeat(1001) + ")".repeat(1001)))) == "found"
+}
+
+test "a state that's only named where it can't be called is unreachable" {
+  translation = Translation.parse("""
+    kinds pair(x, y) leaf;
+    start s;
+    s pair => *(s);
+    s leaf => *(no_branches);
+    s else => covers_nothing@*;
+    no_branches else => leaf;
+    covers_nothing else => leaf;
+    """)
+
+  expect translation.removals == [:unreachable("no_branches"), :unreachable("covers_nothing")]
+}
+
+fn expected_removals(table: Table) -> List<Removal> {
+  reached = model.reached_from(table, table.start)
+  var removals = List<Removal>()
+  for state in model.states_of(table)[1..] {
+    if not reached.has(state) {
+      removals.push(:unreachable(state))
+    } else if not model.can_build(table, state) {
+      removals.push(:silent(state))
+    }
+  }
+
+  removals
+}
+
+test "just the unreachable and the silent states are removed" (seed: u32) {
+  var rng = random.new(seed)
+  table = random_table(edit rng, random_kinds(edit rng))
+  translation = Translation(table)
+  expect translation.removals == expected_removals(table)
+  expect model.states_of(translation.table()) == model.states_of(table).filter(state => {
+    not translation.removals.has(:unreachable(state))
+      and not translation.removals.has(:silent(state))
+  })
+}
+
+test "the model finds a state silent just if it gives nothing for any input" (seed: u32) {
+  var rng = random.new(seed)
+  table = random_table(edit rng, random_kinds(edit rng))
+  states = model.states_of(table)
+  for start in states {
+    from_here = Table { ..table, start }
+    expect model.can_build(table, start)
+      == any_chain(table.kinds, states.size, input => not model.run(from_here, input).is_empty())
+  }
+}
+
+test "fusing leaves no useless state, and removes only pairs that give nothing" (seed: u32) {
+  var rng = random.new(seed)
+  first = random_table(edit rng)
+  second = random_table(edit rng)
+  fused = Translation(first).then(Translation(second))
+  expect expected_removals(fused.table()).is_empty()
+  for removal in fused.removals {
+    :silent(pair) = removal else panic("an unreachable pair was made")
+    (first_state, second_state) = pair.cut('/')
+    from_first = Table { ..first, start: first_state }
+    from_second = Table { ..second, start: second_state else panic("a pair has two names") }
+    expect not any_chain(
+      first.kinds,
+      3,
+      input => not model.run(from_second, model.run(from_first, input)).is_empty(),
+    )
+  }
 }

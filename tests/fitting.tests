@@ -2,7 +2,7 @@
 import random
 import treefuse { Misfit, Translation, Tree, format_trees, fuse, parse_trees }
 import ./chains { any_chain }
-import ./samples { random_stages, random_trees }
+import ./samples { in_order, random_stages, random_trees }
 
 fn verdict(first: Str, second: Str) -> Text {
   _ = Translation.parse(first).then(Translation.parse(second)) catch Misfit(misfit) {
@@ -34,12 +34,6 @@ test "branches are matched by their position, whatever their names are" {
   first = Translation.parse("kinds pair(x, y) leaf; start s; s else => *(s);")
   second = Translation.parse("kinds leaf pair(y, x); start t; t pair => t@x; t leaf => *(t);")
   expect format_trees(first.then(second).run(parse_trees(`pair(leaf "1", leaf "2")`))) == `leaf "2"`
-}
-
-fn in_order(stages: [Translation], input: [Tree]) -> List<Tree> {
-  var trees = copy input
-  for stage in stages { trees = stage.run(trees) }
-  trees
 }
 
 fn misfit_in(stages: [Translation], input: [Tree]) -> Misfit? {

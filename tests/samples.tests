@@ -1,7 +1,7 @@
 // Random tables and trees. By default they have the same few kinds, so that any table can follow
 // any other.
 import random { Rng }
-import treefuse { Call, Kind, Node, Output, Pattern, Rule, Table, Tree }
+import treefuse { Call, Kind, Node, Output, Pattern, Rule, Table, Translation, Tree }
 import ./model { states_on }
 
 pub const kinds: List<Kind> = [
@@ -122,4 +122,10 @@ fn pick<T: Copy>(edit rng: Rng, items: [T]) -> T { rng.choice(items) else panic(
 
 pub fn node_count(trees: [Tree]) -> Int {
   trees.sum(tree => 1 + tree.branches.sum(branch => node_count(branch)))
+}
+
+pub fn in_order(stages: [Translation], input: [Tree]) -> List<Tree> {
+  var trees = copy input
+  for stage in stages { trees = stage.run(trees) }
+  trees
 }

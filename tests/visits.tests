@@ -1,9 +1,10 @@
 // A run fails on reaching a node of an undeclared kind, so such a node shows whether it was
 // visited.
-import random
-import treefuse { Misfit, Table, Translation, Tree, format_trees, fuse, parse_trees }
+import random { Rng }
+import treefuse { Kind, Misfit, Translation, Tree, format_trees, fuse, parse_trees }
+import ./chains { Step, any_chain, around, steps_of }
 import ./model
-import ./samples { kinds, random_table }
+import ./samples { in_order, kinds, random_stages, random_table }
 
 fn stage(rules: Str) -> Translation {
   Translation.parse("kinds pair(left, right) leaf; start s; {rules}")
@@ -25,58 +26,62 @@ test "a branch isn't searched for what an earlier stage has removed" {
   expect format_trees(fused.run(parse_trees("pair(unreadable, unreadable)"))) == "list()"
 }
 
-// Leads from a node of the kind at this position into one of its branches.
-data Step { kind: Size, branch: Size }
-
-const steps = [
-  Step { kind: 1, branch: 0 },
-  Step { kind: 2, branch: 0 },
-  Step { kind: 2, branch: 1 },
-]
-
-fn bare_node(kind: Size) -> Tree {
-  Tree { kind: kinds[kind].name, branches: kinds[kind].branches.map(_ => List<Tree>()) }
+test "a branch isn't visited if only the last of several stages has no use for it" {
+  mirror = stage("s pair => pair(s@right, s@left); s leaf => *(s);")
+  same = stage("s else => *(s);")
+  leftmost = stage("s pair => s@left; s leaf => *(s);")
+  input = parse_trees(`pair(unreadable, leaf "kept")`)
+  expect fuse([mirror, same, same, same]).run(input) fails Misfit { kind: "unreadable", .. }
+  expect format_trees(fuse([mirror, same, same, same, leftmost]).run(input)) == `leaf "kept"`
 }
 
-// Returns a tree that has `inside` at the end of the path.
-fn around(path: [Step], inside: [Tree]) -> List<Tree> {
-  [step, ..] = path else return copy inside
-  var tree = bare_node(step.kind)
-  tree.branches[step.branch] = around(path[1..], inside)
-  [tree]
+// A walk that checked no kinds would get past the other tests. Here it would take 10^10 steps.
+test "the size of an unused branch costs nothing" {
+  fused = fuse([stage("s else => *(s);"), stage("s pair => s@left; s leaf => leaf;")])
+  leaf = Tree { kind: "leaf" }
+  input = [Tree { kind: "pair", branches: [[leaf], List.filled(200_000, leaf)] }]
+  for _ in 0..50_000 { expect fused.run(input) == [leaf] }
 }
 
-fn in_order(first: Table, second: Table, trees: [Tree]) -> List<Tree> {
-  model.run(second, model.run(first, trees))
-}
-
-// Whether something in the branch at the end of the path can change the final output. If anything
-// can, a chain of nodes can, and it needs no more nodes than there are pairs of states.
-fn is_used(first: Table, second: Table, path: [Step]) -> Bool {
-  when_empty = in_order(first, second, around(path, []))
-  var chains: List<List<Step>> = [copy path]
-  for _ in 0..9 {
-    for chain in chains {
-      for kind in 0..kinds.size {
-        if in_order(first, second, around(chain, [bare_node(kind)])) != when_empty { return true }
-      }
-    }
-
-    chains = chains.flat_map(chain => steps.map(step => chain + [step]))
+// Returns those of a few random paths whose last branch is visited.
+fn visited_paths(edit rng: Rng, translation: Translation, declared: [Kind]) -> List<List<Step>> {
+  steps = steps_of(declared)
+  var visited = List<List<Step>>()
+  if steps.is_empty() { return visited }
+  for _ in 0..8 {
+    path = List.filled_by(rng.between(1, 3), _ => steps[rng.below(steps.size)])
+    _ = translation.run(around(path, [Tree { kind: "unreadable" }])) catch _ { visited.push(path) }
   }
 
-  false
+  visited
 }
 
+// If anything in a branch can change the final output, a chain of nodes can, and it needs no more
+// nodes than there are pairs of states.
 test "each branch that's visited is one that the final output can depend on" (seed: u32) {
   var rng = random.new(seed)
   first = random_table(edit rng)
   second = random_table(edit rng)
-  fused = Translation(first).then(Translation(second))
-  for _ in 0..8 {
-    path = List.filled_by(rng.between(1, 3), _ => steps[rng.below(steps.size)])
-    _ = fused.run(around(path, [Tree { kind: "unreadable" }])) catch _ {
-      expect is_used(first, second, path)
-    }
+  for path in visited_paths(edit rng, Translation(first).then(Translation(second)), kinds) {
+    when_empty = model.run(second, model.run(first, around(path, [])))
+    expect any_chain(
+      kinds,
+      9,
+      inside => model.run(second, model.run(first, around(path, inside))) != when_empty,
+    )
+  }
+}
+
+test "a fused list of up to five stages visits only what its output can depend on" (seed: u32) {
+  var rng = random.new(seed)
+  tables = random_stages(edit rng, rng.between(1, 5))
+  declared = tables[0].kinds
+  var stages = tables.map(table => Translation(table))
+
+  // Keep the stages that fit.
+  _ = fuse(stages) catch :mismatch(mismatch) { stages.truncate(mismatch.stage) }
+  for path in visited_paths(edit rng, fuse(stages), declared) {
+    when_empty = in_order(stages, around(path, []))
+    expect any_chain(declared, 9, inside => in_order(stages, around(path, inside)) != when_empty)
   }
 }

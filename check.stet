@@ -40,8 +40,8 @@ Refused is Shown {
 }
 
 pub fn check(table: Table) fails Refused {
-  claim if table.states() returns states {
-    every state in states {
+  claim every state: Text {
+    if table.mentions(state) {
       every kind in table.kinds {
         if fails Refused(refused) {
           reports_gap(refused.problems, table, state, kind.name)

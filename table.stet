@@ -31,16 +31,66 @@ pub type Label = fixed(Text) | matched
 
 // Returns every state that the table mentions, beginning with the start state.
 pub fn Table.states(self) -> List<Text> {
+  claim result.size > 0 and result[0] == @start
+  claim every state: Text { result.has(state) == @mentions(state) }
+
   var states = Set.of([@start])
-  for rule in @rules { states.add(rule.state) }
-  for rule in @rules {
-    each_output(rule.output, output => match output {
-      :node(_) => {}
-      :call(Call { state, .. }) | :call_all(state) | :rebuild(state) => { states.add(state) }
-    })
+  for at, rule in @rules {
+    invariant every state: Text {
+      if states.has(state) { @mentions(state) }
+    }
+
+    invariant every earlier in @rules[..at] { states.has(earlier.state) }
+
+    states.add(rule.state)
+  }
+
+  for at, rule in @rules {
+    invariant states.size > 0 and states.keys()[0] == @start
+    invariant every state: Text {
+      if states.has(state) { @mentions(state) }
+    }
+
+    invariant every other in @rules { states.has(other.state) }
+    invariant every earlier in @rules[..at] {
+      every state: Text {
+        if names_state(earlier.output, state) { states.has(state) }
+      }
+    }
+
+    add_states(rule.output, edit states)
   }
 
   states.keys()
+}
+
+fn add_states(outputs: [Output], edit states: Set<Text>) {
+  claim (old states).keys().is_prefix_of(states.keys())
+  claim every state: Text {
+    states.has(state) == ((old states).has(state) or names_state(outputs, state))
+  }
+
+  for output in outputs {
+    match output {
+      :node(node) => for branch in node.branches { add_states(branch, edit states) }
+      :call(Call { state, .. }) | :call_all(state) | :rebuild(state) => { states.add(state) }
+    }
+  }
+}
+
+// Whether this is the start state, or has a rule, or is named in one.
+pub spec fn Table.mentions(self, state: Text) -> Bool {
+  state == @start or any rule in @rules { rule.state == state or names_state(rule.output, state) }
+}
+
+pub spec fn names_state(outputs: [Output], state: Text) -> Bool {
+  any output in outputs {
+    match output {
+      :node(node) => any branch in node.branches { names_state(branch, state) }
+      :call(call) => call.state == state
+      :call_all(named) | :rebuild(named) => named == state
+    }
+  }
 }
 
 // Visits each part of a rule's output, including those inside new nodes.

@@ -1,5 +1,5 @@
 // Finds what would keep a table from giving exactly one translation of every tree.
-import ./table { Kind, Rule, RuleIndex, Table, each_output, match_count }
+import ./table { Kind, Output, Rule, RuleIndex, Table, matching_rules }
 
 // A cell of a table.
 pub data Case { state: Text, kind: Text }
@@ -40,37 +40,34 @@ Refused is Shown {
 }
 
 pub fn check(table: Table) fails Refused {
-  claim every state: Text {
-    if table.mentions(state) {
-      every kind in table.kinds {
-        if fails Refused(refused) {
-          reports_gap(refused.problems, table, state, kind.name)
-        } else {
-          match_count(table.rules, state, kind.name) == 1
-        }
-      }
-    }
-  }
-
-  claim if fails Refused(refused) {
-    every problem in refused.problems { is_no_false_gap(problem, table) }
-  }
+  claim succeeds == is_sound(table)
+  claim if fails Refused(refused) { names_just_the_gaps(refused.problems, table) }
 
   problems = declaration_problems(table) + rule_problems(table, table.states())
   if not problems.is_empty() { fail Refused { problems } }
 }
 
 fn declaration_problems(table: Table) -> List<Problem> {
+  claim result.is_empty() == has_sound_declarations(table)
+  claim every problem in result { problem is not :missing(_) | :competing(_) }
+
   var problems = List<Problem>(), declared = Set<Text>()
-  for kind in table.kinds {
-    if not declared.add(kind.name) { problems.push(:repeated_kind(kind.name)) }
-    var branches = Set<Text>()
-    for branch in kind.branches {
-      if not branches.add(branch) { problems.push(:repeated_branch(kind.name, branch)) }
+  for at, kind in table.kinds {
+    invariant every name: Text {
+      declared.has(name) == table.kinds[..at].any(earlier => earlier.name == name)
     }
+
+    invariant problems.is_empty() == are_distinct(table.kinds[..at])
+
+    if not declared.add(kind.name) { problems.push(:repeated_kind(kind.name)) }
+    problems.append(repeated_branches(kind))
   }
 
-  for rule in table.rules {
+  for at, rule in table.rules {
+    invariant problems.is_empty()
+      == (are_distinct(table.kinds)
+        and every earlier in table.rules[..at] { is_on_declared_kind(earlier, table) })
+
     if rule.pattern is :kind(kind) and not declared.has(kind) {
       problems.push(:unknown_kind(Case { state: rule.state, kind }))
     }
@@ -79,7 +76,26 @@ fn declaration_problems(table: Table) -> List<Problem> {
   problems
 }
 
+fn repeated_branches(kind: Kind) -> List<Problem> {
+  claim result.is_empty() == kind.branches.all_distinct(branch => branch)
+  claim every problem in result { problem is :repeated_branch(_, _) }
+
+  var problems = List<Problem>(), branches = Set<Text>()
+  for at, branch in kind.branches {
+    invariant every name: Text { branches.has(name) == kind.branches[..at].has(name) }
+    invariant problems.is_empty() == kind.branches[..at].all_distinct(name => name)
+
+    if not branches.add(branch) { problems.push(:repeated_branch(kind.name, branch)) }
+  }
+
+  problems
+}
+
 fn rule_problems(table: Table, states: [Text]) -> List<Problem> {
+  claim result.is_empty() == every state in states {
+    every kind in table.kinds { is_sound_case(table, state, kind) }
+  }
+
   claim every state in states {
     every kind in table.kinds { reports_gap(result, table, state, kind.name) }
   }
@@ -98,26 +114,93 @@ fn rule_problems(table: Table, states: [Text]) -> List<Problem> {
 }
 
 fn case_problems(state: Text, kind: Kind, rules: [Rule]) -> List<Problem> {
+  claim result.is_empty() == (rules.size == 1 and has_branches_for(kind, rules[0].output))
+
   case = Case { state, kind: kind.name }
   match rules {
     [] => [:missing(case)]
-    [rule] => unknown_branches(rule, kind).map(branch => Problem.unknown_branch(case, branch))
+    [rule] => {
+      var unknown = Set<Text>()
+      add_unknown_branches(rule.output, kind, edit unknown)
+      unknown.keys().map(branch => Problem.unknown_branch(case, branch))
+    }
     else => [:competing(case)]
   }
 }
 
-fn unknown_branches(rule: Rule, kind: Kind) -> List<Text> {
-  var unknown = Set<Text>()
-  each_output(rule.output, output => {
-    if output is :call(call) and not kind.branches.has(call.branch) { unknown.add(call.branch) }
-  })
+fn add_unknown_branches(outputs: [Output], kind: Kind, edit unknown: Set<Text>) {
+  claim unknown.is_empty() == ((old unknown).is_empty() and has_branches_for(kind, outputs))
 
-  unknown.keys()
+  for at, output in outputs {
+    invariant unknown.is_empty()
+      == ((old unknown).is_empty() and has_branches_for(kind, outputs[..at]))
+
+    spec was_empty = unknown.is_empty()
+    match output {
+      :node(node) => for number, branch in node.branches {
+        invariant unknown.is_empty()
+          == (was_empty
+            and every earlier in node.branches[..number] { has_branches_for(kind, earlier) })
+
+        add_unknown_branches(branch, kind, edit unknown)
+      }
+      :call(call) => if not kind.branches.has(call.branch) { unknown.add(call.branch) }
+      :call_all(_) | :rebuild(_) => {}
+    }
+  }
+}
+
+// Whether a table has none of the problems.
+pub spec fn is_sound(table: Table) -> Bool {
+  has_sound_declarations(table) and every state: Text {
+    if table.mentions(state) {
+      every kind in table.kinds { is_sound_case(table, state, kind) }
+    }
+  }
+}
+
+pub spec fn has_sound_declarations(table: Table) -> Bool {
+  are_distinct(table.kinds) and every rule in table.rules { is_on_declared_kind(rule, table) }
+}
+
+// Whether no two kinds have the same name, and nor do two branches of one kind.
+pub spec fn are_distinct(kinds: [Kind]) -> Bool {
+  kinds.all_distinct(kind => kind.name)
+    and every kind in kinds { kind.branches.all_distinct(branch => branch) }
+}
+
+spec fn is_on_declared_kind(rule: Rule, table: Table) -> Bool {
+  if rule.pattern is :kind(name) { table.kinds.any(kind => kind.name == name) } else { true }
+}
+
+pub spec fn is_sound_case(table: Table, state: Text, kind: Kind) -> Bool {
+  rules = matching_rules(table.rules, state, kind.name)
+  rules.size == 1 and has_branches_for(kind, rules[0].output)
+}
+
+// Whether this kind has each branch that the outputs call a state on.
+pub spec fn has_branches_for(kind: Kind, outputs: [Output]) -> Bool {
+  every output in outputs {
+    match output {
+      :node(node) => every branch in node.branches { has_branches_for(kind, branch) }
+      :call(call) => kind.branches.has(call.branch)
+      :call_all(_) | :rebuild(_) => true
+    }
+  }
+}
+
+// Whether the problems name each case that has no rule or several, and none falsely.
+pub spec fn names_just_the_gaps(problems: [Problem], table: Table) -> Bool {
+  (every problem in problems { is_no_false_gap(problem, table) }) and every state: Text {
+    if table.mentions(state) {
+      every kind in table.kinds { reports_gap(problems, table, state, kind.name) }
+    }
+  }
 }
 
 // Whether the problems name this state and kind, if they have no rule or several.
 spec fn reports_gap(problems: [Problem], table: Table, state: Text, kind: Text) -> Bool {
-  count = match_count(table.rules, state, kind)
+  count = matching_rules(table.rules, state, kind).size
   count == 1
     or problems.has(
       if count == 0 { :missing(Case { state, kind }) } else { :competing(Case { state, kind }) }
@@ -126,8 +209,8 @@ spec fn reports_gap(problems: [Problem], table: Table, state: Text, kind: Text) 
 
 spec fn is_no_false_gap(problem: Problem, table: Table) -> Bool {
   match problem {
-    :missing(case) => match_count(table.rules, case.state, case.kind) == 0
-    :competing(case) => match_count(table.rules, case.state, case.kind) > 1
+    :missing(case) => matching_rules(table.rules, case.state, case.kind).size == 0
+    :competing(case) => matching_rules(table.rules, case.state, case.kind).size > 1
     :unknown_kind(_) | :unknown_branch(_, _) | :repeated_kind(_) | :repeated_branch(_, _) => true
   }
 }

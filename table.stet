@@ -93,30 +93,24 @@ pub spec fn names_state(outputs: [Output], state: Text) -> Bool {
   }
 }
 
-// Visits each part of a rule's output, including those inside new nodes.
-pub fn each_output(outputs: [Output], visit: fn(Output)) {
-  for output in outputs {
-    visit(output)
-    if output is :node(node) {
-      for branch in node.branches { each_output(branch, visit) }
-    }
-  }
-}
-
 // Finds the rules for a state and a kind without searching the whole table.
 pub type RuleIndex { groups: Map<(Text, Pattern), List<Rule>> }
 
 pub fn RuleIndex.new(rules: [Rule]) -> RuleIndex {
   claim every state: Text {
     every kind: Text {
-      result.matching(state, kind).size == match_count(rules, state, kind)
+      result.matching(state, kind) == matching_rules(rules, state, kind)
     }
   }
 
   groups = rules.group_by(rule => (rule.state, rule.pattern))
   prove every key: (Text, Pattern) {
-    spec count = rules.count(rule => (rule.state, rule.pattern) == key)
-    if groups.get(key) is some(group) { group.size == count and count > 0 } else { count == 0 }
+    spec wanted = rules.filter(rule => (rule.state, rule.pattern) == key)
+    if groups.get(key) is some(group) {
+      group == wanted and wanted.size > 0
+    } else {
+      wanted.size == 0
+    }
   }
 
   RuleIndex { groups }
@@ -129,12 +123,14 @@ pub fn RuleIndex.matching(self, state: Text, kind: Text) -> [Rule] {
   []
 }
 
-// How many rules match a state and a kind.
-pub spec fn match_count(rules: [Rule], state: Text, kind: Text) -> Int {
-  named = rules.count(rule => (rule.state, rule.pattern) == (state, Pattern.kind(kind)))
-  if named > 0 {
+// The rules that match a state and a kind.
+pub spec fn matching_rules(rules: [Rule], state: Text, kind: Text) -> [Rule] {
+  opaque
+
+  named = rules.filter(rule => (rule.state, rule.pattern) == (state, Pattern.kind(kind)))
+  if named.size > 0 {
     named
   } else {
-    rules.count(rule => (rule.state, rule.pattern) == (state, Pattern.otherwise))
+    rules.filter(rule => (rule.state, rule.pattern) == (state, Pattern.otherwise))
   }
 }

@@ -42,7 +42,8 @@ pub type Translation { machine: Machine, pub readonly removals: List<Removal> }
 
 // Fails if `check` would.
 pub fn Translation.new(table: Table) -> Translation fails Refused {
-  claim if succeeds { checking.check(table) returns _ }
+  claim succeeds == checking.is_sound(table)
+  claim if fails Refused(refused) { checking.names_just_the_gaps(refused.problems, table) }
 
   trimmed(compile(table))
 }
@@ -125,7 +126,12 @@ pub fn Translation.table(self) -> Table { decompile(@machine) }
 
 // Fails with all of a table's problems, unless it has exactly one rule for each state that it
 // mentions and each kind that it declares.
-pub fn check(table: Table) fails Refused { checking.check(table) }
+pub fn check(table: Table) fails Refused {
+  claim succeeds == checking.is_sound(table)
+  claim if fails Refused(refused) { checking.names_just_the_gaps(refused.problems, table) }
+
+  checking.check(table)
+}
 
 // Reads trees such as `para(text "Hello" emph(text "world"))`. It fails with a `scan.ParseError`,
 // or with TooDeep if they're nested 2,000 levels deep.

@@ -1,7 +1,7 @@
 // A checked table, with numbers in place of the names of its states and branches.
 import ./meaning {
-  built, filled, fits, length_of, length_of_all, rule_for, size_of, size_of_all, term, terms,
-  translated,
+  built, calls_run, filled, is_declared, length_of, length_of_all, rule_for, runs_on, size_of,
+  size_of_all, term, terms, translated,
 }
 import ./table { Label }
 import ./tree { Tree }
@@ -39,6 +39,7 @@ Misfit is Shown {
 // Returns a state's rule for a node of this kind with this many branches.
 pub fn Machine.rule(self, state: Size, kind: Text, branches: Size) -> [Piece] fails Misfit {
   claim if succeeds { result == rule_for(self, state, kind, branches) }
+  claim succeeds == is_declared(@kinds, kind, branches)
 
   position = @kinds.position(kind)
   declared = position.map(at => @kinds.value_at(at).size)
@@ -49,7 +50,7 @@ pub fn Machine.rule(self, state: Size, kind: Text, branches: Size) -> [Piece] fa
 // Nodes are checked as they're reached. Checking them first would visit the discarded branches.
 pub fn Machine.run(self, trees: [Tree]) -> List<Tree> fails Misfit {
   claim if succeeds { terms(result) == translated(self, 0, terms(trees)) }
-  claim if fits(@kinds, trees) { succeeds }
+  claim succeeds == runs_on(self, 0, terms(trees))
   claim terminates
 
   var out = List<Tree>()
@@ -64,7 +65,7 @@ fn Machine.translate(self, state: Size, trees: [Tree], edit out: List<Tree>) fai
     terms(out) == terms(old out) + translated(self, state, terms(trees))
   }
 
-  claim if fits(@kinds, trees) { succeeds }
+  claim succeeds == runs_on(self, state, terms(trees))
 
   for at, tree in trees {
     invariant terms(out) == terms(old out) + translated(self, state, terms(trees)[..at])
@@ -80,7 +81,7 @@ fn Machine.fill(self, pieces: [Piece], matched: Tree, edit out: List<Tree>) fail
     terms(out) == terms(old out) + filled(self, pieces, term(matched))
   }
 
-  claim if every branch in matched.branches { fits(@kinds, branch) } { succeeds }
+  claim succeeds == calls_run(self, pieces, term(matched))
 
   for piece in pieces {
     match piece {
@@ -93,7 +94,7 @@ fn Machine.fill(self, pieces: [Piece], matched: Tree, edit out: List<Tree>) fail
 fn Machine.build(self, build: Build, matched: Tree) -> Tree fails Misfit {
   decreases (size_of(term(matched)), 0, length_of(:build(build)), 0)
   claim if succeeds { term(result) == built(self, build, term(matched)) }
-  claim if every branch in matched.branches { fits(@kinds, branch) } { succeeds }
+  claim succeeds == every pieces in build.branches { calls_run(self, pieces, term(matched)) }
 
   var branches = List<List<Tree>>()
   for at, pieces in build.branches {

@@ -17,12 +17,15 @@ pub spec fn term(tree: Tree) -> Term {
 }
 
 // Whether every node is of a declared kind, and has as many branches as that kind does.
-pub spec fn fits(kinds: Map<Text, List<Text>>, trees: [Tree]) -> Bool {
-  every tree in trees {
-    kinds.get(tree.kind) is some(names)
-      and names.size == tree.branches.size
-      and every branch in tree.branches { fits(kinds, branch) }
+pub spec fn fits(kinds: Map<Text, List<Text>>, nodes: [Term]) -> Bool {
+  every node in nodes {
+    is_declared(kinds, node.kind, node.branches.size)
+      and every branch in node.branches { fits(kinds, branch) }
   }
+}
+
+pub spec fn is_declared(kinds: Map<Text, List<Text>>, kind: Text, branches: Int) -> Bool {
+  kinds.position(kind) is some(at) and kinds.value_at(at).size == branches
 }
 
 // A node that has no rule gives nothing here. The real run fails on it.
@@ -89,6 +92,60 @@ pub spec fn filled_branches(
   if count == 0 { return [] }
   filled_branches(machine, build, count - 1, node)
     + [filled(machine, build.branches[count - 1], node)]
+}
+
+// Whether each node that's visited, starting from this state, is as the machine declares.
+pub spec fn runs_on(machine: Machine, state: Int, nodes: [Term]) -> Bool {
+  decreases (size_of_all(nodes), 1, 0)
+
+  every node in nodes {
+    is_declared(machine.kinds, node.kind, node.branches.size)
+      and calls_run(machine, rule_for(machine, state, node.kind, node.branches.size), node)
+  }
+}
+
+// The same, for the calls that part of a rule makes on the node that it matched.
+pub spec fn calls_run(machine: Machine, pieces: [Piece], node: Term) -> Bool {
+  decreases (size_of(node), 0, length_of_all(pieces))
+
+  every piece in pieces {
+    match piece {
+      :build(build) => every branch in build.branches { calls_run(machine, branch, node) }
+      :call(call) => call.branch >= node.branches.size
+        or runs_on(machine, call.state, node.branches[call.branch])
+    }
+  }
+}
+
+pub proof fn runs_if_fits(machine: Machine, state: Int, nodes: [Term]) {
+  require fits(machine.kinds, nodes)
+  decreases (size_of_all(nodes), 1, 0)
+  claim runs_on(machine, state, nodes)
+
+  prove every node in nodes {
+    calls_run(machine, rule_for(machine, state, node.kind, node.branches.size), node)
+  } by {
+    calls_run_if_fits(machine, rule_for(machine, state, node.kind, node.branches.size), node)
+  }
+}
+
+proof fn calls_run_if_fits(machine: Machine, pieces: [Piece], node: Term) {
+  require every branch in node.branches { fits(machine.kinds, branch) }
+  decreases (size_of(node), 0, length_of_all(pieces))
+  claim calls_run(machine, pieces, node)
+
+  prove every piece in pieces { calls_run(machine, [piece], node) } by {
+    match piece {
+      :build(build) => {
+        prove every branch in build.branches { calls_run(machine, branch, node) } by {
+          calls_run_if_fits(machine, branch, node)
+        }
+      }
+      :call(call) => if call.branch < node.branches.size {
+        runs_if_fits(machine, call.state, node.branches[call.branch])
+      }
+    }
+  }
 }
 
 // Terms tell trees apart, so a claim about them is a claim about the trees.

@@ -10,7 +10,7 @@ import ./decompile { decompile }
 import ./findings as finding
 import ./fusion
 import ./machine { Machine }
-import ./meaning { fits, terms, translated }
+import ./meaning { fits, runs_if_fits, runs_on, terms, translated }
 import ./notation/tables as table_notation
 import ./notation/trees as tree_notation
 import ./table as tables
@@ -65,8 +65,10 @@ pub fn Translation.parse(text: Str) -> Translation fails Refused | scan.ParseErr
 // whose kind or number of branches isn't as the table declares.
 pub fn Translation.run(self, trees: [Tree]) -> List<Tree> fails Misfit {
   claim if succeeds { terms(result) == @gives(terms(trees)) }
+  claim succeeds == @can_run(terms(trees))
   claim if @accepts(trees) { succeeds }
 
+  proof if @accepts(trees) { runs_if_fits(@machine, 0, terms(trees)) }
   @machine.run(trees)
 }
 
@@ -163,7 +165,12 @@ pub fn format_table(table: Table) -> Text {
 pub type Term = meaning.Term
 
 // Whether every node is of a kind that its table declares, and has that kind's branches.
-pub spec fn Translation.accepts(self, trees: [Tree]) -> Bool { fits(@machine.kinds, trees) }
+pub spec fn Translation.accepts(self, trees: [Tree]) -> Bool { @declares(terms(trees)) }
+
+pub spec fn Translation.declares(self, nodes: [Term]) -> Bool { fits(@machine.kinds, nodes) }
+
+// The same, of just the nodes that it visits.
+pub spec fn Translation.can_run(self, nodes: [Term]) -> Bool { runs_on(@machine, 0, nodes) }
 
 pub spec fn Translation.gives(self, nodes: [Term]) -> [Term] { translated(@machine, 0, nodes) }
 

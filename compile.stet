@@ -1,51 +1,127 @@
 // Turns a table into a machine.
-import ./check { Refused, check }
+import ./check { Refused, check, is_sound, names_just_the_gaps }
 import ./machine { Build, Call, Machine, Piece, State }
-import ./table { Kind, Output, RuleIndex, Table }
+import ./meaning {
+  Term, filled, filled_join, fits, is_declared, rule_for, size_of, size_of_all, translated,
+}
+import ./table { Kind, Output, RuleIndex, Table, matching_rules }
+import ./table_meaning {
+  branches_give, is_of_kind, joined, outputs_give, rule_gives, table_declares, table_gives,
+}
+
+part proofs/compile
 
 type Numbers = Map<Text, Size>
 
 pub fn compile(table: Table) -> Machine fails Refused {
+  claim succeeds == is_sound(table)
+  claim if fails Refused(refused) { names_just_the_gaps(refused.problems, table) }
+  claim if succeeds {
+    every nodes: List<Term> { fits(result.kinds, nodes) == table_declares(table, nodes) }
+  }
+
+  claim if succeeds {
+    every nodes: List<Term> {
+      translated(result, 0, nodes) == table_gives(table, table.start, nodes)
+    }
+  }
+
   check(table)
   names = table.states()
+  numbers = numbered(names)
+  machine = Machine {
+    kinds: Map.of(table.kinds, kind => (kind.name, kind.branches)),
+    states: compile_states(table, names, numbers),
+  }
+
+  prove has_kinds_of(table, machine.kinds)
+  prove is_machine_of(table, machine, numbers)
+  prove numbers.get(table.start) == 0
+  prove every nodes: List<Term> {
+    fits(machine.kinds, nodes) == table_declares(table, nodes)
+      and translated(machine, 0, nodes) == table_gives(table, table.start, nodes)
+  } by {
+    declarations_agree(table, machine.kinds, nodes)
+    states_agree(table, machine, numbers, nodes)
+  }
+
+  machine
+}
+
+fn numbered(names: [Text]) -> Numbers {
+  claim every name in names { result.has(name) }
+  claim every name: Text {
+    if result.get(name) is some(number) { number < names.size and names[number] == name }
+  }
+
   var numbers = Numbers()
   for number, name in names { numbers[name] = number }
+  numbers
+}
+
+fn compile_states(table: Table, names: [Text], numbers: Numbers) -> List<State> {
+  claim result.size == names.size
+  claim every at in 0..names.size { are_rules_of(table, numbers, result[at].rules, names[at]) }
 
   index = RuleIndex.new(table.rules)
-  states = names.map(name => State {
+  names.map(name => State {
     name,
     rules: table.kinds.map(kind => {
       [rule] = index.matching(name, kind.name) else panic("a checked table has one rule per case")
       compile_outputs(rule.output, kind, numbers)
     }),
   })
-
-  Machine { kinds: Map.of(table.kinds, kind => (kind.name, kind.branches)), states }
 }
 
 fn compile_outputs(outputs: [Output], kind: Kind, numbers: Numbers) -> List<Piece> {
+  claim stands_for(numbers, kind, result, outputs)
+
   var pieces = List<Piece>()
-  for output in outputs {
-    match output {
-      :node(node) => {
-        branches = node.branches.map(branch => compile_outputs(branch, kind, numbers))
-        pieces.push(:build(Build { kind: node.kind, label: node.label, branches }))
-      }
-      :call(call) => {
-        branch = kind.branches.find(call.branch) else panic("a checked table's branches exist")
-        pieces.push(:call(Call { state: numbers[call.state], branch }))
-      }
-      :call_all(state) => pieces.append(calls_on_each_branch(numbers[state], kind))
-      :rebuild(state) => {
-        branches = calls_on_each_branch(numbers[state], kind).map(call => List.filled(1, call))
-        pieces.push(:build(Build { kind: kind.name, label: :matched, branches }))
-      }
-    }
+  for at, output in outputs {
+    invariant stands_for(numbers, kind, pieces, outputs[..at])
+
+    next = compile_output(output, kind, numbers)
+    proof outputs_join(numbers, kind, pieces, next, outputs, at)
+    pieces.append(next)
   }
 
   pieces
 }
 
+fn compile_output(output: Output, kind: Kind, numbers: Numbers) -> List<Piece> {
+  claim stands_for(numbers, kind, result, [output])
+
+  match output {
+    :node(node) => {
+      branches = node.branches.map(branch => compile_outputs(branch, kind, numbers))
+      [:build(Build { kind: node.kind, label: node.label, branches })]
+    }
+    :call(call) => {
+      branch = kind.branches.find(call.branch) else panic("a checked table's branches exist")
+      [:call(Call { state: numbers[call.state], branch })]
+    }
+    :call_all(state) => {
+      calls = calls_on_each_branch(numbers[state], kind)
+      prove every scene: Scene {
+        if agree_below(numbers, kind, scene) {
+          filled(scene.machine, calls, scene.node)
+            == outputs_give(scene.table, [output], kind, scene.node)
+        }
+      } by {
+        calls_give_branches(numbers, kind, calls, state, scene)
+      }
+
+      calls
+    }
+    :rebuild(state) => {
+      branches = calls_on_each_branch(numbers[state], kind).map(call => List.filled(1, call))
+      [:build(Build { kind: kind.name, label: :matched, branches })]
+    }
+  }
+}
+
 fn calls_on_each_branch(state: Size, kind: Kind) -> List<Piece> {
+  claim result.size == kind.branches.size and are_calls_on_each(result, state)
+
   List.filled_by(kind.branches.size, branch => Piece.call(Call { state, branch }))
 }

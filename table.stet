@@ -32,6 +32,7 @@ pub type Label = fixed(Text) | matched
 // Returns every state that the table mentions, beginning with the start state.
 pub fn Table.states(self) -> List<Text> {
   claim result.size > 0 and result[0] == @start
+  claim result.all_distinct(state => state)
   claim every state: Text { result.has(state) == @mentions(state) }
 
   var states = Set.of([@start])

@@ -14,6 +14,7 @@ import ./meaning { fits, runs_if_fits, runs_on, terms, translated }
 import ./notation/tables as table_notation
 import ./notation/trees as tree_notation
 import ./table as tables
+import ./table_meaning { table_declares, table_gives }
 import ./tree
 import ./trim as trimming
 
@@ -44,6 +45,15 @@ pub type Translation { machine: Machine, pub readonly removals: List<Removal> }
 pub fn Translation.new(table: Table) -> Translation fails Refused {
   claim succeeds == checking.is_sound(table)
   claim if fails Refused(refused) { checking.names_just_the_gaps(refused.problems, table) }
+  claim if succeeds {
+    every nodes: List<Term> { result.declares(nodes) == table_declares(table, nodes) }
+  }
+
+  claim if succeeds {
+    every nodes: List<Term> {
+      result.gives(nodes) == table_gives(table, table.start, nodes)
+    }
+  }
 
   trimmed(compile(table))
 }

@@ -2,7 +2,8 @@
 import ./check { Refused, check, is_sound, names_just_the_gaps }
 import ./machine { Build, Call, Machine, Piece, State }
 import ./meaning {
-  Term, filled, filled_join, fits, is_declared, rule_for, size_of, size_of_all, translated,
+  Term, calls_within, filled, filled_join, fits, has_call, is_complete, is_declared, rule_for,
+  size_of, size_of_all, translated,
 }
 import ./table { Kind, Output, RuleIndex, Table, matching_rules }
 import ./table_meaning {
@@ -16,6 +17,7 @@ type Numbers = Map<Text, Size>
 pub fn compile(table: Table) -> Machine fails Refused {
   claim succeeds == is_sound(table)
   claim if fails Refused(refused) { names_just_the_gaps(refused.problems, table) }
+  claim if succeeds { is_complete(result) }
   claim if succeeds {
     every nodes: List<Term> { fits(result.kinds, nodes) == table_declares(table, nodes) }
   }
@@ -62,6 +64,11 @@ fn numbered(names: [Text]) -> Numbers {
 fn compile_states(table: Table, names: [Text], numbers: Numbers) -> List<State> {
   claim result.size == names.size
   claim every at in 0..names.size { are_rules_of(table, numbers, result[at].rules, names[at]) }
+  claim every state in result {
+    state.rules.size == table.kinds.size and every at in 0..table.kinds.size {
+      calls_within(state.rules[at], table.kinds[at].branches.size)
+    }
+  }
 
   index = RuleIndex.new(table.rules)
   names.map(name => State {
@@ -75,10 +82,12 @@ fn compile_states(table: Table, names: [Text], numbers: Numbers) -> List<State> 
 
 fn compile_outputs(outputs: [Output], kind: Kind, numbers: Numbers) -> List<Piece> {
   claim stands_for(numbers, kind, result, outputs)
+  claim calls_within(result, kind.branches.size)
 
   var pieces = List<Piece>()
   for at, output in outputs {
     invariant stands_for(numbers, kind, pieces, outputs[..at])
+    invariant calls_within(pieces, kind.branches.size)
 
     next = compile_output(output, kind, numbers)
     proof outputs_join(numbers, kind, pieces, next, outputs, at)
@@ -90,6 +99,7 @@ fn compile_outputs(outputs: [Output], kind: Kind, numbers: Numbers) -> List<Piec
 
 fn compile_output(output: Output, kind: Kind, numbers: Numbers) -> List<Piece> {
   claim stands_for(numbers, kind, result, [output])
+  claim calls_within(result, kind.branches.size)
 
   match output {
     :node(node) => {

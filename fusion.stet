@@ -5,8 +5,8 @@
 // then. Where it meets a call, whose output isn't known yet, that becomes a call of the pair.
 import ./machine { Build, Call, Machine, Misfit, Piece, State }
 import ./meaning {
-  Term, built, filled, filled_join, length_of, length_of_all, rule_for, size_of_all, translated,
-  translated_join,
+  Term, built, calls_within, covers_kinds, filled, filled_join, is_complete, length_of,
+  length_of_all, rule_for, size_of_all, translated, translated_join,
 }
 import ./table { Label }
 
@@ -20,6 +20,8 @@ type Pairs = Map<Pair, ()>
 // Only the pairs that the start leads to are made. It fails if some input would make the first
 // machine give a node that the second reaches and has no rule for.
 pub fn fuse(first: Machine, second: Machine) -> Machine fails Misfit {
+  proved require is_complete(first)
+  claim if succeeds { is_complete(result) }
   claim if succeeds { identical(result.kinds, first.kinds) }
   claim if succeeds {
     every nodes: List<Term> {
@@ -38,6 +40,8 @@ pub fn fuse(first: Machine, second: Machine) -> Machine fails Misfit {
     invariant every number in 0..states.size {
       is_state_of(first, second, pairs.keys(), states[number].rules, pairs.keys()[number])
     }
+
+    invariant every state in states { covers_kinds(state.rules, first.kinds) }
 
     spec before = pairs.keys()
     pair = pairs.key_at(states.size)
@@ -65,6 +69,7 @@ pub fn fuse(first: Machine, second: Machine) -> Machine fails Misfit {
 fn rules_of(first: Machine, second: Machine, pair: Pair, edit pairs: Pairs) -> List<List<Piece>> {
   claim if succeeds { (old pairs).keys().is_prefix_of(pairs.keys()) }
   claim if succeeds { is_state_of(first, second, pairs.keys(), result, pair) }
+  claim if succeeds and is_complete(first) { covers_kinds(result, first.kinds) }
 
   originals = first.states[pair.first].rules
   var rules = List<List<Piece>>()
@@ -83,6 +88,7 @@ fn translate(second: Machine, state: Size, pieces: [Piece], edit pairs: Pairs) -
   claim terminates
   claim if succeeds { (old pairs).keys().is_prefix_of(pairs.keys()) }
   claim if succeeds { is_translation(second, pairs.keys(), result, state, pieces) }
+  claim if succeeds { adds_no_branch(result, pieces) }
 
   var out = List<Piece>()
   for at, piece in pieces {
@@ -99,6 +105,7 @@ fn translate_piece(second: Machine, state: Size, piece: Piece, edit pairs: Pairs
   decreases (length_of(piece), 1, 0, 0)
   claim if succeeds { (old pairs).keys().is_prefix_of(pairs.keys()) }
   claim if succeeds { is_translation(second, pairs.keys(), result, state, [piece]) }
+  claim if succeeds { adds_no_branch(result, [piece]) }
 
   match piece {
     :call(call) => {
@@ -116,6 +123,7 @@ fn fill(second: Machine, pieces: [Piece], matched: Build, edit pairs: Pairs) -> 
   decreases (length_of(:build(matched)), 0, length_of_all(pieces), 2)
   claim if succeeds { (old pairs).keys().is_prefix_of(pairs.keys()) }
   claim if succeeds { is_filling(second, pairs.keys(), result, pieces, matched) }
+  claim if succeeds { adds_no_branch(result, [:build(matched)]) }
 
   var out = List<Piece>()
   for at, piece in pieces {
@@ -131,6 +139,7 @@ fn fill_piece(second: Machine, piece: Piece, matched: Build, edit pairs: Pairs) 
   decreases (length_of(:build(matched)), 0, length_of(piece), 1)
   claim if succeeds { (old pairs).keys().is_prefix_of(pairs.keys()) }
   claim if succeeds { is_filling(second, pairs.keys(), result, [piece], matched) }
+  claim if succeeds { adds_no_branch(result, [:build(matched)]) }
 
   match piece {
     :call(call) => translate(second, call.state, matched.branches[call.branch], edit pairs)
@@ -154,6 +163,10 @@ fn fill_branches(
     result.size == build.branches.size and every i in 0..result.size {
       is_filling(second, pairs.keys(), result[i], build.branches[i], matched)
     }
+  }
+
+  claim if succeeds {
+    every branch in result { adds_no_branch(branch, [:build(matched)]) }
   }
 
   var branches = List<List<Piece>>()

@@ -1,5 +1,5 @@
 // What a machine gives, defined for the claims. None of this is compiled.
-import ./machine { Build, Machine, Piece }
+import ./machine { Build, Call, Machine, Piece }
 import ./tree { Tree }
 
 // A Tree with no limit on its size, since an intermediate one needn't fit in memory.
@@ -26,6 +26,34 @@ pub spec fn fits(kinds: Map<Text, List<Text>>, nodes: [Term]) -> Bool {
 
 pub spec fn is_declared(kinds: Map<Text, List<Text>>, kind: Text, branches: Int) -> Bool {
   kinds.position(kind) is some(at) and kinds.value_at(at).size == branches
+}
+
+// Whether part of a rule makes this call, perhaps inside a node that it builds.
+pub spec fn has_call(pieces: [Piece], call: Call) -> Bool {
+  any piece in pieces {
+    match piece {
+      :build(build) => any branch in build.branches { has_call(branch, call) }
+      :call(made) => made == call
+    }
+  }
+}
+
+// Whether each call is on one of the first `count` branches.
+pub spec fn calls_within(pieces: [Piece], count: Int) -> Bool {
+  every call: Call {
+    if has_call(pieces, call) { call.branch < count }
+  }
+}
+
+// Whether there's a rule for each kind, which only calls on that kind's branches.
+pub spec fn covers_kinds(rules: [List<Piece>], kinds: Map<Text, List<Text>>) -> Bool {
+  rules.size == kinds.size
+    and every at in 0..rules.size { calls_within(rules[at], kinds.value_at(at).size) }
+}
+
+pub spec fn is_complete(machine: Machine) -> Bool {
+  machine.states.size > 0
+    and every state in machine.states { covers_kinds(state.rules, machine.kinds) }
 }
 
 // A node that has no rule gives nothing here. The real run fails on it.

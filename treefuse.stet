@@ -10,7 +10,7 @@ import ./decompile { decompile }
 import ./findings as finding
 import ./fusion
 import ./machine { Machine }
-import ./meaning { fits, runs_if_fits, runs_on, terms, translated }
+import ./meaning { fits, is_complete, runs_if_fits, runs_on, terms, translated }
 import ./notation/tables as table_notation
 import ./notation/trees as tree_notation
 import ./table as tables
@@ -40,6 +40,7 @@ pub type Site = finding.Site
 // A table that has been checked, and is ready to run. `removals` lists the states that it did
 // without.
 pub type Translation { machine: Machine, pub readonly removals: List<Removal> }
+  claim is_complete(@machine)
 
 // Fails if `check` would.
 pub fn Translation.new(table: Table) -> Translation fails Refused {
@@ -59,6 +60,7 @@ pub fn Translation.new(table: Table) -> Translation fails Refused {
 }
 
 fn trimmed(untrimmed: Machine) -> Translation {
+  proved require is_complete(untrimmed)
   claim identical(result.machine.kinds, untrimmed.kinds)
   claim every nodes: List<Term> { result.gives(nodes) == translated(untrimmed, 0, nodes) }
 

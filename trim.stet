@@ -1,7 +1,7 @@
 // Removes the states that can't add anything to a machine's output.
 import graph { Graph }
 import ./machine { Build, Call, Machine, Piece, State, calls_in }
-import ./meaning { Term, filled, rule_for, size_of, size_of_all, translated }
+import ./meaning { Term, filled, has_call, is_complete, rule_for, size_of, size_of_all, translated }
 
 part proofs/trim
 
@@ -27,6 +27,8 @@ pub data Trimmed { machine: Machine, removals: List<Removal> }
 data Plan { is_productive: List<Bool>, numbers: List<Size?> }
 
 pub fn trim(machine: Machine) -> Trimmed {
+  proved require is_complete(machine)
+  claim is_complete(result.machine)
   claim identical(result.machine.kinds, machine.kinds)
   claim every nodes: List<Term> {
     translated(result.machine, 0, nodes) == translated(machine, 0, nodes)
@@ -92,6 +94,7 @@ fn Plan.states(self, machine: Machine, kept: [Size]) -> List<State> {
   claim every at in 0..kept.size {
     kept[at] < machine.states.size
       and each_stands_for(self, result[at].rules, machine.states[kept[at]].rules)
+      and each_keeps_calls(self, result[at].rules, machine.states[kept[at]].rules)
   }
 
   var states = List<State>()
@@ -105,6 +108,7 @@ fn Plan.states(self, machine: Machine, kept: [Size]) -> List<State> {
 
 fn Plan.renumber_each(self, lists: [List<Piece>]) -> List<List<Piece>> {
   claim each_stands_for(self, result, lists)
+  claim each_keeps_calls(self, result, lists)
 
   var out = List<List<Piece>>()
   for pieces in lists { out.push(@renumber(pieces)) }
@@ -115,6 +119,7 @@ fn Plan.renumber_each(self, lists: [List<Piece>]) -> List<List<Piece>> {
 // Gives each call its state's new number, and drops the calls to silent states.
 fn Plan.renumber(self, pieces: [Piece]) -> List<Piece> {
   claim stands_for(self, result, pieces)
+  claim keeps_calls(self, result, pieces)
 
   var out = List<Piece>()
   for piece in pieces {

@@ -84,6 +84,13 @@ spec fn is_product(first: Machine, second: Machine, fused: Machine, pairs: [Pair
     }
 }
 
+// Whether `made` only calls on branches that `pieces` do.
+spec fn adds_no_branch(made: [Piece], pieces: [Piece]) -> Bool {
+  every count: Int {
+    if calls_within(pieces, count) { calls_within(made, count) }
+  }
+}
+
 // What has been shown still holds when more pairs are added.
 
 proof fn state_lasts(

@@ -133,3 +133,26 @@ proof fn rule_agrees(plan: Plan, state: Int, number: Int, scene: Scene) {
   spec rule = rule_for(scene.original, state, scene.node.kind, scene.node.branches.size)
   claim filled(scene.trimmed, made, scene.node) == filled(scene.original, rule, scene.node)
 }
+
+// Which calls are left.
+
+// Whether each call in `made` is one of those in `pieces`, to a productive state that has its new
+// number.
+spec fn keeps_calls(plan: Plan, made: [Piece], pieces: [Piece]) -> Bool {
+  every call: Call {
+    if has_call(made, call) {
+      any original: Call { has_call(pieces, original) and becomes(plan, original, call) }
+    }
+  }
+}
+
+spec fn becomes(plan: Plan, original: Call, call: Call) -> Bool {
+  original.branch == call.branch
+    and plan.is_productive.get(original.state) == true
+    and original.state < plan.numbers.size
+    and plan.numbers[original.state] == call.state
+}
+
+spec fn each_keeps_calls(plan: Plan, made: [List<Piece>], lists: [List<Piece>]) -> Bool {
+  made.size == lists.size and every at in 0..made.size { keeps_calls(plan, made[at], lists[at]) }
+}

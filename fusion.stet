@@ -5,8 +5,8 @@
 // then. Where it meets a call, whose output isn't known yet, that becomes a call of the pair.
 import ./machine { Build, Call, Machine, Misfit, Piece, State }
 import ./meaning {
-  Term, built, calls_within, covers_kinds, filled, filled_join, is_complete, length_of,
-  length_of_all, rule_for, size_of_all, translated, translated_join,
+  Term, built, calls_run, calls_within, covers_kinds, filled, filled_join, is_complete, length_of,
+  length_of_all, rule_for, runs_on, size_of_all, translated, translated_join,
 }
 import ./table { Label }
 
@@ -26,6 +26,13 @@ pub fn fuse(first: Machine, second: Machine) -> Machine fails Misfit {
   claim if succeeds {
     every nodes: List<Term> {
       translated(result, 0, nodes) == translated(second, 0, translated(first, 0, nodes))
+    }
+  }
+
+  claim if succeeds {
+    every nodes: List<Term> {
+      runs_on(second, 0, translated(first, 0, nodes))
+        and (runs_on(result, 0, nodes) or not runs_on(first, 0, nodes))
     }
   }
 
@@ -58,7 +65,7 @@ pub fn fuse(first: Machine, second: Machine) -> Machine fails Misfit {
 
   fused = Machine { kinds: copy first.kinds, states }
   prove every nodes: List<Term> {
-    translated(fused, 0, nodes) == translated(second, 0, translated(first, 0, nodes))
+    state_agrees(first, second, fused, Pair { first: 0, second: 0 }, 0, nodes)
   } by {
     product_agrees(first, second, fused, pairs.keys(), nodes)
   }

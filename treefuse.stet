@@ -63,6 +63,7 @@ fn trimmed(untrimmed: Machine) -> Translation {
   proved require is_complete(untrimmed)
   claim identical(result.machine.kinds, untrimmed.kinds)
   claim every nodes: List<Term> { result.gives(nodes) == translated(untrimmed, 0, nodes) }
+  claim every nodes: List<Term> { result.can_run(nodes) or not runs_on(untrimmed, 0, nodes) }
 
   kept = trimming.trim(untrimmed)
   Translation { machine: kept.machine, removals: kept.removals }
@@ -95,6 +96,12 @@ pub fn Translation.then(self, next: Translation) -> Translation fails Misfit {
     every nodes: List<Term> { result.gives(nodes) == next.gives(@gives(nodes)) }
   }
 
+  claim if succeeds {
+    every nodes: List<Term> {
+      next.can_run(@gives(nodes)) and (result.can_run(nodes) or not @can_run(nodes))
+    }
+  }
+
   trimmed(fusion.fuse(@machine, next.machine))
 }
 
@@ -120,6 +127,10 @@ pub fn fuse(stages: [Translation]) -> Translation fails FuseError {
 
   claim if succeeds {
     every nodes: List<Term> { result.gives(nodes) == in_order(stages, nodes) }
+  }
+
+  claim if succeeds {
+    every nodes: List<Term> { result.can_run(nodes) or not stages[0].can_run(nodes) }
   }
 
   var fused = stages.first() else fail FuseError.no_stages

@@ -1,7 +1,10 @@
 // Removes the states that can't add anything to a machine's output.
 import graph { Graph }
 import ./machine { Build, Call, Machine, Piece, State, calls_in }
-import ./meaning { Term, filled, has_call, is_complete, rule_for, size_of, size_of_all, translated }
+import ./meaning {
+  Term, calls_run, filled, has_call, is_complete, rule_for, runs_on, size_of, size_of_all,
+  translated,
+}
 
 part proofs/trim
 
@@ -34,6 +37,10 @@ pub fn trim(machine: Machine) -> Trimmed {
     translated(result.machine, 0, nodes) == translated(machine, 0, nodes)
   }
 
+  claim every nodes: List<Term> {
+    runs_on(result.machine, 0, nodes) or not runs_on(machine, 0, nodes)
+  }
+
   calls = Graph.of_lists(machine.states.map(callees))
   is_reached = calls.reached([0])  // allow(slow-guard): the list has one item.
   is_productive = calls.ancestors(machine.states.map(builds_a_node))
@@ -61,6 +68,7 @@ pub fn trim(machine: Machine) -> Trimmed {
   trimmed = Machine { kinds: machine.kinds, states: plan.states(machine, kept) }
   prove every nodes: List<Term> {
     translated(trimmed, 0, nodes) == translated(machine, 0, nodes)
+      and (runs_on(trimmed, 0, nodes) or not runs_on(machine, 0, nodes))
   } by {
     kept_states_agree(plan, machine, trimmed, nodes)
   }

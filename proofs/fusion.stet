@@ -9,7 +9,8 @@ part of fusion
 // rules are being made, so what's said of them is said for any.
 spec data Scene { first: Machine, fused: Machine, node: Term }
 
-// Whether the fused machine's states give what their pairs do, on these nodes.
+// Whether each of the fused machine's states gives what its pair does, on these nodes. Also, the
+// second of the pair can run on the first's output, and the fused state can run if the first can.
 spec fn agree(
   first: Machine,
   second: Machine,
@@ -18,9 +19,22 @@ spec fn agree(
   nodes: [Term],
 ) -> Bool {
   every number in 0..pairs.size {
-    translated(fused, number, nodes)
-      == translated(second, pairs[number].second, translated(first, pairs[number].first, nodes))
+    state_agrees(first, second, fused, pairs[number], number, nodes)
   }
+}
+
+spec fn state_agrees(
+  first: Machine,
+  second: Machine,
+  fused: Machine,
+  pair: Pair,
+  number: Int,
+  nodes: [Term],
+) -> Bool {
+  between = translated(first, pair.first, nodes)
+  translated(fused, number, nodes) == translated(second, pair.second, between)
+    and runs_on(second, pair.second, between)
+    and (runs_on(fused, number, nodes) or not runs_on(first, pair.first, nodes))
 }
 
 spec fn agree_below(second: Machine, pairs: [Pair], scene: Scene) -> Bool {
@@ -39,7 +53,10 @@ spec fn is_translation(
   every scene: Scene {
     if agree_below(second, pairs, scene) {
       filled(scene.fused, made, scene.node)
-        == translated(second, state, filled(scene.first, pieces, scene.node))
+          == translated(second, state, filled(scene.first, pieces, scene.node))
+        and runs_on(second, state, filled(scene.first, pieces, scene.node))
+        and (calls_run(scene.fused, made, scene.node)
+          or not calls_run(scene.first, pieces, scene.node))
     }
   }
 }
@@ -56,7 +73,10 @@ spec fn is_filling(
   every scene: Scene {
     if agree_below(second, pairs, scene) {
       filled(scene.fused, made, scene.node)
-        == filled(second, pieces, built(scene.first, matched, scene.node))
+          == filled(second, pieces, built(scene.first, matched, scene.node))
+        and calls_run(second, pieces, built(scene.first, matched, scene.node))
+        and (calls_run(scene.fused, made, scene.node)
+          or not calls_run(scene.first, [:build(matched)], scene.node))
     }
   }
 }
@@ -174,8 +194,7 @@ proof fn product_agrees(
     }
 
     prove every number in 0..pairs.size {
-      translated(fused, number, nodes)
-        == translated(second, pairs[number].second, translated(first, pairs[number].first, nodes))
+      state_agrees(first, second, fused, pairs[number], number, nodes)
     } by {
       spec pair = pairs[number]
       spec rule = rule_for(first, pair.first, node.kind, node.branches.size)
@@ -198,4 +217,7 @@ proof fn rule_agrees(second: Machine, pairs: [Pair], number: Int, scene: Scene) 
   spec rule = rule_for(scene.first, pairs[number].first, scene.node.kind, scene.node.branches.size)
   claim filled(scene.fused, made, scene.node)
     == translated(second, pairs[number].second, filled(scene.first, rule, scene.node))
+
+  claim runs_on(second, pairs[number].second, filled(scene.first, rule, scene.node))
+  claim calls_run(scene.fused, made, scene.node) or not calls_run(scene.first, rule, scene.node)
 }

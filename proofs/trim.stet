@@ -61,6 +61,7 @@ spec fn agree(original: Machine, trimmed: Machine, numbers: [Size?], nodes: [Ter
   every state in 0..numbers.size {
     if numbers[state] is some(number) {
       translated(trimmed, number, nodes) == translated(original, state, nodes)
+        and (runs_on(trimmed, number, nodes) or not runs_on(original, state, nodes))
     }
   }
 }
@@ -78,6 +79,8 @@ spec fn stands_for(plan: Plan, made: [Piece], pieces: [Piece]) -> Bool {
   every scene: Scene {
     if agree_below(plan, scene) {
       filled(scene.trimmed, made, scene.node) == filled(scene.original, pieces, scene.node)
+        and (calls_run(scene.trimmed, made, scene.node)
+          or not calls_run(scene.original, pieces, scene.node))
     }
   }
 }
@@ -116,6 +119,7 @@ proof fn kept_states_agree(plan: Plan, original: Machine, trimmed: Machine, node
     prove every state in 0..plan.numbers.size {
       if plan.numbers[state] is some(number) {
         translated(trimmed, number, nodes) == translated(original, state, nodes)
+          and (runs_on(trimmed, number, nodes) or not runs_on(original, state, nodes))
       }
     } by {
       if plan.numbers[state] is some(kept) {
@@ -132,6 +136,8 @@ proof fn rule_agrees(plan: Plan, state: Int, number: Int, scene: Scene) {
   spec made = rule_for(scene.trimmed, number, scene.node.kind, scene.node.branches.size)
   spec rule = rule_for(scene.original, state, scene.node.kind, scene.node.branches.size)
   claim filled(scene.trimmed, made, scene.node) == filled(scene.original, rule, scene.node)
+  claim calls_run(scene.trimmed, made, scene.node)
+    or not calls_run(scene.original, rule, scene.node)
 }
 
 // Which calls are left.

@@ -5,12 +5,13 @@
 // then. Where it meets a call, whose output isn't known yet, that becomes a call of the pair.
 import ./machine { Build, Call, Machine, Misfit, Piece, State }
 import ./meaning {
-  Term, built, calls_run, calls_within, covers_kinds, filled, filled_join, is_complete, length_of,
-  length_of_all, rule_for, runs_on, size_of_all, translated, translated_join,
+  Term, built, calls_run, calls_within, covers_kinds, filled, filled_join, fits, has_call, holding,
+  is_declared, is_complete, length_of, length_of_all, rule_for, runs_on, size_of_all, translated,
+  translated_join,
 }
 import ./table { Label }
 
-part proofs/fusion
+part proofs/fitting, proofs/fusion
 
 data Pair { first: Size, second: Size }
 
@@ -36,6 +37,12 @@ pub fn fuse(first: Machine, second: Machine) -> Machine fails Misfit {
     }
   }
 
+  claim if every nodes: List<Term> {
+    if fits(first.kinds, nodes) { runs_on(second, 0, translated(first, 0, nodes)) }
+  } {
+    succeeds
+  }
+
   var pairs = Pairs(), states = List<State>(), names = Set<Text>()
   pairs[Pair { first: 0, second: 0 }] = ()
   while states.size < pairs.size {
@@ -49,6 +56,10 @@ pub fn fuse(first: Machine, second: Machine) -> Machine fails Misfit {
     }
 
     invariant every state in states { covers_kinds(state.rules, first.kinds) }
+
+    invariant if can_follow(first, second, Pair { first: 0, second: 0 }) {
+      all_follow(first, second, pairs.keys())
+    }
 
     spec before = pairs.keys()
     pair = pairs.key_at(states.size)
@@ -74,15 +85,24 @@ pub fn fuse(first: Machine, second: Machine) -> Machine fails Misfit {
 }
 
 fn rules_of(first: Machine, second: Machine, pair: Pair, edit pairs: Pairs) -> List<List<Piece>> {
+  proved require is_complete(first), pairs.keys().has(pair)
   claim if succeeds { (old pairs).keys().is_prefix_of(pairs.keys()) }
   claim if succeeds { is_state_of(first, second, pairs.keys(), result, pair) }
-  claim if succeeds and is_complete(first) { covers_kinds(result, first.kinds) }
+  claim if succeeds { covers_kinds(result, first.kinds) }
+  claim if all_follow(first, second, (old pairs).keys()) {
+    succeeds and all_follow(first, second, pairs.keys())
+  }
 
   originals = first.states[pair.first].rules
   var rules = List<List<Piece>>()
   for at, original in originals {
     invariant rules.size == at and (old pairs).keys().is_prefix_of(pairs.keys())
 
+    invariant if all_follow(first, second, (old pairs).keys()) {
+      all_follow(first, second, pairs.keys())
+    }
+
+    proof if can_follow(first, second, pair) { rules_follow(first, second, pair, at) }
     rules.push(translate(second, pair.second, original, edit pairs))
   }
 
@@ -96,9 +116,24 @@ fn translate(second: Machine, state: Size, pieces: [Piece], edit pairs: Pairs) -
   claim if succeeds { (old pairs).keys().is_prefix_of(pairs.keys()) }
   claim if succeeds { is_translation(second, pairs.keys(), result, state, pieces) }
   claim if succeeds { adds_no_branch(result, pieces) }
+  claim every source: Source {
+    if can_translate(source, second, state, pieces)
+        and all_follow(source.first, second, (old pairs).keys()) {
+      succeeds and all_follow(source.first, second, pairs.keys())
+    }
+  }
 
   var out = List<Piece>()
   for at, piece in pieces {
+    invariant every source: Source {
+      if can_translate(source, second, state, pieces)
+          and all_follow(source.first, second, (old pairs).keys()) {
+        all_follow(source.first, second, pairs.keys())
+      }
+    }
+
+    proof each_piece_translates(second, state, pieces, at)
+
     // allow(deep-input): this goes as deep as running the second machine on the rule's output would.
     next = translate_piece(second, state, piece, edit pairs)
     proof translations_join(second, pairs.keys(), out, next, state, pieces, at)
@@ -113,14 +148,23 @@ fn translate_piece(second: Machine, state: Size, piece: Piece, edit pairs: Pairs
   claim if succeeds { (old pairs).keys().is_prefix_of(pairs.keys()) }
   claim if succeeds { is_translation(second, pairs.keys(), result, state, [piece]) }
   claim if succeeds { adds_no_branch(result, [piece]) }
+  claim every source: Source {
+    if can_translate(source, second, state, [piece])
+        and all_follow(source.first, second, (old pairs).keys()) {
+      succeeds and all_follow(source.first, second, pairs.keys())
+    }
+  }
 
   match piece {
     :call(call) => {
+      proof call_follows(second, state, call)
       number = pairs.position_or_insert(Pair { first: call.state, second: state }, ())
       [:call(Call { state: number, branch: call.branch })]
     }
-    :build(build) =>
+    :build(build) => {
+      proof build_has_rule(second, state, build)
       fill(second, second.rule(state, build.kind, build.branches.size), build, edit pairs)
+    }
   }
 }
 
@@ -131,9 +175,22 @@ fn fill(second: Machine, pieces: [Piece], matched: Build, edit pairs: Pairs) -> 
   claim if succeeds { (old pairs).keys().is_prefix_of(pairs.keys()) }
   claim if succeeds { is_filling(second, pairs.keys(), result, pieces, matched) }
   claim if succeeds { adds_no_branch(result, [:build(matched)]) }
+  claim every source: Source {
+    if can_fill(source, second, pieces, matched)
+        and all_follow(source.first, second, (old pairs).keys()) {
+      succeeds and all_follow(source.first, second, pairs.keys())
+    }
+  }
 
   var out = List<Piece>()
   for at, piece in pieces {
+    invariant every source: Source {
+      if can_fill(source, second, pieces, matched)
+          and all_follow(source.first, second, (old pairs).keys()) {
+        all_follow(source.first, second, pairs.keys())
+      }
+    }
+
     next = fill_piece(second, piece, matched, edit pairs)
     proof fillings_join(second, pairs.keys(), out, next, pieces, at, matched)
     out.append(next)
@@ -147,6 +204,12 @@ fn fill_piece(second: Machine, piece: Piece, matched: Build, edit pairs: Pairs) 
   claim if succeeds { (old pairs).keys().is_prefix_of(pairs.keys()) }
   claim if succeeds { is_filling(second, pairs.keys(), result, [piece], matched) }
   claim if succeeds { adds_no_branch(result, [:build(matched)]) }
+  claim every source: Source {
+    if can_fill(source, second, [piece], matched)
+        and all_follow(source.first, second, (old pairs).keys()) {
+      succeeds and all_follow(source.first, second, pairs.keys())
+    }
+  }
 
   match piece {
     :call(call) => translate(second, call.state, matched.branches[call.branch], edit pairs)
@@ -176,9 +239,23 @@ fn fill_branches(
     every branch in result { adds_no_branch(branch, [:build(matched)]) }
   }
 
+  claim every source: Source {
+    if can_fill(source, second, [:build(build)], matched)
+        and all_follow(source.first, second, (old pairs).keys()) {
+      succeeds and all_follow(source.first, second, pairs.keys())
+    }
+  }
+
   var branches = List<List<Piece>>()
   for at, pieces in build.branches {
     invariant branches.size == at and (old pairs).keys().is_prefix_of(pairs.keys())
+
+    invariant every source: Source {
+      if can_fill(source, second, [:build(build)], matched)
+          and all_follow(source.first, second, (old pairs).keys()) {
+        all_follow(source.first, second, pairs.keys())
+      }
+    }
 
     branches.push(fill(second, pieces, matched, edit pairs))
   }

@@ -176,6 +176,20 @@ proof fn calls_run_if_fits(machine: Machine, pieces: [Piece], node: Term) {
   }
 }
 
+// A node that has these nodes in one of its branches, and nothing in the others.
+pub spec fn holding(kind: Text, branches: Size, branch: Int, nodes: [Term]) -> Term {
+  claim result.kind == kind and result.branches.size == branches
+  claim every at in 0..branches {
+    result.branches[at] == if at == branch { nodes } else { nodes[..0] }
+  }
+
+  Term {
+    kind,
+    text: "",
+    branches: range_list(0, branches).map(at => if at == branch { nodes } else { nodes[..0] }),
+  }
+}
+
 // Terms tell trees apart, so a claim about them is a claim about the trees.
 pub proof fn same_trees(a: [Tree], b: [Tree]) {
   require terms(a) == terms(b)

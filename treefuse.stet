@@ -88,8 +88,12 @@ pub fn Translation.run(self, trees: [Tree]) -> List<Tree> fails Misfit {
 // Returns one translation that gives what running this one and then `next` would. It fails if this
 // one can give a node that `next` would reach and has no rule for.
 pub fn Translation.then(self, next: Translation) -> Translation fails Misfit {
+  claim succeeds == every nodes: List<Term> {
+    if @declares(nodes) { next.can_run(@gives(nodes)) }
+  }
+
   claim if succeeds {
-    every trees: List<Tree> { result.accepts(trees) == @accepts(trees) }
+    every nodes: List<Term> { result.declares(nodes) == @declares(nodes) }
   }
 
   claim if succeeds {
@@ -121,8 +125,15 @@ FuseError is Shown {
 
 // Returns one translation that gives what running the stages in order would.
 pub fn fuse(stages: [Translation]) -> Translation fails FuseError {
+  claim succeeds == (stages.size > 0 and every at in 1..stages.size { stage_fits(stages, at) })
+  claim if fails :mismatch(mismatch) {
+    1 <= mismatch.stage < stages.size
+      and not stage_fits(stages, mismatch.stage)
+      and every at in 1..mismatch.stage { stage_fits(stages, at) }
+  }
+
   claim if succeeds {
-    every trees: List<Tree> { result.accepts(trees) == stages[0].accepts(trees) }
+    every nodes: List<Term> { result.declares(nodes) == stages[0].declares(nodes) }
   }
 
   claim if succeeds {
@@ -200,4 +211,13 @@ pub spec fn Translation.gives(self, nodes: [Term]) -> [Term] { translated(@machi
 pub spec fn in_order(stages: [Translation], nodes: [Term]) -> [Term] {
   last = stages.last() else return nodes
   last.gives(in_order(stages[..stages.size - 1], nodes))
+}
+
+// Whether this stage can run on whatever those before it make of the kinds that the first declares.
+pub spec fn stage_fits(stages: [Translation], at: Int) -> Bool {
+  require 1 <= at < stages.size
+
+  every nodes: List<Term> {
+    if stages[0].declares(nodes) { stages[at].can_run(in_order(stages[..at], nodes)) }
+  }
 }

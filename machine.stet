@@ -1,7 +1,7 @@
 // A checked table, with numbers in place of the names of its states and branches.
 import ./meaning {
-  built, calls_run, filled, is_declared, length_of, length_of_all, rule_for, runs_on, size_of,
-  size_of_all, term, terms, translated,
+  built, calls_run, filled, has_call, is_declared, length_of, length_of_all, rule_for, runs_on,
+  size_of, size_of_all, term, terms, translated,
 }
 import ./table { Label }
 import ./tree { Tree }
@@ -18,6 +18,8 @@ pub data Call { state: Size, branch: Size }
 
 // Returns all of a rule's calls, including those inside the nodes that it builds.
 pub fn calls_in(pieces: [Piece]) -> List<Call> {
+  claim every call: Call { result.has(call) == has_call(pieces, call) }
+
   pieces.flat_map(piece => match piece {
     :call(call) => List.filled(1, call)
     :build(build) => build.branches.flat_map(branch => calls_in(branch))

@@ -122,6 +122,25 @@ pub spec fn filled_branches(
     + [filled(machine, build.branches[count - 1], node)]
 }
 
+// Whether this state gives something for some input of the kinds that the machine declares.
+pub spec fn can_build(machine: Machine, state: Int) -> Bool {
+  any nodes: List<Term> {
+    fits(machine.kinds, nodes) and translated(machine, state, nodes).size > 0
+  }
+}
+
+pub spec fn calls_only_builders(machine: Machine) -> Bool {
+  every state in machine.states {
+    every rule in state.rules {
+      every call: Call {
+        if has_call(rule, call) {
+          call.state < machine.states.size and can_build(machine, call.state)
+        }
+      }
+    }
+  }
+}
+
 // Whether each node that's visited, starting from this state, is as the machine declares.
 pub spec fn runs_on(machine: Machine, state: Int, nodes: [Term]) -> Bool {
   decreases (size_of_all(nodes), 1, 0)

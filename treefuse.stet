@@ -10,7 +10,9 @@ import ./decompile { decompile }
 import ./findings as finding
 import ./fusion
 import ./machine { Machine }
-import ./meaning { fits, is_complete, runs_if_fits, runs_on, terms, translated }
+import ./meaning {
+  calls_only_builders, fits, is_complete, runs_if_fits, runs_on, terms, translated,
+}
 import ./notation/tables as table_notation
 import ./notation/trees as tree_notation
 import ./table as tables
@@ -41,6 +43,7 @@ pub type Site = finding.Site
 // without.
 pub type Translation { machine: Machine, pub readonly removals: List<Removal> }
   claim is_complete(@machine)
+  claim calls_only_builders(@machine)
 
 // Fails if `check` would.
 pub fn Translation.new(table: Table) -> Translation fails Refused {

@@ -1,9 +1,12 @@
 // Removes the states that can't add anything to a machine's output.
 import graph { Graph }
-import ./machine { Build, Call, Machine, Piece, State, calls_in }
+import ./machine { Build, Call, Machine, Piece, State }
 import ./meaning {
-  Term, calls_run, filled, has_call, is_complete, rule_for, runs_on, size_of, size_of_all,
-  translated,
+  Term, calls_run, can_build, calls_only_builders, filled, has_call, is_complete, rule_for, runs_on,
+  size_of, size_of_all, translated,
+}
+import ./productive {
+  are_quiet, callees, covers_builders, productive_states, silent_states_give_nothing,
 }
 
 part proofs/trim
@@ -32,6 +35,7 @@ data Plan { is_productive: List<Bool>, numbers: List<Size?> }
 pub fn trim(machine: Machine) -> Trimmed {
   proved require is_complete(machine)
   claim is_complete(result.machine)
+  claim calls_only_builders(result.machine)
   claim identical(result.machine.kinds, machine.kinds)
   claim every nodes: List<Term> {
     translated(result.machine, 0, nodes) == translated(machine, 0, nodes)
@@ -43,8 +47,7 @@ pub fn trim(machine: Machine) -> Trimmed {
 
   calls = Graph.of_lists(machine.states.map(callees))
   is_reached = calls.reached([0])  // allow(slow-guard): the list has one item.
-  is_productive = calls.ancestors(machine.states.map(builds_a_node))
-  if not covers_builders(machine, is_productive) { panic("a silent state can build a node") }
+  is_productive = productive_states(machine)
 
   // The start state stays even if it's silent, but calls to it are then dropped like any others.
   var kept: List<Size> = [0], numbers: List<Size?> = [0], removals = List<Removal>()
@@ -73,28 +76,8 @@ pub fn trim(machine: Machine) -> Trimmed {
     kept_states_agree(plan, machine, trimmed, nodes)
   }
 
+  proof kept_states_build(plan, machine, trimmed)
   Trimmed { machine: trimmed, removals }
-}
-
-fn callees(state: State) -> List<Int> {
-  state.rules.flat_map(rule => calls_in(rule).map(call => Int(call.state)))
-}
-
-fn builds_a_node(state: State) -> Bool {
-  state.rules.any(rule => rule.any(piece => piece is :build(_)))
-}
-
-// Whether the states that aren't marked only call each other. The proof needs this of the graph
-// search, which doesn't claim it.
-fn covers_builders(machine: Machine, is_productive: [Bool]) -> Bool {
-  is_productive.size == machine.states.size and every number, state in machine.states {
-    is_productive[number]
-      or state.rules.all(rule => rule.all(piece => is_silent_call(piece, is_productive)))
-  }
-}
-
-fn is_silent_call(piece: Piece, is_productive: [Bool]) -> Bool {
-  piece is :call(call) and is_productive.get(call.state) == false
 }
 
 fn Plan.states(self, machine: Machine, kept: [Size]) -> List<State> {

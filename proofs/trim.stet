@@ -1,58 +1,5 @@
-// Why a trimmed machine gives what the original does. Both halves are by induction on the input.
+// Why a trimmed machine gives what the original does, by induction on the input.
 part of trim
-
-// A silent state gives nothing.
-
-spec fn are_quiet(machine: Machine, is_productive: [Bool], nodes: [Term]) -> Bool {
-  every state in 0..is_productive.size {
-    is_productive[state] or translated(machine, state, nodes).size == 0
-  }
-}
-
-proof fn silent_states_give_nothing(machine: Machine, is_productive: [Bool], nodes: [Term]) {
-  require covers_builders(machine, is_productive)
-  decreases size_of_all(nodes)
-  claim are_quiet(machine, is_productive, nodes)
-
-  if nodes.last() is some(node) {
-    silent_states_give_nothing(machine, is_productive, nodes[..nodes.size - 1])
-    prove size_of(node) <= size_of_all(nodes)
-    prove every branch in node.branches { are_quiet(machine, is_productive, branch) } by {
-      silent_states_give_nothing(machine, is_productive, branch)
-    }
-
-    prove every state in 0..is_productive.size {
-      is_productive[state] or translated(machine, state, nodes).size == 0
-    } by {
-      if not is_productive[state] {
-        silent_rule_gives_nothing(
-          machine,
-          is_productive,
-          rule_for(machine, state, node.kind, node.branches.size),
-          node,
-        )
-      }
-    }
-  }
-}
-
-proof fn silent_rule_gives_nothing(
-  machine: Machine,
-  is_productive: [Bool],
-  rule: [Piece],
-  node: Term,
-) {
-  require every branch in node.branches { are_quiet(machine, is_productive, branch) }
-  require every piece in rule { is_silent_call(piece, is_productive) }
-  decreases rule.size
-  claim filled(machine, rule, node).size == 0
-
-  if rule.last() is some(piece) {
-    silent_rule_gives_nothing(machine, is_productive, rule[..rule.size - 1], node)
-  }
-}
-
-// A state that's kept gives what it did.
 
 // A node of the input, and a machine before and after it's trimmed.
 spec data Scene { original: Machine, trimmed: Machine, node: Term }
@@ -161,4 +108,18 @@ spec fn becomes(plan: Plan, original: Call, call: Call) -> Bool {
 
 spec fn each_keeps_calls(plan: Plan, made: [List<Piece>], lists: [List<Piece>]) -> Bool {
   made.size == lists.size and every at in 0..made.size { keeps_calls(plan, made[at], lists[at]) }
+}
+
+// A state that could build a node still can.
+proof fn kept_states_build(plan: Plan, original: Machine, trimmed: Machine) {
+  require covers_builders(original, plan.is_productive), follows(plan, original, trimmed)
+  claim every state in 0..plan.numbers.size {
+    if plan.numbers[state] is some(number) and can_build(original, state) {
+      can_build(trimmed, number)
+    }
+  }
+
+  prove every nodes: List<Term> { agree(original, trimmed, plan.numbers, nodes) } by {
+    kept_states_agree(plan, original, trimmed, nodes)
+  }
 }

@@ -1,0 +1,128 @@
+// Finds the states that build a node on some input.
+import graph { Graph }
+import ./machine { Call, Machine, Piece, State, calls_in }
+import ./meaning {
+  Term, can_build, filled, fits, has_call, holding, is_complete, rule_for, size_of, size_of_all,
+  translated,
+}
+
+part proofs/productive
+
+// Marks each state that builds a node itself, or calls one that's marked.
+pub fn productive_states(machine: Machine) -> List<Bool> {
+  proved require is_complete(machine)
+  claim covers_builders(machine, result)
+  claim every state in 0..result.size {
+    if result[state] { can_build(machine, state) }
+  }
+
+  var builders = List<Int>()
+  for number, state in machine.states {
+    invariant every builder in builders {
+      0 <= builder < number and builds_a_node(machine.states[builder])
+    }
+
+    invariant every earlier in 0..number {
+      if builds_a_node(machine.states[earlier]) { builders.has(earlier) }
+    }
+
+    if builds_a_node(state) { builders.push(number) }
+  }
+
+  edges = reversed_calls(machine)
+  found = search(machine.states.size, edges, builders)
+  proof found_states_build(machine, builders, found, found.size)
+  var is_productive = List.filled(machine.states.size, false)
+  for at, state in found {
+    invariant is_productive.size == machine.states.size
+    invariant every other in 0..is_productive.size {
+      is_productive[other] == found[..at].has(other)
+    }
+
+    is_productive[state] = true
+  }
+
+  prove every caller in 0..machine.states.size {
+    every callee: Int {
+      if calls_state(machine.states[caller], callee) {
+        edges.has((callee, caller))
+          and 0 <= callee < is_productive.size
+          and (is_productive[caller] or not is_productive[callee])
+      }
+    }
+  } by {
+    prove edges.has((callee, caller))
+  }
+
+  proof others_call_each_other(machine, is_productive)
+  is_productive
+}
+
+fn builds_a_node(state: State) -> Bool {
+  state.rules.any(rule => rule.any(piece => piece is :build(_)))
+}
+
+// Returns a pair for each call, of the state that's called and its caller.
+fn reversed_calls(machine: Machine) -> List<(Int, Int)> {
+  claim every edge: (Int, Int) { result.has(edge) == is_caller(machine, edge.1, edge.0) }
+
+  var edges = List<(Int, Int)>()
+  for caller, state in machine.states {
+    invariant every edge: (Int, Int) {
+      edges.has(edge) == (edge.1 < caller and is_caller(machine, edge.1, edge.0))
+    }
+
+    edges.append(callees(state).map(callee => (callee, caller)))
+  }
+
+  edges
+}
+
+// Returns the starts and all that the edges lead to from them, nearest first.
+fn search(count: Size, edges: [(Int, Int)], starts: [Int]) -> List<Int> {
+  claim every edge in edges { 0 <= edge.0 < count }
+  claim every start in starts { result.has(start) }
+  claim every edge in edges {
+    if result.has(edge.0) { result.has(edge.1) }
+  }
+
+  claim every at, node in result {
+    starts.has(node) or any earlier in 0..at { edges.has((result[earlier], node)) }
+  }
+
+  calls = Graph.from_edges(count, edges) else panic("each call is to a state that exists")
+
+  // allow(slow-guard): it's one pass over the starts, which the search visits anyway.
+  calls.reachable(starts).map(node => Int(node))
+}
+
+pub fn callees(state: State) -> List<Int> {
+  claim every callee: Int { result.has(callee) == calls_state(state, callee) }
+
+  state.rules.flat_map(rule => calls_in(rule).map(call => Int(call.state)))
+}
+
+pub spec fn calls_state(state: State, callee: Int) -> Bool {
+  any rule in state.rules {
+    any call: Call { has_call(rule, call) and call.state == callee }
+  }
+}
+
+// Whether the states that aren't marked only call each other.
+pub spec fn covers_builders(machine: Machine, is_productive: [Bool]) -> Bool {
+  is_productive.size == machine.states.size and every number, state in machine.states {
+    is_productive[number]
+      or state.rules.all(rule => rule.all(piece => is_silent_call(piece, is_productive)))
+  }
+}
+
+spec fn is_silent_call(piece: Piece, is_productive: [Bool]) -> Bool {
+  piece is :call(call) and is_productive.get(call.state) == false
+}
+
+// Whether the states that aren't marked give nothing for these nodes.
+pub spec fn are_quiet(machine: Machine, is_productive: [Bool], nodes: [Term]) -> Bool {
+  every state in 0..is_productive.size {
+    is_productive[state] or translated(machine, state, nodes).size == 0
+  }
+}

@@ -19,6 +19,7 @@ import ./table as tables
 import ./table_meaning { table_declares, table_gives }
 import ./tree
 import ./trim as trimming
+import ./visits { used_nodes_fit, visits_just_what_is_used }
 
 pub type Tree = tree.Tree
 
@@ -84,6 +85,10 @@ pub fn Translation.run(self, trees: [Tree]) -> List<Tree> fails Misfit {
   claim succeeds == @can_run(terms(trees))
   claim if @accepts(trees) { succeeds }
 
+  // It visits a branch only if the output can depend on it, so no other can make it fail.
+  claim succeeds == used_nodes_fit(@machine, terms(trees))
+
+  proof visits_just_what_is_used(@machine, terms(trees))
   proof if @accepts(trees) { runs_if_fits(@machine, 0, terms(trees)) }
   @machine.run(trees)
 }

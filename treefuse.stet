@@ -11,7 +11,7 @@ import ./findings as finding
 import ./fusion
 import ./machine { Machine }
 import ./meaning {
-  calls_only_builders, fits, is_complete, runs_if_fits, runs_on, terms, translated,
+  calls_only_builders, fits, is_complete, is_declared, runs_if_fits, runs_on, terms, translated,
 }
 import ./notation/tables as table_notation
 import ./notation/trees as tree_notation
@@ -19,7 +19,9 @@ import ./table as tables
 import ./table_meaning { table_declares, table_gives }
 import ./tree
 import ./trim as trimming
-import ./visits { used_nodes_fit, visits_just_what_is_used }
+import ./visits { is_used, used_nodes_fit, visits_just_what_is_used }
+
+pub type Step = visits.Step
 
 pub type Tree = tree.Tree
 
@@ -100,9 +102,7 @@ pub fn Translation.then(self, next: Translation) -> Translation fails Misfit {
     if @declares(nodes) { next.can_run(@gives(nodes)) }
   }
 
-  claim if succeeds {
-    every nodes: List<Term> { result.declares(nodes) == @declares(nodes) }
-  }
+  claim if succeeds { result.has_kinds_of(self) }
 
   claim if succeeds {
     every nodes: List<Term> { result.gives(nodes) == next.gives(@gives(nodes)) }
@@ -140,9 +140,7 @@ pub fn fuse(stages: [Translation]) -> Translation fails FuseError {
       and every at in 1..mismatch.stage { stage_fits(stages, at) }
   }
 
-  claim if succeeds {
-    every nodes: List<Term> { result.declares(nodes) == stages[0].declares(nodes) }
-  }
+  claim if succeeds { result.has_kinds_of(stages[0]) }
 
   claim if succeeds {
     every nodes: List<Term> { result.gives(nodes) == in_order(stages, nodes) }
@@ -205,16 +203,32 @@ pub fn format_table(table: Table) -> Text {
 // The claims above are written in terms of these definitions, which are never compiled.
 
 pub type Term = meaning.Term
+pub type Place = visits.Place
 
 // Whether every node is of a kind that its table declares, and has that kind's branches.
 pub spec fn Translation.accepts(self, trees: [Tree]) -> Bool { @declares(terms(trees)) }
 
 pub spec fn Translation.declares(self, nodes: [Term]) -> Bool { fits(@machine.kinds, nodes) }
 
-// The same, of just the nodes that it visits.
+// Whether they declare the same kinds, and so accept the same trees.
+pub spec fn Translation.has_kinds_of(self, other: Translation) -> Bool {
+  identical(@machine.kinds, other.machine.kinds)
+}
+
+// Whether one node is as declared, whatever is inside it.
+pub spec fn Translation.declares_kind(self, node: Term) -> Bool {
+  is_declared(@machine.kinds, node.kind, node.branches.size)
+}
+
+// Whether each node that it visits is as declared.
 pub spec fn Translation.can_run(self, nodes: [Term]) -> Bool { runs_on(@machine, 0, nodes) }
 
 pub spec fn Translation.gives(self, nodes: [Term]) -> [Term] { translated(@machine, 0, nodes) }
+
+// Whether something in the branch at this place would give another output than nothing does.
+pub spec fn Translation.uses(self, nodes: [Term], place: Place) -> Bool {
+  is_used(@machine, nodes, place)
+}
 
 pub spec fn in_order(stages: [Translation], nodes: [Term]) -> [Term] {
   last = stages.last() else return nodes

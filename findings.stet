@@ -1,5 +1,6 @@
 // Points out the rules that don't use each branch exactly once.
-import ./machine { Machine, calls_in }
+import ./machine { Machine, Piece, State, calls_in }
+import ./meaning { calls_on }
 
 // A branch of the node that one rule matches.
 pub data Site { state: Text, kind: Text, branch: Text }
@@ -21,18 +22,85 @@ Finding is Shown {
 }
 
 pub fn findings(machine: Machine) -> List<Finding> {
+  claim are_findings_of(machine, result)
+
+  machine.states.flat_map(state => state_findings(state, machine.kinds))
+}
+
+fn state_findings(state: State, kinds: Map<Text, List<Text>>) -> List<Finding> {
+  claim every finding: Finding { result.has(finding) == is_about_state(finding, state, kinds) }
+
   var found = List<Finding>()
-  for state in machine.states {
-    for at, rule in state.rules {
-      calls = calls_in(rule)
-      for number, branch in machine.kinds.value_at(at) {
-        times = calls.count(call => call.branch == number)
-        if times == 1 { continue }
-        site = Site { state: state.name, kind: machine.kinds.key_at(at), branch }
-        found.push(if times == 0 { :discards(site) } else { :copies(site, times) })
+  for at, rule in state.rules {
+    invariant at <= kinds.size
+    invariant every finding: Finding {
+      found.has(finding) == any earlier in 0..at {
+        is_about_rule(
+          finding,
+          state.name,
+          kinds.key_at(earlier),
+          kinds.value_at(earlier),
+          state.rules[earlier],
+        )
       }
     }
+
+    found.append(rule_findings(state.name, kinds.key_at(at), kinds.value_at(at), rule))
   }
 
   found
+}
+
+fn rule_findings(state: Text, kind: Text, branches: [Text], rule: [Piece]) -> List<Finding> {
+  claim every finding: Finding {
+    result.has(finding) == is_about_rule(finding, state, kind, branches, rule)
+  }
+
+  calls = calls_in(rule)
+  var found = List<Finding>()
+  for number, branch in branches {
+    invariant every finding: Finding {
+      found.has(finding) == is_about_rule(finding, state, kind, branches[..number], rule)
+    }
+
+    times = calls.count(call => call.branch == number)
+    if times == 1 { continue }
+    site = Site { state, kind, branch }
+    found.push(if times == 0 { :discards(site) } else { :copies(site, times) })
+  }
+
+  found
+}
+
+// Whether these name each branch that a rule doesn't call on exactly once, and no other.
+pub spec fn are_findings_of(machine: Machine, found: [Finding]) -> Bool {
+  every finding: Finding {
+    found.has(finding)
+      == any state in machine.states { is_about_state(finding, state, machine.kinds) }
+  }
+}
+
+spec fn is_about_state(finding: Finding, state: State, kinds: Map<Text, List<Text>>) -> Bool {
+  any at in 0..min(state.rules.size, kinds.size) {
+    is_about_rule(finding, state.name, kinds.key_at(at), kinds.value_at(at), state.rules[at])
+  }
+}
+
+spec fn is_about_rule(
+  finding: Finding,
+  state: Text,
+  kind: Text,
+  branches: [Text],
+  rule: [Piece],
+) -> Bool {
+  any number, branch in branches {
+    describes(finding, Site { state, kind, branch }, calls_on(rule, number))
+  }
+}
+
+spec fn describes(finding: Finding, site: Site, calls: Int) -> Bool {
+  match finding {
+    :copies(named, times) => named == site and times == calls and calls > 1
+    :discards(named) => named == site and calls == 0
+  }
 }

@@ -1,7 +1,7 @@
 // A checked table, with numbers in place of the names of its states and branches.
 import ./meaning {
-  built, calls_run, filled, has_call, is_declared, length_of, length_of_all, rule_for, runs_on,
-  size_of, size_of_all, term, terms, translated,
+  built, calls_on, calls_run, filled, has_call, is_declared, length_of, length_of_all, rule_for,
+  runs_on, size_of, size_of_all, term, terms, translated,
 }
 import ./table { Label }
 import ./tree { Tree }
@@ -19,6 +19,9 @@ pub data Call { state: Size, branch: Size }
 // Returns all of a rule's calls, including those inside the nodes that it builds.
 pub fn calls_in(pieces: [Piece]) -> List<Call> {
   claim every call: Call { result.has(call) == has_call(pieces, call) }
+  claim every branch: Int {
+    result.count(call => call.branch == branch) == calls_on(pieces, branch)
+  }
 
   pieces.flat_map(piece => match piece {
     :call(call) => List.filled(1, call)

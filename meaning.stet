@@ -38,6 +38,14 @@ pub spec fn has_call(pieces: [Piece], call: Call) -> Bool {
   }
 }
 
+// How many calls part of a rule makes on this branch.
+pub spec fn calls_on(pieces: [Piece], branch: Int) -> Int {
+  pieces.sum(piece => match piece {
+    :build(build) => build.branches.sum(inner => calls_on(inner, branch))
+    :call(call) => if call.branch == branch { 1 } else { 0 }
+  })
+}
+
 // Whether each call is on one of the first `count` branches.
 pub spec fn calls_within(pieces: [Piece], count: Int) -> Bool {
   every call: Call {

@@ -161,7 +161,11 @@ pub fn fuse(stages: [Translation]) -> Translation fails FuseError {
 }
 
 // Lists each branch that one of its rules copies or discards.
-pub fn Translation.findings(self) -> List<Finding> { finding.findings(@machine) }
+pub fn Translation.findings(self) -> List<Finding> {
+  claim finding.are_findings_of(@machine, result)
+
+  finding.findings(@machine)
+}
 
 // Returns the rules that it runs, one for each state and kind. `Translation.new` accepts them.
 pub fn Translation.table(self) -> Table { decompile(@machine) }

@@ -1,7 +1,7 @@
 // A checked table, with numbers in place of the names of its states and branches.
 import ./meaning {
-  built, calls_on, calls_run, filled, has_call, is_declared, length_of, length_of_all, rule_for,
-  runs_on, size_of, size_of_all, term, terms, translated,
+  built, calls_exist, calls_on, is_runnable, calls_run, filled, has_call, is_declared, length_of,
+  length_of_all, rule_for, runs_on, size_of, size_of_all, term, terms, translated,
 }
 import ./table { Label }
 import ./tree { Tree }
@@ -54,6 +54,8 @@ pub fn Machine.rule(self, state: Size, kind: Text, branches: Size) -> [Piece] fa
 
 // Nodes are checked as they're reached. Checking them first would visit the discarded branches.
 pub fn Machine.run(self, trees: [Tree]) -> List<Tree> fails Misfit {
+  proved require is_runnable(self)
+  claim never panics except ["deep recursion"]
   claim if succeeds { terms(result) == translated(self, 0, terms(trees)) }
   claim succeeds == runs_on(self, 0, terms(trees))
   claim terminates
@@ -64,6 +66,7 @@ pub fn Machine.run(self, trees: [Tree]) -> List<Tree> fails Misfit {
 }
 
 fn Machine.translate(self, state: Size, trees: [Tree], edit out: List<Tree>) fails Misfit {
+  proved require is_runnable(self), state < @states.size
   decreases (size_of_all(terms(trees)), 1, 0, 0)
   claim terminates
   claim if succeeds {
@@ -81,6 +84,7 @@ fn Machine.translate(self, state: Size, trees: [Tree], edit out: List<Tree>) fai
 }
 
 fn Machine.fill(self, pieces: [Piece], matched: Tree, edit out: List<Tree>) fails Misfit {
+  proved require is_runnable(self), calls_exist(self, pieces, matched.branches.size)
   decreases (size_of(term(matched)), 0, length_of_all(pieces), 1)
   claim if succeeds {
     terms(out) == terms(old out) + filled(self, pieces, term(matched))
@@ -97,6 +101,8 @@ fn Machine.fill(self, pieces: [Piece], matched: Tree, edit out: List<Tree>) fail
 }
 
 fn Machine.build(self, build: Build, matched: Tree) -> Tree fails Misfit {
+  proved require is_runnable(self)
+  proved require every pieces in build.branches { calls_exist(self, pieces, matched.branches.size) }
   decreases (size_of(term(matched)), 0, length_of(:build(build)), 0)
   claim if succeeds { term(result) == built(self, build, term(matched)) }
   claim succeeds == every pieces in build.branches { calls_run(self, pieces, term(matched)) }

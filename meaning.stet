@@ -149,6 +149,17 @@ pub spec fn calls_only_builders(machine: Machine) -> Bool {
   }
 }
 
+// Whether each call is to a state that exists, on one of this many branches.
+pub spec fn calls_exist(machine: Machine, pieces: [Piece], branches: Int) -> Bool {
+  every call: Call {
+    if has_call(pieces, call) { call.state < machine.states.size and call.branch < branches }
+  }
+}
+
+pub spec fn is_runnable(machine: Machine) -> Bool {
+  is_complete(machine) and calls_only_builders(machine)
+}
+
 // Whether each node that's visited, starting from this state, is as the machine declares.
 pub spec fn runs_on(machine: Machine, state: Int, nodes: [Term]) -> Bool {
   decreases (size_of_all(nodes), 1, 0)

@@ -21,8 +21,6 @@ import ./tree
 import ./trim as trimming
 import ./visits { is_used, used_nodes_fit, visits_just_what_is_used }
 
-pub type Step = visits.Step
-
 pub type Tree = tree.Tree
 
 pub type Table = tables.Table
@@ -52,15 +50,7 @@ pub type Translation { machine: Machine, pub readonly removals: List<Removal> }
 pub fn Translation.new(table: Table) -> Translation fails Refused {
   claim succeeds == checking.is_sound(table)
   claim if fails Refused(refused) { checking.names_just_the_gaps(refused.problems, table) }
-  claim if succeeds {
-    every nodes: List<Term> { result.declares(nodes) == table_declares(table, nodes) }
-  }
-
-  claim if succeeds {
-    every nodes: List<Term> {
-      result.gives(nodes) == table_gives(table, table.start, nodes)
-    }
-  }
+  claim if succeeds { result.follows(table) }
 
   trimmed(compile(table))
 }
@@ -77,6 +67,14 @@ fn trimmed(untrimmed: Machine) -> Translation {
 
 // Reads a table and checks it.
 pub fn Translation.parse(text: Str) -> Translation fails Refused | scan.ParseError | TooDeep {
+  claim if parse_table(text) returns table {
+    if succeeds {
+      checking.is_sound(table) and result.follows(table)
+    } else {
+      not checking.is_sound(table)
+    }
+  }
+
   Translation.new(parse_table(text))
 }
 
@@ -86,6 +84,7 @@ pub fn Translation.run(self, trees: [Tree]) -> List<Tree> fails Misfit {
   claim if succeeds { terms(result) == @gives(terms(trees)) }
   claim succeeds == @can_run(terms(trees))
   claim if @accepts(trees) { succeeds }
+  claim never panics except ["deep recursion"]
 
   // It visits a branch only if the output can depend on it, so no other can make it fail.
   claim succeeds == used_nodes_fit(@machine, terms(trees))
@@ -208,11 +207,20 @@ pub fn format_table(table: Table) -> Text {
 
 pub type Term = meaning.Term
 pub type Place = visits.Place
+pub type Step = visits.Step
 
 // Whether every node is of a kind that its table declares, and has that kind's branches.
 pub spec fn Translation.accepts(self, trees: [Tree]) -> Bool { @declares(terms(trees)) }
 
 pub spec fn Translation.declares(self, nodes: [Term]) -> Bool { fits(@machine.kinds, nodes) }
+
+// Whether it accepts the trees that this table declares, and gives what the table says.
+pub spec fn Translation.follows(self, table: Table) -> Bool {
+  every nodes: List<Term> {
+    @declares(nodes) == table_declares(table, nodes)
+      and @gives(nodes) == table_gives(table, table.start, nodes)
+  }
+}
 
 // Whether they declare the same kinds, and so accept the same trees.
 pub spec fn Translation.has_kinds_of(self, other: Translation) -> Bool {

@@ -92,6 +92,7 @@ fn repeated_branches(kind: Kind) -> List<Problem> {
 }
 
 fn rule_problems(table: Table, states: [Text]) -> List<Problem> {
+  proved require every state in states { table.mentions(state) }
   claim result.is_empty() == every state in states {
     every kind in table.kinds { is_sound_case(table, state, kind) }
   }
@@ -209,8 +210,14 @@ spec fn reports_gap(problems: [Problem], table: Table, state: Text, kind: Text) 
 
 spec fn is_no_false_gap(problem: Problem, table: Table) -> Bool {
   match problem {
-    :missing(case) => matching_rules(table.rules, case.state, case.kind).size == 0
-    :competing(case) => matching_rules(table.rules, case.state, case.kind).size > 1
+    :missing(case) =>
+      is_case_of(table, case) and matching_rules(table.rules, case.state, case.kind).size == 0
+    :competing(case) =>
+      is_case_of(table, case) and matching_rules(table.rules, case.state, case.kind).size > 1
     :unknown_kind(_) | :unknown_branch(_, _) | :repeated_kind(_) | :repeated_branch(_, _) => true
   }
+}
+
+spec fn is_case_of(table: Table, case: Case) -> Bool {
+  table.mentions(case.state) and table.kinds.any(kind => kind.name == case.kind)
 }

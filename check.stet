@@ -83,7 +83,6 @@ fn repeated_branches(kind: Kind) -> List<Problem> {
   var problems = List<Problem>(), branches = Set<Text>()
   for at, branch in kind.branches {
     invariant every name: Text { branches.has(name) == kind.branches[..at].has(name) }
-    invariant problems.is_empty() == kind.branches[..at].all_distinct(name => name)
 
     if not branches.add(branch) { problems.push(:repeated_branch(kind.name, branch)) }
   }
@@ -132,10 +131,7 @@ fn case_problems(state: Text, kind: Kind, rules: [Rule]) -> List<Problem> {
 fn add_unknown_branches(outputs: [Output], kind: Kind, edit unknown: Set<Text>) {
   claim unknown.is_empty() == ((old unknown).is_empty() and has_branches_for(kind, outputs))
 
-  for at, output in outputs {
-    invariant unknown.is_empty()
-      == ((old unknown).is_empty() and has_branches_for(kind, outputs[..at]))
-
+  for output in outputs {
     spec was_empty = unknown.is_empty()
     match output {
       :node(node) => for number, branch in node.branches {

@@ -2,8 +2,8 @@
 import ./check { Refused, check, is_sound, names_just_the_gaps }
 import ./machine { Build, Call, Machine, Piece, State }
 import ./meaning {
-  Term, calls_within, filled, filled_join, fits, has_call, is_complete, is_declared, rule_for,
-  size_of, size_of_all, translated,
+  Term, calls_within, filled, filled_join, fits, is_complete, rule_for, size_of, size_of_all,
+  translated,
 }
 import ./table { Kind, Output, RuleIndex, Table, matching_rules }
 import ./table_meaning {
@@ -36,9 +36,6 @@ pub fn compile(table: Table) -> Machine fails Refused {
     states: compile_states(table, names, numbers),
   }
 
-  prove has_kinds_of(table, machine.kinds)
-  prove is_machine_of(table, machine, numbers)
-  prove numbers.get(table.start) == 0
   prove every nodes: List<Term> {
     fits(machine.kinds, nodes) == table_declares(table, nodes)
       and translated(machine, 0, nodes) == table_gives(table, table.start, nodes)
@@ -86,9 +83,6 @@ fn compile_outputs(outputs: [Output], kind: Kind, numbers: Numbers) -> List<Piec
 
   var pieces = List<Piece>()
   for at, output in outputs {
-    invariant stands_for(numbers, kind, pieces, outputs[..at])
-    invariant calls_within(pieces, kind.branches.size)
-
     next = compile_output(output, kind, numbers)
     proof outputs_join(numbers, kind, pieces, next, outputs, at)
     pieces.append(next)

@@ -32,19 +32,6 @@ fn state_findings(state: State, kinds: Map<Text, List<Text>>) -> List<Finding> {
 
   var found = List<Finding>()
   for at, rule in state.rules {
-    invariant at <= kinds.size
-    invariant every finding: Finding {
-      found.has(finding) == any earlier in 0..at {
-        is_about_rule(
-          finding,
-          state.name,
-          kinds.key_at(earlier),
-          kinds.value_at(earlier),
-          state.rules[earlier],
-        )
-      }
-    }
-
     found.append(rule_findings(state.name, kinds.key_at(at), kinds.value_at(at), rule))
   }
 
@@ -59,10 +46,6 @@ fn rule_findings(state: Text, kind: Text, branches: [Text], rule: [Piece]) -> Li
   calls = calls_in(rule)
   var found = List<Finding>()
   for number, branch in branches {
-    invariant every finding: Finding {
-      found.has(finding) == is_about_rule(finding, state, kind, branches[..number], rule)
-    }
-
     times = calls.count(call => call.branch == number)
     if times == 1 { continue }
     site = Site { state, kind, branch }

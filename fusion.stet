@@ -6,7 +6,7 @@
 import ./machine { Build, Call, Machine, Misfit, Piece, State }
 import ./meaning {
   Term, built, calls_run, calls_within, covers_kinds, filled, filled_join, fits, has_call, holding,
-  is_declared, is_complete, length_of, length_of_all, rule_for, runs_on, size_of_all, translated,
+  is_complete, is_declared, length_of, length_of_all, rule_for, runs_on, size_of_all, translated,
   translated_join,
 }
 import ./table { Label }
@@ -54,8 +54,6 @@ pub fn fuse(first: Machine, second: Machine) -> Machine fails Misfit {
     invariant every number in 0..states.size {
       is_state_of(first, second, pairs.keys(), states[number].rules, pairs.keys()[number])
     }
-
-    invariant every state in states { covers_kinds(state.rules, first.kinds) }
 
     invariant if can_follow(first, second, Pair { first: 0, second: 0 }) {
       all_follow(first, second, pairs.keys())

@@ -1,6 +1,6 @@
 // A checked table, with numbers in place of the names of its states and branches.
 import ./meaning {
-  built, calls_exist, calls_on, is_runnable, calls_run, filled, has_call, is_declared, length_of,
+  built, calls_exist, calls_on, calls_run, filled, has_call, is_declared, is_runnable, length_of,
   length_of_all, rule_for, runs_on, size_of, size_of_all, term, terms, translated,
 }
 import ./table { Label }
@@ -76,6 +76,7 @@ fn Machine.translate(self, state: Size, trees: [Tree], edit out: List<Tree>) fai
   claim succeeds == runs_on(self, state, terms(trees))
 
   for at, tree in trees {
+    // The output so far is what the state makes of the trees so far.
     invariant terms(out) == terms(old out) + translated(self, state, terms(trees)[..at])
 
     // allow(deep-input): the trees that are read and built set the depth, and it has no other limit.

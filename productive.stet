@@ -2,8 +2,7 @@
 import graph { Graph }
 import ./machine { Call, Machine, Piece, State, calls_in }
 import ./meaning {
-  Term, can_build, filled, fits, has_call, holding, is_complete, rule_for, size_of, size_of_all,
-  translated,
+  Term, can_build, filled, fits, has_call, holding, is_complete, rule_for, size_of_all, translated,
 }
 
 part proofs/productive
@@ -18,10 +17,6 @@ pub fn productive_states(machine: Machine) -> List<Bool> {
 
   var builders = List<Int>()
   for number, state in machine.states {
-    invariant every builder in builders {
-      0 <= builder < number and builds_a_node(machine.states[builder])
-    }
-
     invariant every earlier in 0..number {
       if builds_a_node(machine.states[earlier]) { builders.has(earlier) }
     }
@@ -34,7 +29,6 @@ pub fn productive_states(machine: Machine) -> List<Bool> {
   proof found_states_build(machine, builders, found, found.size)
   var is_productive = List.filled(machine.states.size, false)
   for at, state in found {
-    invariant is_productive.size == machine.states.size
     invariant every other in 0..is_productive.size {
       is_productive[other] == found[..at].has(other)
     }

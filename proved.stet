@@ -34,18 +34,6 @@ pub fn fused_run_succeeds(stages: [Translation], input: [Tree]) -> Bool {
   }
 
   fused = fuse(stages)
-  prove every place: Place {
-    fused.uses(terms(input), place) == final_output_uses(stages, terms(input), place)
-  } by {
-    prove every contents: List<Term> {
-      fused.gives(with_branch(terms(input), place.steps, contents))
-        == in_order(stages, with_branch(terms(input), place.steps, contents))
-    }
-
-    prove fused.gives(with_branch(terms(input), place.steps, []))
-      == in_order(stages, with_branch(terms(input), place.steps, []))
-  }
-
   _ = fused.run(input) catch _ { return false }
   true
 }

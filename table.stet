@@ -105,15 +105,6 @@ pub fn RuleIndex.new(rules: [Rule]) -> RuleIndex {
   }
 
   groups = rules.group_by(rule => (rule.state, rule.pattern))
-  prove every key: (Text, Pattern) {
-    spec wanted = rules.filter(rule => (rule.state, rule.pattern) == key)
-    if groups.get(key) is some(group) {
-      group == wanted and wanted.size > 0
-    } else {
-      wanted.size == 0
-    }
-  }
-
   RuleIndex { groups }
 }
 

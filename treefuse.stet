@@ -19,7 +19,7 @@ import ./table as tables
 import ./table_meaning { table_declares, table_gives }
 import ./tree
 import ./trim as trimming
-import ./visits { is_used, used_nodes_fit, visits_just_what_is_used }
+import ./visits { branch_at, is_used, visits_just_what_is_used }
 
 pub type Tree = tree.Tree
 
@@ -87,7 +87,11 @@ pub fn Translation.run(self, trees: [Tree]) -> List<Tree> fails Misfit {
   claim never panics except ["deep recursion"]
 
   // It visits a branch only if the output can depend on it, so no other can make it fail.
-  claim succeeds == used_nodes_fit(@machine, terms(trees))
+  claim succeeds == every place: Place {
+    if place.steps.is_empty() or @uses(terms(trees), place) {
+      every node in branch_at(terms(trees), place.steps) { @declares_kind(node) }
+    }
+  }
 
   proof visits_just_what_is_used(@machine, terms(trees))
   proof if @accepts(trees) { runs_if_fits(@machine, 0, terms(trees)) }

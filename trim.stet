@@ -2,7 +2,7 @@
 import graph { Graph }
 import ./machine { Build, Call, Machine, Piece, State }
 import ./meaning {
-  Term, calls_run, can_build, calls_only_builders, filled, has_call, is_complete, rule_for, runs_on,
+  Term, calls_only_builders, calls_run, can_build, filled, has_call, is_complete, rule_for, runs_on,
   size_of, size_of_all, translated,
 }
 import ./productive {

@@ -3,10 +3,10 @@
 //
 // A run checks each node that it visits, and fails if that one isn't as the table declares. So it
 // visits a branch just if a bad node there would make it fail.
-import ./machine { Build, Call, Machine, Piece }
+import ./machine { Call, Machine, Piece }
 import ./meaning {
   Term, built, calls_only_builders, calls_run, can_build, filled, fits, given_by, has_call,
-  is_declared, length_of_all, rule_for, runs_on, size_of, size_of_all, translated, translated_join,
+  is_declared, length_of_all, rule_for, runs_on, size_of_all, translated, translated_join,
 }
 
 part proofs/visits
@@ -88,11 +88,5 @@ pub proof fn visits_just_what_is_used(machine: Machine, nodes: [Term]) {
     }
   } else if are_declared(machine.kinds, nodes) {
     stuck_on_used_branch(machine, 0, nodes)
-    prove every place: Place {
-      if can_grow(machine, 0, nodes, place.steps) { is_used(machine, nodes, place) }
-    }
-  } else {
-    spec roots = Place { steps: [] }
-    prove not are_declared(machine.kinds, branch_at(nodes, roots.steps))
   }
 }

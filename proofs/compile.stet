@@ -134,18 +134,6 @@ proof fn rule_agrees(numbers: Numbers, state: Text, number: Int, scene: Scene) {
 
   spec made = rule_for(scene.machine, number, scene.node.kind, scene.node.branches.size)
   claim filled(scene.machine, made, scene.node) == rule_gives(scene.table, state, scene.node)
-
-  kind_agrees(scene.table, scene.machine.kinds, scene.node)
-}
-
-proof fn kind_agrees(table: Table, kinds: Map<Text, List<Text>>, node: Term) {
-  require has_kinds_of(table, kinds)
-  claim is_declared(kinds, node.kind, node.branches.size)
-    == table.kinds.any(kind => is_of_kind(node, kind))
-
-  claim if table.kinds.find_where(kind => is_of_kind(node, kind)) is some(at) {
-    kinds.position(node.kind) == at
-  }
 }
 
 proof fn declarations_agree(table: Table, kinds: Map<Text, List<Text>>, nodes: [Term]) {
@@ -154,7 +142,6 @@ proof fn declarations_agree(table: Table, kinds: Map<Text, List<Text>>, nodes: [
   claim fits(kinds, nodes) == table_declares(table, nodes)
 
   prove every node in nodes { fits(kinds, [node]) == table_declares(table, [node]) } by {
-    kind_agrees(table, kinds, node)
     prove every branch in node.branches {
       fits(kinds, branch) == table_declares(table, branch)
     } by {

@@ -57,9 +57,7 @@ proof fn rules_follow(first: Machine, second: Machine, pair: Pair, at: Int) {
   prove every node: Term {
     if is_matched(source, node) { runs_on(second, pair.second, filled(first, rule, node)) }
   } by {
-    prove first.kinds.position(node.kind) == at
     prove fits(first.kinds, [node])
-    prove translated(first, pair.first, [node]) == filled(first, rule, node)
   }
 }
 
@@ -74,16 +72,6 @@ proof fn each_piece_translates(second: Machine, state: Int, pieces: [Piece], at:
   claim every source: Source {
     if can_translate(source, second, state, pieces) {
       can_translate(source, second, state, [pieces[at]])
-    }
-  } by {
-    prove every node: Term {
-      if is_matched(source, node) {
-        runs_on(second, state, filled(source.first, [pieces[at]], node))
-      }
-    } by {
-      prove pieces == pieces[..at] + [pieces[at]] + pieces[at + 1..]
-      filled_join(source.first, pieces[..at] + [pieces[at]], pieces[at + 1..], node)
-      filled_join(source.first, pieces[..at], [pieces[at]], node)
     }
   }
 }

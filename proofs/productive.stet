@@ -79,7 +79,6 @@ proof fn rule_can_build(machine: Machine, state: Size, at: Int, node: Term) {
   require filled(machine, machine.states[state].rules[at], node).size > 0
   claim can_build(machine, state)
 
-  prove machine.kinds.position(node.kind) == at
   prove fits(machine.kinds, [node]) and translated(machine, state, [node]).size > 0
 }
 
@@ -133,7 +132,6 @@ pub proof fn silent_states_give_nothing(machine: Machine, is_productive: [Bool],
 
   if nodes.last() is some(node) {
     silent_states_give_nothing(machine, is_productive, nodes[..nodes.size - 1])
-    prove size_of(node) <= size_of_all(nodes)
     prove every branch in node.branches { are_quiet(machine, is_productive, branch) } by {
       silent_states_give_nothing(machine, is_productive, branch)
     }

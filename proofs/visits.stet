@@ -112,9 +112,9 @@ proof fn split_at_step(
       + filled(machine, rule_for(machine, state, node.kind, node.branches.size), changed)
       + translated(machine, state, nodes[at + 1..])
 
+  // Only the node that the path goes through has changed.
   prove with_branch(nodes, steps, contents) == nodes[..at] + [changed] + nodes[at + 1..]
   translated_join(machine, state, nodes[..at] + [changed], nodes[at + 1..])
-  translated_join(machine, state, nodes[..at], [changed])
 }
 
 // Along a path.
@@ -212,7 +212,6 @@ proof fn stuck_on_used_branch(machine: Machine, state: Int, nodes: [Term]) {
         }
       } by {
         spec below = node.branches[call.branch]
-        prove can_build(machine, call.state)
         stuck_on_used_branch(machine, call.state, below)
         prove every place: Place {
           if can_grow(machine, call.state, below, place.steps)
@@ -221,8 +220,6 @@ proof fn stuck_on_used_branch(machine: Machine, state: Int, nodes: [Term]) {
           }
         } by {
           growth_reaches_caller(machine, state, nodes, at, call, place.steps)
-          spec whole = Place { steps: [Step { node: at, branch: call.branch }] + place.steps }
-          prove can_grow(machine, state, nodes, whole.steps)
         }
       }
     }
@@ -234,8 +231,6 @@ proof fn stuck_on_used_branch(machine: Machine, state: Int, nodes: [Term]) {
           > output_size(machine, state, with_branch(nodes, roots.steps, []))
       }
     }
-
-    prove can_grow(machine, state, nodes, roots.steps)
   }
 }
 
@@ -267,10 +262,6 @@ proof fn calls_run_each(machine: Machine, pieces: [Piece], node: Term) {
         calls_run_each(machine, branch, node)
       }
     }
-  }
-
-  prove every piece in pieces {
-    if piece is :call(call) { has_call(pieces, call) }
   }
 }
 
@@ -332,17 +323,12 @@ proof fn rule_is_unchanged(
 
   if pieces.last() is some(piece) {
     rule_is_unchanged(machine, pieces[..pieces.size - 1], node, branch, a, b)
-    match piece {
-      :build(build) => {
-        prove every inner in build.branches {
-          filled(machine, inner, with_a) == filled(machine, inner, with_b)
-        } by {
-          rule_is_unchanged(machine, inner, node, branch, a, b)
-        }
+    if piece is :build(build) {
+      prove every inner in build.branches {
+        filled(machine, inner, with_a) == filled(machine, inner, with_b)
+      } by {
+        rule_is_unchanged(machine, inner, node, branch, a, b)
       }
-      :call(call) => { prove has_call(pieces, call) }
     }
-
-    prove given_by(machine, piece, with_a) == given_by(machine, piece, with_b)
   }
 }

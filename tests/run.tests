@@ -1,5 +1,5 @@
 import random
-import treefuse { Misfit, Refused, Translation, Tree, format_trees, parse_trees }
+import treefuse { Misfit, Refused, Translation, format_trees, parse_trees }
 import ./model
 import ./samples { random_kinds, random_table, random_trees }
 

@@ -1,7 +1,7 @@
 // Random tables and trees. By default they have the same few kinds, so that any table can follow
 // any other.
 import random { Rng }
-import treefuse { Call, Kind, Node, Output, Pattern, Rule, Table, Translation, Tree }
+import treefuse { Call, Kind, Node, Output, Rule, Table, Translation, Tree }
 import ./model { states_on }
 
 pub const kinds: List<Kind> = [

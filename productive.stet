@@ -7,9 +7,10 @@ import ./meaning {
 
 part proofs/productive
 
-// Marks each state that builds a node itself, or calls one that's marked.
-pub fn productive_states(machine: Machine) -> List<Bool> {
-  proved require is_complete(machine)
+// Marks each state that builds a node itself, or calls one that's marked. `called` has each
+// state's `callees`.
+pub fn productive_states(machine: Machine, called: [List<Int>]) -> List<Bool> {
+  proved require is_complete(machine), are_callees(machine, called)
   claim covers_builders(machine, result)
   claim every state in 0..result.size {
     if result[state] { can_build(machine, state) }
@@ -24,7 +25,7 @@ pub fn productive_states(machine: Machine) -> List<Bool> {
     if builds_a_node(state) { builders.push(number) }
   }
 
-  edges = reversed_calls(machine)
+  edges = reversed_calls(called)
   found = search(machine.states.size, edges, builders)
   proof found_states_build(machine, builders, found, found.size)
   var is_productive = List.filled(machine.states.size, false)
@@ -57,16 +58,14 @@ fn builds_a_node(state: State) -> Bool {
 }
 
 // Returns a pair for each call, of the state that's called and its caller.
-fn reversed_calls(machine: Machine) -> List<(Int, Int)> {
-  claim every edge: (Int, Int) { result.has(edge) == is_caller(machine, edge.1, edge.0) }
+fn reversed_calls(called: [List<Int>]) -> List<(Int, Int)> {
+  claim every edge: (Int, Int) {
+    result.has(edge) == (0 <= edge.1 < called.size and called[edge.1].has(edge.0))
+  }
 
   var edges = List<(Int, Int)>()
-  for caller, state in machine.states {
-    invariant every edge: (Int, Int) {
-      edges.has(edge) == (edge.1 < caller and is_caller(machine, edge.1, edge.0))
-    }
-
-    edges.append(callees(state).map(callee => (callee, caller)))
+  for caller, targets in called {
+    for callee in targets { edges.push((callee, caller)) }
   }
 
   edges
@@ -99,6 +98,14 @@ pub fn callees(state: State) -> List<Int> {
 pub spec fn calls_state(state: State, callee: Int) -> Bool {
   any rule in state.rules {
     any call: Call { has_call(rule, call) and call.state == callee }
+  }
+}
+
+spec fn are_callees(machine: Machine, called: [List<Int>]) -> Bool {
+  called.size == machine.states.size and every caller in 0..called.size {
+    every callee: Int {
+      called[caller].has(callee) == calls_state(machine.states[caller], callee)
+    }
   }
 }
 

@@ -45,9 +45,10 @@ pub fn trim(machine: Machine) -> Trimmed {
     runs_on(result.machine, 0, nodes) or not runs_on(machine, 0, nodes)
   }
 
-  calls = Graph.of_lists(machine.states.map(callees))
+  called = machine.states.map(callees)
+  calls = Graph.of_lists(called)
   is_reached = calls.reached([0])  // allow(slow-guard): the list has one item.
-  is_productive = productive_states(machine)
+  is_productive = productive_states(machine, called)
 
   // The start state stays even if it's silent, but calls to it are then dropped like any others.
   var kept: List<Size> = [0], numbers: List<Size?> = [0], removals = List<Removal>()

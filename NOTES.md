@@ -3,6 +3,7 @@
 ## Open questions about the spec
 - **What is a node's "child"?** The classic transducer gives each kind a fixed number of children, but a paragraph has any number. Here each kind has a fixed number of *branches*, and a branch is a list of nodes. A call translates each node of a branch and joins the results, so a rule can drop or unwrap a node. That's why a run takes and returns a list of trees.
 - **Does a gap in an unreachable state matter?** The spec refuses missing rules, and removes unreachable states, without saying which comes first. The table is refused, since such a state is usually one that its author meant to call.
+- **When does the output "use" a branch?** When something that the branch could hold would change the output. So a branch that's searched for titles is visited even if it turns out to have none, since there's no other way to know.
 
 ## Rules that must always hold
 1. A fused translation gives me exactly the trees that running its stages in order would.
@@ -11,6 +12,8 @@
 4. Removing states never changes what a translation gives.
 5. A translation that was accepted never gets stuck on a tree of the kinds that its table declares.
 6. Every rule that copies or discards a branch is pointed out, and no other rule is.
+7. A translation does what its table says, and a table with no mistakes is accepted.
+8. Stages are refused only if some tree of the first one's kinds would get them stuck when they're run in order.
 
 ## Other rules
 - Rules that compete are refused even if their outputs are the same. Two `else` rules compete only over the kinds that they both cover.

@@ -73,14 +73,26 @@ A rule sees only its state and the node's kind. It can't test a text or look at 
 - Running is recursive. A tree 50,000 levels deep fits a program's stack, and one of 100,000 panics. A long list in one branch needs no depth.
 
 ## What's proved
-These hold for calls that don't panic. That the package's own indexes stay in range is checked at run time.
-- If the stages run in order and the fused translation runs too, they give exactly the same trees (proved.stet).
-- A run always ends, and it doesn't fail if every node is as the table declares. For a fused translation, that's the first stage's table. Carrying the declarations over from the table is only tested.
-- Removing states doesn't change the trees that a translation gives. That the states found to build nothing really do is checked each time.
-- A table is refused if one of its states has no rule, or several, for a declared kind. The refusal names that state and kind, and never names a missing or competing rule falsely. Finding all the states that a table mentions is only tested.
+The claims are in treefuse.stet and proved.stet, and table_meaning.stet defines what a table says. They're about the calls that return or fail. A run is also proved to end, and not to panic unless it runs out of stack. That the other calls don't panic is checked at run time, and that they end is only tested.
+
+**Tables**
+- A table is accepted just if it's sound. Each state that it mentions needs exactly one rule for each declared kind, and that rule may only call on the kind's branches. No kind or branch may be declared twice, and no rule may be for an undeclared kind.
+- A refusal names the state and kind of every missing or competing rule, and names none falsely. How it describes a table's other mistakes is only tested.
+- A translation gives exactly what its table says, so removing states changes nothing. It runs on any tree of the kinds that its table declares. This starts from the `Table`, so reading one from text is only tested.
+
+**Fusing**
+- If the stages run in order on some input and can be fused, then the fused translation runs on it too, and gives exactly the same trees. It also runs on any tree of the first stage's kinds.
+- A list of one or more stages is refused just if some tree of the first stage's kinds would get a later stage stuck, and the refusal gives the position of the first such stage. `then` refuses two stages in the same cases. Which state and kind it names is only tested.
+
+**Unused branches**
+- A run checks each node that it visits. It's proved to fail just if there's a bad node among the roots, or in a branch that the output uses, so it applies no rule in any other branch. A branch is used if something that it could hold would give another output than an empty one does.
+- That holds for any number of fused stages, where the output is that of the stages in order.
+- The proof wouldn't notice a walk that can't fail and doesn't affect the output. That an unused branch takes no time is only tested.
+
+**Findings**
+- They name each branch that one of the translation's rules calls on several times or not at all, with the right count, and no other branch. Each call that's counted is to a state that can build a node. This is about the rules that it runs. That those have the states, names and calls of your table, less what was removed, is only tested.
 
 ## What's only tested
-- A translation does what its table says, as compared with a plain interpreter on random tables.
-- A branch is visited only if something in it could change the final output.
-- Sound tables, and stages that fit, are accepted. Stages that don't fit, and a table's other mistakes, are refused.
-- Which states are removed, the findings, `table()` and the notation.
+Besides what's named above:
+- Which states are listed as removed, and why, and that no unreachable one is kept. Random tables are compared with a plain model.
+- What a `Misfit` says, the names of fused states, `table()` and the notation.

@@ -73,7 +73,7 @@ A rule sees only its state and the node's kind. It can't test a text or look at 
 - Running is recursive. A tree 50,000 levels deep fits a program's stack, and one of 100,000 panics. A long list in one branch needs no depth.
 
 ## What's proved
-The claims are in treefuse.stet and proved.stet, and table_meaning.stet defines what a table says. They're about the calls that return or fail. A run is also proved to end, and not to panic unless it runs out of stack. That the other calls don't panic is checked at run time, and that they end is only tested.
+The claims are in treefuse.stet and proved.stet, and table_meaning.stet defines what a table says. They rely on the claims of Stet's `graph` package. They're about the calls that return or fail. A run is also proved to end, and not to panic unless it runs out of stack. That the other calls don't panic is checked at run time, and that they end is only tested.
 
 **Tables**
 - A table is accepted just if it's sound. Each state that it mentions needs exactly one rule for each declared kind, and that rule may only call on the kind's branches. No kind or branch may be declared twice, and no rule may be for an undeclared kind.
@@ -85,7 +85,7 @@ The claims are in treefuse.stet and proved.stet, and table_meaning.stet defines 
 - A list of one or more stages is refused just if some tree of the first stage's kinds would get a later stage stuck, and the refusal gives the position of the first such stage. `then` refuses two stages in the same cases. Which state and kind it names is only tested.
 
 **Unused branches**
-- A run checks each node that it visits. It's proved to fail just if there's a bad node among the roots, or in a branch that the output uses, so it applies no rule in any other branch. A branch is used if something that it could hold would give another output than an empty one does.
+- A run checks each node that it visits. It's proved to fail just if there's a bad node among the roots, or in a branch that the output uses. So no other branch is checked, or can make it fail. A branch is used if something that it could hold would give another output than an empty one does.
 - That holds for any number of fused stages, where the output is that of the stages in order.
 - The proof wouldn't notice a walk that can't fail and doesn't affect the output. That an unused branch takes no time is only tested.
 

@@ -46,6 +46,17 @@ test "a kind may begin with a keyword" {
     == :kind("elsewhere")
 }
 
+test "a kind named else can't be declared without its quotes" {
+  // There's no rule for `text`, but the one that's meant for the kind `else` would cover it.
+  table = "kinds if(test, body) else(body) text; start s; s if => *(s); s else => ;"
+  expect parse_table(table) fails ParseError {
+    message: "a kind named else needs single quotes",
+    line: 1,
+    column: 22,
+    ..,
+  }
+}
+
 test "a mistake is reported with its place" {
   expect parse_table("start s;") fails ParseError { message: "expected kinds", .. }
   expect parse_table("kinds a;\n# Note\ns a => ;") fails ParseError {

@@ -1,5 +1,5 @@
 import scan { ParseError }
-import treefuse { Call, Kind, Node, Rule, Table, format_table, parse_table }
+import treefuse { Call, Kind, Node, Output, Rule, Table, format_table, parse_table }
 
 const sample = """
   kinds pair(left, right) leaf 'else';
@@ -54,6 +54,49 @@ test "a kind named else can't be declared without its quotes" {
     line: 1,
     column: 22,
     ..,
+  }
+}
+
+// A name, and whether its author puts it in quotes.
+data Spelling { name: Text, is_quoted: Bool }
+
+Spelling is Shown {
+  fn text(self) -> Text {
+    if @is_quoted { "'{@name}'" } else { @name }
+  }
+}
+
+fn each_spelling() -> Spelling {
+  Spelling { name: each("kinds", "start", "else", "a"), is_quoted: each(false, true) }
+}
+
+test "a name means the same wherever it's written, or the table isn't read" {
+  kind = each_spelling()
+  branch = each_spelling()
+  state = each_spelling()
+  text = """
+    kinds {kind}({branch});
+    start {state};
+    {state} {kind} => {kind}({state}@{branch}) {state}@* *({state});
+    """
+
+  table = parse_table(text) catch ParseError(_) {
+    // Only this name needs quotes.
+    expect [kind, branch, state].has(Spelling { name: "else", is_quoted: false })
+    return
+  }
+
+  call = Call { state: state.name, branch: branch.name }
+  output: List<Output> = [
+    :node(Node { kind: kind.name, branches: [[:call(call)]] }),
+    :call_all(state.name),
+    :rebuild(state.name),
+  ]
+
+  expect table == Table {
+    kinds: [Kind { name: kind.name, branches: [branch.name] }],
+    start: state.name,
+    rules: [Rule { state: state.name, pattern: :kind(kind.name), output }],
   }
 }
 

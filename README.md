@@ -52,7 +52,7 @@ A table declares the kinds of its input, with names for their branches, and then
 
 A rule sees only its state and the node's kind. It can't test a text or look at the children first, which is what lets tables be fused.
 
-`#` starts a comment. A name with anything but ASCII letters, digits and `_-.:/` goes in single quotes, as does the name `else`. Both kinds of quotes have the escapes `\n \r \t \\ \" \'`. You can also build a `Table` as data, from the types in table.stet.
+`#` starts a comment. A name with anything but ASCII letters, digits and `_-.:/` goes in single quotes, as does a kind named `else`. A rule with a bare `else` is always for the other kinds. Both kinds of quotes have the escapes `\n \r \t \\ \" \'`. You can also build a `Table` as data, from the types in table.stet.
 
 ## Calls
 | Call | What it does |

@@ -29,6 +29,13 @@ pub fn parse(text: Str) -> Table {
 fn read_kind(edit input: Scanner) -> Kind {
   claim if succeeds { input.remaining() < (old input).remaining() }
 
+  // A rule that spelled the kind this way would cover all of its state's gaps, and so hide them.
+  _ = input.skip_to_token()
+  start = input.offset()
+  if tokens.eat_keyword(edit input, tokens.otherwise) {
+    fail input.error_at(start, "a kind named {tokens.otherwise} needs single quotes")
+  }
+
   name = tokens.read_name(edit input, "a kind")
   var branches = List<Text>()
   if input.eat_token("(") {

@@ -81,8 +81,8 @@ test "a name means the same wherever it's written, or the table isn't read" {
     """
 
   table = parse_table(text) catch ParseError(_) {
-    // Only this name needs quotes.
-    expect [kind, branch, state].has(Spelling { name: "else", is_quoted: false })
+    // Nothing else could be mistaken for a keyword.
+    expect kind == Spelling { name: "else", is_quoted: false }
     return
   }
 

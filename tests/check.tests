@@ -31,6 +31,11 @@ test refusal {
 expect refusal("kinds a b; start s; s b => ; s b => ;")
   == "state s has no rule for kind a; state s has competing rules for kind b"
 
+test "a rule's mistakes are listed even if it competes with another" {
+  expect refusal("kinds a(x); start s; s a => ; s a => s@y;")
+    == "state s has competing rules for kind a; state s calls branch y, which kind a doesn't have"
+}
+
 type StateName = p | q
 type KindName = a | b
 

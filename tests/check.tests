@@ -1,4 +1,7 @@
-import treefuse { Case, Kind, Problem, Refused, Rule, Table, check, parse_table }
+import random { Rng }
+import treefuse {
+  Call, Case, Kind, Node, Output, Problem, Refused, Rule, Table, check, parse_table,
+}
 
 fn refusal(table: Str) -> Text {
   check(parse_table(table)) catch Refused(refused) { return "{refused}" }
@@ -59,10 +62,82 @@ test "just the cases without exactly one rule are named" (heads: List<(StateName
     }
   }
 
-  var problems = List<Problem>()
-  check(Table { kinds: [Kind { name: "a" }, Kind { name: "b" }], start: "p", rules }) catch e {
-    problems = e.problems
+  table = Table { kinds: [Kind { name: "a" }, Kind { name: "b" }], start: "p", rules }
+  expect problems_of(table) == expected
+}
+
+fn problems_of(table: Table) -> List<Problem> {
+  check(table) catch refused { return refused.problems }
+  []
+}
+
+// Its names are drawn from so few that it's likely to have several mistakes at once.
+fn careless_table(edit rng: Rng) -> Table {
+  kinds = List.filled_by(rng.below(4), _ => Kind {
+    name: "k{rng.below(3)}",
+    branches: List.filled_by(rng.below(3), _ => "b{rng.below(3)}"),
+  })
+
+  rules = List.filled_by(rng.below(6), _ => Rule {
+    state: "s{rng.below(2)}",
+    pattern: if rng.chance(0.3) { :otherwise } else { :kind("k{rng.below(3)}") },
+    output: List.filled_by(rng.below(3), _ => {
+      call = Output.call(Call { state: "s{rng.below(3)}", branch: "b{rng.below(3)}" })
+      if rng.chance(0.5) { call } else { :node(Node { kind: "new", branches: [[call]] }) }
+    }),
+  })
+
+  Table { kinds, start: "s0", rules }
+}
+
+fn calls_of(outputs: [Output]) -> List<Call> {
+  outputs.flat_map(output => match output {
+    :node(node) => node.branches.flat_map(branch => calls_of(branch))
+    :call(call) => List.filled(1, call)
+    :call_all(_) | :rebuild(_) => List<Call>()
+  })
+}
+
+// Looks for each sort of mistake without regard to the others.
+fn mistakes_in(table: Table) -> Set<Problem> {
+  var mistakes = Set<Problem>(), states = Set.of([table.start])
+  for rule in table.rules {
+    states.add(rule.state)
+    states.extend(calls_of(rule.output).map(call => call.state))
+    if rule.pattern is :kind(name) and not table.kinds.any(kind => kind.name == name) {
+      mistakes.add(:unknown_kind(Case { state: rule.state, kind: name }))
+    }
   }
 
-  expect problems == expected
+  for kind in table.kinds {
+    if table.kinds.count(other => other.name == kind.name) > 1 {
+      mistakes.add(:repeated_kind(kind.name))
+    }
+
+    for branch in kind.branches {
+      if kind.branches.count(other => other == branch) > 1 {
+        mistakes.add(:repeated_branch(kind.name, branch))
+      }
+    }
+
+    for state in states {
+      case = Case { state, kind: kind.name }
+      own = table.rules.filter(rule => rule.state == state)
+      named = own.filter(rule => rule.pattern == :kind(kind.name))
+      rules = if named.is_empty() { own.filter(rule => rule.pattern == :otherwise) } else { named }
+      if rules.is_empty() { mistakes.add(:missing(case)) }
+      if rules.size > 1 { mistakes.add(:competing(case)) }
+      for call in rules.flat_map(rule => calls_of(rule.output)) {
+        if not kind.branches.has(call.branch) { mistakes.add(:unknown_branch(case, call.branch)) }
+      }
+    }
+  }
+
+  mistakes
+}
+
+test "a refusal lists each of a table's mistakes, and nothing else" (seed: u32) {
+  var rng = random.new(seed)
+  table = careless_table(edit rng)
+  expect Set.of(problems_of(table)) == mistakes_in(table)
 }

@@ -116,16 +116,26 @@ fn rule_problems(table: Table, states: [Text]) -> List<Problem> {
 fn case_problems(state: Text, kind: Kind, rules: [Rule]) -> List<Problem> {
   claim result.is_empty() == (rules.size == 1 and has_branches_for(kind, rules[0].output))
 
+  spec gap = Case { state, kind: kind.name }
+  claim rules.size != 0 or result.has(:missing(gap))
+  claim rules.size <= 1 or result.has(:competing(gap))
+  claim every problem in result {
+    problem is :unknown_branch(_, _)
+      or (problem == :missing(gap) and rules.size == 0)
+      or (problem == :competing(gap) and rules.size > 1)
+  }
+
+  var unknown = Set<Text>()
+  for rule in rules { add_unknown_branches(rule.output, kind, edit unknown) }
+
   case = Case { state, kind: kind.name }
-  match rules {
-    [] => [:missing(case)]
-    [rule] => {
-      var unknown = Set<Text>()
-      add_unknown_branches(rule.output, kind, edit unknown)
-      unknown.keys().map(branch => Problem.unknown_branch(case, branch))
-    }
+  gaps: List<Problem> = match rules.size {
+    0 => [:missing(case)]
+    1 => []
     else => [:competing(case)]
   }
+
+  gaps + unknown.keys().map(branch => Problem.unknown_branch(case, branch))
 }
 
 fn add_unknown_branches(outputs: [Output], kind: Kind, edit unknown: Set<Text>) {

@@ -72,6 +72,8 @@ pub fn Translation.parse(text: Str) -> Translation fails Refused | scan.ParseErr
       checking.is_sound(table) and result.follows(table)
     } else {
       not checking.is_sound(table)
+        and fails Refused(refused)
+        and checking.names_just_the_gaps(refused.problems, table)
     }
   }
 
@@ -85,6 +87,7 @@ pub fn Translation.run(self, trees: [Tree]) -> List<Tree> fails Misfit {
   claim succeeds == @can_run(terms(trees))
   claim if @accepts(trees) { succeeds }
   claim never panics except ["deep recursion"]
+  claim terminates
 
   // It visits a branch only if the output can depend on it, so no other can make it fail.
   claim succeeds == every place: Place {

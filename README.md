@@ -67,17 +67,17 @@ A rule sees only its state and the node's kind. It can't test a text or look at 
 | `parse_table`, `format_table`, `parse_trees`, `format_trees` | Read and write the notation |
 
 ## Costs and limits
-- Fusing makes a state for each combination of the stages' states that can occur, so their numbers can multiply, as can the sizes of rules that copy.
-- If a stage copies a branch, the fused pass repeats the earlier stages' work on it for each copy. `findings` shows where.
-- The notation is read up to 1,999 levels deep, and fails with `TooDeep` beyond that.
-- Running is recursive. A tree 50,000 levels deep fits a program's stack, and one of 100,000 panics. A long list in one branch needs no depth.
+- Fusing makes a state for each combination of the stages' states that can occur, so their numbers can multiply, as can the sizes of rules that copy or nest. `fuse` goes from left to right, so it makes those rules even if a later stage drops them. Five stages of `s a => a(a(s@x s@x))` need gigabytes, and 18 of `s a => a(a(s@x))` overflow the stack.
+- If a stage copies a branch, the fused pass repeats the earlier stages' work on it for each copy, and can be much slower than the stages in order. `findings` shows where.
+- The notation is read up to 1,999 levels deep, and fails with `TooDeep` beyond that. Deeper trees and fused rules can be written, but not read back.
+- Running is recursive, and panics if it runs out of stack. That depends on the depths of both the input and the output. With `*(state)` rules, 50,000 levels fit a program's stack and 100,000 don't. Rules that nest their calls leave room for fewer, and a fused pass can need more stack than any of its stages. A long list in one branch needs no depth.
 
 ## What's proved
-The claims are in treefuse.stet and proved.stet, and table_meaning.stet defines what a table says. They rely on the claims of Stet's `graph` package. They're about the calls that return or fail. A run is also proved to end, and not to panic unless it runs out of stack. That the other calls don't panic is checked at run time, and that they end is only tested.
+The claims are in treefuse.stet and proved.stet, and table_meaning.stet defines what a table says. They rely on the claims of Stet's `graph` package. They're about the calls that return or fail, and not those that run out of memory or stack (see the limits above). A run is also proved to end, and not to panic for any other reason. For the other calls, that's only tested.
 
 **Tables**
 - A table is accepted just if it's sound. Each state that it mentions needs exactly one rule for each declared kind, and that rule may only call on the kind's branches. No kind or branch may be declared twice, and no rule may be for an undeclared kind.
-- A refusal names the state and kind of every missing or competing rule, and names none falsely. How it describes a table's other mistakes is only tested.
+- A refusal names the state and kind of every missing or competing rule, and names none falsely. That it lists all of a table's other mistakes is only tested.
 - A translation gives exactly what its table says, so removing states changes nothing. It runs on any tree of the kinds that its table declares. This starts from the `Table`, so reading one from text is only tested.
 
 **Fusing**

@@ -1,9 +1,9 @@
 // Turns a table into a machine.
 import ./check { Refused, check, is_sound, names_just_the_gaps }
-import ./machine { Build, Call, Machine, Piece, State }
+import ./machine { Build, Call, Choice, Machine, Piece, State }
 import ./meaning {
-  Term, calls_within, filled, filled_join, fits, is_complete, rule_for, size_of, size_of_all,
-  translated,
+  Term, calls_within, covers_kind, filled, filled_join, fits, is_complete, rule_for, size_of,
+  size_of_all, translated,
 }
 import ./table { Kind, Output, RuleIndex, Table, matching_rules }
 import ./table_meaning {
@@ -60,19 +60,19 @@ fn numbered(names: [Text]) -> Numbers {
 
 fn compile_states(table: Table, names: [Text], numbers: Numbers) -> List<State> {
   claim result.size == names.size
-  claim every at in 0..names.size { are_rules_of(table, numbers, result[at].rules, names[at]) }
+  claim every at in 0..names.size { are_rules_of(table, numbers, result[at].choices, names[at]) }
   claim every state in result {
-    state.rules.size == table.kinds.size and every at in 0..table.kinds.size {
-      calls_within(state.rules[at], table.kinds[at].branches.size)
+    state.choices.size == table.kinds.size and every at in 0..table.kinds.size {
+      covers_kind(state.choices[at], table.kinds[at].branches)
     }
   }
 
   index = RuleIndex.new(table.rules)
   names.map(name => State {
     name,
-    rules: table.kinds.map(kind => {
+    choices: table.kinds.map(kind => {
       [rule] = index.matching(name, kind.name) else panic("a checked table has one rule per case")
-      compile_outputs(rule.output, kind, numbers)
+      Choice { texts: Set(), rules: [compile_outputs(rule.output, kind, numbers)] }
     }),
   })
 }

@@ -7,7 +7,7 @@ pub fn decompile(machine: Machine) -> Table {
   var rules = List<Rule>()
   for state in machine.states {
     for at, kind in kinds {
-      output = outputs_of(state.rules[at], kind, machine)
+      output = outputs_of(state.choices[at].rules[0], kind, machine)
       rules.push(Rule { state: state.name, pattern: :kind(kind.name), output })
     }
   }

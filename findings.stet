@@ -31,8 +31,8 @@ fn state_findings(state: State, kinds: Map<Text, List<Text>>) -> List<Finding> {
   claim every finding: Finding { result.has(finding) == is_about_state(finding, state, kinds) }
 
   var found = List<Finding>()
-  for at, rule in state.rules {
-    found.append(rule_findings(state.name, kinds.key_at(at), kinds.value_at(at), rule))
+  for at, choice in state.choices {
+    found.append(rule_findings(state.name, kinds.key_at(at), kinds.value_at(at), choice.rules[0]))
   }
 
   found
@@ -64,8 +64,14 @@ pub spec fn are_findings_of(machine: Machine, found: [Finding]) -> Bool {
 }
 
 spec fn is_about_state(finding: Finding, state: State, kinds: Map<Text, List<Text>>) -> Bool {
-  any at in 0..min(state.rules.size, kinds.size) {
-    is_about_rule(finding, state.name, kinds.key_at(at), kinds.value_at(at), state.rules[at])
+  any at in 0..min(state.choices.size, kinds.size) {
+    is_about_rule(
+      finding,
+      state.name,
+      kinds.key_at(at),
+      kinds.value_at(at),
+      state.choices[at].rules[0],
+    )
   }
 }
 

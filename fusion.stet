@@ -3,7 +3,7 @@
 // A fused state is a pair of states, and gives what the second would make of the first's output.
 // Where the second meets a node that a rule of the first builds, its own rule is applied there and
 // then. Where it meets a call, whose output isn't known yet, that becomes a call of the pair.
-import ./machine { Build, Call, Machine, Misfit, Piece, State }
+import ./machine { Build, Call, Choice, Machine, Misfit, Piece, State }
 import ./meaning {
   Term, built, calls_run, calls_within, covers_kinds, filled, filled_join, fits, has_call, holding,
   is_complete, is_declared, length_of, length_of_all, rule_for, runs_on, size_of_all, translated,
@@ -52,7 +52,7 @@ pub fn fuse(first: Machine, second: Machine) -> Machine fails Misfit {
 
     // The heart of the proof: each finished state has the rules of its pair.
     invariant every number in 0..states.size {
-      is_state_of(first, second, pairs.keys(), states[number].rules, pairs.keys()[number])
+      is_state_of(first, second, pairs.keys(), states[number].choices, pairs.keys()[number])
     }
 
     invariant if can_follow(first, second, Pair { first: 0, second: 0 }) {
@@ -61,15 +61,15 @@ pub fn fuse(first: Machine, second: Machine) -> Machine fails Misfit {
 
     spec before = pairs.keys()
     pair = pairs.key_at(states.size)
-    rules = rules_of(first, second, pair, edit pairs)
+    choices = choices_of(first, second, pair, edit pairs)
     prove every number in 0..states.size {
-      is_state_of(first, second, pairs.keys(), states[number].rules, before[number])
+      is_state_of(first, second, pairs.keys(), states[number].choices, before[number])
     } by {
-      state_lasts(first, second, before, pairs.keys(), states[number].rules, before[number])
+      state_lasts(first, second, before, pairs.keys(), states[number].choices, before[number])
     }
 
     name = "{first.states[pair.first].name}/{second.states[pair.second].name}"
-    states.push(State { name: reserve_name(name, edit names), rules })
+    states.push(State { name: reserve_name(name, edit names), choices })
   }
 
   fused = Machine { kinds: copy first.kinds, states }
@@ -82,7 +82,7 @@ pub fn fuse(first: Machine, second: Machine) -> Machine fails Misfit {
   fused
 }
 
-fn rules_of(first: Machine, second: Machine, pair: Pair, edit pairs: Pairs) -> List<List<Piece>> {
+fn choices_of(first: Machine, second: Machine, pair: Pair, edit pairs: Pairs) -> List<Choice> {
   proved require is_complete(first), pairs.keys().has(pair)
   claim if succeeds { (old pairs).keys().is_prefix_of(pairs.keys()) }
   claim if succeeds { is_state_of(first, second, pairs.keys(), result, pair) }
@@ -91,20 +91,21 @@ fn rules_of(first: Machine, second: Machine, pair: Pair, edit pairs: Pairs) -> L
     succeeds and all_follow(first, second, pairs.keys())
   }
 
-  originals = first.states[pair.first].rules
-  var rules = List<List<Piece>>()
+  originals = first.states[pair.first].choices
+  var choices = List<Choice>()
   for at, original in originals {
-    invariant rules.size == at and (old pairs).keys().is_prefix_of(pairs.keys())
+    invariant choices.size == at and (old pairs).keys().is_prefix_of(pairs.keys())
 
     invariant if all_follow(first, second, (old pairs).keys()) {
       all_follow(first, second, pairs.keys())
     }
 
     proof if can_follow(first, second, pair) { rules_follow(first, second, pair, at) }
-    rules.push(translate(second, pair.second, original, edit pairs))
+    rule = translate(second, pair.second, original.rules[0], edit pairs)
+    choices.push(Choice { texts: Set(), rules: [rule] })
   }
 
-  rules
+  choices
 }
 
 // Returns what a state of the second machine makes of part of a rule of the first.
@@ -161,7 +162,12 @@ fn translate_piece(second: Machine, state: Size, piece: Piece, edit pairs: Pairs
     }
     :build(build) => {
       proof build_has_rule(second, state, build)
-      fill(second, second.rule(state, build.kind, build.branches.size), build, edit pairs)
+      fill(
+        second,
+        second.choice(state, build.kind, build.branches.size).rules[0],
+        build,
+        edit pairs,
+      )
     }
   }
 }

@@ -9,12 +9,26 @@ import ./tree { Tree }
 // `kinds` gives each input kind's branch names. The first state is the start.
 pub data Machine { kinds: Map<Text, List<Text>>, states: List<State> }
 
-// A state has one rule for each of the machine's kinds, in the same order.
-pub data State { name: Text, rules: List<List<Piece>> }
+// A state has one choice for each of the machine's kinds, in the same order.
+pub data State { name: Text, choices: List<Choice> }
+
+// A state's rules for one kind. There's one for each of `texts`, in the same order, and then one
+// for the kind's other texts.
+pub data Choice { texts: Set<Text>, rules: List<List<Piece>> }
 
 pub type Piece = build(Build) | call(Call)
 pub data Build { kind: Text, label: Label, branches: List<List<Piece>> }
 pub data Call { state: Size, branch: Size }
+
+// Returns where the rule for this text is, or with none, the rule for the other texts.
+pub fn Choice.position(self, text: Str?) -> Int {
+  if text is some(known) and @texts.position(known) is some(at) { at } else { @texts.size }
+}
+
+// Returns the text that a rule is for, or none if it's for the other texts.
+pub fn Choice.text_at(self, at: Size) -> Text? {
+  if at < @texts.size { @texts.key_at(at) } else { none }
+}
 
 // Returns all of a rule's calls, including those inside the nodes that it builds.
 pub fn calls_in(pieces: [Piece]) -> List<Call> {
@@ -41,15 +55,22 @@ Misfit is Shown {
   }
 }
 
-// Returns a state's rule for a node of this kind with this many branches.
-pub fn Machine.rule(self, state: Size, kind: Text, branches: Size) -> [Piece] fails Misfit {
-  claim if succeeds { result == rule_for(self, state, kind, branches) }
-  claim succeeds == is_declared(@kinds, kind, branches)
-
+// Returns a state's rules for a node of this kind with this many branches.
+pub fn Machine.choice(self, state: Size, kind: Text, branches: Size) -> read Choice fails Misfit {
   position = @kinds.position(kind)
   declared = position.map(at => @kinds.value_at(at).size)
-  if position is some(at) and declared == branches { return @states[state].rules[at] }
+  if position is some(at) and declared == branches { return @states[state].choices[at] }
   fail Misfit { state: @states[state].name, kind, branches, declared }
+}
+
+// Returns the one among them that's for this text.
+pub fn Machine.rule(self, state: Size, kind: Text, text: Text, branches: Size) -> [Piece]
+    fails Misfit {
+  claim if succeeds { result == rule_for(self, state, kind, text, branches) }
+  claim succeeds == is_declared(@kinds, kind, branches)
+
+  choice = @choice(state, kind, branches)
+  choice.rules[choice.position(text)]
 }
 
 // Nodes are checked as they're reached. Checking them first would visit the discarded branches.
@@ -80,7 +101,7 @@ fn Machine.translate(self, state: Size, trees: [Tree], edit out: List<Tree>) fai
     invariant terms(out) == terms(old out) + translated(self, state, terms(trees)[..at])
 
     // allow(deep-input): the trees that are read and built set the depth, and it has no other limit.
-    @fill(@rule(state, tree.kind, tree.branches.size), tree, edit out)
+    @fill(@rule(state, tree.kind, tree.text, tree.branches.size), tree, edit out)
   }
 }
 

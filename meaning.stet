@@ -1,5 +1,5 @@
 // What a machine gives, defined for the claims. None of this is compiled.
-import ./machine { Build, Call, Machine, Piece }
+import ./machine { Build, Call, Choice, Machine, Piece }
 import ./tree { Tree }
 
 // A Tree with no limit on its size, since an intermediate one needn't fit in memory.
@@ -53,24 +53,41 @@ pub spec fn calls_within(pieces: [Piece], count: Int) -> Bool {
   }
 }
 
-// Whether there's a rule for each kind, which only calls on that kind's branches.
-pub spec fn covers_kinds(rules: [List<Piece>], kinds: Map<Text, List<Text>>) -> Bool {
-  rules.size == kinds.size
-    and every at in 0..rules.size { calls_within(rules[at], kinds.value_at(at).size) }
+// Whether there's a rule for each text, which only calls on the kind's branches.
+pub spec fn covers_kind(choice: Choice, branches: [Text]) -> Bool {
+  choice.rules.size == choice.texts.size + 1
+    and every rule in choice.rules { calls_within(rule, branches.size) }
+}
+
+pub spec fn covers_kinds(choices: [Choice], kinds: Map<Text, List<Text>>) -> Bool {
+  choices.size == kinds.size
+    and every at in 0..choices.size { covers_kind(choices[at], kinds.value_at(at)) }
 }
 
 pub spec fn is_complete(machine: Machine) -> Bool {
   machine.states.size > 0
-    and every state in machine.states { covers_kinds(state.rules, machine.kinds) }
+    and every state in machine.states { covers_kinds(state.choices, machine.kinds) }
 }
 
 // A node that has no rule gives nothing here. The real run fails on it.
-pub spec fn rule_for(machine: Machine, state: Int, kind: Text, branches: Int) -> [Piece] {
+pub spec fn rule_for(
+  machine: Machine,
+  state: Int,
+  kind: Text,
+  text: Text,
+  branches: Int,
+) -> [Piece] {
   at = machine.kinds.position(kind) else return []
   if machine.kinds.value_at(at).size != branches { return [] }
   if not 0 <= state < machine.states.size { return [] }
-  if at >= machine.states[state].rules.size { return [] }
-  machine.states[state].rules[at]
+  if at >= machine.states[state].choices.size { return [] }
+  chosen(machine.states[state].choices[at], text)
+}
+
+// The rule for this text if it has its own, and otherwise the one for the other texts.
+pub spec fn chosen(choice: Choice, text: Text) -> [Piece] {
+  at = choice.texts.position(text) else choice.texts.size
+  if at < choice.rules.size { choice.rules[at] } else { [] }
 }
 
 // What a state makes of each of these nodes, joined.
@@ -78,7 +95,7 @@ pub spec fn translated(machine: Machine, state: Int, nodes: [Term]) -> [Term] {
   decreases (size_of_all(nodes), 1, 0, 0)
 
   node = nodes.last() else return []
-  rule = rule_for(machine, state, node.kind, node.branches.size)
+  rule = rule_for(machine, state, node.kind, node.text, node.branches.size)
   translated(machine, state, nodes[..nodes.size - 1]) + filled(machine, rule, node)
 }
 
@@ -139,10 +156,12 @@ pub spec fn can_build(machine: Machine, state: Int) -> Bool {
 
 pub spec fn calls_only_builders(machine: Machine) -> Bool {
   every state in machine.states {
-    every rule in state.rules {
-      every call: Call {
-        if has_call(rule, call) {
-          call.state < machine.states.size and can_build(machine, call.state)
+    every choice in state.choices {
+      every rule in choice.rules {
+        every call: Call {
+          if has_call(rule, call) {
+            call.state < machine.states.size and can_build(machine, call.state)
+          }
         }
       }
     }
@@ -166,7 +185,11 @@ pub spec fn runs_on(machine: Machine, state: Int, nodes: [Term]) -> Bool {
 
   every node in nodes {
     is_declared(machine.kinds, node.kind, node.branches.size)
-      and calls_run(machine, rule_for(machine, state, node.kind, node.branches.size), node)
+      and calls_run(
+        machine,
+        rule_for(machine, state, node.kind, node.text, node.branches.size),
+        node,
+      )
   }
 }
 
@@ -189,9 +212,13 @@ pub proof fn runs_if_fits(machine: Machine, state: Int, nodes: [Term]) {
   claim runs_on(machine, state, nodes)
 
   prove every node in nodes {
-    calls_run(machine, rule_for(machine, state, node.kind, node.branches.size), node)
+    calls_run(machine, rule_for(machine, state, node.kind, node.text, node.branches.size), node)
   } by {
-    calls_run_if_fits(machine, rule_for(machine, state, node.kind, node.branches.size), node)
+    calls_run_if_fits(
+      machine,
+      rule_for(machine, state, node.kind, node.text, node.branches.size),
+      node,
+    )
   }
 }
 

@@ -54,7 +54,7 @@ pub fn productive_states(machine: Machine, called: [List<Int>]) -> List<Bool> {
 }
 
 fn builds_a_node(state: State) -> Bool {
-  state.rules.any(rule => rule.any(piece => piece is :build(_)))
+  state.choices.any(choice => choice.rules.any(rule => rule.any(piece => piece is :build(_))))
 }
 
 // Returns a pair for each call, of the state that's called and its caller.
@@ -92,12 +92,16 @@ fn search(count: Size, edges: [(Int, Int)], starts: [Int]) -> List<Int> {
 pub fn callees(state: State) -> List<Int> {
   claim every callee: Int { result.has(callee) == calls_state(state, callee) }
 
-  state.rules.flat_map(rule => calls_in(rule).map(call => Int(call.state)))
+  state.choices.flat_map(choice => {
+    choice.rules.flat_map(rule => calls_in(rule).map(call => Int(call.state)))
+  })
 }
 
 pub spec fn calls_state(state: State, callee: Int) -> Bool {
-  any rule in state.rules {
-    any call: Call { has_call(rule, call) and call.state == callee }
+  any choice in state.choices {
+    any rule in choice.rules {
+      any call: Call { has_call(rule, call) and call.state == callee }
+    }
   }
 }
 
@@ -112,8 +116,9 @@ spec fn are_callees(machine: Machine, called: [List<Int>]) -> Bool {
 // Whether the states that aren't marked only call each other.
 pub spec fn covers_builders(machine: Machine, is_productive: [Bool]) -> Bool {
   is_productive.size == machine.states.size and every number, state in machine.states {
-    is_productive[number]
-      or state.rules.all(rule => rule.all(piece => is_silent_call(piece, is_productive)))
+    is_productive[number] or every choice in state.choices {
+      choice.rules.all(rule => rule.all(piece => is_silent_call(piece, is_productive)))
+    }
   }
 }
 

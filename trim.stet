@@ -1,6 +1,6 @@
 // Removes the states that can't add anything to a machine's output.
 import graph { Graph }
-import ./machine { Build, Call, Machine, Piece, State }
+import ./machine { Build, Call, Choice, Machine, Piece, State }
 import ./meaning {
   Term, calls_only_builders, calls_run, can_build, filled, has_call, is_complete, rule_for, runs_on,
   size_of, size_of_all, translated,
@@ -85,17 +85,22 @@ fn Plan.states(self, machine: Machine, kept: [Size]) -> List<State> {
   claim result.size == kept.size
   claim every at in 0..kept.size {
     kept[at] < machine.states.size
-      and each_stands_for(self, result[at].rules, machine.states[kept[at]].rules)
-      and each_keeps_calls(self, result[at].rules, machine.states[kept[at]].rules)
+      and are_renumbered(self, result[at].choices, machine.states[kept[at]].choices)
   }
 
   var states = List<State>()
   for number in kept {
     state = machine.states[number]
-    states.push(State { name: state.name, rules: @renumber_each(state.rules) })
+    states.push(State { name: state.name, choices: @renumber_choices(state.choices) })
   }
 
   states
+}
+
+fn Plan.renumber_choices(self, choices: [Choice]) -> List<Choice> {
+  claim are_renumbered(self, result, choices)
+
+  choices.map(choice => Choice { texts: choice.texts, rules: @renumber_each(choice.rules) })
 }
 
 fn Plan.renumber_each(self, lists: [List<Piece>]) -> List<List<Piece>> {

@@ -30,10 +30,10 @@ spec fn stands_for(numbers: Numbers, kind: Kind, made: [Piece], outputs: [Output
 }
 
 // Whether these are a state's rules, in the order of the table's kinds.
-spec fn are_rules_of(table: Table, numbers: Numbers, rules: [List<Piece>], state: Text) -> Bool {
-  rules.size == table.kinds.size and every at in 0..rules.size {
+spec fn are_rules_of(table: Table, numbers: Numbers, choices: [Choice], state: Text) -> Bool {
+  choices.size == table.kinds.size and every at in 0..choices.size {
     matching_rules(table.rules, state, table.kinds[at].name).first() is some(rule)
-      and stands_for(numbers, table.kinds[at], rules[at], rule.output)
+      and stands_for(numbers, table.kinds[at], choices[at].rules[0], rule.output)
   }
 }
 
@@ -47,7 +47,7 @@ spec fn is_machine_of(table: Table, machine: Machine, numbers: Numbers) -> Bool 
   has_kinds_of(table, machine.kinds) and every state: Text {
     if numbers.get(state) is some(number) {
       number < machine.states.size
-        and are_rules_of(table, numbers, machine.states[number].rules, state)
+        and are_rules_of(table, numbers, machine.states[number].choices, state)
     }
   }
 }
@@ -132,7 +132,8 @@ proof fn rule_agrees(numbers: Numbers, state: Text, number: Int, scene: Scene) {
   require every branch in scene.node.branches { agree(scene.table, scene.machine, numbers, branch) }
   require numbers.get(state) is some(found) and found == number
 
-  spec made = rule_for(scene.machine, number, scene.node.kind, scene.node.branches.size)
+  spec made =
+    rule_for(scene.machine, number, scene.node.kind, scene.node.text, scene.node.branches.size)
   claim filled(scene.machine, made, scene.node) == rule_gives(scene.table, state, scene.node)
 }
 

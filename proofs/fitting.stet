@@ -51,7 +51,7 @@ proof fn rules_follow(first: Machine, second: Machine, pair: Pair, at: Int) {
   require can_follow(first, second, pair)
 
   spec source = source_at(first, at)
-  spec rule = first.states[pair.first].rules[at]
+  spec rule = first.states[pair.first].choices[at].rules[0]
   claim can_translate(source, second, pair.second, rule)
 
   prove every node: Term {
@@ -102,7 +102,7 @@ proof fn build_has_rule(second: Machine, state: Int, build: Build) {
         and can_fill(
           source,
           second,
-          rule_for(second, state, build.kind, build.branches.size),
+          rule_for(second, state, build.kind, "", build.branches.size),
           build,
         )
     }

@@ -86,13 +86,14 @@ spec fn is_state_of(
   first: Machine,
   second: Machine,
   pairs: [Pair],
-  rules: [List<Piece>],
+  choices: [Choice],
   pair: Pair,
 ) -> Bool {
   pair.first < first.states.size
-    and rules.size == first.states[pair.first].rules.size
-    and every at in 0..rules.size {
-      is_translation(second, pairs, rules[at], pair.second, first.states[pair.first].rules[at])
+    and choices.size == first.states[pair.first].choices.size
+    and every at in 0..choices.size {
+      original = first.states[pair.first].choices[at]
+      is_translation(second, pairs, choices[at].rules[0], pair.second, original.rules[0])
     }
 }
 
@@ -100,7 +101,7 @@ spec fn is_product(first: Machine, second: Machine, fused: Machine, pairs: [Pair
   identical(fused.kinds, first.kinds)
     and fused.states.size == pairs.size
     and every number in 0..pairs.size {
-      is_state_of(first, second, pairs, fused.states[number].rules, pairs[number])
+      is_state_of(first, second, pairs, fused.states[number].choices, pairs[number])
     }
 }
 
@@ -118,11 +119,11 @@ proof fn state_lasts(
   second: Machine,
   pairs: [Pair],
   more: [Pair],
-  rules: [List<Piece>],
+  choices: [Choice],
   pair: Pair,
 ) {
-  require pairs.is_prefix_of(more), is_state_of(first, second, pairs, rules, pair)
-  claim is_state_of(first, second, more, rules, pair)
+  require pairs.is_prefix_of(more), is_state_of(first, second, pairs, choices, pair)
+  claim is_state_of(first, second, more, choices, pair)
 }
 
 // A rule is made one piece at a time.
@@ -197,7 +198,7 @@ proof fn product_agrees(
       state_agrees(first, second, fused, pairs[number], number, nodes)
     } by {
       spec pair = pairs[number]
-      spec rule = rule_for(first, pair.first, node.kind, node.branches.size)
+      spec rule = rule_for(first, pair.first, node.kind, node.text, node.branches.size)
       rule_agrees(second, pairs, number, Scene { first, fused, node })
       translated_join(
         second,
@@ -213,8 +214,15 @@ proof fn rule_agrees(second: Machine, pairs: [Pair], number: Int, scene: Scene) 
   require is_product(scene.first, second, scene.fused, pairs), agree_below(second, pairs, scene)
   require 0 <= number < pairs.size
 
-  spec made = rule_for(scene.fused, number, scene.node.kind, scene.node.branches.size)
-  spec rule = rule_for(scene.first, pairs[number].first, scene.node.kind, scene.node.branches.size)
+  spec made =
+    rule_for(scene.fused, number, scene.node.kind, scene.node.text, scene.node.branches.size)
+  spec rule = rule_for(
+    scene.first,
+    pairs[number].first,
+    scene.node.kind,
+    scene.node.text,
+    scene.node.branches.size,
+  )
   claim filled(scene.fused, made, scene.node)
     == translated(second, pairs[number].second, filled(scene.first, rule, scene.node))
 

@@ -39,9 +39,11 @@ proof fn builder_can_build(machine: Machine, state: Size) {
   require is_complete(machine), state < machine.states.size, builds_a_node(machine.states[state])
   claim can_build(machine, state)
 
-  prove every at, rule in machine.states[state].rules {
+  prove every at, choice in machine.states[state].choices {
+    rule = choice.rules[0]
     if rule.any(piece => piece is :build(_)) { can_build(machine, state) }
   } by {
+    spec rule = choice.rules[0]
     spec node = holding(machine.kinds.key_at(at), machine.kinds.value_at(at).size, 0, [])
     built_node_is_given(machine, rule, node)
     rule_can_build(machine, state, at, node)
@@ -53,9 +55,9 @@ proof fn caller_can_build(machine: Machine, state: Size, callee: Int) {
   require calls_state(machine.states[state], callee), can_build(machine, callee)
   claim can_build(machine, state)
 
-  prove every at, rule in machine.states[state].rules {
+  prove every at, choice in machine.states[state].choices {
     every call: Call {
-      if has_call(rule, call) and call.state == callee { can_build(machine, state) }
+      if has_call(choice.rules[0], call) and call.state == callee { can_build(machine, state) }
     }
   } by {
     prove every nodes: List<Term> {
@@ -63,6 +65,7 @@ proof fn caller_can_build(machine: Machine, state: Size, callee: Int) {
         can_build(machine, state)
       }
     } by {
+      spec rule = choice.rules[0]
       spec node =
         holding(machine.kinds.key_at(at), machine.kinds.value_at(at).size, call.branch, nodes)
       called_output_is_given(machine, rule, call, node)
@@ -76,7 +79,7 @@ proof fn rule_can_build(machine: Machine, state: Size, at: Int, node: Term) {
   require node.kind == machine.kinds.key_at(at),
     node.branches.size == machine.kinds.value_at(at).size
   require every branch in node.branches { fits(machine.kinds, branch) }
-  require filled(machine, machine.states[state].rules[at], node).size > 0
+  require filled(machine, machine.states[state].choices[at].rules[0], node).size > 0
   claim can_build(machine, state)
 
   prove fits(machine.kinds, [node]) and translated(machine, state, [node]).size > 0
@@ -117,9 +120,11 @@ proof fn others_call_each_other(machine: Machine, is_productive: [Bool]) {
   claim covers_builders(machine, is_productive)
 
   prove every state in machine.states {
-    every rule in state.rules {
-      every piece in rule {
-        if piece is :call(call) { has_call(rule, call) and calls_state(state, call.state) }
+    every choice in state.choices {
+      every rule in choice.rules {
+        every piece in rule {
+          if piece is :call(call) { has_call(rule, call) and calls_state(state, call.state) }
+        }
       }
     }
   }
@@ -143,7 +148,7 @@ pub proof fn silent_states_give_nothing(machine: Machine, is_productive: [Bool],
         silent_rule_gives_nothing(
           machine,
           is_productive,
-          rule_for(machine, state, node.kind, node.branches.size),
+          rule_for(machine, state, node.kind, node.text, node.branches.size),
           node,
         )
       }

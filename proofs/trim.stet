@@ -36,13 +36,21 @@ spec fn each_stands_for(plan: Plan, made: [List<Piece>], lists: [List<Piece>]) -
   made.size == lists.size and every at in 0..made.size { stands_for(plan, made[at], lists[at]) }
 }
 
+spec fn are_renumbered(plan: Plan, made: [Choice], choices: [Choice]) -> Bool {
+  made.size == choices.size and every at in 0..made.size {
+    identical(made[at].texts, choices[at].texts)
+      and each_stands_for(plan, made[at].rules, choices[at].rules)
+      and each_keeps_calls(plan, made[at].rules, choices[at].rules)
+  }
+}
+
 spec fn follows(plan: Plan, original: Machine, trimmed: Machine) -> Bool {
   identical(trimmed.kinds, original.kinds)
     and plan.numbers.size == original.states.size
     and every state in 0..plan.numbers.size {
       if plan.numbers[state] is some(number) {
         number < trimmed.states.size
-          and each_stands_for(plan, trimmed.states[number].rules, original.states[state].rules)
+          and are_renumbered(plan, trimmed.states[number].choices, original.states[state].choices)
       }
     }
 }
@@ -80,8 +88,10 @@ proof fn rule_agrees(plan: Plan, state: Int, number: Int, scene: Scene) {
   require follows(plan, scene.original, scene.trimmed), agree_below(plan, scene)
   require 0 <= state < plan.numbers.size, plan.numbers[state] is some(kept) and kept == number
 
-  spec made = rule_for(scene.trimmed, number, scene.node.kind, scene.node.branches.size)
-  spec rule = rule_for(scene.original, state, scene.node.kind, scene.node.branches.size)
+  spec made =
+    rule_for(scene.trimmed, number, scene.node.kind, scene.node.text, scene.node.branches.size)
+  spec rule =
+    rule_for(scene.original, state, scene.node.kind, scene.node.text, scene.node.branches.size)
   claim filled(scene.trimmed, made, scene.node) == filled(scene.original, rule, scene.node)
   claim calls_run(scene.trimmed, made, scene.node)
     or not calls_run(scene.original, rule, scene.node)

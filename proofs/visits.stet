@@ -109,7 +109,7 @@ proof fn split_at_step(
   spec changed = with_own_branch(node, steps[0].branch, inside)
   claim translated(machine, state, with_branch(nodes, steps, contents))
     == translated(machine, state, nodes[..at])
-      + filled(machine, rule_for(machine, state, node.kind, node.branches.size), changed)
+      + filled(machine, rule_for(machine, state, node.kind, node.text, node.branches.size), changed)
       + translated(machine, state, nodes[at + 1..])
 
   // Only the node that the path goes through has changed.
@@ -135,7 +135,7 @@ proof fn contents_give_no_less(machine: Machine, nodes: [Term], steps: [Step], c
       split_at_step(machine, state, nodes, steps, contents)
       rule_grows(
         machine,
-        rule_for(machine, state, node.kind, node.branches.size),
+        rule_for(machine, state, node.kind, node.text, node.branches.size),
         node,
         step.branch,
         with_branch(below, steps[1..], []),
@@ -154,7 +154,10 @@ proof fn growth_reaches_caller(
   rest: [Step],
 ) {
   require 0 <= at < nodes.size, call.branch < nodes[at].branches.size
-  require has_call(rule_for(machine, state, nodes[at].kind, nodes[at].branches.size), call)
+  require has_call(
+    rule_for(machine, state, nodes[at].kind, nodes[at].text, nodes[at].branches.size),
+    call,
+  )
   require can_grow(machine, call.state, nodes[at].branches[call.branch], rest)
 
   spec steps = [Step { node: at, branch: call.branch }] + rest
@@ -176,7 +179,7 @@ proof fn growth_reaches_caller(
     split_at_step(machine, state, nodes, steps, contents)
     rule_grows(
       machine,
-      rule_for(machine, state, node.kind, node.branches.size),
+      rule_for(machine, state, node.kind, node.text, node.branches.size),
       node,
       call.branch,
       with_branch(below, rest, []),
@@ -200,11 +203,15 @@ proof fn stuck_on_used_branch(machine: Machine, state: Int, nodes: [Term]) {
 
   if are_declared(machine.kinds, nodes) {
     prove every at, node in nodes {
-      if not calls_run(machine, rule_for(machine, state, node.kind, node.branches.size), node) {
+      if not calls_run(
+        machine,
+        rule_for(machine, state, node.kind, node.text, node.branches.size),
+        node,
+      ) {
         has_used_misfit(machine, state, nodes)
       }
     } by {
-      spec rule = rule_for(machine, state, node.kind, node.branches.size)
+      spec rule = rule_for(machine, state, node.kind, node.text, node.branches.size)
       calls_run_each(machine, rule, node)
       prove every call: Call {
         if has_call(rule, call) and not call_runs(machine, call, node) {
@@ -282,7 +289,7 @@ proof fn unvisited_branch_is_unused(
   if steps.first() is some(step) and is_step_of(nodes, step) {
     spec node = nodes[step.node]
     spec below = node.branches[step.branch]
-    spec rule = rule_for(machine, state, node.kind, node.branches.size)
+    spec rule = rule_for(machine, state, node.kind, node.text, node.branches.size)
     spec full = with_branch(below, steps[1..], contents)
     spec empty = with_branch(below, steps[1..], [])
     calls_run_each(machine, rule, node)

@@ -1,8 +1,11 @@
 // Finds what would keep a table from giving exactly one translation of every tree.
-import ./table { Kind, Output, Rule, RuleIndex, Table, matching_rules }
+import ./notation/tokens { describe_kind }
+import ./table { Kind, Output, Rule, RuleIndex, Table, has_case, matching_rules }
 
-// A cell of a table.
-pub data Case { state: Text, kind: Text }
+// A cell of a table. With no text, it's for the kind's texts that have no cell of their own.
+pub data Case { state: Text, kind: Text, text: Text? = none }
+
+fn Case.subject(self) -> Text { describe_kind(@kind, @text) }
 
 pub type Problem =
   // No rule matches.
@@ -21,11 +24,11 @@ pub type Problem =
 Problem is Shown {
   fn text(self) -> Text {
     match self {
-      :missing(case) => "state {case.state} has no rule for kind {case.kind}"
-      :competing(case) => "state {case.state} has competing rules for kind {case.kind}"
-      :unknown_kind(case) => "state {case.state} has a rule for undeclared kind {case.kind}"
+      :missing(case) => "state {case.state} has no rule for kind {case.subject()}"
+      :competing(case) => "state {case.state} has competing rules for kind {case.subject()}"
+      :unknown_kind(case) => "state {case.state} has a rule for undeclared kind {case.subject()}"
       :unknown_branch(case, branch) =>
-        "state {case.state} calls branch {branch}, which kind {case.kind} doesn't have"
+        "state {case.state} calls branch {branch}, which kind {case.subject()} doesn't have"
       :repeated_kind(kind) => "kind {kind} is declared more than once"
       :repeated_branch(kind, branch) => "kind {kind} has more than one branch named {branch}"
     }
@@ -68,12 +71,20 @@ fn declaration_problems(table: Table) -> List<Problem> {
       == (are_distinct(table.kinds)
         and every earlier in table.rules[..at] { is_on_declared_kind(earlier, table) })
 
-    if rule.pattern is :kind(kind) and not declared.has(kind) {
-      problems.push(:unknown_kind(Case { state: rule.state, kind }))
+    if named_case(rule) is some(case) and not declared.has(case.kind) {
+      problems.push(:unknown_kind(case))
     }
   }
 
   problems
+}
+
+fn named_case(rule: Rule) -> Case? {
+  match rule.pattern {
+    :text(kind, text) => Case { state: rule.state, kind, text }
+    :kind(kind) => Case { state: rule.state, kind }
+    :otherwise => none
+  }
 }
 
 fn repeated_branches(kind: Kind) -> List<Problem> {
@@ -93,11 +104,11 @@ fn repeated_branches(kind: Kind) -> List<Problem> {
 fn rule_problems(table: Table, states: [Text]) -> List<Problem> {
   proved require every state in states { table.mentions(state) }
   claim result.is_empty() == every state in states {
-    every kind in table.kinds { is_sound_case(table, state, kind) }
+    every kind in table.kinds { has_sound_cases(table, state, kind) }
   }
 
   claim every state in states {
-    every kind in table.kinds { reports_gap(result, table, state, kind.name) }
+    every kind in table.kinds { reports_gaps(result, table, state, kind) }
   }
 
   claim every problem in result { is_no_false_gap(problem, table) }
@@ -106,17 +117,19 @@ fn rule_problems(table: Table, states: [Text]) -> List<Problem> {
   var problems = List<Problem>()
   for state in states {
     for kind in table.kinds {
-      problems.append(case_problems(state, kind, index.matching(state, kind.name)))
+      for text in index.cases(state, kind) {
+        problems.append(case_problems(state, kind, text, index.matching(state, kind.name, text)))
+      }
     }
   }
 
   problems
 }
 
-fn case_problems(state: Text, kind: Kind, rules: [Rule]) -> List<Problem> {
+fn case_problems(state: Text, kind: Kind, text: Text?, rules: [Rule]) -> List<Problem> {
   claim result.is_empty() == (rules.size == 1 and has_branches_for(kind, rules[0].output))
 
-  spec gap = Case { state, kind: kind.name }
+  spec gap = Case { state, kind: kind.name, text }
   claim rules.size != 0 or result.has(:missing(gap))
   claim rules.size <= 1 or result.has(:competing(gap))
   claim every problem in result {
@@ -128,7 +141,7 @@ fn case_problems(state: Text, kind: Kind, rules: [Rule]) -> List<Problem> {
   var unknown = Set<Text>()
   for rule in rules { add_unknown_branches(rule.output, kind, edit unknown) }
 
-  case = Case { state, kind: kind.name }
+  case = Case { state, kind: kind.name, text }
   gaps: List<Problem> = match rules.size {
     0 => [:missing(case)]
     1 => []
@@ -161,7 +174,7 @@ fn add_unknown_branches(outputs: [Output], kind: Kind, edit unknown: Set<Text>) 
 pub spec fn is_sound(table: Table) -> Bool {
   has_sound_declarations(table) and every state: Text {
     if table.mentions(state) {
-      every kind in table.kinds { is_sound_case(table, state, kind) }
+      every kind in table.kinds { has_sound_cases(table, state, kind) }
     }
   }
 }
@@ -177,11 +190,20 @@ pub spec fn are_distinct(kinds: [Kind]) -> Bool {
 }
 
 spec fn is_on_declared_kind(rule: Rule, table: Table) -> Bool {
-  if rule.pattern is :kind(name) { table.kinds.any(kind => kind.name == name) } else { true }
+  match rule.pattern {
+    :text(name, _) | :kind(name) => table.kinds.any(kind => kind.name == name)
+    :otherwise => true
+  }
 }
 
-pub spec fn is_sound_case(table: Table, state: Text, kind: Kind) -> Bool {
-  rules = matching_rules(table.rules, state, kind.name)
+pub spec fn has_sound_cases(table: Table, state: Text, kind: Kind) -> Bool {
+  every text: Text? {
+    if has_case(table.rules, state, kind, text) { is_sound_case(table, state, kind, text) }
+  }
+}
+
+pub spec fn is_sound_case(table: Table, state: Text, kind: Kind, text: Text?) -> Bool {
+  rules = matching_rules(table.rules, state, kind.name, text)
   rules.size == 1 and has_branches_for(kind, rules[0].output)
 }
 
@@ -200,30 +222,39 @@ pub spec fn has_branches_for(kind: Kind, outputs: [Output]) -> Bool {
 pub spec fn names_just_the_gaps(problems: [Problem], table: Table) -> Bool {
   (every problem in problems { is_no_false_gap(problem, table) }) and every state: Text {
     if table.mentions(state) {
-      every kind in table.kinds { reports_gap(problems, table, state, kind.name) }
+      every kind in table.kinds { reports_gaps(problems, table, state, kind) }
     }
   }
 }
 
-// Whether the problems name this state and kind, if they have no rule or several.
-spec fn reports_gap(problems: [Problem], table: Table, state: Text, kind: Text) -> Bool {
-  count = matching_rules(table.rules, state, kind).size
-  count == 1
-    or problems.has(
-      if count == 0 { :missing(Case { state, kind }) } else { :competing(Case { state, kind }) }
-    )
+spec fn reports_gaps(problems: [Problem], table: Table, state: Text, kind: Kind) -> Bool {
+  every text: Text? {
+    if has_case(table.rules, state, kind, text) {
+      reports_gap(problems, table, Case { state, kind: kind.name, text })
+    }
+  }
+}
+
+// Whether the problems name this case, if it has no rule or several.
+spec fn reports_gap(problems: [Problem], table: Table, case: Case) -> Bool {
+  count = rule_count(table, case)
+  count == 1 or problems.has(if count == 0 { :missing(case) } else { :competing(case) })
 }
 
 spec fn is_no_false_gap(problem: Problem, table: Table) -> Bool {
   match problem {
-    :missing(case) =>
-      is_case_of(table, case) and matching_rules(table.rules, case.state, case.kind).size == 0
-    :competing(case) =>
-      is_case_of(table, case) and matching_rules(table.rules, case.state, case.kind).size > 1
+    :missing(case) => is_case_of(table, case) and rule_count(table, case) == 0
+    :competing(case) => is_case_of(table, case) and rule_count(table, case) > 1
     :unknown_kind(_) | :unknown_branch(_, _) | :repeated_kind(_) | :repeated_branch(_, _) => true
   }
 }
 
+spec fn rule_count(table: Table, case: Case) -> Int {
+  matching_rules(table.rules, case.state, case.kind, case.text).size
+}
+
 spec fn is_case_of(table: Table, case: Case) -> Bool {
-  table.mentions(case.state) and table.kinds.any(kind => kind.name == case.kind)
+  table.mentions(case.state) and any kind in table.kinds {
+    kind.name == case.kind and has_case(table.rules, case.state, kind, case.text)
+  }
 }

@@ -2,8 +2,8 @@
 import ./check { Refused, check, is_sound, names_just_the_gaps }
 import ./machine { Build, Call, Choice, Machine, Piece, State }
 import ./meaning {
-  Term, calls_within, covers_kind, filled, filled_join, fits, is_complete, rule_for, size_of,
-  size_of_all, translated,
+  Term, calls_within, chosen, covers_kind, filled, filled_join, fits, is_complete, rule_for,
+  size_of, size_of_all, translated,
 }
 import ./table { Kind, Output, RuleIndex, Table, matching_rules }
 import ./table_meaning {
@@ -70,11 +70,20 @@ fn compile_states(table: Table, names: [Text], numbers: Numbers) -> List<State> 
   index = RuleIndex.new(table.rules)
   names.map(name => State {
     name,
-    choices: table.kinds.map(kind => {
-      [rule] = index.matching(name, kind.name) else panic("a checked table has one rule per case")
-      Choice { texts: Set(), rules: [compile_outputs(rule.output, kind, numbers)] }
-    }),
+    choices: table.kinds.map(kind => compile_choice(index, name, kind, numbers)),
   })
+}
+
+fn compile_choice(index: RuleIndex, state: Text, kind: Kind, numbers: Numbers) -> Choice {
+  var choice = Choice { texts: Set(), rules: [] }
+  for text in index.cases(state, kind) {
+    [rule] =
+      index.matching(state, kind.name, text) else panic("a checked table has one rule per case")
+    if text is some(own) { choice.texts.add(own) }
+    choice.rules.push(compile_outputs(rule.output, kind, numbers))
+  }
+
+  choice
 }
 
 fn compile_outputs(outputs: [Output], kind: Kind, numbers: Numbers) -> List<Piece> {

@@ -1,14 +1,21 @@
 // Turns a machine back into a table, so that it can be read or saved.
 import ./machine { Machine, Piece }
-import ./table { Call, Kind, Node, Output, Rule, Table }
+import ./table { Call, Kind, Node, Output, Pattern, Rule, Table }
 
 pub fn decompile(machine: Machine) -> Table {
   kinds = machine.kinds.map((name, branches) => Kind { name, branches })
   var rules = List<Rule>()
   for state in machine.states {
     for at, kind in kinds {
-      output = outputs_of(state.choices[at].rules[0], kind, machine)
-      rules.push(Rule { state: state.name, pattern: :kind(kind.name), output })
+      choice = state.choices[at]
+      for number, pieces in choice.rules {
+        pattern: Pattern = match choice.text_at(number) {
+          some(text) => :text(kind.name, text)
+          none => :kind(kind.name)
+        }
+
+        rules.push(Rule { state: state.name, pattern, output: outputs_of(pieces, kind, machine) })
+      }
     }
   }
 

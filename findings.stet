@@ -1,9 +1,13 @@
 // Points out the rules that don't use each branch exactly once.
-import ./machine { Machine, Piece, State, calls_in }
+import ./check { Case }
+import ./machine { Choice, Machine, Piece, State, calls_in }
 import ./meaning { calls_on }
+import ./notation/tokens { describe_kind }
 
-// A branch of the node that one rule matches.
-pub data Site { state: Text, kind: Text, branch: Text }
+// A branch of the node that one rule matches. It has a text if the rule is for just that one.
+pub data Site { state: Text, kind: Text, text: Text? = none, branch: Text }
+
+fn Site.subject(self) -> Text { describe_kind(@kind, @text) }
 
 pub type Finding =
   // The rule translates the branch this many times, which compounds if such nodes are nested.
@@ -15,8 +19,8 @@ Finding is Shown {
   fn text(self) -> Text {
     match self {
       :copies(site, times) =>
-        "state {site.state} on kind {site.kind} copies branch {site.branch} ({times} calls)"
-      :discards(site) => "state {site.state} on kind {site.kind} discards branch {site.branch}"
+        "state {site.state} on kind {site.subject()} copies branch {site.branch} ({times} calls)"
+      :discards(site) => "state {site.state} on kind {site.subject()} discards branch {site.branch}"
     }
   }
 }
@@ -32,15 +36,28 @@ fn state_findings(state: State, kinds: Map<Text, List<Text>>) -> List<Finding> {
 
   var found = List<Finding>()
   for at, choice in state.choices {
-    found.append(rule_findings(state.name, kinds.key_at(at), kinds.value_at(at), choice.rules[0]))
+    found.append(choice_findings(state.name, kinds.key_at(at), kinds.value_at(at), choice))
   }
 
   found
 }
 
-fn rule_findings(state: Text, kind: Text, branches: [Text], rule: [Piece]) -> List<Finding> {
+fn choice_findings(state: Text, kind: Text, branches: [Text], choice: Choice) -> List<Finding> {
   claim every finding: Finding {
-    result.has(finding) == is_about_rule(finding, state, kind, branches, rule)
+    result.has(finding) == is_about_choice(finding, state, kind, branches, choice)
+  }
+
+  var found = List<Finding>()
+  for at, rule in choice.rules {
+    found.append(rule_findings(Case { state, kind, text: choice.text_at(at) }, branches, rule))
+  }
+
+  found
+}
+
+fn rule_findings(case: Case, branches: [Text], rule: [Piece]) -> List<Finding> {
+  claim every finding: Finding {
+    result.has(finding) == is_about_rule(finding, case, branches, rule)
   }
 
   calls = calls_in(rule)
@@ -48,7 +65,7 @@ fn rule_findings(state: Text, kind: Text, branches: [Text], rule: [Piece]) -> Li
   for number, branch in branches {
     times = calls.count(call => call.branch == number)
     if times == 1 { continue }
-    site = Site { state, kind, branch }
+    site = Site { state: case.state, kind: case.kind, text: case.text, branch }
     found.push(if times == 0 { :discards(site) } else { :copies(site, times) })
   }
 
@@ -65,25 +82,27 @@ pub spec fn are_findings_of(machine: Machine, found: [Finding]) -> Bool {
 
 spec fn is_about_state(finding: Finding, state: State, kinds: Map<Text, List<Text>>) -> Bool {
   any at in 0..min(state.choices.size, kinds.size) {
-    is_about_rule(
-      finding,
-      state.name,
-      kinds.key_at(at),
-      kinds.value_at(at),
-      state.choices[at].rules[0],
-    )
+    is_about_choice(finding, state.name, kinds.key_at(at), kinds.value_at(at), state.choices[at])
   }
 }
 
-spec fn is_about_rule(
+spec fn is_about_choice(
   finding: Finding,
   state: Text,
   kind: Text,
   branches: [Text],
-  rule: [Piece],
+  choice: Choice,
 ) -> Bool {
+  any at, rule in choice.rules {
+    text: Text? = if at < choice.texts.size { choice.texts.key_at(at) } else { none }
+    is_about_rule(finding, Case { state, kind, text }, branches, rule)
+  }
+}
+
+spec fn is_about_rule(finding: Finding, case: Case, branches: [Text], rule: [Piece]) -> Bool {
   any number, branch in branches {
-    describes(finding, Site { state, kind, branch }, calls_on(rule, number))
+    site = Site { state: case.state, kind: case.kind, text: case.text, branch }
+    describes(finding, site, calls_on(rule, number))
   }
 }
 

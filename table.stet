@@ -9,8 +9,14 @@ pub data Table { kinds: List<Kind>, start: Text, rules: List<Rule> }
 // Says what a node becomes when it's translated in this state. The order of rules doesn't matter.
 pub data Rule { state: Text, pattern: Pattern, output: List<Output> }
 
-// `otherwise` matches each kind that no rule of the same state names.
-pub type Pattern = kind(Text) | otherwise
+// A node gets its state's rule with the first of these that fits it.
+pub type Pattern =
+  // This kind, with exactly this text.
+  | text(Text, Text)
+  // This kind, with any text.
+  | kind(Text)
+  // Any node.
+  | otherwise
 
 // A part of a rule's output.
 pub type Output =
@@ -94,30 +100,67 @@ pub spec fn names_state(outputs: [Output], state: Text) -> Bool {
   }
 }
 
-// Finds the rules for a state and a kind without searching the whole table.
-pub type RuleIndex { groups: Map<(Text, Pattern), List<Rule>> }
+// A state needs one rule for each case of a kind. A case is one text, or none for the kind's other
+// texts.
+pub spec fn has_case(rules: [Rule], state: Text, kind: Kind, text: Text?) -> Bool {
+  own = text else return true
+  tests_text(rules, state, kind.name, own)
+}
+
+// Whether the state has a rule for just this kind and text.
+pub spec fn tests_text(rules: [Rule], state: Text, kind: Text, text: Text) -> Bool {
+  any rule in rules { rule.state == state and rule.pattern == :text(kind, text) }
+}
+
+// Finds a state's cases and their rules without searching the whole table. `tested` has the texts
+// that each state's rules name with each kind.
+pub type RuleIndex {
+  groups: Map<(Text, Pattern), List<Rule>>,
+  tested: Map<(Text, Text), Set<Text>>,
+}
 
 pub fn RuleIndex.new(rules: [Rule]) -> RuleIndex {
   claim every state: Text {
     every kind: Text {
-      result.matching(state, kind) == matching_rules(rules, state, kind)
+      every text: Text? {
+        result.matching(state, kind, text) == matching_rules(rules, state, kind, text)
+      }
     }
   }
 
   groups = rules.group_by(rule => (rule.state, rule.pattern))
-  RuleIndex { groups }
+  var tested = Map<(Text, Text), Set<Text>>()
+  for rule in rules {
+    if rule.pattern is :text(kind, text) {
+      tested.get_or_insert((rule.state, kind), Set()).add(text)
+    }
+  }
+
+  RuleIndex { groups, tested }
 }
 
-// A table that's fit to run has exactly one such rule for each state and kind.
-pub fn RuleIndex.matching(self, state: Text, kind: Text) -> [Rule] {
+// Returns a state's cases for a kind, with the one for the other texts last.
+pub fn RuleIndex.cases(self, state: Text, kind: Kind) -> List<Text?> {
+  texts = @tested.get((state, kind.name)) else return [none]
+  texts.map(text => some(text)) + [none]
+}
+
+// A table that's fit to run has exactly one such rule for each case.
+pub fn RuleIndex.matching(self, state: Text, kind: Text, text: Text?) -> [Rule] {
+  if text is some(own) and @groups.get((state, :text(kind, own))) is some(rules) { return rules }
   if @groups.get((state, :kind(kind))) is some(rules) { return rules }
   if @groups.get((state, :otherwise)) is some(rules) { return rules }
   []
 }
 
-// The rules that match a state and a kind.
-pub spec fn matching_rules(rules: [Rule], state: Text, kind: Text) -> [Rule] {
+// A state's most exact rules for a kind and a text, or with none, for a text that no rule names.
+pub spec fn matching_rules(rules: [Rule], state: Text, kind: Text, text: Text?) -> [Rule] {
   opaque
+
+  if text is some(own) {
+    exact = rules.filter(rule => (rule.state, rule.pattern) == (state, Pattern.text(kind, own)))
+    if exact.size > 0 { return exact }
+  }
 
   named = rules.filter(rule => (rule.state, rule.pattern) == (state, Pattern.kind(kind)))
   if named.size > 0 {

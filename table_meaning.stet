@@ -27,7 +27,7 @@ pub spec fn rule_gives(table: Table, state: Text, node: Term) -> [Term] {
   decreases (size_of(node), 1, 0, 0)
 
   at = table.kinds.find_where(kind => is_of_kind(node, kind)) else return []
-  rule = matching_rules(table.rules, state, node.kind).first() else return []
+  rule = matching_rules(table.rules, state, node.kind, node.text).first() else return []
   outputs_give(table, rule.output, table.kinds[at], node)
 }
 

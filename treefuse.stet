@@ -173,11 +173,11 @@ pub fn Translation.findings(self) -> List<Finding> {
   finding.findings(@machine)
 }
 
-// Returns the rules that it runs, one for each state and kind. `Translation.new` accepts them.
+// Returns the rules that it runs, one for each case. `Translation.new` accepts them.
 pub fn Translation.table(self) -> Table { decompile(@machine) }
 
 // Fails with all of a table's problems, unless it has exactly one rule for each state that it
-// mentions and each kind that it declares.
+// mentions and each case of the kinds that it declares.
 pub fn check(table: Table) fails Refused {
   claim succeeds == checking.is_sound(table)
   claim if fails Refused(refused) { checking.names_just_the_gaps(refused.problems, table) }

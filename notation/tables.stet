@@ -3,6 +3,7 @@
 //     kinds section(title, body) note(body) text;
 //     start strip;
 //     strip note => ;
+//     strip section "draft" "todo" => ;
 //     strip section => div(h1(strip@title) strip@body);
 //     strip else => *(strip);
 import scan { Scanner }
@@ -21,7 +22,7 @@ pub fn parse(text: Str) -> Table {
   input.expect_token(";")
 
   var rules = List<Rule>()
-  while tokens.is_at_name(edit input) { rules.push(read_rule(edit input)) }
+  while tokens.is_at_name(edit input) { rules.append(read_rules(edit input)) }
   input.expect_end()
   Table { kinds, start, rules }
 }
@@ -47,20 +48,33 @@ fn read_kind(edit input: Scanner) -> Kind {
   Kind { name, branches }
 }
 
-fn read_rule(edit input: Scanner) -> Rule {
+// A rule with several texts is read as one for each.
+fn read_rules(edit input: Scanner) -> List<Rule> {
   claim if succeeds { input.remaining() < (old input).remaining() }
 
   state = tokens.read_name(edit input, "a state")
-  pattern: Pattern = if tokens.eat_keyword(edit input, tokens.otherwise) {
-    :otherwise
-  } else {
-    :kind(tokens.read_name(edit input, "a kind"))
-  }
-
+  patterns = read_patterns(edit input)
   input.expect_token("=>")
   output = read_outputs(edit input)
   input.expect_token(";")
-  Rule { state, pattern, output }
+  patterns.map(pattern => Rule { state, pattern, output })
+}
+
+fn read_patterns(edit input: Scanner) -> List<Pattern> {
+  claim if succeeds { input.remaining() <= (old input).remaining() }
+
+  if tokens.eat_keyword(edit input, tokens.otherwise) { return [:otherwise] }
+  kind = tokens.read_name(edit input, "a kind")
+  texts = read_texts(edit input)
+  if texts.is_empty() { [:kind(kind)] } else { texts.map(text => Pattern.text(kind, text)) }
+}
+
+fn read_texts(edit input: Scanner) -> List<Text> {
+  claim input.remaining() <= (old input).remaining()
+
+  var texts = List<Text>()
+  while tokens.read_text(edit input) is some(text) { texts.push(text) }
+  texts
 }
 
 fn read_outputs(edit input: Scanner) -> List<Output> {
@@ -120,6 +134,10 @@ pub fn write(edit out: Text, table: Table) {
   for rule in table.rules {
     out.add("{tokens.format_name(rule.state)} ")
     match rule.pattern {
+      :text(name, text) => {
+        tokens.write_name(edit out, name)
+        tokens.write_exact_text(edit out, text)
+      }
       :kind(name) => tokens.write_name(edit out, name)
       :otherwise => out.add(tokens.otherwise)
     }

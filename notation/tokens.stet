@@ -41,6 +41,7 @@ pub fn read_name(edit input: Scanner, what: Str) -> Text {
 // Reads a text in double quotes, if one comes next.
 pub fn read_text(edit input: Scanner) -> Text? {
   claim input.remaining() <= (old input).remaining()
+  claim if succeeds and result is not none { input.remaining() < (old input).remaining() }
 
   if input.eat_token(`"`) { read_until_quote(edit input, `"`) } else { none }
 }
@@ -106,7 +107,18 @@ fn write_quoted(edit out: Text, text: Str, quote: Char) {
 
 // Writes a node's text, with the space before it. An empty text is left out.
 pub fn write_text(edit out: Text, text: Str) {
-  if text.is_empty() { return }
+  if not text.is_empty() { write_exact_text(edit out, text) }
+}
+
+// Writes a text that's tested, with the space before it. Here an empty one has to be written too.
+pub fn write_exact_text(edit out: Text, text: Str) {
   out.push(' ')
   write_quoted(edit out, text, '"')
+}
+
+// Names a kind in a message, with the text if it's about one.
+pub fn describe_kind(kind: Str, text: Text?) -> Text {
+  var out: Text = kind
+  if text is some(exact) { write_exact_text(edit out, exact) }
+  out
 }

@@ -32,8 +32,21 @@ spec fn stands_for(numbers: Numbers, kind: Kind, made: [Piece], outputs: [Output
 // Whether these are a state's rules, in the order of the table's kinds.
 spec fn are_rules_of(table: Table, numbers: Numbers, choices: [Choice], state: Text) -> Bool {
   choices.size == table.kinds.size and every at in 0..choices.size {
-    matching_rules(table.rules, state, table.kinds[at].name).first() is some(rule)
-      and stands_for(numbers, table.kinds[at], choices[at].rules[0], rule.output)
+    is_choice_of(table, numbers, choices[at], state, table.kinds[at])
+  }
+}
+
+// Whether this has the state's rule for each text of the kind.
+spec fn is_choice_of(
+  table: Table,
+  numbers: Numbers,
+  choice: Choice,
+  state: Text,
+  kind: Kind,
+) -> Bool {
+  every node: Term {
+    matching_rules(table.rules, state, kind.name, node.text).first() is some(rule)
+      and stands_for(numbers, kind, chosen(choice, node.text), rule.output)
   }
 }
 

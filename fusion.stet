@@ -3,6 +3,9 @@
 // A fused state is a pair of states, and gives what the second would make of the first's output.
 // Where the second meets a node that a rule of the first builds, its own rule is applied there and
 // then. Where it meets a call, whose output isn't known yet, that becomes a call of the pair.
+//
+// If the second tests a text that the first passes on from its input, the fused state makes that
+// test on the input instead, with a rule for each text that's tested.
 import ./machine { Build, Call, Choice, Machine, Misfit, Piece, State }
 import ./meaning {
   Term, built, calls_run, calls_within, covers_kinds, filled, filled_join, fits, has_call, holding,
@@ -17,6 +20,10 @@ data Pair { first: Size, second: Size }
 
 // The pairs that have been called so far. A pair's position is its number in the fused machine.
 type Pairs = Map<Pair, ()>
+
+// The input's texts that a rule is being made for. That's just `text` if there is one, and
+// otherwise all but the `excluded` ones, which get rules of their own.
+data Scope { text: Text?, excluded: Set<Text> = Set() }
 
 // Only the pairs that the start leads to are made. It fails if some input would make the first
 // machine give a node that the second reaches and has no rule for.
@@ -101,15 +108,38 @@ fn choices_of(first: Machine, second: Machine, pair: Pair, edit pairs: Pairs) ->
     }
 
     proof if can_follow(first, second, pair) { rules_follow(first, second, pair, at) }
-    rule = translate(second, pair.second, original.rules[0], edit pairs)
-    choices.push(Choice { texts: Set(), rules: [rule] })
+    choices.push(translate_choice(second, pair.second, original, edit pairs))
   }
 
   choices
 }
 
+// Returns what a state of the second machine makes of the first's rules for one kind. The rule for
+// the other texts is made first, since that shows which texts the second tests.
+fn translate_choice(second: Machine, state: Size, original: Choice, edit pairs: Pairs) -> Choice {
+  var others = Scope { text: none, excluded: copy original.texts }
+  last = translate(second, state, original.rules[original.position(none)], edit others, edit pairs)
+
+  var rules = List<List<Piece>>()
+  for text in others.excluded {
+    var scope = Scope { text }
+    rules.push(
+      translate(second, state, original.rules[original.position(text)], edit scope, edit pairs)
+    )
+  }
+
+  rules.push(last)
+  Choice { texts: take others.excluded, rules }
+}
+
 // Returns what a state of the second machine makes of part of a rule of the first.
-fn translate(second: Machine, state: Size, pieces: [Piece], edit pairs: Pairs) -> List<Piece> {
+fn translate(
+  second: Machine,
+  state: Size,
+  pieces: [Piece],
+  edit scope: Scope,
+  edit pairs: Pairs,
+) -> List<Piece> {
   decreases (length_of_all(pieces), 2, 0, 0)
   claim terminates
   claim if succeeds { (old pairs).keys().is_prefix_of(pairs.keys()) }
@@ -134,7 +164,7 @@ fn translate(second: Machine, state: Size, pieces: [Piece], edit pairs: Pairs) -
     proof each_piece_translates(second, state, pieces, at)
 
     // allow(deep-input): this goes as deep as running the second machine on the rule's output would.
-    next = translate_piece(second, state, piece, edit pairs)
+    next = translate_piece(second, state, piece, edit scope, edit pairs)
     proof translations_join(second, pairs.keys(), out, next, state, pieces, at)
     out.append(next)
   }
@@ -142,7 +172,13 @@ fn translate(second: Machine, state: Size, pieces: [Piece], edit pairs: Pairs) -
   out
 }
 
-fn translate_piece(second: Machine, state: Size, piece: Piece, edit pairs: Pairs) -> List<Piece> {
+fn translate_piece(
+  second: Machine,
+  state: Size,
+  piece: Piece,
+  edit scope: Scope,
+  edit pairs: Pairs,
+) -> List<Piece> {
   decreases (length_of(piece), 1, 0, 0)
   claim if succeeds { (old pairs).keys().is_prefix_of(pairs.keys()) }
   claim if succeeds { is_translation(second, pairs.keys(), result, state, [piece]) }
@@ -162,19 +198,31 @@ fn translate_piece(second: Machine, state: Size, piece: Piece, edit pairs: Pairs
     }
     :build(build) => {
       proof build_has_rule(second, state, build)
-      fill(
-        second,
-        second.choice(state, build.kind, build.branches.size).rules[0],
-        build,
-        edit pairs,
-      )
+      text = text_to_test(second, state, build, edit scope)
+      rule = second.rule(state, build.kind, text, build.branches.size)
+      fill(second, rule, build, edit scope, edit pairs)
     }
   }
 }
 
+// Returns the text of a node that the first machine builds. If that isn't known, it returns none,
+// and excludes from the scope each text that this state of the second has a rule for.
+fn text_to_test(second: Machine, state: Size, build: Build, edit scope: Scope) -> Text? {
+  if build.label is :fixed(text) { return text }
+  if scope.text is some(text) { return text }
+  scope.excluded.add_all(second.choice(state, build.kind, build.branches.size).texts)
+  none
+}
+
 // Returns what part of a rule of the second machine gives, when it matches a node that the first
 // builds.
-fn fill(second: Machine, pieces: [Piece], matched: Build, edit pairs: Pairs) -> List<Piece> {
+fn fill(
+  second: Machine,
+  pieces: [Piece],
+  matched: Build,
+  edit scope: Scope,
+  edit pairs: Pairs,
+) -> List<Piece> {
   decreases (length_of(:build(matched)), 0, length_of_all(pieces), 2)
   claim if succeeds { (old pairs).keys().is_prefix_of(pairs.keys()) }
   claim if succeeds { is_filling(second, pairs.keys(), result, pieces, matched) }
@@ -195,7 +243,7 @@ fn fill(second: Machine, pieces: [Piece], matched: Build, edit pairs: Pairs) -> 
       }
     }
 
-    next = fill_piece(second, piece, matched, edit pairs)
+    next = fill_piece(second, piece, matched, edit scope, edit pairs)
     proof fillings_join(second, pairs.keys(), out, next, pieces, at, matched)
     out.append(next)
   }
@@ -203,7 +251,13 @@ fn fill(second: Machine, pieces: [Piece], matched: Build, edit pairs: Pairs) -> 
   out
 }
 
-fn fill_piece(second: Machine, piece: Piece, matched: Build, edit pairs: Pairs) -> List<Piece> {
+fn fill_piece(
+  second: Machine,
+  piece: Piece,
+  matched: Build,
+  edit scope: Scope,
+  edit pairs: Pairs,
+) -> List<Piece> {
   decreases (length_of(:build(matched)), 0, length_of(piece), 1)
   claim if succeeds { (old pairs).keys().is_prefix_of(pairs.keys()) }
   claim if succeeds { is_filling(second, pairs.keys(), result, [piece], matched) }
@@ -216,10 +270,11 @@ fn fill_piece(second: Machine, piece: Piece, matched: Build, edit pairs: Pairs) 
   }
 
   match piece {
-    :call(call) => translate(second, call.state, matched.branches[call.branch], edit pairs)
+    :call(call) =>
+      translate(second, call.state, matched.branches[call.branch], edit scope, edit pairs)
     :build(build) => {
       label: Label = if build.label is :matched { matched.label } else { build.label }
-      branches = fill_branches(second, build, matched, edit pairs)
+      branches = fill_branches(second, build, matched, edit scope, edit pairs)
       [:build(Build { kind: build.kind, label, branches })]
     }
   }
@@ -229,6 +284,7 @@ fn fill_branches(
   second: Machine,
   build: Build,
   matched: Build,
+  edit scope: Scope,
   edit pairs: Pairs,
 ) -> List<List<Piece>> {
   decreases (length_of(:build(matched)), 0, length_of(:build(build)), 0)
@@ -261,7 +317,7 @@ fn fill_branches(
       }
     }
 
-    branches.push(fill(second, pieces, matched, edit pairs))
+    branches.push(fill(second, pieces, matched, edit scope, edit pairs))
   }
 
   branches

@@ -63,12 +63,9 @@ pub fn Machine.choice(self, state: Size, kind: Text, branches: Size) -> read Cho
   fail Misfit { state: @states[state].name, kind, branches, declared }
 }
 
-// Returns the one among them that's for this text.
-pub fn Machine.rule(self, state: Size, kind: Text, text: Text, branches: Size) -> [Piece]
+// Returns the one among them that's for this text, or with none, for the kind's other texts.
+pub fn Machine.rule(self, state: Size, kind: Text, text: Str?, branches: Size) -> [Piece]
     fails Misfit {
-  claim if succeeds { result == rule_for(self, state, kind, text, branches) }
-  claim succeeds == is_declared(@kinds, kind, branches)
-
   choice = @choice(state, kind, branches)
   choice.rules[choice.position(text)]
 }

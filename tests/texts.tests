@@ -1,8 +1,8 @@
-// Rules for a node's text, in a single table.
+// Rules for a node's text.
 import scan { ParseError }
 import treefuse {
-  Case, Refused, Rule, Site, Table, Translation, check, format_table, format_trees, parse_table,
-  parse_trees,
+  Case, Misfit, Refused, Rule, Site, Table, Translation, check, format_table, format_trees, fuse,
+  parse_table, parse_trees,
 }
 
 fn translated(translation: Translation, trees: Str) -> Text {
@@ -102,4 +102,63 @@ test "a translation's table has its rules for texts" {
     s text => text $;
 
     """
+}
+
+fn fused(tables: [Text]) -> Translation { fuse(tables.map(table => Translation.parse(table))) }
+
+fn reread(translation: Translation) -> Translation {
+  Translation.parse(format_table(translation.table()))
+}
+
+test "a later stage tests the text that it would get" {
+  translation = fused([
+    `kinds a; start s; s a => b "x" b b $; s a "y" => b $;`,
+    `kinds b; start t; t b "x" => ex; t b "y" => why; t b "" => empty; t b => other $;`,
+  ])
+
+  expect translated(translation, `a "x"`) == "ex empty ex"
+  expect translated(translation, `a "y"`) == "why"
+  expect translated(translation, `a "z"`) == `ex empty other "z"`
+  expect translated(translation, "a") == "ex empty empty"
+}
+
+test "a text that's passed to several nodes is tested in each" {
+  translation = fused([
+    "kinds a; start s; s a => outer $(inner $);",
+    """
+      kinds outer(x) inner; start t;
+      t outer "1" => one(u@x); t outer => outer(t@x); t inner "2" => two; t inner => inner;
+      u inner "1" => again; u inner "3" => never; u else => ;
+      """,
+  ])
+
+  expect translated(translation, `a "1" a "2" a "3"`) == "one(again) outer(two) outer(inner)"
+  expect translation.table().rules.map(rule => rule.pattern)
+    == [:text("a", "1"), :text("a", "2"), :kind("a")]
+}
+
+test "a rule that earlier stages leave no way to reach causes no refusal" {
+  stages: List<Text> = [
+    `kinds raw(body) text; start a; a raw "tex" => ; a else => *(a);`,
+    `kinds raw(body) text; start b; b raw "tex" => bad; b else => *(b);`,
+    "kinds raw(body) text; start c; c else => *(c);",
+  ]
+
+  expect translated(fused(stages), `raw "tex"(text "x") raw "html"(text "y")`)
+    == `raw "html"(text "y")`
+
+  expect fused(stages[1..]) fails error
+    and "{error}" == "in the stage at position 1, state c has no rule for kind bad"
+}
+
+test "a branch that's discarded for one text isn't visited in nodes with that text" {
+  original = fused([
+    "kinds div(body) text; start a; a div => box $(a@body); a text => text $;",
+    `kinds box(body) text; start b; b box "draft" => ; b else => *(b);`,
+  ])
+
+  translation = if each(false, true) { reread(original) } else { original }
+  expect translated(translation, `div "draft"(junk) div "note"(text "x")`) == `box "note"(text "x")`
+  expect translated(translation, `div "note"(junk)`) fails Misfit { kind: "junk", .. }
+  expect report(translation) == [`state a/b on kind div "draft" discards branch body`]
 }

@@ -20,6 +20,10 @@ pub type Problem =
   | repeated_kind(Text)
   // This kind has a second branch of this name.
   | repeated_branch(Text, Text)
+  // A rule names a text that its kind's list lacks.
+  | unlisted_text(Case)
+  // This kind lists this text again.
+  | repeated_text(Text, Text)
 
 Problem is Shown {
   fn text(self) -> Text {
@@ -31,6 +35,9 @@ Problem is Shown {
         "state {case.state} calls branch {branch}, which kind {case.subject()} doesn't have"
       :repeated_kind(kind) => "kind {kind} is declared more than once"
       :repeated_branch(kind, branch) => "kind {kind} has more than one branch named {branch}"
+      :unlisted_text(case) =>
+        "state {case.state} has a rule for kind {case.subject()}, which isn't listed"
+      :repeated_text(kind, text) => "kind {describe_kind(kind, text)} is listed more than once"
     }
   }
 }
@@ -54,7 +61,8 @@ fn declaration_problems(table: Table) -> List<Problem> {
   claim result.is_empty() == has_sound_declarations(table)
   claim every problem in result { problem is not :missing(_) | :competing(_) }
 
-  var problems = List<Problem>(), declared = Set<Text>()
+  // For each kind so far, the texts that it lists.
+  var problems = List<Problem>(), declared = Map<Text, Set<Text>>()
   for at, kind in table.kinds {
     invariant every name: Text {
       declared.has(name) == table.kinds[..at].any(earlier => earlier.name == name)
@@ -62,8 +70,12 @@ fn declaration_problems(table: Table) -> List<Problem> {
 
     invariant problems.is_empty() == are_distinct(table.kinds[..at])
 
-    if not declared.add(kind.name) { problems.push(:repeated_kind(kind.name)) }
-    problems.append(repeated_branches(kind))
+    if declared.has(kind.name) { problems.push(:repeated_kind(kind.name)) }
+    declared[kind.name] = Set.of(kind.texts)
+    problems.extend(repeats(kind.texts).map(text => Problem.repeated_text(kind.name, text)))
+    problems.extend(
+      repeats(kind.branches).map(branch => Problem.repeated_branch(kind.name, branch))
+    )
   }
 
   for at, rule in table.rules {
@@ -71,8 +83,14 @@ fn declaration_problems(table: Table) -> List<Problem> {
       == (are_distinct(table.kinds)
         and every earlier in table.rules[..at] { is_on_declared_kind(earlier, table) })
 
-    if named_case(rule) is some(case) and not declared.has(case.kind) {
-      problems.push(:unknown_kind(case))
+    case = named_case(rule) else continue
+    match declared.get(case.kind) {
+      none => problems.push(:unknown_kind(case))
+      some(listed) => if case.text is some(text)
+          and not listed.is_empty()
+          and not listed.has(text) {
+        problems.push(:unlisted_text(case))
+      }
     }
   }
 
@@ -87,18 +105,18 @@ fn named_case(rule: Rule) -> Case? {
   }
 }
 
-fn repeated_branches(kind: Kind) -> List<Problem> {
-  claim result.is_empty() == kind.branches.all_distinct(branch => branch)
-  claim every problem in result { problem is :repeated_branch(_, _) }
+// Returns each item that's the same as an earlier one.
+fn repeats(items: [Text]) -> List<Text> {
+  claim result.is_empty() == items.all_distinct(item => item)
 
-  var problems = List<Problem>(), branches = Set<Text>()
-  for at, branch in kind.branches {
-    invariant every name: Text { branches.has(name) == kind.branches[..at].has(name) }
+  var repeated = List<Text>(), seen = Set<Text>()
+  for at, item in items {
+    invariant every other: Text { seen.has(other) == items[..at].has(other) }
 
-    if not branches.add(branch) { problems.push(:repeated_branch(kind.name, branch)) }
+    if not seen.add(item) { repeated.push(item) }
   }
 
-  problems
+  repeated
 }
 
 fn rule_problems(table: Table, states: [Text]) -> List<Problem> {
@@ -183,15 +201,17 @@ pub spec fn has_sound_declarations(table: Table) -> Bool {
   are_distinct(table.kinds) and every rule in table.rules { is_on_declared_kind(rule, table) }
 }
 
-// Whether no two kinds have the same name, and nor do two branches of one kind.
+// Whether no two kinds have the same name, and no kind repeats a text or a branch.
 pub spec fn are_distinct(kinds: [Kind]) -> Bool {
-  kinds.all_distinct(kind => kind.name)
-    and every kind in kinds { kind.branches.all_distinct(branch => branch) }
+  kinds.all_distinct(kind => kind.name) and every kind in kinds {
+    kind.texts.all_distinct(text => text) and kind.branches.all_distinct(branch => branch)
+  }
 }
 
 spec fn is_on_declared_kind(rule: Rule, table: Table) -> Bool {
   match rule.pattern {
-    :text(name, _) | :kind(name) => table.kinds.any(kind => kind.name == name)
+    :text(name, text) => table.kinds.any(kind => kind.name == name and kind.allows(text))
+    :kind(name) => table.kinds.any(kind => kind.name == name)
     :otherwise => true
   }
 }
@@ -245,7 +265,8 @@ spec fn is_no_false_gap(problem: Problem, table: Table) -> Bool {
   match problem {
     :missing(case) => is_case_of(table, case) and rule_count(table, case) == 0
     :competing(case) => is_case_of(table, case) and rule_count(table, case) > 1
-    :unknown_kind(_) | :unknown_branch(_, _) | :repeated_kind(_) | :repeated_branch(_, _) => true
+    :unknown_kind(_) | :unknown_branch(_, _) | :unlisted_text(_) => true
+    :repeated_kind(_) | :repeated_branch(_, _) | :repeated_text(_, _) => true
   }
 }
 

@@ -32,7 +32,7 @@ pub fn compile(table: Table) -> Machine fails Refused {
   names = table.states()
   numbers = numbered(names)
   machine = Machine {
-    kinds: Map.of(table.kinds, kind => (kind.name, kind.branches)),
+    kinds: Map.of(table.kinds, kind => (kind.name, kind)),
     states: compile_states(table, names, numbers),
   }
 
@@ -62,9 +62,8 @@ fn compile_states(table: Table, names: [Text], numbers: Numbers) -> List<State> 
   claim result.size == names.size
   claim every at in 0..names.size { are_rules_of(table, numbers, result[at].choices, names[at]) }
   claim every state in result {
-    state.choices.size == table.kinds.size and every at in 0..table.kinds.size {
-      covers_kind(state.choices[at], table.kinds[at].branches)
-    }
+    state.choices.size == table.kinds.size
+      and every at in 0..table.kinds.size { covers_kind(state.choices[at], table.kinds[at]) }
   }
 
   index = RuleIndex.new(table.rules)

@@ -3,7 +3,7 @@ import ./machine { Machine, Piece }
 import ./table { Call, Kind, Node, Output, Pattern, Rule, Table }
 
 pub fn decompile(machine: Machine) -> Table {
-  kinds = machine.kinds.map((name, branches) => Kind { name, branches })
+  kinds = machine.kinds.values()
   var rules = List<Rule>()
   for state in machine.states {
     for at, kind in kinds {

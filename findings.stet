@@ -3,6 +3,7 @@ import ./check { Case }
 import ./machine { Choice, Machine, Piece, State, calls_in }
 import ./meaning { calls_on }
 import ./notation/tokens { describe_kind }
+import ./table { Kind }
 
 // A branch of the node that one rule matches. It has a text if the rule is for just that one.
 pub data Site { state: Text, kind: Text, text: Text? = none, branch: Text }
@@ -31,25 +32,27 @@ pub fn findings(machine: Machine) -> List<Finding> {
   machine.states.flat_map(state => state_findings(state, machine.kinds))
 }
 
-fn state_findings(state: State, kinds: Map<Text, List<Text>>) -> List<Finding> {
+fn state_findings(state: State, kinds: Map<Text, Kind>) -> List<Finding> {
   claim every finding: Finding { result.has(finding) == is_about_state(finding, state, kinds) }
 
   var found = List<Finding>()
   for at, choice in state.choices {
-    found.append(choice_findings(state.name, kinds.key_at(at), kinds.value_at(at), choice))
+    found.append(choice_findings(state.name, kinds.value_at(at), choice))
   }
 
   found
 }
 
-fn choice_findings(state: Text, kind: Text, branches: [Text], choice: Choice) -> List<Finding> {
+fn choice_findings(state: Text, kind: Kind, choice: Choice) -> List<Finding> {
   claim every finding: Finding {
-    result.has(finding) == is_about_choice(finding, state, kind, branches, choice)
+    result.has(finding) == is_about_choice(finding, state, kind, choice)
   }
 
   var found = List<Finding>()
   for at, rule in choice.rules {
-    found.append(rule_findings(Case { state, kind, text: choice.text_at(at) }, branches, rule))
+    found.append(
+      rule_findings(Case { state, kind: kind.name, text: choice.text_at(at) }, kind.branches, rule)
+    )
   }
 
   found
@@ -80,22 +83,16 @@ pub spec fn are_findings_of(machine: Machine, found: [Finding]) -> Bool {
   }
 }
 
-spec fn is_about_state(finding: Finding, state: State, kinds: Map<Text, List<Text>>) -> Bool {
+spec fn is_about_state(finding: Finding, state: State, kinds: Map<Text, Kind>) -> Bool {
   any at in 0..min(state.choices.size, kinds.size) {
-    is_about_choice(finding, state.name, kinds.key_at(at), kinds.value_at(at), state.choices[at])
+    is_about_choice(finding, state.name, kinds.value_at(at), state.choices[at])
   }
 }
 
-spec fn is_about_choice(
-  finding: Finding,
-  state: Text,
-  kind: Text,
-  branches: [Text],
-  choice: Choice,
-) -> Bool {
+spec fn is_about_choice(finding: Finding, state: Text, kind: Kind, choice: Choice) -> Bool {
   any at, rule in choice.rules {
     text: Text? = if at < choice.texts.size { choice.texts.key_at(at) } else { none }
-    is_about_rule(finding, Case { state, kind, text }, branches, rule)
+    is_about_rule(finding, Case { state, kind: kind.name, text }, kind.branches, rule)
   }
 }
 

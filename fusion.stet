@@ -115,10 +115,13 @@ fn choices_of(first: Machine, second: Machine, pair: Pair, edit pairs: Pairs) ->
 }
 
 // Returns what a state of the second machine makes of the first's rules for one kind. The rule for
-// the other texts is made first, since that shows which texts the second tests.
+// any other texts is made first, since that shows which texts the second tests.
 fn translate_choice(second: Machine, state: Size, original: Choice, edit pairs: Pairs) -> Choice {
   var others = Scope { text: none, excluded: copy original.texts }
-  last = translate(second, state, original.rules[original.position(none)], edit others, edit pairs)
+  var last: List<Piece>? = none
+  if original.rules.get(original.position(none)) is some(rule) {
+    last = translate(second, state, rule, edit others, edit pairs)
+  }
 
   var rules = List<List<Piece>>()
   for text in others.excluded {
@@ -128,7 +131,7 @@ fn translate_choice(second: Machine, state: Size, original: Choice, edit pairs: 
     )
   }
 
-  rules.push(last)
+  if take last is some(rule) { rules.push(rule) }
   Choice { texts: take others.excluded, rules }
 }
 

@@ -3,17 +3,18 @@ import ./meaning {
   built, calls_exist, calls_on, calls_run, filled, has_call, is_declared, is_runnable, length_of,
   length_of_all, rule_for, runs_on, size_of, size_of_all, term, terms, translated,
 }
-import ./table { Label }
+import ./notation/tokens { describe_kind }
+import ./table { Kind, Label }
 import ./tree { Tree }
 
-// `kinds` gives each input kind's branch names. The first state is the start.
-pub data Machine { kinds: Map<Text, List<Text>>, states: List<State> }
+// `kinds` has each input kind under its name. The first state is the start.
+pub data Machine { kinds: Map<Text, Kind>, states: List<State> }
 
 // A state has one choice for each of the machine's kinds, in the same order.
 pub data State { name: Text, choices: List<Choice> }
 
 // A state's rules for one kind. There's one for each of `texts`, in the same order, and then one
-// for the kind's other texts.
+// for the kind's other texts. If the kind lists its texts, it has just those, and no last rule.
 pub data Choice { texts: Set<Text>, rules: List<List<Piece>> }
 
 pub type Piece = build(Build) | call(Call)
@@ -44,21 +45,26 @@ pub fn calls_in(pieces: [Piece]) -> List<Call> {
 }
 
 // A state met a node that it has no rule for. `declared` is how many branches the table says that
-// this kind has, or none if it doesn't declare the kind.
-pub data Misfit { state: Text, kind: Text, branches: Int, declared: Int? }
+// this kind has, or none if it doesn't declare the kind. If the node has that many, then it's the
+// text that isn't listed. That's `text`, unless it comes from the input and could be anything.
+pub data Misfit { state: Text, kind: Text, text: Text? = none, branches: Int, declared: Int? }
 
 Misfit is Shown {
   fn text(self) -> Text {
-    gap = "state {@state} has no rule for kind {@kind}"
+    gap = "state {@state} has no rule for kind {describe_kind(@kind, @text)}"
     declared = @declared else return gap
-    "{gap} with {@branches.with_noun("branch", "branches")}, only with {declared}"
+    if declared != @branches {
+      return "{gap} with {@branches.with_noun("branch", "branches")}, only with {declared}"
+    }
+
+    if @text is none { "{gap} with a text that isn't listed" } else { gap }
   }
 }
 
 // Returns a state's rules for a node of this kind with this many branches.
 pub fn Machine.choice(self, state: Size, kind: Text, branches: Size) -> read Choice fails Misfit {
   position = @kinds.position(kind)
-  declared = position.map(at => @kinds.value_at(at).size)
+  declared = position.map(at => @kinds.value_at(at).branches.size)
   if position is some(at) and declared == branches { return @states[state].choices[at] }
   fail Misfit { state: @states[state].name, kind, branches, declared }
 }
@@ -67,7 +73,9 @@ pub fn Machine.choice(self, state: Size, kind: Text, branches: Size) -> read Cho
 pub fn Machine.rule(self, state: Size, kind: Text, text: Str?, branches: Size) -> [Piece]
     fails Misfit {
   choice = @choice(state, kind, branches)
-  choice.rules[choice.position(text)]
+  at = choice.position(text)
+  if at < choice.rules.size { return choice.rules[at] }
+  fail Misfit { state: @states[state].name, kind, text, branches, declared: branches }
 }
 
 // Nodes are checked as they're reached. Checking them first would visit the discarded branches.

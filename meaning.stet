@@ -1,5 +1,6 @@
 // What a machine gives, defined for the claims. None of this is compiled.
 import ./machine { Build, Call, Choice, Machine, Piece }
+import ./table { Kind }
 import ./tree { Tree }
 
 // A Tree with no limit on its size, since an intermediate one needn't fit in memory.
@@ -16,16 +17,18 @@ pub spec fn term(tree: Tree) -> Term {
   Term { kind: tree.kind, text: tree.text, branches: tree.branches.map(branch => terms(branch)) }
 }
 
-// Whether every node is of a declared kind, and has as many branches as that kind does.
-pub spec fn fits(kinds: Map<Text, List<Text>>, nodes: [Term]) -> Bool {
+// Whether every node is of a declared kind, with a text and as many branches as that kind allows.
+pub spec fn fits(kinds: Map<Text, Kind>, nodes: [Term]) -> Bool {
   every node in nodes {
-    is_declared(kinds, node.kind, node.branches.size)
+    is_declared(kinds, node.kind, node.text, node.branches.size)
       and every branch in node.branches { fits(kinds, branch) }
   }
 }
 
-pub spec fn is_declared(kinds: Map<Text, List<Text>>, kind: Text, branches: Int) -> Bool {
-  kinds.position(kind) is some(at) and kinds.value_at(at).size == branches
+pub spec fn is_declared(kinds: Map<Text, Kind>, kind: Text, text: Text, branches: Int) -> Bool {
+  kinds.position(kind) is some(at)
+    and kinds.value_at(at).allows(text)
+    and kinds.value_at(at).branches.size == branches
 }
 
 // Whether part of a rule makes this call, perhaps inside a node that it builds.
@@ -53,13 +56,19 @@ pub spec fn calls_within(pieces: [Piece], count: Int) -> Bool {
   }
 }
 
-// Whether there's a rule for each text, which only calls on the kind's branches.
-pub spec fn covers_kind(choice: Choice, branches: [Text]) -> Bool {
-  choice.rules.size == choice.texts.size + 1
-    and every rule in choice.rules { calls_within(rule, branches.size) }
+// Whether there's a rule for just the texts that the kind allows, which only calls on its branches.
+pub spec fn covers_kind(choice: Choice, kind: Kind) -> Bool {
+  (every rule in choice.rules { calls_within(rule, kind.branches.size) })
+    and if kind.texts.is_empty() {
+      choice.rules.size == choice.texts.size + 1
+    } else {
+      choice.rules.size == choice.texts.size
+        and (every text in kind.texts { choice.texts.has(text) })
+        and every text in choice.texts { kind.texts.has(text) }
+    }
 }
 
-pub spec fn covers_kinds(choices: [Choice], kinds: Map<Text, List<Text>>) -> Bool {
+pub spec fn covers_kinds(choices: [Choice], kinds: Map<Text, Kind>) -> Bool {
   choices.size == kinds.size
     and every at in 0..choices.size { covers_kind(choices[at], kinds.value_at(at)) }
 }
@@ -78,7 +87,7 @@ pub spec fn rule_for(
   branches: Int,
 ) -> [Piece] {
   at = machine.kinds.position(kind) else return []
-  if machine.kinds.value_at(at).size != branches { return [] }
+  if machine.kinds.value_at(at).branches.size != branches { return [] }
   if not 0 <= state < machine.states.size { return [] }
   if at >= machine.states[state].choices.size { return [] }
   chosen(machine.states[state].choices[at], text)
@@ -184,7 +193,7 @@ pub spec fn runs_on(machine: Machine, state: Int, nodes: [Term]) -> Bool {
   decreases (size_of_all(nodes), 1, 0)
 
   every node in nodes {
-    is_declared(machine.kinds, node.kind, node.branches.size)
+    is_declared(machine.kinds, node.kind, node.text, node.branches.size)
       and calls_run(
         machine,
         rule_for(machine, state, node.kind, node.text, node.branches.size),

@@ -1,7 +1,10 @@
 // A translation as its author writes it. Nothing here has been checked yet.
 
-// A kind of input node, with the names that rules use for its branches.
-pub data Kind { name: Text, branches: List<Text> = [] }
+// A kind of input node, with the names that rules use for its branches. If it lists any texts, it
+// can have no others.
+pub data Kind { name: Text, texts: List<Text> = [], branches: List<Text> = [] }
+
+pub spec fn Kind.allows(self, text: Text) -> Bool { @texts.is_empty() or @texts.has(text) }
 
 // The roots of the input are translated in the start state.
 pub data Table { kinds: List<Kind>, start: Text, rules: List<Rule> }
@@ -100,11 +103,11 @@ pub spec fn names_state(outputs: [Output], state: Text) -> Bool {
   }
 }
 
-// A state needs one rule for each case of a kind. A case is one text, or none for the kind's other
-// texts.
+// A state needs one rule for each case of a kind. Those are its listed texts. With no list, they're
+// the texts that the state has rules for, and none, which stands for all the others.
 pub spec fn has_case(rules: [Rule], state: Text, kind: Kind, text: Text?) -> Bool {
-  own = text else return true
-  tests_text(rules, state, kind.name, own)
+  own = text else return kind.texts.is_empty()
+  if kind.texts.is_empty() { tests_text(rules, state, kind.name, own) } else { kind.texts.has(own) }
 }
 
 // Whether the state has a rule for just this kind and text.
@@ -139,8 +142,9 @@ pub fn RuleIndex.new(rules: [Rule]) -> RuleIndex {
   RuleIndex { groups, tested }
 }
 
-// Returns a state's cases for a kind, with the one for the other texts last.
+// Returns a state's cases for a kind, with any for the other texts last.
 pub fn RuleIndex.cases(self, state: Text, kind: Kind) -> List<Text?> {
+  if not kind.texts.is_empty() { return Set.of(kind.texts).map(text => some(text)) }
   texts = @tested.get((state, kind.name)) else return [none]
   texts.map(text => some(text)) + [none]
 }

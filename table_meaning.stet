@@ -2,7 +2,8 @@
 import ./meaning { Term, size_of, size_of_all }
 import ./table { Kind, Node, Output, Table, matching_rules }
 
-// Whether every node is of a kind that the table declares, and has as many branches as that kind.
+// Whether every node is of a kind that the table declares, with a text and as many branches
+// as that kind allows.
 pub spec fn table_declares(table: Table, nodes: [Term]) -> Bool {
   every node in nodes {
     table.kinds.any(kind => is_of_kind(node, kind))
@@ -11,7 +12,7 @@ pub spec fn table_declares(table: Table, nodes: [Term]) -> Bool {
 }
 
 pub spec fn is_of_kind(node: Term, kind: Kind) -> Bool {
-  node.kind == kind.name and node.branches.size == kind.branches.size
+  node.kind == kind.name and kind.allows(node.text) and node.branches.size == kind.branches.size
 }
 
 // What a state makes of each of these nodes, joined.

@@ -81,7 +81,7 @@ pub fn Translation.parse(text: Str) -> Translation fails Refused | scan.ParseErr
 }
 
 // Translates each tree in the start state, and joins the results. It fails if it reaches a node
-// whose kind or number of branches isn't as the table declares.
+// whose kind, text or number of branches isn't as the table declares.
 pub fn Translation.run(self, trees: [Tree]) -> List<Tree> fails Misfit {
   claim if succeeds { terms(result) == @gives(terms(trees)) }
   claim succeeds == @can_run(terms(trees))
@@ -216,7 +216,8 @@ pub type Term = meaning.Term
 pub type Place = visits.Place
 pub type Step = visits.Step
 
-// Whether every node is of a kind that its table declares, and has that kind's branches.
+// Whether every node is of a kind that its table declares, with that kind's branches and a
+// text that it allows.
 pub spec fn Translation.accepts(self, trees: [Tree]) -> Bool { @declares(terms(trees)) }
 
 pub spec fn Translation.declares(self, nodes: [Term]) -> Bool { fits(@machine.kinds, nodes) }
@@ -236,7 +237,7 @@ pub spec fn Translation.has_kinds_of(self, other: Translation) -> Bool {
 
 // Whether one node is as declared, whatever is inside it.
 pub spec fn Translation.declares_kind(self, node: Term) -> Bool {
-  is_declared(@machine.kinds, node.kind, node.branches.size)
+  is_declared(@machine.kinds, node.kind, node.text, node.branches.size)
 }
 
 // Whether each node that it visits is as declared.

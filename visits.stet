@@ -8,6 +8,7 @@ import ./meaning {
   Term, built, calls_only_builders, calls_run, can_build, filled, fits, given_by, has_call,
   is_declared, length_of_all, rule_for, runs_on, size_of_all, translated, translated_join,
 }
+import ./table { Kind }
 
 part proofs/visits
 
@@ -53,8 +54,8 @@ pub spec fn is_used(machine: Machine, nodes: [Term], place: Place) -> Bool {
 }
 
 // Whether these nodes are as declared, whatever is inside them.
-pub spec fn are_declared(kinds: Map<Text, List<Text>>, nodes: [Term]) -> Bool {
-  every node in nodes { is_declared(kinds, node.kind, node.branches.size) }
+pub spec fn are_declared(kinds: Map<Text, Kind>, nodes: [Term]) -> Bool {
+  every node in nodes { is_declared(kinds, node.kind, node.text, node.branches.size) }
 }
 
 // Whether the roots, and the nodes in each branch that's used, are as declared.

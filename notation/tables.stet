@@ -1,6 +1,6 @@
 // Tables as text. README.md describes the notation.
 //
-//     kinds section(title, body) note(body) text;
+//     kinds section(title, body) note "foot" "side"(body) text;
 //     start strip;
 //     strip note => ;
 //     strip section "draft" "todo" => ;
@@ -38,6 +38,7 @@ fn read_kind(edit input: Scanner) -> Kind {
   }
 
   name = tokens.read_name(edit input, "a kind")
+  texts = read_texts(edit input)
   var branches = List<Text>()
   if input.eat_token("(") {
     branches.push(tokens.read_name(edit input, "a branch"))
@@ -45,7 +46,7 @@ fn read_kind(edit input: Scanner) -> Kind {
     input.expect_token(")")
   }
 
-  Kind { name, branches }
+  Kind { name, texts, branches }
 }
 
 // A rule with several texts is read as one for each.
@@ -125,6 +126,7 @@ pub fn write(edit out: Text, table: Table) {
   out.add("kinds")
   for kind in table.kinds {
     out.add(" {tokens.format_name(kind.name)}")
+    for text in kind.texts { tokens.write_exact_text(edit out, text) }
     if not kind.branches.is_empty() {
       out.add("({kind.branches.map(branch => tokens.format_name(branch)).join(", ")})")
     }

@@ -50,9 +50,9 @@ spec fn is_choice_of(
   }
 }
 
-spec fn has_kinds_of(table: Table, kinds: Map<Text, List<Text>>) -> Bool {
+spec fn has_kinds_of(table: Table, kinds: Map<Text, Kind>) -> Bool {
   kinds.size == table.kinds.size and every at in 0..kinds.size {
-    kinds.key_at(at) == table.kinds[at].name and kinds.value_at(at) == table.kinds[at].branches
+    kinds.key_at(at) == table.kinds[at].name and kinds.value_at(at) == table.kinds[at]
   }
 }
 
@@ -150,7 +150,7 @@ proof fn rule_agrees(numbers: Numbers, state: Text, number: Int, scene: Scene) {
   claim filled(scene.machine, made, scene.node) == rule_gives(scene.table, state, scene.node)
 }
 
-proof fn declarations_agree(table: Table, kinds: Map<Text, List<Text>>, nodes: [Term]) {
+proof fn declarations_agree(table: Table, kinds: Map<Text, Kind>, nodes: [Term]) {
   require has_kinds_of(table, kinds)
   decreases size_of_all(nodes)
   claim fits(kinds, nodes) == table_declares(table, nodes)

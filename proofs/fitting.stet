@@ -64,7 +64,7 @@ proof fn rules_follow(first: Machine, second: Machine, pair: Pair, at: Int) {
 spec fn source_at(first: Machine, at: Int) -> Source {
   require 0 <= at < first.kinds.size
 
-  Source { first, kind: first.kinds.key_at(at), branches: first.kinds.value_at(at).size }
+  Source { first, kind: first.kinds.key_at(at), branches: first.kinds.value_at(at).branches.size }
 }
 
 proof fn each_piece_translates(second: Machine, state: Int, pieces: [Piece], at: Int) {
@@ -98,7 +98,7 @@ proof fn call_follows(second: Machine, state: Size, call: Call) {
 proof fn build_has_rule(second: Machine, state: Int, build: Build) {
   claim every source: Source {
     if can_translate(source, second, state, [:build(build)]) {
-      is_declared(second.kinds, build.kind, build.branches.size)
+      is_declared(second.kinds, build.kind, "", build.branches.size)
         and can_fill(
           source,
           second,

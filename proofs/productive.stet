@@ -44,7 +44,7 @@ proof fn builder_can_build(machine: Machine, state: Size) {
     if rule.any(piece => piece is :build(_)) { can_build(machine, state) }
   } by {
     spec rule = choice.rules[0]
-    spec node = holding(machine.kinds.key_at(at), machine.kinds.value_at(at).size, 0, [])
+    spec node = holding(machine.kinds.key_at(at), machine.kinds.value_at(at).branches.size, 0, [])
     built_node_is_given(machine, rule, node)
     rule_can_build(machine, state, at, node)
   }
@@ -66,8 +66,12 @@ proof fn caller_can_build(machine: Machine, state: Size, callee: Int) {
       }
     } by {
       spec rule = choice.rules[0]
-      spec node =
-        holding(machine.kinds.key_at(at), machine.kinds.value_at(at).size, call.branch, nodes)
+      spec node = holding(
+        machine.kinds.key_at(at),
+        machine.kinds.value_at(at).branches.size,
+        call.branch,
+        nodes,
+      )
       called_output_is_given(machine, rule, call, node)
       rule_can_build(machine, state, at, node)
     }
@@ -77,7 +81,7 @@ proof fn caller_can_build(machine: Machine, state: Size, callee: Int) {
 proof fn rule_can_build(machine: Machine, state: Size, at: Int, node: Term) {
   require is_complete(machine), state < machine.states.size, 0 <= at < machine.kinds.size
   require node.kind == machine.kinds.key_at(at),
-    node.branches.size == machine.kinds.value_at(at).size
+    node.branches.size == machine.kinds.value_at(at).branches.size
   require every branch in node.branches { fits(machine.kinds, branch) }
   require filled(machine, machine.states[state].choices[at].rules[0], node).size > 0
   claim can_build(machine, state)

@@ -31,6 +31,7 @@ test "a stage that can give what the next has no rule for is refused" {
   expect stage("s else => pair(leaf, other);").then(next) fails Misfit {
     state: "t",
     kind: "other",
+    text: none,
     branches: 0,
     declared: none,
   }
@@ -38,6 +39,7 @@ test "a stage that can give what the next has no rule for is refused" {
   expect stage("s pair => pair(s@left); s leaf => leaf;").then(next) fails Misfit {
     state: "s",
     kind: "pair",
+    text: none,
     branches: 1,
     declared: 2,
   }

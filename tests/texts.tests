@@ -162,3 +162,96 @@ test "a branch that's discarded for one text isn't visited in nodes with that te
   expect translated(translation, `div "note"(junk)`) fails Misfit { kind: "junk", .. }
   expect report(translation) == [`state a/b on kind div "draft" discards branch body`]
 }
+
+const levels = `kinds heading "1" "2" "3"(title) text; start s; s text => text $;`
+
+test "each listed text needs a rule, and no other may have one" {
+  expect problems(levels + `s heading "1" "2" => *(s); s heading "4" => ;`) == [
+    `state s has a rule for kind heading "4", which isn't listed`,
+    `state s has no rule for kind heading "3"`,
+  ]
+
+  expect problems(levels + `s heading "1" "2" => *(s); s heading "3" => ;`).is_empty()
+  expect problems(`kinds a "x" "" "x"; start s; s a "" => ;`)
+    == [`kind a "x" is listed more than once`, `state s has no rule for kind a "x"`]
+}
+
+test "a rule that's left with no case keeps no state alive and gives no finding" {
+  translation = Translation.parse(
+    levels + `s heading "1" "2" => *(s); s heading "3" => ; s heading => t@title; t else => x;`
+  )
+
+  expect translation.removals == [:unreachable("t")]
+  expect report(translation) == [`state s on kind heading "3" discards branch title`]
+  expect problems(`kinds a "x"; start s; s a "x" => ; s a => s@y; s a => ;`).is_empty()
+}
+
+test "problems and findings are given for each listed text, whatever the rule is for" {
+  rule = each("s heading => ;", "s else => ;")
+  table = levels + `s heading "2" => *(s);` + rule
+  expect report(Translation.parse(table))
+    == ["1", "3"].map(text => "state s on kind heading \"{text}\" discards branch title")
+
+  expect problems(table + rule)
+    == ["1", "3"].map(text => "state s has competing rules for kind heading \"{text}\"")
+}
+
+test "a run fails on visiting a text that isn't listed" {
+  translation = Translation.parse(levels + `s heading "3" => ; s else => *(s);`)
+  unlisted = Misfit { state: "s", kind: "heading", text: "", branches: 1, declared: 1 }
+  expect translated(translation, `heading "1"(heading())`) fails Misfit(misfit)
+    and misfit == unlisted
+  expect "{unlisted}" == `state s has no rule for kind heading ""`
+  expect translated(translation, `heading "3"(heading "4"())`) == ""
+  expect translated(translation, `heading "4"`) fails error
+    and "{error}" == "state s has no rule for kind heading with 0 branches, only with 1"
+}
+
+const shift = """
+  kinds heading "1" "2"(title) text;
+  start up;
+  up heading "1" => heading "2"(up@title);
+  up heading "2" => heading "3"(up@title);
+  up text => text $;
+  """
+
+const html = """
+  kinds heading "1" "2" "3"(title) text;
+  start html;
+  html heading "1" => h1(html@title);
+  html heading "2" => h2(html@title);
+  html heading "3" => h3(html@title);
+  html text => text $;
+  """
+
+const unchanged = "kinds heading(title) text; start c; c else => *(c);"
+
+test "fused stages accept the texts that the first lists" {
+  original = if each(false, true) { fused([shift, html]) } else { fused([shift, unchanged, html]) }
+  translation = if each(false, true) { reread(original) } else { original }
+  expect translated(translation, `heading "1"(text "A") heading "2"(text "B")`)
+    == `h2(text "A") h3(text "B")`
+
+  expect translated(translation, `heading "3"(text "C")`) fails Misfit(misfit)
+    and misfit.text == "3"
+}
+
+expect translated(fused([shift, html]), `heading "3"(text "C")`) fails error
+  and "{error}" == `state up/html has no rule for kind heading "3"`
+
+fn verdict(tables: [Text]) -> Text {
+  _ = fused(tables) catch error { return "{error}" }
+  "fits"
+}
+
+test "stages are refused for an unlisted text, which is named if it's fixed" {
+  expect verdict([shift, shift, html])
+    == `in the stage at position 1, state up has no rule for kind heading "3"`
+
+  refused = "in the stage at position 1, state html has no rule for kind heading"
+  expect verdict([unchanged, html]) == refused + " with a text that isn't listed"
+  expect verdict([`kinds a "1" "4"; start s; s a => heading $();`, html]) == refused + ` "4"`
+  expect verdict([`kinds a; start s; s a "4" => heading $(); s a => ;`, html]) == refused + ` "4"`
+  expect verdict(["kinds a; start s; s a => heading();", html]) == refused + ` ""`
+  expect verdict([`kinds a; start s; s a "2" => heading $(); s a => ;`, html]) == "fits"
+}

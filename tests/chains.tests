@@ -1,41 +1,82 @@
 // Searches the trees that have one node on each level. What happens to a node depends only on the
 // nodes above it, so if any input leads a translation to some rule, one of these does.
-import treefuse { Kind, Tree }
+import treefuse { Kind, Table, Tree }
+import ./model
+import ./samples { tested_texts }
 
-// Leads from a node of this kind into one of its branches.
-pub data Step { kind: Kind, branch: Size }
+// Leads from this node into one of its branches.
+pub data Step { node: Tree, branch: Size }
 
-pub fn steps_of(kinds: [Kind]) -> List<Step> {
-  kinds.flat_map(kind => List.filled_by(kind.branches.size, branch => Step { kind, branch }))
+// Stands for all the texts that no sample tests or lists.
+pub const other_text = "other"
+
+// Returns a node with empty branches for each kind and each text that could matter.
+fn bare_nodes(kinds: [Kind]) -> List<Tree> {
+  kinds.flat_map(kind => {
+    texts = if kind.texts.is_empty() { tested_texts + [other_text] } else { kind.texts }
+    texts.map(text => Tree {
+      kind: kind.name,
+      text,
+      branches: kind.branches.map(_ => List<Tree>()),
+    })
+  })
 }
 
-fn bare_node(kind: Kind) -> Tree {
-  Tree { kind: kind.name, branches: kind.branches.map(_ => List<Tree>()) }
+pub fn steps_of(kinds: [Kind]) -> List<Step> {
+  bare_nodes(kinds)
+    .flat_map(node => List.filled_by(node.branches.size, branch => Step { node, branch }))
 }
 
 // Returns a tree that has `inside` at the end of the path.
 pub fn around(path: [Step], inside: [Tree]) -> List<Tree> {
   [step, ..] = path else return copy inside
-  var tree = bare_node(step.kind)
+  var tree = step.node
   tree.branches[step.branch] = around(path[1..], inside)
   [tree]
 }
 
-// Tries the shortest chains first, up to this many nodes.
-pub fn any_chain<E>(kinds: [Kind], max_nodes: Int, is_wanted: fn([Tree]) -> Bool fails E) -> Bool {
-  steps = steps_of(kinds)
-  var paths: List<List<Step>> = [[]]
+// Tries the shortest chains of the first stage's kinds first, up to this many nodes below `above`.
+// Paths that the stages follow in the same states are alike, so it only extends the first of them.
+pub fn any_chain<E>(
+  stages: [Table],
+  max_nodes: Int,
+  is_wanted: fn([Tree]) -> Bool fails E,
+  above: [Step] = [],
+) -> Bool {
+  nodes = bare_nodes(stages[0].kinds)
+  steps = steps_of(stages[0].kinds)
+  var paths: List<List<Step>> = [copy above], seen = Set.of([visitors(stages, above)])
   for length in 1..=max_nodes {
     if length > 1 {
       paths = paths.flat_map(path => steps.map(step => path + [step]))
+      paths.retain(path => seen.add(visitors(stages, path)))
     }
 
     for path in paths {
-      for kind in kinds {
-        if is_wanted(around(path, [bare_node(kind)])) { return true }
+      for node in nodes {
+        if is_wanted(around(path, [node])) { return true }
       }
     }
   }
 
   false
+}
+
+// The sequences of states in which the stages, or the first few, reach the end of the path.
+fn visitors(stages: [Table], path: [Step]) -> List<Text> {
+  var found = Set<Text>(), trees = around(path, [Tree { kind: model.probe }])
+  for stage in stages {
+    trees = model.run(stage, trees) catch _ { break }
+    found.extend(texts_of(model.probe, trees))
+  }
+
+  found.keys().sorted()
+}
+
+// The texts of the nodes of one kind, at any depth.
+pub fn texts_of(kind: Str, trees: [Tree]) -> List<Text> {
+  trees.flat_map(tree => {
+    List.filled(Int(tree.kind == kind), tree.text)
+      + tree.branches.flat_map(branch => texts_of(kind, branch))
+  })
 }

@@ -1,7 +1,8 @@
 import random { Rng }
 import treefuse {
-  Call, Case, Kind, Node, Output, Problem, Refused, Rule, Table, check, parse_table,
+  Call, Case, Kind, Node, Output, Pattern, Problem, Refused, Rule, Table, check, parse_table,
 }
+import ./model
 
 fn refusal(table: Str) -> Text {
   check(parse_table(table)) catch Refused(refused) { return "{refused}" }
@@ -75,12 +76,13 @@ fn problems_of(table: Table) -> List<Problem> {
 fn careless_table(edit rng: Rng) -> Table {
   kinds = List.filled_by(rng.below(4), _ => Kind {
     name: "k{rng.below(3)}",
+    texts: List.filled_by(max(rng.below(5) - 2, 0), _ => "t{rng.below(3)}"),
     branches: List.filled_by(rng.below(3), _ => "b{rng.below(3)}"),
   })
 
-  rules = List.filled_by(rng.below(6), _ => Rule {
+  rules = List.filled_by(rng.below(8), _ => Rule {
     state: "s{rng.below(2)}",
-    pattern: if rng.chance(0.3) { :otherwise } else { :kind("k{rng.below(3)}") },
+    pattern: careless_pattern(edit rng),
     output: List.filled_by(rng.below(3), _ => {
       call = Output.call(Call { state: "s{rng.below(3)}", branch: "b{rng.below(3)}" })
       if rng.chance(0.5) { call } else { :node(Node { kind: "new", branches: [[call]] }) }
@@ -88,6 +90,12 @@ fn careless_table(edit rng: Rng) -> Table {
   })
 
   Table { kinds, start: "s0", rules }
+}
+
+fn careless_pattern(edit rng: Rng) -> Pattern {
+  if rng.chance(0.2) { return :otherwise }
+  kind = "k{rng.below(3)}"
+  if rng.chance(0.5) { :kind(kind) } else { :text(kind, "t{rng.below(3)}") }
 }
 
 fn calls_of(outputs: [Output]) -> List<Call> {
@@ -107,6 +115,15 @@ fn mistakes_in(table: Table) -> Set<Problem> {
     if rule.pattern is :kind(name) and not table.kinds.any(kind => kind.name == name) {
       mistakes.add(:unknown_kind(Case { state: rule.state, kind: name }))
     }
+
+    if rule.pattern is :text(name, text) {
+      case = Case { state: rule.state, kind: name, text }
+      declared = table.kinds.filter(kind => kind.name == name)
+      if declared.is_empty() { mistakes.add(:unknown_kind(case)) }
+      if declared.last() is some(kind) and not kind.texts.is_empty() and not kind.texts.has(text) {
+        mistakes.add(:unlisted_text(case))
+      }
+    }
   }
 
   for kind in table.kinds {
@@ -120,17 +137,33 @@ fn mistakes_in(table: Table) -> Set<Problem> {
       }
     }
 
-    for state in states {
-      case = Case { state, kind: kind.name }
-      own = table.rules.filter(rule => rule.state == state)
-      named = own.filter(rule => rule.pattern == :kind(kind.name))
-      rules = if named.is_empty() { own.filter(rule => rule.pattern == :otherwise) } else { named }
-      if rules.is_empty() { mistakes.add(:missing(case)) }
-      if rules.size > 1 { mistakes.add(:competing(case)) }
-      for call in rules.flat_map(rule => calls_of(rule.output)) {
-        if not kind.branches.has(call.branch) { mistakes.add(:unknown_branch(case, call.branch)) }
+    for text in kind.texts {
+      if kind.texts.count(other => other == text) > 1 {
+        mistakes.add(:repeated_text(kind.name, text))
       }
     }
+
+    for state in states {
+      for text in model.cases_of(table, state, kind) {
+        mistakes.extend(mistakes_in_case(table, Case { state, kind: kind.name, text }, kind))
+      }
+    }
+  }
+
+  mistakes
+}
+
+fn mistakes_in_case(table: Table, case: Case, kind: Kind) -> List<Problem> {
+  own = table.rules.filter(rule => rule.state == case.state)
+  var rules = own.filter(rule => case.text is some(text) and rule.pattern == :text(kind.name, text))
+  if rules.is_empty() { rules = own.filter(rule => rule.pattern == :kind(kind.name)) }
+  if rules.is_empty() { rules = own.filter(rule => rule.pattern == :otherwise) }
+
+  var mistakes = List<Problem>()
+  if rules.is_empty() { mistakes.push(:missing(case)) }
+  if rules.size > 1 { mistakes.push(:competing(case)) }
+  for call in rules.flat_map(rule => calls_of(rule.output)) {
+    if not kind.branches.has(call.branch) { mistakes.push(:unknown_branch(case, call.branch)) }
   }
 
   mistakes

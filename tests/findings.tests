@@ -42,12 +42,14 @@ fn expected_findings(table: Table) -> List<Finding> {
   for state in model.states_of(table) {
     if state != table.start and not (reached.has(state) and builders.has(state)) { continue }
     for kind in table.kinds {
-      output = model.rule_for(table, state, kind.name).output
-      for branch in kind.branches {
-        site = Site { state, kind: kind.name, branch }
-        times = model.states_on(branch, output).count(called => builders.has(called))
-        if times == 0 { expected.push(:discards(site)) }
-        if times > 1 { expected.push(:copies(site, times)) }
+      for text in model.cases_of(table, state, kind) {
+        output = model.rule_for(table, state, kind.name, text).output
+        for branch in kind.branches {
+          site = Site { state, kind: kind.name, text, branch }
+          times = model.states_on(branch, output).count(called => builders.has(called))
+          if times == 0 { expected.push(:discards(site)) }
+          if times > 1 { expected.push(:copies(site, times)) }
+        }
       }
     }
   }

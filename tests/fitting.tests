@@ -1,7 +1,7 @@
 // Which stages can be fused, when their kinds differ.
 import random
-import treefuse { Misfit, Translation, Tree, format_trees, fuse, parse_trees }
-import ./chains { any_chain }
+import treefuse { Misfit, Translation, Tree, format_table, format_trees, fuse, parse_trees }
+import ./chains { any_chain, other_text, texts_of }
 import ./samples { in_order, random_stages, random_trees }
 
 fn verdict(first: Str, second: Str) -> Text {
@@ -48,16 +48,34 @@ test "a list is refused just if some input would get its stages stuck" (seed: u3
   stages = tables.map(table => Translation(table))
   fused = fuse(stages) catch error {
     :mismatch(mismatch) = error else panic("there are stages")
-    expect any_chain(kinds, 9, input => misfit_in(stages[..mismatch.stage + 1], input) is not none)
-    expect not any_chain(kinds, 3, input => misfit_in(stages[..mismatch.stage], input) is not none)
-    expect tables[mismatch.stage].kinds.all(
-      kind => (kind.name, kind.branches.size) != (mismatch.misfit.kind, mismatch.misfit.branches)
-    )
+    (at, misfit) = (mismatch.stage, mismatch.misfit)
+    expect any_chain(tables[..at + 1], 9, input => misfit_in(stages[..at + 1], input) is not none)
+    expect not any_chain(tables[..at], 3, input => misfit_in(stages[..at], input) is not none)
 
+    // If the stage declares such a node, then it can be given a text that it doesn't list.
+    kind = tables[at].kinds.first_where(
+      kind => (kind.name, kind.branches.size) == (misfit.kind, misfit.branches)
+    ) else {
+      expect misfit.text is none
+      return
+    }
+
+    text = misfit.text else other_text
+    expect not kind.texts.is_empty() and not kind.texts.has(text)
+    expect any_chain(
+      tables[..at],
+      9,
+      input => texts_of(kind.name, in_order(stages[..at], input)).has(text),
+    )
     return
   }
 
-  expect not any_chain(kinds, 3, input => fused.run(input) != in_order(stages, input))
+  expect not any_chain(tables, 3, input => fused.run(input) != in_order(stages, input))
   input = random_trees(edit rng, 2, kinds)
   expect fused.run(input) == in_order(stages, input)
+
+  reread = Translation.parse(format_table(fused.table()))
+  expect reread.table().kinds == kinds
+  expect reread.run(input) == fused.run(input)
+  expect reread.findings() == fused.findings()
 }

@@ -1,24 +1,57 @@
 // What a table means, written as plainly as possible. It calls none of the package's code.
-import treefuse { Output, Rule, Table, Tree }
+import treefuse { Kind, Output, Rule, Table, Tree }
 
 pub data Stuck { state: Text, kind: Text }
 
 pub fn run(table: Table, trees: [Tree]) -> List<Tree> { translate(table, table.start, trees) }
 
+// A node of this kind fits any table, and collects in its text the states that visit it.
+pub const probe = "?"
+
 fn translate(table: Table, state: Text, trees: [Tree]) -> List<Tree> {
   trees.flat_map(tree => {
-    kind = table.kinds.first_where(
-      kind => kind.name == tree.kind and kind.branches.size == tree.branches.size
-    ) else fail Stuck { state, kind: tree.kind }
+    if tree.kind == probe {
+      return List.filled(1, Tree { kind: probe, text: "{tree.text} {state}" })
+    }
 
-    fill(table, rule_for(table, state, tree.kind).output, kind.branches, tree)
+    kind = table.kinds.first_where(kind => declares(kind, tree))
+      else fail Stuck { state, kind: tree.kind }
+
+    fill(table, rule_for(table, state, tree.kind, tree.text).output, kind.branches, tree)
   })
 }
 
-pub fn rule_for(table: Table, state: Text, kind: Text) -> Rule {
-  table.rules.first_where(rule => rule.state == state and rule.pattern == :kind(kind))
-    else table.rules.first_where(rule => rule.state == state and rule.pattern == :otherwise)
+fn declares(kind: Kind, tree: Tree) -> Bool {
+  kind.name == tree.kind
+    and kind.branches.size == tree.branches.size
+    and (kind.texts.is_empty() or kind.texts.has(tree.text))
+}
+
+// With no text, this is the rule for the texts that have none of their own.
+pub fn rule_for(table: Table, state: Text, kind: Text, text: Text?) -> Rule {
+  own = table.rules.filter(rule => rule.state == state)
+  own.first_where(rule => text is some(exact) and rule.pattern == :text(kind, exact))
+    else own.first_where(rule => rule.pattern == :kind(kind))
+    else own.first_where(rule => rule.pattern == :otherwise)
     else panic("the table has a gap")
+}
+
+// The texts that a state needs a rule for, where none stands for all the others.
+pub fn cases_of(table: Table, state: Text, kind: Kind) -> List<Text?> {
+  var cases = kind.texts.map(text => some(text))
+  if not cases.is_empty() { return cases }
+  for rule in table.rules {
+    if rule.state == state and rule.pattern is :text(name, text) and name == kind.name {
+      cases.push(text)
+    }
+  }
+
+  cases + [none]
+}
+
+// The outputs of the rules that a node of this kind can get in this state.
+fn outputs_for(table: Table, state: Text, kind: Kind) -> List<Output> {
+  cases_of(table, state, kind).flat_map(text => rule_for(table, state, kind.name, text).output)
 }
 
 fn fill(table: Table, outputs: [Output], branch_names: [Text], tree: Tree) -> List<Tree> {
@@ -63,7 +96,7 @@ pub fn reached_from(table: Table, start: Text) -> Set<Text> {
     size = reached.size
     for state in reached.keys() {
       for kind in table.kinds {
-        output = rule_for(table, state, kind.name).output
+        output = outputs_for(table, state, kind)
         for branch in kind.branches { reached.extend(states_on(branch, output)) }
       }
     }
@@ -74,7 +107,7 @@ pub fn reached_from(table: Table, start: Text) -> Set<Text> {
 
 pub fn can_build(table: Table, start: Text) -> Bool {
   reached_from(table, start).any(state => table.kinds.any(kind => {
-    rule_for(table, state, kind.name).output.any(output => output is :node(_) | :rebuild(_))
+    outputs_for(table, state, kind).any(output => output is :node(_) | :rebuild(_))
   }))
 }
 

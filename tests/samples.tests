@@ -10,15 +10,27 @@ pub const kinds: List<Kind> = [
   Kind { name: "two", branches: ["x", "y"] },
 ]
 
+// The texts that rules test and kinds list.
+pub const tested_texts: List<Text> = ["", "a", "b"]
+
 // Returns a table with no gaps. Some of its states may be unreachable, or never build a node.
 pub fn random_table(edit rng: Rng, input: [Kind] = kinds, built: [Kind] = kinds) -> Table {
   states = List.filled_by(rng.between(1, 3), number => "s{number}")
+  text_chance = pick(edit rng, [0.0, 0.2, 0.4])
   var rules = List<Rule>()
   for state in states {
     depth = if rng.chance(0.2) { 0 } else { 2 }
     has_else = rng.chance(0.3)
     for kind in input {
-      if has_else and rng.chance(0.5) { continue }
+      allowed = if kind.texts.is_empty() { tested_texts } else { kind.texts }
+      own = allowed.filter(_ => rng.chance(text_chance))
+      for text in own {
+        output = random_outputs(edit rng, states, built, kind.branches, depth)
+        rules.push(Rule { state, pattern: :text(kind.name, text), output })
+      }
+
+      is_covered = has_else or (own.size > 0 and own == kind.texts)
+      if is_covered and rng.chance(0.5) { continue }
       output = random_outputs(edit rng, states, built, kind.branches, depth)
       rules.push(Rule { state, pattern: :kind(kind.name), output })
     }
@@ -62,13 +74,19 @@ pub fn random_kinds(edit rng: Rng) -> List<Kind> {
   changed_kinds(edit rng, changed_kinds(edit rng, kinds))
 }
 
-// Drops, adds or reshapes one kind, and gives all of the branches new names.
+// Drops, adds or reshapes one kind, which may list its texts, and gives all of the branches new
+// names.
 fn changed_kinds(edit rng: Rng, original: [Kind]) -> List<Kind> {
   name = pick(edit rng, ["leaf", "one", "two", "extra"])
-  var shapes =
-    original.filter(kind => kind.name != name).map(kind => (kind.name, kind.branches.size))
-  if shapes.is_empty() or rng.chance(0.7) { shapes.push((name, rng.below(4))) }
-  shapes.map(((kind, count)) => Kind { name: kind, branches: rng.sample(branch_names, count) })
+  var changed = original.filter(kind => kind.name != name)
+  if changed.is_empty() or rng.chance(0.7) {
+    same = original.first_where(kind => kind.name == name)
+    count = if same is some(kind) and rng.chance(0.3) { kind.branches.size } else { rng.below(4) }
+    texts = rng.sample(tested_texts, pick(edit rng, [0, 0, 0, 1, 2, 3]))
+    changed.push(Kind { name, texts, branches: branch_names[..count] })
+  }
+
+  changed.map(kind => Kind { ..kind, branches: rng.sample(branch_names, kind.branches.size) })
 }
 
 const branch_names: List<Text> = ["x", "y", "z"]
@@ -95,7 +113,7 @@ fn random_outputs(
       kind = pick(edit rng, built)
       outputs.push(:node(Node {
         kind: kind.name,
-        label: if rng.chance(0.5) { :matched } else { :fixed("f{rng.below(100)}") },
+        label: if rng.chance(0.5) { :matched } else { :fixed(random_text(edit rng, kind, "f")) },
         branches: kind.branches.map(
           _ => random_outputs(edit rng, states, built, branches, depth - 1)
         ),
@@ -112,10 +130,16 @@ pub fn random_trees(edit rng: Rng, depth: Int, input: [Kind] = kinds) -> List<Tr
     kind = pick(edit rng, input)
     Tree {
       kind: kind.name,
-      text: "t{rng.below(100)}",
+      text: random_text(edit rng, kind, "t"),
       branches: kind.branches.map(_ => random_trees(edit rng, depth - 1, input)),
     }
   })
+}
+
+// Returns a text that the kind allows. One that no rule tests begins with the prefix.
+fn random_text(edit rng: Rng, kind: Kind, prefix: Str) -> Text {
+  if not kind.texts.is_empty() { return pick(edit rng, kind.texts) }
+  if rng.chance(0.5) { pick(edit rng, tested_texts) } else { "{prefix}{rng.below(100)}" }
 }
 
 fn pick<T: Copy>(edit rng: Rng, items: [T]) -> T { rng.choice(items) else panic("nothing to pick") }

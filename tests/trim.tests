@@ -94,7 +94,7 @@ test "the model finds a state silent just if it gives nothing for any input" (se
   for start in states {
     from_here = Table { ..table, start }
     expect model.can_build(table, start)
-      == any_chain(table.kinds, states.size, input => not model.run(from_here, input).is_empty())
+      == any_chain([from_here], states.size, input => not model.run(from_here, input).is_empty())
   }
 }
 
@@ -110,7 +110,7 @@ test "fusing leaves no useless state, and removes only pairs that give nothing" 
     from_first = Table { ..first, start: first_state }
     from_second = Table { ..second, start: second_state else panic("a pair has two names") }
     expect not any_chain(
-      first.kinds,
+      [from_first, from_second],
       3,
       input => not model.run(from_second, model.run(from_first, input)).is_empty(),
     )

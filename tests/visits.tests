@@ -65,9 +65,10 @@ test "each branch that's visited is one that the final output can depend on" (se
   for path in visited_paths(edit rng, Translation(first).then(Translation(second)), kinds) {
     when_empty = model.run(second, model.run(first, around(path, [])))
     expect any_chain(
-      kinds,
+      [first, second],
       9,
-      inside => model.run(second, model.run(first, around(path, inside))) != when_empty,
+      input => model.run(second, model.run(first, input)) != when_empty,
+      above: path,
     )
   }
 }
@@ -82,6 +83,11 @@ test "a fused list of up to five stages visits only what its output can depend o
   _ = fuse(stages) catch :mismatch(mismatch) { stages.truncate(mismatch.stage) }
   for path in visited_paths(edit rng, fuse(stages), declared) {
     when_empty = in_order(stages, around(path, []))
-    expect any_chain(declared, 9, inside => in_order(stages, around(path, inside)) != when_empty)
+    expect any_chain(
+      tables[..stages.size],
+      9,
+      input => in_order(stages, input) != when_empty,
+      above: path,
+    )
   }
 }

@@ -37,6 +37,8 @@ pub fn around(path: [Step], inside: [Tree]) -> List<Tree> {
 
 // Tries the shortest chains of the first stage's kinds first, up to this many nodes below `above`.
 // Paths that the stages follow in the same states are alike, so it only extends the first of them.
+// To search for a translation's failure, pass its `table()`, since the model runs the calls that
+// were removed too.
 pub fn any_chain<E>(
   stages: [Table],
   max_nodes: Int,

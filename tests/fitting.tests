@@ -42,10 +42,16 @@ fn misfit_in(stages: [Translation], input: [Tree]) -> Misfit? {
 }
 
 test "a list is refused just if some input would get its stages stuck" (seed: u32) {
+  check_random_stages(seed)
+}
+
+test "a stage that builds nothing can still get stuck on the roots" { check_random_stages(771) }
+
+fn check_random_stages(seed: u32) {
   var rng = random.new(seed)
-  tables = random_stages(edit rng, rng.between(2, 4))
+  stages = random_stages(edit rng, rng.between(2, 4)).map(table => Translation(table))
+  tables = stages.map(stage => stage.table())
   kinds = tables[0].kinds
-  stages = tables.map(table => Translation(table))
   fused = fuse(stages) catch error {
     :mismatch(mismatch) = error else panic("there are stages")
     (at, misfit) = (mismatch.stage, mismatch.misfit)

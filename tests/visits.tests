@@ -84,7 +84,7 @@ test "a fused list of up to five stages visits only what its output can depend o
   for path in visited_paths(edit rng, fuse(stages), declared) {
     when_empty = in_order(stages, around(path, []))
     expect any_chain(
-      tables[..stages.size],
+      stages.map(kept => kept.table()),
       9,
       input => in_order(stages, input) != when_empty,
       above: path,

@@ -1,4 +1,4 @@
-import treefuse { Translation, Tree, format_trees, fuse }
+import treefuse { Translation, Tree, format_trees, fuse, parse_trees }
 
 // Returns a chain of `depth` links, with an end inside the last.
 fn chain(depth: Int) -> List<Tree> {
@@ -34,4 +34,32 @@ test "an intermediate tree that wouldn't fit in memory is never built" {
   double = Translation.parse(header + "s link => pair(s@next, s@next);")
   leftmost = Translation.parse("kinds pair(x, y) end; start s; s pair => link(s@x); s end => end;")
   expect double.then(leftmost).run(chain(100)) == chain(100)
+}
+
+// Replaces each word from "{from}0" on with the one from "{to}0" on, and keeps the others.
+fn glossary(state: Str, from: Str, to: Str, size: Int) -> Translation {
+  var table = "kinds word; start {state}; {state} word => word $;"
+  for number in 0..size {
+    table.add("{state} word \"{from}{number}\" => word \"{to}{number}\";")
+  }
+
+  Translation.parse(table)
+}
+
+// Searching the texts for each word would take 10^10 steps.
+test "two glossaries of 10,000 words are fused, and translate a million" {
+  fused = fuse([glossary("a", "w", "x", 10_000), glossary("b", "x", "y", 10_000)])
+  expect format_trees(fused.run(parse_trees(`word "w7" word "x7" word "z7"`)))
+    == `word "y7" word "y7" word "z7"`
+
+  words = List.filled_by(1_000_000, number => Tree { kind: "word", text: "w{number % 20_000}" })
+  expect fused.run(words).count(word => word.text.starts_with("y")) == 500_000
+}
+
+test "a glossary's texts add no rules to the states that don't test them" {
+  var table = "kinds word(next); start 0; 0 word => word $(1@next); 1000 word => ;"
+  for state in 1..1_000 { table.add("{state} word => mark({state + 1}@next);") }
+  var lookup = "kinds word(next) mark(next); start g; g else => *(g);"
+  for number in 0..10_000 { lookup.add("g word \"w{number}\" => known;") }
+  expect fuse([Translation.parse(table), Translation.parse(lookup)]).table().rules.size == 11_000
 }

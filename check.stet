@@ -1,6 +1,6 @@
 // Finds what would keep a table from giving exactly one translation of every tree.
 import ./notation/tokens { describe_kind }
-import ./table { Kind, Output, Rule, RuleIndex, Table, has_case, matching_rules }
+import ./table { Kind, Output, Rule, RuleIndex, Table, cases, has_case, matching_rules }
 
 // A cell of a table. With no text, it's for the kind's texts that have no cell of their own.
 pub data Case { state: Text, kind: Text, text: Text? = none }
@@ -69,6 +69,9 @@ fn declaration_problems(table: Table) -> List<Problem> {
     }
 
     invariant problems.is_empty() == are_distinct(table.kinds[..at])
+    invariant if problems.is_empty() {
+      every earlier in table.kinds[..at] { has_list_of(declared, earlier) }
+    }
 
     if declared.has(kind.name) { problems.push(:repeated_kind(kind.name)) }
     declared[kind.name] = Set.of(kind.texts)
@@ -97,6 +100,12 @@ fn declaration_problems(table: Table) -> List<Problem> {
   problems
 }
 
+spec fn has_list_of(declared: Map<Text, Set<Text>>, kind: Kind) -> Bool {
+  declared.get(kind.name) is some(listed)
+    and listed.is_empty() == kind.texts.is_empty()
+    and every text: Text { listed.has(text) == kind.texts.has(text) }
+}
+
 fn named_case(rule: Rule) -> Case? {
   match rule.pattern {
     :text(kind, text) => Case { state: rule.state, kind, text }
@@ -122,11 +131,11 @@ fn repeats(items: [Text]) -> List<Text> {
 fn rule_problems(table: Table, states: [Text]) -> List<Problem> {
   proved require every state in states { table.mentions(state) }
   claim result.is_empty() == every state in states {
-    every kind in table.kinds { has_sound_cases(table, state, kind) }
+    every kind in table.kinds { has_sound_cases(table.rules, state, kind) }
   }
 
   claim every state in states {
-    every kind in table.kinds { reports_gaps(result, table, state, kind) }
+    every kind in table.kinds { reports_gaps(result, table.rules, state, kind) }
   }
 
   claim every problem in result { is_no_false_gap(problem, table) }
@@ -134,11 +143,39 @@ fn rule_problems(table: Table, states: [Text]) -> List<Problem> {
   index = RuleIndex.new(table.rules)
   var problems = List<Problem>()
   for state in states {
-    for kind in table.kinds {
-      for text in index.cases(state, kind) {
-        problems.append(case_problems(state, kind, text, index.matching(state, kind.name, text)))
-      }
+    for kind in table.kinds { problems.append(kind_problems(index, state, kind)) }
+  }
+
+  problems
+}
+
+fn kind_problems(index: RuleIndex, state: Text, kind: Kind) -> List<Problem> {
+  claim result.is_empty() == has_sound_cases(index.rules, state, kind)
+  claim reports_gaps(result, index.rules, state, kind)
+  claim every problem in result {
+    if problem is :missing(case) | :competing(case) {
+      case.state == state
+        and case.kind == kind.name
+        and has_case(index.rules, state, kind, case.text)
+        and if problem is :missing(_) {
+          rule_count(index.rules, case) == 0
+        } else {
+          rule_count(index.rules, case) > 1
+        }
     }
+  }
+
+  texts = cases(index.texts(state, kind), kind)
+  prove every text: Text? { texts.has(text) == has_case(index.rules, state, kind, text) }
+  var problems = List<Problem>()
+  for at, text in texts {
+    invariant problems.is_empty()
+      == every earlier in texts[..at] { is_sound_case(index.rules, state, kind, earlier) }
+    invariant every earlier in texts[..at] {
+      reports_gap(problems, index.rules, Case { state, kind: kind.name, text: earlier })
+    }
+
+    problems.append(case_problems(state, kind, text, index.matching(state, kind.name, text)))
   }
 
   problems
@@ -192,7 +229,7 @@ fn add_unknown_branches(outputs: [Output], kind: Kind, edit unknown: Set<Text>) 
 pub spec fn is_sound(table: Table) -> Bool {
   has_sound_declarations(table) and every state: Text {
     if table.mentions(state) {
-      every kind in table.kinds { has_sound_cases(table, state, kind) }
+      every kind in table.kinds { has_sound_cases(table.rules, state, kind) }
     }
   }
 }
@@ -216,15 +253,15 @@ spec fn is_on_declared_kind(rule: Rule, table: Table) -> Bool {
   }
 }
 
-pub spec fn has_sound_cases(table: Table, state: Text, kind: Kind) -> Bool {
+pub spec fn has_sound_cases(rules: [Rule], state: Text, kind: Kind) -> Bool {
   every text: Text? {
-    if has_case(table.rules, state, kind, text) { is_sound_case(table, state, kind, text) }
+    if has_case(rules, state, kind, text) { is_sound_case(rules, state, kind, text) }
   }
 }
 
-pub spec fn is_sound_case(table: Table, state: Text, kind: Kind, text: Text?) -> Bool {
-  rules = matching_rules(table.rules, state, kind.name, text)
-  rules.size == 1 and has_branches_for(kind, rules[0].output)
+pub spec fn is_sound_case(rules: [Rule], state: Text, kind: Kind, text: Text?) -> Bool {
+  matching = matching_rules(rules, state, kind.name, text)
+  matching.size == 1 and has_branches_for(kind, matching[0].output)
 }
 
 // Whether this kind has each branch that the outputs call a state on.
@@ -242,36 +279,36 @@ pub spec fn has_branches_for(kind: Kind, outputs: [Output]) -> Bool {
 pub spec fn names_just_the_gaps(problems: [Problem], table: Table) -> Bool {
   (every problem in problems { is_no_false_gap(problem, table) }) and every state: Text {
     if table.mentions(state) {
-      every kind in table.kinds { reports_gaps(problems, table, state, kind) }
+      every kind in table.kinds { reports_gaps(problems, table.rules, state, kind) }
     }
   }
 }
 
-spec fn reports_gaps(problems: [Problem], table: Table, state: Text, kind: Kind) -> Bool {
+spec fn reports_gaps(problems: [Problem], rules: [Rule], state: Text, kind: Kind) -> Bool {
   every text: Text? {
-    if has_case(table.rules, state, kind, text) {
-      reports_gap(problems, table, Case { state, kind: kind.name, text })
+    if has_case(rules, state, kind, text) {
+      reports_gap(problems, rules, Case { state, kind: kind.name, text })
     }
   }
 }
 
 // Whether the problems name this case, if it has no rule or several.
-spec fn reports_gap(problems: [Problem], table: Table, case: Case) -> Bool {
-  count = rule_count(table, case)
+spec fn reports_gap(problems: [Problem], rules: [Rule], case: Case) -> Bool {
+  count = rule_count(rules, case)
   count == 1 or problems.has(if count == 0 { :missing(case) } else { :competing(case) })
 }
 
 spec fn is_no_false_gap(problem: Problem, table: Table) -> Bool {
   match problem {
-    :missing(case) => is_case_of(table, case) and rule_count(table, case) == 0
-    :competing(case) => is_case_of(table, case) and rule_count(table, case) > 1
+    :missing(case) => is_case_of(table, case) and rule_count(table.rules, case) == 0
+    :competing(case) => is_case_of(table, case) and rule_count(table.rules, case) > 1
     :unknown_kind(_) | :unknown_branch(_, _) | :unlisted_text(_) => true
     :repeated_kind(_) | :repeated_branch(_, _) | :repeated_text(_, _) => true
   }
 }
 
-spec fn rule_count(table: Table, case: Case) -> Int {
-  matching_rules(table.rules, case.state, case.kind, case.text).size
+spec fn rule_count(rules: [Rule], case: Case) -> Int {
+  matching_rules(rules, case.state, case.kind, case.text).size
 }
 
 spec fn is_case_of(table: Table, case: Case) -> Bool {

@@ -5,7 +5,7 @@ import ./meaning {
   Term, calls_within, chosen, covers_kind, filled, filled_join, fits, is_complete, rule_for,
   size_of, size_of_all, translated,
 }
-import ./table { Kind, Output, RuleIndex, Table, matching_rules }
+import ./table { Kind, Output, Rule, RuleIndex, Table, cases, has_case, matching_rules, tests_text }
 import ./table_meaning {
   branches_give, is_of_kind, joined, outputs_give, rule_gives, table_declares, table_gives,
 }
@@ -74,12 +74,25 @@ fn compile_states(table: Table, names: [Text], numbers: Numbers) -> List<State> 
 }
 
 fn compile_choice(index: RuleIndex, state: Text, kind: Kind, numbers: Numbers) -> Choice {
-  var choice = Choice { texts: Set(), rules: [] }
-  for text in index.cases(state, kind) {
+  claim is_choice_of(index.rules, numbers, result, state, kind)
+  claim covers_kind(result, kind)
+
+  texts = index.texts(state, kind)
+  rules = cases(texts, kind).map(text => {
     [rule] =
       index.matching(state, kind.name, text) else panic("a checked table has one rule per case")
-    if text is some(own) { choice.texts.add(own) }
-    choice.rules.push(compile_outputs(rule.output, kind, numbers))
+    compile_outputs(rule.output, kind, numbers)
+  })
+
+  choice = Choice { texts, rules }
+  prove every node: Term {
+    if kind.allows(node.text) {
+      has_rule_for(index.rules, numbers, choice, state, kind, node.text)
+    }
+  } by {
+    if not choice.texts.has(node.text) {
+      other_texts_match_alike(index.rules, state, kind.name, node.text)
+    }
   }
 
   choice

@@ -8,11 +8,12 @@
 // test on the input instead, with a rule for each text that's tested.
 import ./machine { Build, Call, Choice, Machine, Misfit, Piece, State }
 import ./meaning {
-  Term, built, calls_run, calls_within, covers_kinds, filled, filled_join, fits, has_call, holding,
-  is_complete, is_declared, length_of, length_of_all, rule_for, runs_on, size_of_all, translated,
+  Term, built, calls_run, calls_within, chosen, covers_kind, covers_kinds, leads_to, rule_is_used,
+  tests, text_beyond, total_size, filled, filled_join, fits, has_call, holding, is_complete,
+  is_declared, length_of, length_of_all, rule_for, runs_on, size_of_all, translated,
   translated_join,
 }
-import ./table { Label }
+import ./table { Kind, Label }
 
 part proofs/fitting, proofs/fusion
 
@@ -28,7 +29,7 @@ data Scope { text: Text?, excluded: Set<Text> = Set() }
 // Only the pairs that the start leads to are made. It fails if some input would make the first
 // machine give a node that the second reaches and has no rule for.
 pub fn fuse(first: Machine, second: Machine) -> Machine fails Misfit {
-  proved require is_complete(first)
+  proved require is_complete(first), is_complete(second)
   claim if succeeds { is_complete(result) }
   claim if succeeds { identical(result.kinds, first.kinds) }
   claim if succeeds {
@@ -90,7 +91,7 @@ pub fn fuse(first: Machine, second: Machine) -> Machine fails Misfit {
 }
 
 fn choices_of(first: Machine, second: Machine, pair: Pair, edit pairs: Pairs) -> List<Choice> {
-  proved require is_complete(first), pairs.keys().has(pair)
+  proved require is_complete(first), is_complete(second), pairs.keys().has(pair)
   claim if succeeds { (old pairs).keys().is_prefix_of(pairs.keys()) }
   claim if succeeds { is_state_of(first, second, pairs.keys(), result, pair) }
   claim if succeeds { covers_kinds(result, first.kinds) }
@@ -98,9 +99,8 @@ fn choices_of(first: Machine, second: Machine, pair: Pair, edit pairs: Pairs) ->
     succeeds and all_follow(first, second, pairs.keys())
   }
 
-  originals = first.states[pair.first].choices
   var choices = List<Choice>()
-  for at, original in originals {
+  for at, original in first.states[pair.first].choices {
     invariant choices.size == at and (old pairs).keys().is_prefix_of(pairs.keys())
 
     invariant if all_follow(first, second, (old pairs).keys()) {
@@ -117,14 +117,50 @@ fn choices_of(first: Machine, second: Machine, pair: Pair, edit pairs: Pairs) ->
 // Returns what a state of the second machine makes of the first's rules for one kind. The rule for
 // any other texts is made first, since that shows which texts the second tests.
 fn translate_choice(second: Machine, state: Size, original: Choice, edit pairs: Pairs) -> Choice {
+  proved require is_complete(second),
+    original.texts.size <= original.rules.size <= original.texts.size + 1
+  claim if succeeds { (old pairs).keys().is_prefix_of(pairs.keys()) }
+  claim if succeeds { is_choice_of(second, pairs.keys(), result, state, original) }
+  claim if succeeds {
+    every kind: Kind {
+      if covers_kind(original, kind) { covers_kind(result, kind) }
+    }
+  }
+
+  claim every first: Machine {
+    if can_choose(first, second, state, original)
+        and all_follow(first, second, (old pairs).keys()) {
+      succeeds and all_follow(first, second, pairs.keys())
+    }
+  }
+
   var others = Scope { text: none, excluded: copy original.texts }
   var last: List<Piece>? = none
   if original.rules.get(original.position(none)) is some(rule) {
     last = translate(second, state, rule, edit others, edit pairs)
   }
 
+  spec before = pairs.keys()
   var rules = List<List<Piece>>()
-  for text in others.excluded {
+  for at, text in others.excluded.keys() {
+    invariant rules.size == at and before.is_prefix_of(pairs.keys())
+    invariant every i in 0..at {
+      is_rule_for(second, pairs.keys(), others.excluded.key_at(i), rules[i], state, original)
+    }
+
+    invariant every count: Int {
+      if every rule in original.rules { calls_within(rule, count) } {
+        every rule in rules { calls_within(rule, count) }
+      }
+    }
+
+    invariant every first: Machine {
+      if can_choose(first, second, state, original)
+          and all_follow(first, second, (old pairs).keys()) {
+        all_follow(first, second, pairs.keys())
+      }
+    }
+
     var scope = Scope { text }
     rules.push(
       translate(second, state, original.rules[original.position(text)], edit scope, edit pairs)
@@ -143,13 +179,20 @@ fn translate(
   edit scope: Scope,
   edit pairs: Pairs,
 ) -> List<Piece> {
+  proved require is_complete(second)
   decreases (length_of_all(pieces), 2, 0, 0)
   claim terminates
-  claim if succeeds { (old pairs).keys().is_prefix_of(pairs.keys()) }
-  claim if succeeds { is_translation(second, pairs.keys(), result, state, pieces) }
+  claim if succeeds {
+    (old pairs).keys().is_prefix_of(pairs.keys()) and narrows(scope, old scope)
+  }
+
+  claim if succeeds {
+    is_translation(second, pairs.keys(), scope, result, state, pieces)
+  }
+
   claim if succeeds { adds_no_branch(result, pieces) }
   claim every source: Source {
-    if can_translate(source, second, state, pieces)
+    if can_translate(source, second, (old scope).text, state, pieces)
         and all_follow(source.first, second, (old pairs).keys()) {
       succeeds and all_follow(source.first, second, pairs.keys())
     }
@@ -157,18 +200,19 @@ fn translate(
 
   var out = List<Piece>()
   for at, piece in pieces {
+    invariant narrows(scope, old scope)
     invariant every source: Source {
-      if can_translate(source, second, state, pieces)
+      if can_translate(source, second, (old scope).text, state, pieces)
           and all_follow(source.first, second, (old pairs).keys()) {
         all_follow(source.first, second, pairs.keys())
       }
     }
 
-    proof each_piece_translates(second, state, pieces, at)
+    proof each_piece_translates(second, scope.text, state, pieces, at)
 
     // allow(deep-input): this goes as deep as running the second machine on the rule's output would.
     next = translate_piece(second, state, piece, edit scope, edit pairs)
-    proof translations_join(second, pairs.keys(), out, next, state, pieces, at)
+    proof translations_join(second, pairs.keys(), scope, out, next, state, pieces, at)
     out.append(next)
   }
 
@@ -182,12 +226,19 @@ fn translate_piece(
   edit scope: Scope,
   edit pairs: Pairs,
 ) -> List<Piece> {
+  proved require is_complete(second)
   decreases (length_of(piece), 1, 0, 0)
-  claim if succeeds { (old pairs).keys().is_prefix_of(pairs.keys()) }
-  claim if succeeds { is_translation(second, pairs.keys(), result, state, [piece]) }
+  claim if succeeds {
+    (old pairs).keys().is_prefix_of(pairs.keys()) and narrows(scope, old scope)
+  }
+
+  claim if succeeds {
+    is_translation(second, pairs.keys(), scope, result, state, [piece])
+  }
+
   claim if succeeds { adds_no_branch(result, [piece]) }
   claim every source: Source {
-    if can_translate(source, second, state, [piece])
+    if can_translate(source, second, (old scope).text, state, [piece])
         and all_follow(source.first, second, (old pairs).keys()) {
       succeeds and all_follow(source.first, second, pairs.keys())
     }
@@ -195,12 +246,12 @@ fn translate_piece(
 
   match piece {
     :call(call) => {
-      proof call_follows(second, state, call)
+      proof call_follows(second, scope.text, state, call)
       number = pairs.position_or_insert(Pair { first: call.state, second: state }, ())
       [:call(Call { state: number, branch: call.branch })]
     }
     :build(build) => {
-      proof build_has_rule(second, state, build)
+      proof build_has_rule(second, scope.text, state, build)
       text = text_to_test(second, state, build, edit scope)
       rule = second.rule(state, build.kind, text, build.branches.size)
       fill(second, rule, build, edit scope, edit pairs)
@@ -211,6 +262,8 @@ fn translate_piece(
 // Returns the text of a node that the first machine builds. If that isn't known, it returns none,
 // and excludes from the scope each text that this state of the second has a rule for.
 fn text_to_test(second: Machine, state: Size, build: Build, edit scope: Scope) -> Text? {
+  proved require is_complete(second)
+
   if build.label is :fixed(text) { return text }
   if scope.text is some(text) { return text }
   scope.excluded.add_all(second.choice(state, build.kind, build.branches.size).texts)
@@ -226,12 +279,19 @@ fn fill(
   edit scope: Scope,
   edit pairs: Pairs,
 ) -> List<Piece> {
+  proved require is_complete(second)
   decreases (length_of(:build(matched)), 0, length_of_all(pieces), 2)
-  claim if succeeds { (old pairs).keys().is_prefix_of(pairs.keys()) }
-  claim if succeeds { is_filling(second, pairs.keys(), result, pieces, matched) }
+  claim if succeeds {
+    (old pairs).keys().is_prefix_of(pairs.keys()) and narrows(scope, old scope)
+  }
+
+  claim if succeeds {
+    is_filling(second, pairs.keys(), scope, result, pieces, matched)
+  }
+
   claim if succeeds { adds_no_branch(result, [:build(matched)]) }
   claim every source: Source {
-    if can_fill(source, second, pieces, matched)
+    if can_fill(source, second, (old scope).text, pieces, matched)
         and all_follow(source.first, second, (old pairs).keys()) {
       succeeds and all_follow(source.first, second, pairs.keys())
     }
@@ -239,15 +299,16 @@ fn fill(
 
   var out = List<Piece>()
   for at, piece in pieces {
+    invariant narrows(scope, old scope)
     invariant every source: Source {
-      if can_fill(source, second, pieces, matched)
+      if can_fill(source, second, (old scope).text, pieces, matched)
           and all_follow(source.first, second, (old pairs).keys()) {
         all_follow(source.first, second, pairs.keys())
       }
     }
 
     next = fill_piece(second, piece, matched, edit scope, edit pairs)
-    proof fillings_join(second, pairs.keys(), out, next, pieces, at, matched)
+    proof fillings_join(second, pairs.keys(), scope, out, next, pieces, at, matched)
     out.append(next)
   }
 
@@ -261,12 +322,19 @@ fn fill_piece(
   edit scope: Scope,
   edit pairs: Pairs,
 ) -> List<Piece> {
+  proved require is_complete(second)
   decreases (length_of(:build(matched)), 0, length_of(piece), 1)
-  claim if succeeds { (old pairs).keys().is_prefix_of(pairs.keys()) }
-  claim if succeeds { is_filling(second, pairs.keys(), result, [piece], matched) }
+  claim if succeeds {
+    (old pairs).keys().is_prefix_of(pairs.keys()) and narrows(scope, old scope)
+  }
+
+  claim if succeeds {
+    is_filling(second, pairs.keys(), scope, result, [piece], matched)
+  }
+
   claim if succeeds { adds_no_branch(result, [:build(matched)]) }
   claim every source: Source {
-    if can_fill(source, second, [piece], matched)
+    if can_fill(source, second, (old scope).text, [piece], matched)
         and all_follow(source.first, second, (old pairs).keys()) {
       succeeds and all_follow(source.first, second, pairs.keys())
     }
@@ -290,11 +358,15 @@ fn fill_branches(
   edit scope: Scope,
   edit pairs: Pairs,
 ) -> List<List<Piece>> {
+  proved require is_complete(second)
   decreases (length_of(:build(matched)), 0, length_of(:build(build)), 0)
-  claim if succeeds { (old pairs).keys().is_prefix_of(pairs.keys()) }
+  claim if succeeds {
+    (old pairs).keys().is_prefix_of(pairs.keys()) and narrows(scope, old scope)
+  }
+
   claim if succeeds {
     result.size == build.branches.size and every i in 0..result.size {
-      is_filling(second, pairs.keys(), result[i], build.branches[i], matched)
+      is_filling(second, pairs.keys(), scope, result[i], build.branches[i], matched)
     }
   }
 
@@ -303,7 +375,7 @@ fn fill_branches(
   }
 
   claim every source: Source {
-    if can_fill(source, second, [:build(build)], matched)
+    if can_fill(source, second, (old scope).text, [:build(build)], matched)
         and all_follow(source.first, second, (old pairs).keys()) {
       succeeds and all_follow(source.first, second, pairs.keys())
     }
@@ -312,9 +384,10 @@ fn fill_branches(
   var branches = List<List<Piece>>()
   for at, pieces in build.branches {
     invariant branches.size == at and (old pairs).keys().is_prefix_of(pairs.keys())
+    invariant narrows(scope, old scope)
 
     invariant every source: Source {
-      if can_fill(source, second, [:build(build)], matched)
+      if can_fill(source, second, (old scope).text, [:build(build)], matched)
           and all_follow(source.first, second, (old pairs).keys()) {
         all_follow(source.first, second, pairs.keys())
       }

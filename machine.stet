@@ -1,7 +1,8 @@
 // A checked table, with numbers in place of the names of its states and branches.
 import ./meaning {
-  built, calls_exist, calls_on, calls_run, filled, has_call, is_declared, is_runnable, length_of,
-  length_of_all, rule_for, runs_on, size_of, size_of_all, term, terms, translated,
+  Term, built, calls_exist, calls_on, calls_run, filled, has_call, is_complete, is_declared,
+  is_runnable, length_of, length_of_all, rule_for, runs_on, size_of, size_of_all, term, terms,
+  tests, translated,
 }
 import ./notation/tokens { describe_kind }
 import ./table { Kind, Label }
@@ -63,6 +64,9 @@ Misfit is Shown {
 
 // Returns a state's rules for a node of this kind with this many branches.
 pub fn Machine.choice(self, state: Size, kind: Text, branches: Size) -> read Choice fails Misfit {
+  proved require is_complete(self)
+  require state < @states.size
+
   position = @kinds.position(kind)
   declared = position.map(at => @kinds.value_at(at).branches.size)
   if position is some(at) and declared == branches { return @states[state].choices[at] }
@@ -72,6 +76,17 @@ pub fn Machine.choice(self, state: Size, kind: Text, branches: Size) -> read Cho
 // Returns the one among them that's for this text, or with none, for the kind's other texts.
 pub fn Machine.rule(self, state: Size, kind: Text, text: Str?, branches: Size) -> [Piece]
     fails Misfit {
+  proved require is_complete(self)
+  require state < @states.size
+
+  // With none, this is about each text that has no rule of its own.
+  claim every node: Term {
+    if text == node.text or (text is none and not tests(self, state, kind, node.text)) {
+      succeeds == is_declared(@kinds, kind, node.text, branches)
+        and if succeeds { result == rule_for(self, state, kind, node.text, branches) }
+    }
+  }
+
   choice = @choice(state, kind, branches)
   at = choice.position(text)
   if at < choice.rules.size { return choice.rules[at] }

@@ -87,7 +87,7 @@ pub spec fn rule_for(
   branches: Int,
 ) -> [Piece] {
   at = machine.kinds.position(kind) else return []
-  if machine.kinds.value_at(at).branches.size != branches { return [] }
+  if not is_declared(machine.kinds, kind, text, branches) { return [] }
   if not 0 <= state < machine.states.size { return [] }
   if at >= machine.states[state].choices.size { return [] }
   chosen(machine.states[state].choices[at], text)
@@ -97,6 +97,14 @@ pub spec fn rule_for(
 pub spec fn chosen(choice: Choice, text: Text) -> [Piece] {
   at = choice.texts.position(text) else choice.texts.size
   if at < choice.rules.size { choice.rules[at] } else { [] }
+}
+
+// Whether a state has a rule for just this kind and text.
+pub spec fn tests(machine: Machine, state: Int, kind: Text, text: Text) -> Bool {
+  machine.kinds.position(kind) is some(at)
+    and 0 <= state < machine.states.size
+    and at < machine.states[state].choices.size
+    and machine.states[state].choices[at].texts.has(text)
 }
 
 // What a state makes of each of these nodes, joined.
@@ -251,16 +259,60 @@ proof fn calls_run_if_fits(machine: Machine, pieces: [Piece], node: Term) {
 }
 
 // A node that has these nodes in one of its branches, and nothing in the others.
-pub spec fn holding(kind: Text, branches: Size, branch: Int, nodes: [Term]) -> Term {
-  claim result.kind == kind and result.branches.size == branches
+pub spec fn holding(kind: Text, text: Text, branches: Size, branch: Int, nodes: [Term]) -> Term {
+  claim result.kind == kind and result.text == text and result.branches.size == branches
   claim every at in 0..branches {
     result.branches[at] == if at == branch { nodes } else { nodes[..0] }
   }
 
   Term {
     kind,
-    text: "",
+    text,
     branches: range_list(0, branches).map(at => if at == branch { nodes } else { nodes[..0] }),
+  }
+}
+
+// A text that's longer than this.
+pub spec fn text_beyond(size: Int) -> Text {
+  decreases max(size + 1, 0)
+  claim result.size > size
+
+  if size < 0 { "" } else { text_beyond(size - 1) + "x" }
+}
+
+pub spec fn total_size(texts: Set<Text>) -> Int {
+  claim result >= 0
+  claim every text in texts { text.size <= result }
+
+  texts.keys().sum(text => text.size)
+}
+
+// Whether this is the text of a choice's rule, or for the last rule, one of the other texts.
+pub spec fn leads_to(choice: Choice, text: Text, number: Int) -> Bool {
+  number == (choice.texts.position(text) else choice.texts.size)
+}
+
+// Each of a machine's rules is the one for some node that it declares.
+pub proof fn rule_is_used(machine: Machine, state: Int, at: Int, number: Int, text: Text) {
+  require is_complete(machine), 0 <= state < machine.states.size, 0 <= at < machine.kinds.size
+  require 0 <= number < machine.states[state].choices[at].rules.size
+  require leads_to(machine.states[state].choices[at], text, number)
+
+  spec kind = machine.kinds.key_at(at)
+  spec branches = machine.kinds.value_at(at).branches.size
+  claim is_declared(machine.kinds, kind, text, branches)
+  claim rule_for(machine, state, kind, text, branches)
+    == machine.states[state].choices[at].rules[number]
+}
+
+pub spec fn text_for(choice: Choice, number: Int) -> Text {
+  require 0 <= number <= choice.texts.size
+  claim leads_to(choice, result, number)
+
+  if number < choice.texts.size {
+    choice.texts.key_at(number)
+  } else {
+    text_beyond(total_size(choice.texts))
   }
 }
 

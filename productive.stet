@@ -2,7 +2,8 @@
 import graph { Graph }
 import ./machine { Call, Machine, Piece, State, calls_in }
 import ./meaning {
-  Term, can_build, filled, fits, has_call, holding, is_complete, rule_for, size_of_all, translated,
+  Term, can_build, filled, fits, has_call, holding, is_complete, is_declared, rule_for, size_of_all,
+  text_for, translated,
 }
 
 part proofs/productive

@@ -112,7 +112,11 @@ pub spec fn has_case(rules: [Rule], state: Text, kind: Kind, text: Text?) -> Boo
 
 // Whether the state has a rule for just this kind and text.
 pub spec fn tests_text(rules: [Rule], state: Text, kind: Text, text: Text) -> Bool {
-  any rule in rules { rule.state == state and rule.pattern == :text(kind, text) }
+  any rule in rules { is_for_text(rule, state, kind, text) }
+}
+
+pub spec fn is_for_text(rule: Rule, state: Text, kind: Text, text: Text) -> Bool {
+  rule.state == state and rule.pattern is :text(named, own) and named == kind and own == text
 }
 
 // Finds a state's cases and their rules without searching the whole table. `tested` has the texts
@@ -120,37 +124,73 @@ pub spec fn tests_text(rules: [Rule], state: Text, kind: Text, text: Text) -> Bo
 pub type RuleIndex {
   groups: Map<(Text, Pattern), List<Rule>>,
   tested: Map<(Text, Text), Set<Text>>,
+  pub readonly rules: ProofOnly<List<Rule>>,
 }
+  claim every key: (Text, Pattern) {
+    group = @rules.filter(rule => (rule.state, rule.pattern) == key)
+    if @groups.get(key) is some(found) {
+      found == group and found.size > 0
+    } else {
+      group.size == 0
+    }
+  }
+  claim has_tested_texts(@tested, @rules)
 
-pub fn RuleIndex.new(rules: [Rule]) -> RuleIndex {
-  claim every state: Text {
+spec fn has_tested_texts(tested: Map<(Text, Text), Set<Text>>, rules: [Rule]) -> Bool {
+  every state: Text {
     every kind: Text {
-      every text: Text? {
-        result.matching(state, kind, text) == matching_rules(rules, state, kind, text)
+      every text: Text {
+        tests_text(rules, state, kind, text)
+          == (tested.get((state, kind)) is some(texts) and texts.has(text))
       }
     }
   }
+}
+
+pub fn RuleIndex.new(rules: [Rule]) -> RuleIndex {
+  claim result.rules == rules
 
   groups = rules.group_by(rule => (rule.state, rule.pattern))
   var tested = Map<(Text, Text), Set<Text>>()
-  for rule in rules {
+  for at, rule in rules {
+    invariant has_tested_texts(tested, rules[..at])
+
     if rule.pattern is :text(kind, text) {
       tested.get_or_insert((rule.state, kind), Set()).add(text)
     }
   }
 
-  RuleIndex { groups, tested }
+  RuleIndex { groups, tested, rules: proof_only(rules) }
 }
 
-// Returns a state's cases for a kind, with any for the other texts last.
-pub fn RuleIndex.cases(self, state: Text, kind: Kind) -> List<Text?> {
-  if not kind.texts.is_empty() { return Set.of(kind.texts).map(text => some(text)) }
-  texts = @tested.get((state, kind.name)) else return [none]
-  texts.map(text => some(text)) + [none]
+// Returns the texts that are cases of their own in this state.
+pub fn RuleIndex.texts(self, state: Text, kind: Kind) -> Set<Text> {
+  claim every text: Text { result.has(text) == has_case(@rules, state, kind, text) }
+
+  if not kind.texts.is_empty() { return Set.of(kind.texts) }
+  @tested.get((state, kind.name)) else Set()
+}
+
+// Returns a case for each of these texts, and then one for any others that the kind can have.
+pub fn cases(texts: Set<Text>, kind: Kind) -> List<Text?> {
+  claim result.size == texts.size + Int(kind.texts.is_empty())
+  claim every at, text in result {
+    if text is some(own) { at < texts.size and own == texts.key_at(at) } else { at == texts.size }
+  }
+
+  claim every text: Text? {
+    result.has(text) == if text is some(own) { texts.has(own) } else { kind.texts.is_empty() }
+  }
+
+  var all = texts.map(text => some(text))
+  if kind.texts.is_empty() { all.push(none) }
+  all
 }
 
 // A table that's fit to run has exactly one such rule for each case.
 pub fn RuleIndex.matching(self, state: Text, kind: Text, text: Text?) -> [Rule] {
+  claim result == matching_rules(@rules, state, kind, text)
+
   if text is some(own) and @groups.get((state, :text(kind, own))) is some(rules) { return rules }
   if @groups.get((state, :kind(kind))) is some(rules) { return rules }
   if @groups.get((state, :otherwise)) is some(rules) { return rules }
@@ -162,7 +202,7 @@ pub spec fn matching_rules(rules: [Rule], state: Text, kind: Text, text: Text?) 
   opaque
 
   if text is some(own) {
-    exact = rules.filter(rule => (rule.state, rule.pattern) == (state, Pattern.text(kind, own)))
+    exact = rules.filter(rule => is_for_text(rule, state, kind, own))
     if exact.size > 0 { return exact }
   }
 

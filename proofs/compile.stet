@@ -32,22 +32,38 @@ spec fn stands_for(numbers: Numbers, kind: Kind, made: [Piece], outputs: [Output
 // Whether these are a state's rules, in the order of the table's kinds.
 spec fn are_rules_of(table: Table, numbers: Numbers, choices: [Choice], state: Text) -> Bool {
   choices.size == table.kinds.size and every at in 0..choices.size {
-    is_choice_of(table, numbers, choices[at], state, table.kinds[at])
+    is_choice_of(table.rules, numbers, choices[at], state, table.kinds[at])
   }
 }
 
 // Whether this has the state's rule for each text of the kind.
 spec fn is_choice_of(
-  table: Table,
+  rules: [Rule],
   numbers: Numbers,
   choice: Choice,
   state: Text,
   kind: Kind,
 ) -> Bool {
   every node: Term {
-    matching_rules(table.rules, state, kind.name, node.text).first() is some(rule)
-      and stands_for(numbers, kind, chosen(choice, node.text), rule.output)
+    if kind.allows(node.text) { has_rule_for(rules, numbers, choice, state, kind, node.text) }
   }
+}
+
+spec fn has_rule_for(
+  rules: [Rule],
+  numbers: Numbers,
+  choice: Choice,
+  state: Text,
+  kind: Kind,
+  text: Text,
+) -> Bool {
+  matching_rules(rules, state, kind.name, text).first() is some(rule)
+    and stands_for(numbers, kind, chosen(choice, text), rule.output)
+}
+
+proof fn other_texts_match_alike(rules: [Rule], state: Text, kind: Text, text: Text) {
+  require not tests_text(rules, state, kind, text)
+  claim matching_rules(rules, state, kind, text) == matching_rules(rules, state, kind, none)
 }
 
 spec fn has_kinds_of(table: Table, kinds: Map<Text, Kind>) -> Bool {

@@ -17,29 +17,83 @@ spec fn all_follow(first: Machine, second: Machine, pairs: [Pair]) -> Bool {
   every pair in pairs { can_follow(first, second, pair) }
 }
 
-// The first machine, and the kind of node that one of its rules matches.
-spec data Source { first: Machine, kind: Text, branches: Size }
+// The first machine, and the kind and text of a node that one of its rules matches.
+spec data Source { first: Machine, kind: Text, text: Text, branches: Size }
 
 spec fn is_matched(source: Source, node: Term) -> Bool {
   node.kind == source.kind
+    and node.text == source.text
     and node.branches.size == source.branches
     and every branch in node.branches { fits(source.first.kinds, branch) }
 }
 
-// Whether this state of the second machine runs on whatever these pieces of the rule give.
-spec fn can_translate(source: Source, second: Machine, state: Int, pieces: [Piece]) -> Bool {
+// Whether this is the text that a rule is being made for. A rule for the other texts is tried on
+// one that the second machine never tests.
+spec fn is_sample(text: Text, second: Machine, known: Text?) -> Bool {
+  if known is some(only) { text == only } else { text.size > longest_test(second) }
+}
+
+// No text that the machine tests is longer than this.
+spec fn longest_test(machine: Machine) -> Int {
   opaque
-  calls_within(pieces, source.branches) and every node: Term {
-    if is_matched(source, node) { runs_on(second, state, filled(source.first, pieces, node)) }
+
+  claim result >= 0
+  claim every state in machine.states {
+    every choice in state.choices { total_size(choice.texts) <= result }
   }
+
+  machine.states.sum(state => state.choices.sum(choice => total_size(choice.texts)))
+}
+
+// Whether this state of the second machine runs on whatever these pieces of the rule give.
+spec fn can_translate(
+  source: Source,
+  second: Machine,
+  known: Text?,
+  state: Int,
+  pieces: [Piece],
+) -> Bool {
+  opaque
+  is_sample(source.text, second, known)
+    and calls_within(pieces, source.branches)
+    and every node: Term {
+      if is_matched(source, node) { runs_on(second, state, filled(source.first, pieces, node)) }
+    }
 }
 
 // Whether the calls in the second machine's `pieces` run on whatever `matched` builds.
-spec fn can_fill(source: Source, second: Machine, pieces: [Piece], matched: Build) -> Bool {
+spec fn can_fill(
+  source: Source,
+  second: Machine,
+  known: Text?,
+  pieces: [Piece],
+  matched: Build,
+) -> Bool {
   opaque
-  calls_within([:build(matched)], source.branches) and every node: Term {
-    if is_matched(source, node) {
-      calls_run(second, pieces, built(source.first, matched, node))
+  is_sample(source.text, second, known)
+    and calls_within([:build(matched)], source.branches)
+    and every node: Term {
+      if is_matched(source, node) {
+        calls_run(second, pieces, built(source.first, matched, node))
+      }
+    }
+}
+
+// Whether this state of the second machine runs on whatever these rules of the first give.
+spec fn can_choose(first: Machine, second: Machine, state: Int, choice: Choice) -> Bool {
+  opaque
+  every known: Text? {
+    number = if known is some(text) {
+      choice.texts.position(text) else choice.texts.size
+    } else {
+      choice.texts.size
+    }
+
+    if number < choice.rules.size {
+      any source: Source {
+        identical(source.first, first)
+          and can_translate(source, second, known, state, choice.rules[number])
+      }
     }
   }
 }
@@ -50,10 +104,49 @@ proof fn rules_follow(first: Machine, second: Machine, pair: Pair, at: Int) {
   require is_complete(first), pair.first < first.states.size, 0 <= at < first.kinds.size
   require can_follow(first, second, pair)
 
-  spec source = source_at(first, at)
-  spec rule = first.states[pair.first].choices[at].rules[0]
-  claim can_translate(source, second, pair.second, rule)
+  spec choice = first.states[pair.first].choices[at]
+  claim can_choose(first, second, pair.second, choice)
 
+  spec other = text_beyond(longest_test(second) + total_size(choice.texts))
+  prove every known: Text? {
+    number = if known is some(text) {
+      choice.texts.position(text) else choice.texts.size
+    } else {
+      choice.texts.size
+    }
+
+    if number < choice.rules.size {
+      any source: Source {
+        identical(source.first, first)
+          and can_translate(source, second, known, pair.second, choice.rules[number])
+      }
+    }
+  } by {
+    spec sample = known else other
+    spec found = choice.texts.position(sample) else choice.texts.size
+    if found < choice.rules.size { rule_follows(first, second, pair, at, found, known, sample) }
+  }
+}
+
+proof fn rule_follows(
+  first: Machine,
+  second: Machine,
+  pair: Pair,
+  at: Int,
+  number: Int,
+  known: Text?,
+  text: Text,
+) {
+  require is_complete(first), pair.first < first.states.size, 0 <= at < first.kinds.size
+  require can_follow(first, second, pair), is_sample(text, second, known)
+  require 0 <= number < first.states[pair.first].choices[at].rules.size
+  require leads_to(first.states[pair.first].choices[at], text, number)
+
+  spec source = source_at(first, at, text)
+  spec rule = first.states[pair.first].choices[at].rules[number]
+  claim can_translate(source, second, known, pair.second, rule)
+
+  rule_is_used(first, pair.first, at, number, text)
   prove every node: Term {
     if is_matched(source, node) { runs_on(second, pair.second, filled(first, rule, node)) }
   } by {
@@ -61,24 +154,35 @@ proof fn rules_follow(first: Machine, second: Machine, pair: Pair, at: Int) {
   }
 }
 
-spec fn source_at(first: Machine, at: Int) -> Source {
+spec fn source_at(first: Machine, at: Int, text: Text) -> Source {
   require 0 <= at < first.kinds.size
 
-  Source { first, kind: first.kinds.key_at(at), branches: first.kinds.value_at(at).branches.size }
+  Source {
+    first,
+    kind: first.kinds.key_at(at),
+    text,
+    branches: first.kinds.value_at(at).branches.size,
+  }
 }
 
-proof fn each_piece_translates(second: Machine, state: Int, pieces: [Piece], at: Int) {
+proof fn each_piece_translates(
+  second: Machine,
+  known: Text?,
+  state: Int,
+  pieces: [Piece],
+  at: Int,
+) {
   require 0 <= at < pieces.size
   claim every source: Source {
-    if can_translate(source, second, state, pieces) {
-      can_translate(source, second, state, [pieces[at]])
+    if can_translate(source, second, known, state, pieces) {
+      can_translate(source, second, known, state, [pieces[at]])
     }
   }
 }
 
-proof fn call_follows(second: Machine, state: Size, call: Call) {
+proof fn call_follows(second: Machine, known: Text?, state: Size, call: Call) {
   claim every source: Source {
-    if can_translate(source, second, state, [:call(call)]) {
+    if can_translate(source, second, known, state, [:call(call)]) {
       can_follow(source.first, second, Pair { first: call.state, second: state })
     }
   } by {
@@ -88,26 +192,37 @@ proof fn call_follows(second: Machine, state: Size, call: Call) {
         runs_on(second, state, translated(source.first, call.state, nodes))
       }
     } by {
-      spec node = holding(source.kind, source.branches, call.branch, nodes)
+      spec node = holding(source.kind, source.text, source.branches, call.branch, nodes)
       prove is_matched(source, node)
       prove filled(source.first, [:call(call)], node) == translated(source.first, call.state, nodes)
     }
   }
 }
 
-proof fn build_has_rule(second: Machine, state: Int, build: Build) {
+// The text of the node that `build` makes from the source's.
+spec fn built_text(source: Source, build: Build) -> Text {
+  if build.label is :fixed(text) { text } else { source.text }
+}
+
+proof fn build_has_rule(second: Machine, known: Text?, state: Int, build: Build) {
   claim every source: Source {
-    if can_translate(source, second, state, [:build(build)]) {
-      is_declared(second.kinds, build.kind, "", build.branches.size)
+    if can_translate(source, second, known, state, [:build(build)]) {
+      (if known is some(only) {
+        source.text == only
+      } else {
+        not tests(second, state, build.kind, source.text)
+      })
+        and is_declared(second.kinds, build.kind, built_text(source, build), build.branches.size)
         and can_fill(
           source,
           second,
-          rule_for(second, state, build.kind, "", build.branches.size),
+          known,
+          rule_for(second, state, build.kind, built_text(source, build), build.branches.size),
           build,
         )
     }
   } by {
-    spec node = holding(source.kind, source.branches, 0, [])
+    spec node = holding(source.kind, source.text, source.branches, 0, [])
     prove is_matched(source, node)
     prove every any_node: Term {
       filled(source.first, [:build(build)], any_node) == [built(source.first, build, any_node)]

@@ -41,22 +41,80 @@ spec fn agree_below(second: Machine, pairs: [Pair], scene: Scene) -> Bool {
   every branch in scene.node.branches { agree(scene.first, second, scene.fused, pairs, branch) }
 }
 
+spec fn is_in(scope: Scope, text: Text) -> Bool {
+  if scope.text is some(only) { text == only } else { not scope.excluded.has(text) }
+}
+
+spec fn narrows(scope: Scope, wider: Scope) -> Bool {
+  scope.text == wider.text and every text in wider.excluded { scope.excluded.has(text) }
+}
+
 // Whether `made` gives what this state of the second machine makes of what `pieces` give.
+spec fn translates(
+  second: Machine,
+  scene: Scene,
+  made: [Piece],
+  state: Int,
+  pieces: [Piece],
+) -> Bool {
+  filled(scene.fused, made, scene.node)
+      == translated(second, state, filled(scene.first, pieces, scene.node))
+    and runs_on(second, state, filled(scene.first, pieces, scene.node))
+    and (calls_run(scene.fused, made, scene.node) or not calls_run(scene.first, pieces, scene.node))
+}
+
+// The same, for any node whose text is in the scope.
 spec fn is_translation(
   second: Machine,
   pairs: [Pair],
+  scope: Scope,
   made: [Piece],
   state: Int,
   pieces: [Piece],
 ) -> Bool {
   opaque
   every scene: Scene {
+    if agree_below(second, pairs, scene) and is_in(scope, scene.node.text) {
+      translates(second, scene, made, state, pieces)
+    }
+  }
+}
+
+// The same, for any node with this text, and the rule that `original` has for it.
+spec fn is_rule_for(
+  second: Machine,
+  pairs: [Pair],
+  text: Text,
+  made: [Piece],
+  state: Int,
+  original: Choice,
+) -> Bool {
+  opaque
+  every scene: Scene {
+    if agree_below(second, pairs, scene) and scene.node.text == text {
+      translates(second, scene, made, state, chosen(original, text))
+    }
+  }
+}
+
+// The same, for any node, and the rules that the two choices have for it.
+spec fn is_choice_of(
+  second: Machine,
+  pairs: [Pair],
+  made: Choice,
+  state: Int,
+  original: Choice,
+) -> Bool {
+  opaque
+  every scene: Scene {
     if agree_below(second, pairs, scene) {
-      filled(scene.fused, made, scene.node)
-          == translated(second, state, filled(scene.first, pieces, scene.node))
-        and runs_on(second, state, filled(scene.first, pieces, scene.node))
-        and (calls_run(scene.fused, made, scene.node)
-          or not calls_run(scene.first, pieces, scene.node))
+      translates(
+        second,
+        scene,
+        chosen(made, scene.node.text),
+        state,
+        chosen(original, scene.node.text),
+      )
     }
   }
 }
@@ -65,13 +123,14 @@ spec fn is_translation(
 spec fn is_filling(
   second: Machine,
   pairs: [Pair],
+  scope: Scope,
   made: [Piece],
   pieces: [Piece],
   matched: Build,
 ) -> Bool {
   opaque
   every scene: Scene {
-    if agree_below(second, pairs, scene) {
+    if agree_below(second, pairs, scene) and is_in(scope, scene.node.text) {
       filled(scene.fused, made, scene.node)
           == filled(second, pieces, built(scene.first, matched, scene.node))
         and calls_run(second, pieces, built(scene.first, matched, scene.node))
@@ -92,8 +151,7 @@ spec fn is_state_of(
   pair.first < first.states.size
     and choices.size == first.states[pair.first].choices.size
     and every at in 0..choices.size {
-      original = first.states[pair.first].choices[at]
-      is_translation(second, pairs, choices[at].rules[0], pair.second, original.rules[0])
+      is_choice_of(second, pairs, choices[at], pair.second, first.states[pair.first].choices[at])
     }
 }
 
@@ -131,6 +189,7 @@ proof fn state_lasts(
 proof fn translations_join(
   second: Machine,
   pairs: [Pair],
+  scope: Scope,
   made: [Piece],
   next: [Piece],
   state: Int,
@@ -138,12 +197,12 @@ proof fn translations_join(
   at: Int,
 ) {
   require 0 <= at < pieces.size
-  require is_translation(second, pairs, made, state, pieces[..at])
-  require is_translation(second, pairs, next, state, [pieces[at]])
-  claim is_translation(second, pairs, made + next, state, pieces[..at + 1])
+  require is_translation(second, pairs, scope, made, state, pieces[..at])
+  require is_translation(second, pairs, scope, next, state, [pieces[at]])
+  claim is_translation(second, pairs, scope, made + next, state, pieces[..at + 1])
 
   prove every scene: Scene {
-    if agree_below(second, pairs, scene) {
+    if agree_below(second, pairs, scene) and is_in(scope, scene.node.text) {
       filled(scene.fused, made + next, scene.node)
         == translated(second, state, filled(scene.first, pieces[..at + 1], scene.node))
     }
@@ -161,6 +220,7 @@ proof fn translations_join(
 proof fn fillings_join(
   second: Machine,
   pairs: [Pair],
+  scope: Scope,
   made: [Piece],
   next: [Piece],
   pieces: [Piece],
@@ -168,9 +228,9 @@ proof fn fillings_join(
   matched: Build,
 ) {
   require 0 <= at < pieces.size
-  require is_filling(second, pairs, made, pieces[..at], matched)
-  require is_filling(second, pairs, next, [pieces[at]], matched)
-  claim is_filling(second, pairs, made + next, pieces[..at + 1], matched)
+  require is_filling(second, pairs, scope, made, pieces[..at], matched)
+  require is_filling(second, pairs, scope, next, [pieces[at]], matched)
+  claim is_filling(second, pairs, scope, made + next, pieces[..at + 1], matched)
 
   prove pieces[..at + 1] == pieces[..at] + [pieces[at]]
 }

@@ -40,13 +40,13 @@ proof fn builder_can_build(machine: Machine, state: Size) {
   claim can_build(machine, state)
 
   prove every at, choice in machine.states[state].choices {
-    rule = choice.rules[0]
-    if rule.any(piece => piece is :build(_)) { can_build(machine, state) }
+    every number, rule in choice.rules {
+      if rule.any(piece => piece is :build(_)) { can_build(machine, state) }
+    }
   } by {
-    spec rule = choice.rules[0]
-    spec node = holding(machine.kinds.key_at(at), machine.kinds.value_at(at).branches.size, 0, [])
+    spec node = node_for(machine, state, at, number, 0, [])
     built_node_is_given(machine, rule, node)
-    rule_can_build(machine, state, at, node)
+    rule_can_build(machine, state, rule, node)
   }
 }
 
@@ -56,8 +56,10 @@ proof fn caller_can_build(machine: Machine, state: Size, callee: Int) {
   claim can_build(machine, state)
 
   prove every at, choice in machine.states[state].choices {
-    every call: Call {
-      if has_call(choice.rules[0], call) and call.state == callee { can_build(machine, state) }
+    every number, rule in choice.rules {
+      every call: Call {
+        if has_call(rule, call) and call.state == callee { can_build(machine, state) }
+      }
     }
   } by {
     prove every nodes: List<Term> {
@@ -65,25 +67,37 @@ proof fn caller_can_build(machine: Machine, state: Size, callee: Int) {
         can_build(machine, state)
       }
     } by {
-      spec rule = choice.rules[0]
-      spec node = holding(
-        machine.kinds.key_at(at),
-        machine.kinds.value_at(at).branches.size,
-        call.branch,
-        nodes,
-      )
+      spec node = node_for(machine, state, at, number, call.branch, nodes)
       called_output_is_given(machine, rule, call, node)
-      rule_can_build(machine, state, at, node)
+      rule_can_build(machine, state, rule, node)
     }
   }
 }
 
-proof fn rule_can_build(machine: Machine, state: Size, at: Int, node: Term) {
-  require is_complete(machine), state < machine.states.size, 0 <= at < machine.kinds.size
-  require node.kind == machine.kinds.key_at(at),
-    node.branches.size == machine.kinds.value_at(at).branches.size
+// A node that gets one of a state's rules, and has these nodes in one of its branches.
+spec fn node_for(
+  machine: Machine,
+  state: Int,
+  at: Int,
+  number: Int,
+  branch: Int,
+  nodes: [Term],
+) -> Term {
+  require is_complete(machine), 0 <= state < machine.states.size, 0 <= at < machine.kinds.size
+  require 0 <= number < machine.states[state].choices[at].rules.size
+  claim is_declared(machine.kinds, result.kind, result.text, result.branches.size)
+  claim rule_for(machine, state, result.kind, result.text, result.branches.size)
+    == machine.states[state].choices[at].rules[number]
+
+  text = text_for(machine.states[state].choices[at], number)
+  holding(machine.kinds.key_at(at), text, machine.kinds.value_at(at).branches.size, branch, nodes)
+}
+
+proof fn rule_can_build(machine: Machine, state: Size, rule: [Piece], node: Term) {
+  require is_declared(machine.kinds, node.kind, node.text, node.branches.size)
+  require rule == rule_for(machine, state, node.kind, node.text, node.branches.size)
   require every branch in node.branches { fits(machine.kinds, branch) }
-  require filled(machine, machine.states[state].choices[at].rules[0], node).size > 0
+  require filled(machine, rule, node).size > 0
   claim can_build(machine, state)
 
   prove fits(machine.kinds, [node]) and translated(machine, state, [node]).size > 0

@@ -5,7 +5,10 @@ import ./meaning {
   Term, calls_within, chosen, covers_kind, filled, filled_join, fits, is_complete, rule_for,
   size_of, size_of_all, translated,
 }
-import ./table { Kind, Output, Rule, RuleIndex, Table, cases, has_case, matching_rules, tests_text }
+import ./table {
+  Kind, Output, Rule, RuleIndex, Table, cases, has_case, matching_rules, other_texts_match_alike,
+  tests_text,
+}
 import ./table_meaning {
   branches_give, is_of_kind, joined, outputs_give, rule_gives, table_declares, table_gives,
 }

@@ -213,3 +213,8 @@ pub spec fn matching_rules(rules: [Rule], state: Text, kind: Text, text: Text?) 
     rules.filter(rule => (rule.state, rule.pattern) == (state, Pattern.otherwise))
   }
 }
+
+pub proof fn other_texts_match_alike(rules: [Rule], state: Text, kind: Text, text: Text) {
+  require not tests_text(rules, state, kind, text)
+  claim matching_rules(rules, state, kind, text) == matching_rules(rules, state, kind, none)
+}

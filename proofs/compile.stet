@@ -61,11 +61,6 @@ spec fn has_rule_for(
     and stands_for(numbers, kind, chosen(choice, text), rule.output)
 }
 
-proof fn other_texts_match_alike(rules: [Rule], state: Text, kind: Text, text: Text) {
-  require not tests_text(rules, state, kind, text)
-  claim matching_rules(rules, state, kind, text) == matching_rules(rules, state, kind, none)
-}
-
 spec fn has_kinds_of(table: Table, kinds: Map<Text, Kind>) -> Bool {
   kinds.size == table.kinds.size and every at in 0..kinds.size {
     kinds.key_at(at) == table.kinds[at].name and kinds.value_at(at) == table.kinds[at]

@@ -8,7 +8,7 @@ const document = """
     section(text "Making " emph(text "tea"),
       para(text "Boil the water" note(text "not for green tea"))
       draft(section(text "Coffee", para(text "To do")))
-      section(text "Milk", para(text "Last"))))
+      section(text "Milk", para(text "Last" note "todo"(text "Ask Ann")))))
   """
 
 fn main() {

@@ -50,9 +50,27 @@ A table declares the kinds of its input, with names for their branches, and then
 | `state@*` | The same, for all of the branches |
 | `*(state)` | The matched node's kind and text, around what the state makes of each branch |
 
-A rule sees only its state and the node's kind. It can't test a text or look at the children first, which is what lets tables be fused.
+A rule sees only its state and the node's kind and text. It can't look at the children first, which is what lets tables be fused.
 
 `#` starts a comment. A name with anything but ASCII letters, digits and `_-.:/` goes in single quotes, as does a kind named `else`. A rule with a bare `else` is always for the other kinds. Both kinds of quotes have the escapes `\n \r \t \\ \" \'`. You can also build a `Table` as data, from the types in table.stet.
+
+## Testing a node's text
+```text
+kinds heading "1" "2" "3"(title) div(body) text;
+start s;
+s heading "1" => h1(s@title);
+s heading "2" "3" => h2(s@title);
+s div "draft" => ;
+s else => *(s);
+```
+- A rule may give texts after its kind, which is the same as one rule for each. They match only if they're exactly equal, and `""` matches a node with no text. A bare `else` takes none.
+- A node gets its state's rule for its kind and text, or failing that the one for its kind, or failing that `else`. The order of the rules doesn't matter.
+- A kind with no list, like `div`, can have any text. So each state needs a rule for the texts that it doesn't name.
+- A kind with a list, like `heading`, can have only those texts. Each is a case of its own, with its own problems and findings, and a state needs no rule for others. It's a mistake to list a text twice, or to have a rule for one that isn't listed. A run fails if it visits such a node.
+- A rule that's left with no case is allowed. It keeps no state alive, and gives no finding.
+- In fused stages, a rule tests the text that it would really get, whether an earlier stage wrote it or passed it on. They're refused if a stage could get a text that it doesn't list, so a kind with no list can't be passed on unchanged to one with a list.
+
+A message about one text quotes it after the kind, as in `state s has no rule for kind heading "3"`. As data, that's the `text` of a `Case`, a `Site` or a `Misfit`, which is otherwise none. In a `Table`, the list is a `Kind`'s `texts`, and a rule's pattern is `:text(kind, text)`.
 
 ## Calls
 | Call | What it does |
@@ -67,6 +85,8 @@ A rule sees only its state and the node's kind. It can't test a text or look at 
 | `parse_table`, `format_table`, `parse_trees`, `format_trees` | Read and write the notation |
 
 ## Costs and limits
+- A node's rule is found by hashing its kind and text, and not by a search. Two glossaries of 10,000 words were read and fused in 0.04 s, and translated a million words in 0.18 s. With ten words, whose rules fit in the processor's cache, that took 0.08 s.
+- Each state has its own copy of a rule for each text of a listed kind. For other kinds, it has one for each text that it tests.
 - Fusing makes a state for each combination of the stages' states that can occur, so their numbers can multiply, as can the sizes of rules that copy or nest. `fuse` goes from left to right, so it makes those rules even if a later stage drops them. Five stages of `s a => a(a(s@x s@x))` need gigabytes, and 18 of `s a => a(a(s@x))` overflow the stack.
 - If a stage copies a branch, the fused pass repeats the earlier stages' work on it for each copy, and can be much slower than the stages in order. `findings` shows where.
 - The notation is read up to 1,999 levels deep, and fails with `TooDeep` beyond that. Deeper trees and fused rules can be written, but not read back.
@@ -76,23 +96,25 @@ A rule sees only its state and the node's kind. It can't test a text or look at 
 The claims are in treefuse.stet and proved.stet, and table_meaning.stet defines what a table says. They rely on the claims of Stet's `graph` package. They're about the calls that return or fail, and not those that run out of memory or stack (see the limits above). A run is also proved to end, and not to panic for any other reason. For the other calls, that's only tested.
 
 **Tables**
-- A table is accepted just if it's sound. Each state that it mentions needs exactly one rule for each declared kind, and that rule may only call on the kind's branches. No kind or branch may be declared twice, and no rule may be for an undeclared kind.
-- A refusal names the state and kind of every missing or competing rule, and names none falsely. That it lists all of a table's other mistakes is only tested.
-- A translation gives exactly what its table says, so removing states changes nothing. It runs on any tree of the kinds that its table declares. This starts from the `Table`, so reading one from text is only tested.
+- A table is accepted just if it's sound. Each state that it mentions needs exactly one rule for each case of each declared kind, and that rule may only call on the kind's branches. A kind's cases are its listed texts, or with no list, each text that the state names, and the rest. No kind, text or branch may be declared twice, and no rule may be for an undeclared kind or an unlisted text.
+- Each node that an accepted table declares gets exactly one rule, which fits it more exactly than any other, in whatever order the rules are.
+- A refusal names the state, kind and any text of every missing or competing rule, and names none falsely. That it lists all of a table's other mistakes is only tested.
+- A translation gives exactly what its table says, so removing states changes nothing. It runs on any tree of the kinds and texts that its table declares. This starts from the `Table`, so reading one from text is only tested.
 
 **Fusing**
-- If the stages run in order on some input and can be fused, then the fused translation runs on it too, and gives exactly the same trees. It also runs on any tree of the first stage's kinds.
-- A list of one or more stages is refused just if some tree of the first stage's kinds would get a later stage stuck, and the refusal gives the position of the first such stage. `then` refuses two stages in the same cases. Which state and kind it names is only tested.
+- If the stages run in order on some input and can be fused, then the fused translation runs on it too, and gives exactly the same trees. It also runs on any tree that the first stage declares.
+- A list of one or more stages is refused just if some tree that the first stage declares would get a later stage stuck, and the refusal gives the position of the first such stage. `then` refuses two stages in the same cases. Which state, kind and text it names is only tested.
 
 **Unused branches**
-- A run checks each node that it visits. It's proved to fail just if there's a bad node among the roots, or in a branch that the output uses. So no other branch is checked, or can make it fail. A branch is used if something that it could hold would give another output than an empty one does.
+- A run checks the kind, text and number of branches of each node that it visits. It's proved to fail just if there's a bad node among the roots, or in a branch that the output uses. So no other branch is checked, or can make it fail. A branch is used if something that it could hold would give another output than an empty one does.
 - That holds for any number of fused stages, where the output is that of the stages in order.
 - The proof wouldn't notice a walk that can't fail and doesn't affect the output. That an unused branch takes no time is only tested.
 
 **Findings**
-- They name each branch that one of the translation's rules calls on several times or not at all, with the right count, and no other branch. Each call that's counted is to a state that can build a node. This is about the rules that it runs. That those have the states, names and calls of your table, less what was removed, is only tested.
+- They name each branch that one of the translation's rules calls on several times or not at all, with the right count and the rule's text if it has one, and no other branch. Each call that's counted is to a state that can build a node. This is about the rules that it runs. That those have the states, names, texts and calls of your table, less what was removed, is only tested.
 
 ## What's only tested
 Besides what's named above:
 - Which states are listed as removed, and why, and that no unreachable one is kept. Random tables are compared with a plain model.
 - What a `Misfit` says, the names of fused states, `table()` and the notation.
+- That a large glossary is quick to read, fuse and run.

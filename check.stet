@@ -166,7 +166,6 @@ fn kind_problems(index: RuleIndex, state: Text, kind: Kind) -> List<Problem> {
   }
 
   texts = cases(index.texts(state, kind), kind)
-  prove every text: Text? { texts.has(text) == has_case(index.rules, state, kind, text) }
   var problems = List<Problem>()
   for at, text in texts {
     invariant problems.is_empty()

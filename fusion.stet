@@ -8,10 +8,9 @@
 // test on the input instead, with a rule for each text that's tested.
 import ./machine { Build, Call, Choice, Machine, Misfit, Piece, State }
 import ./meaning {
-  Term, built, calls_run, calls_within, chosen, covers_kind, covers_kinds, leads_to, rule_is_used,
-  tests, text_beyond, total_size, filled, filled_join, fits, has_call, holding, is_complete,
-  is_declared, length_of, length_of_all, rule_for, runs_on, size_of_all, translated,
-  translated_join,
+  Term, built, calls_run, calls_within, chosen, covers_kind, covers_kinds, leads_to, tests,
+  text_beyond, total_size, filled, filled_join, fits, has_call, holding, is_complete, is_declared,
+  length_of, length_of_all, rule_for, runs_on, size_of_all, translated, translated_join,
 }
 import ./table { Kind, Label }
 
@@ -102,10 +101,6 @@ fn choices_of(first: Machine, second: Machine, pair: Pair, edit pairs: Pairs) ->
   var choices = List<Choice>()
   for at, original in first.states[pair.first].choices {
     invariant choices.size == at and (old pairs).keys().is_prefix_of(pairs.keys())
-
-    invariant if all_follow(first, second, (old pairs).keys()) {
-      all_follow(first, second, pairs.keys())
-    }
 
     proof if can_follow(first, second, pair) { rules_follow(first, second, pair, at) }
     choices.push(translate_choice(second, pair.second, original, edit pairs))
@@ -200,7 +195,6 @@ fn translate(
 
   var out = List<Piece>()
   for at, piece in pieces {
-    invariant narrows(scope, old scope)
     invariant every source: Source {
       if can_translate(source, second, (old scope).text, state, pieces)
           and all_follow(source.first, second, (old pairs).keys()) {
@@ -299,7 +293,6 @@ fn fill(
 
   var out = List<Piece>()
   for at, piece in pieces {
-    invariant narrows(scope, old scope)
     invariant every source: Source {
       if can_fill(source, second, (old scope).text, pieces, matched)
           and all_follow(source.first, second, (old pairs).keys()) {
@@ -384,7 +377,6 @@ fn fill_branches(
   var branches = List<List<Piece>>()
   for at, pieces in build.branches {
     invariant branches.size == at and (old pairs).keys().is_prefix_of(pairs.keys())
-    invariant narrows(scope, old scope)
 
     invariant every source: Source {
       if can_fill(source, second, (old scope).text, [:build(build)], matched)

@@ -292,19 +292,7 @@ pub spec fn leads_to(choice: Choice, text: Text, number: Int) -> Bool {
   number == (choice.texts.position(text) else choice.texts.size)
 }
 
-// Each of a machine's rules is the one for some node that it declares.
-pub proof fn rule_is_used(machine: Machine, state: Int, at: Int, number: Int, text: Text) {
-  require is_complete(machine), 0 <= state < machine.states.size, 0 <= at < machine.kinds.size
-  require 0 <= number < machine.states[state].choices[at].rules.size
-  require leads_to(machine.states[state].choices[at], text, number)
-
-  spec kind = machine.kinds.key_at(at)
-  spec branches = machine.kinds.value_at(at).branches.size
-  claim is_declared(machine.kinds, kind, text, branches)
-  claim rule_for(machine, state, kind, text, branches)
-    == machine.states[state].choices[at].rules[number]
-}
-
+// A text that gets this one of a choice's rules.
 pub spec fn text_for(choice: Choice, number: Int) -> Text {
   require 0 <= number <= choice.texts.size
   claim leads_to(choice, result, number)

@@ -146,7 +146,6 @@ proof fn rule_follows(
   spec rule = first.states[pair.first].choices[at].rules[number]
   claim can_translate(source, second, known, pair.second, rule)
 
-  rule_is_used(first, pair.first, at, number, text)
   prove every node: Term {
     if is_matched(source, node) { runs_on(second, pair.second, filled(first, rule, node)) }
   } by {

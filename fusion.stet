@@ -6,6 +6,7 @@
 //
 // If the second tests a text that the first passes on from its input, the fused state makes that
 // test on the input instead, with a rule for each text that's tested.
+import hint
 import ./machine { Build, Call, Choice, Machine, Misfit, Piece, State }
 import ./meaning {
   Term, built, calls_run, calls_within, chosen, covers_kind, covers_kinds, leads_to, tests,
@@ -246,22 +247,25 @@ fn translate_piece(
     }
     :build(build) => {
       proof build_has_rule(second, scope.text, state, build)
-      text = text_to_test(second, state, build, edit scope)
-      rule = second.rule(state, build.kind, text, build.branches.size)
+      rule = rule_for_built(second, state, build, edit scope)
       fill(second, rule, build, edit scope, edit pairs)
     }
   }
 }
 
-// Returns the text of a node that the first machine builds. If that isn't known, it returns none,
-// and excludes from the scope each text that this state of the second has a rule for.
-fn text_to_test(second: Machine, state: Size, build: Build, edit scope: Scope) -> Text? {
+// Returns the second machine's rule for a node that the first builds. If the node's text isn't
+// known, that's the rule for the other texts, so those with their own are excluded from the scope.
+fn rule_for_built(second: Machine, state: Size, build: Build, edit scope: Scope) -> [Piece] {
+  from second
   proved require is_complete(second)
 
-  if build.label is :fixed(text) { return text }
-  if scope.text is some(text) { return text }
-  scope.excluded.add_all(second.choice(state, build.kind, build.branches.size).texts)
-  none
+  // Its caller is recursive, and a larger frame would leave room for fewer levels.
+  hint.no_inline()
+  count = build.branches.size
+  if build.label is :fixed(text) { return second.rule(state, build.kind, text, count) }
+  if scope.text is some(text) { return second.rule(state, build.kind, text, count) }
+  scope.excluded.add_all(second.choice(state, build.kind, count).texts)
+  second.rule(state, build.kind, none, count)
 }
 
 // Returns what part of a rule of the second machine gives, when it matches a node that the first

@@ -76,6 +76,7 @@ pub fn Machine.choice(self, state: Size, kind: Text, branches: Size) -> read Cho
 // Returns the one among them that's for this text, or with none, for the kind's other texts.
 pub fn Machine.rule(self, state: Size, kind: Text, text: Str?, branches: Size) -> [Piece]
     fails Misfit {
+  from self
   proved require is_complete(self)
   require state < @states.size
 

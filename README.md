@@ -34,7 +34,7 @@ p(text "Hello" em(text "world"))
 state keep/html on kind draft discards branch body
 ```
 
-demo/ has a converter of five stages, and bench/ times it. On a million nodes, the fused pass took 0.16 s and the stages in order 0.89 s.
+demo/ has a converter of five stages, and bench/ times it. On a million nodes, the fused pass took 0.15 s and the stages in order 0.7 s.
 
 ## Trees
 A `Tree` has a `kind`, a `text` and `branches`. Each kind has a fixed number of branches, and each branch is a list of trees. In the notation, commas separate branches and spaces separate the trees in one, so `section(text "Title", para() para())` has two branches, of one tree and two.
@@ -85,12 +85,12 @@ A message about one text quotes it after the kind, as in `state s has no rule fo
 | `parse_table`, `format_table`, `parse_trees`, `format_trees` | Read and write the notation |
 
 ## Costs and limits
-- A node's rule is found by hashing its kind and text, and not by a search. Two glossaries of 10,000 words were read and fused in 0.04 s, and translated a million words in 0.18 s. With ten words, whose rules fit in the processor's cache, that took 0.08 s.
+- A node's rule is found by hashing its kind and text, and not by a search. Two glossaries of 10,000 words were read and fused in 0.05 s, and translated a million words in 0.2 s. With ten words, whose rules fit in the processor's cache, that took 0.1 s.
 - Each state has its own copy of a rule for each text of a listed kind. For other kinds, it has one for each text that it tests.
 - Fusing makes a state for each combination of the stages' states that can occur, so their numbers can multiply, as can the sizes of rules that copy or nest. `fuse` goes from left to right, so it makes those rules even if a later stage drops them. Five stages of `s a => a(a(s@x s@x))` need gigabytes, and 18 of `s a => a(a(s@x))` overflow the stack.
 - If a stage copies a branch, the fused pass repeats the earlier stages' work on it for each copy, and can be much slower than the stages in order. `findings` shows where.
 - The notation is read up to 1,999 levels deep, and fails with `TooDeep` beyond that. Deeper trees and fused rules can be written, but not read back.
-- Running is recursive, and panics if it runs out of stack. That depends on the depths of both the input and the output. With `*(state)` rules, 50,000 levels fit a program's stack and 100,000 don't. Rules that nest their calls leave room for fewer, and a fused pass can need more stack than any of its stages. A long list in one branch needs no depth.
+- Running is recursive, and panics if it runs out of stack. That depends on the depths of both the input and the output. With `*(state)` rules, 50,000 levels fit a program's stack and 150,000 don't. Rules that nest their calls leave room for fewer, and a fused pass can need more stack than any of its stages. A long list in one branch needs no depth.
 
 ## What's proved
 The claims are in treefuse.stet and proved.stet, and table_meaning.stet defines what a table says. They rely on the claims of Stet's `graph` package. They're about the calls that return or fail, and not those that run out of memory or stack (see the limits above). A run is also proved to end, and not to panic for any other reason. For the other calls, that's only tested.

@@ -6,7 +6,6 @@
 //
 // If the second tests a text that the first passes on from its input, the fused state makes that
 // test on the input instead, with a rule for each text that's tested.
-import hint
 import ./machine { Build, Call, Choice, Machine, Misfit, Piece, State }
 import ./meaning {
   Term, built, calls_run, calls_within, chosen, covers_kind, covers_kinds, leads_to, tests,
@@ -259,13 +258,13 @@ fn rule_for_built(second: Machine, state: Size, build: Build, edit scope: Scope)
   from second
   proved require is_complete(second)
 
-  // Its caller is recursive, and a larger frame would leave room for fewer levels.
-  hint.no_inline()
   count = build.branches.size
-  if build.label is :fixed(text) { return second.rule(state, build.kind, text, count) }
-  if scope.text is some(text) { return second.rule(state, build.kind, text, count) }
-  scope.excluded.add_all(second.choice(state, build.kind, count).texts)
-  second.rule(state, build.kind, none, count)
+  text: Str? = if build.label is :fixed(fixed) { fixed } else { scope.text }
+  if text is none {
+    scope.excluded.add_all(second.choice(state, build.kind, count).texts)
+  }
+
+  second.rule(state, build.kind, text, count)
 }
 
 // Returns what part of a rule of the second machine gives, when it matches a node that the first
@@ -341,8 +340,9 @@ fn fill_piece(
     :call(call) =>
       translate(second, call.state, matched.branches[call.branch], edit scope, edit pairs)
     :build(build) => {
-      label: Label = if build.label is :matched { matched.label } else { build.label }
+      // The label is copied last, so that it takes no room on the stack during the recursion.
       branches = fill_branches(second, build, matched, edit scope, edit pairs)
+      label: Label = if build.label is :matched { matched.label } else { build.label }
       [:build(Build { kind: build.kind, label, branches })]
     }
   }

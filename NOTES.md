@@ -13,6 +13,7 @@ None.
 7. A translation does what its table says, and a table with no mistakes is accepted.
 8. Stages are refused only if some tree of the first one's kinds and texts would get them stuck when they're run in order.
 9. Each node gets exactly one rule, the most exact one that fits it, in whatever order I write the rules.
+10. Where I put fixed text around `$`, the new node's text is exactly the text before, then the matched node's text, then the text after.
 
 ## Other rules
 - Rules that compete are refused even if their outputs are the same. Two `else` rules, or two for a whole kind, compete only over the cases that they're left with.
@@ -28,7 +29,9 @@ None.
 - The output uses a branch if something that the branch could hold would change it. So one that's searched for titles is visited even if it turns out to have none.
 - The roots are always visited, and the start state is never removed, even if it builds nothing.
 - Findings are about the rules that remain after states are removed, so a call to a state that builds nothing doesn't count as a use. An `else` rule is reported once for each kind, or for each text of a kind that lists them.
-- A fused state has a rule of its own for each text that its first stage has one for, and for each that a later stage tests when it's passed on. That's so even if the output is the same as for other texts, so each has its own findings.
+- A fused state has a rule of its own for each text that its first stage has one for, and for each that, once it's passed on with any fixed text around it, is one that a later stage tests. That's so even if the output is the same as for other texts, so each has its own findings.
+- A refusal names the text that the stuck stage would get, with any fixed text that earlier stages put around it.
+- When a table is written out, an empty text beside `$` is left out. If both are empty it's written `"" + $`, so that it reads back as the same data.
 - A fused state's name is its stages' names joined by `/`, with `.2`, `.3` and so on added if that name is taken.
 - A fused translation's `removals` lists only the pairs that its last fusion made and then removed. Unreachable pairs are never made.
 - Fusing an empty list of stages fails.

@@ -162,10 +162,5 @@ fn Machine.build(self, build: Build, matched: Tree) -> Tree fails Misfit {
     branches.push(branch)
   }
 
-  text = match build.label {
-    :fixed(fixed) => fixed
-    :matched => matched.text
-  }
-
-  Tree { kind: build.kind, text, branches }
+  Tree { kind: build.kind, text: build.label.apply(matched.text), branches }
 }

@@ -142,7 +142,7 @@ pub spec fn built(machine: Machine, build: Build, node: Term) -> Term {
 
   Term {
     kind: build.kind,
-    text: if build.label is :fixed(text) { text } else { node.text },
+    text: build.label.gives(node.text),
     branches: filled_branches(machine, build, build.branches.size, node),
   }
 }

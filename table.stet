@@ -35,8 +35,33 @@ pub type Output =
 pub data Node { kind: Text, label: Label = :fixed(""), branches: List<List<Output>> = [] }
 pub data Call { state: Text, branch: Text }
 
-// A new node's text, which is either given by the rule or taken from the matched node.
-pub type Label = fixed(Text) | matched
+// A new node's text.
+pub type Label =
+  // This text.
+  | fixed(Text)
+  // The matched node's text.
+  | matched
+  // The first of these, then the matched node's text, and then the second.
+  | around(Text, Text)
+
+// The new node's text, given the matched node's.
+pub fn Label.apply(self, matched: Text) -> Text {
+  claim result == @gives(matched)
+
+  match self {
+    :fixed(text) => text
+    :matched => matched
+    :around(before, after) => "{before}{matched}{after}"
+  }
+}
+
+pub spec fn Label.gives(self, matched: Text) -> Text {
+  match self {
+    :fixed(text) => text
+    :matched => matched
+    :around(before, after) => before + matched + after
+  }
+}
 
 // Returns every state that the table mentions, beginning with the start state.
 pub fn Table.states(self) -> List<Text> {

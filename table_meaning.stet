@@ -48,7 +48,7 @@ pub spec fn output_gives(table: Table, output: Output, kind: Kind, node: Term) -
     :node(new) => [
       Term {
         kind: new.kind,
-        text: if new.label is :fixed(text) { text } else { node.text },
+        text: new.label.gives(node.text),
         branches: new_branches(table, new, new.branches.size, kind, node),
       },
     ]

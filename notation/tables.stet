@@ -4,7 +4,7 @@
 //     start strip;
 //     strip note => ;
 //     strip section "draft" "todo" => ;
-//     strip section => div(h1(strip@title) strip@body);
+//     strip section => div "section-" + $(h1(strip@title) strip@body);
 //     strip else => *(strip);
 import scan { Scanner }
 import ../table { Call, Kind, Label, Node, Output, Pattern, Rule, Table }
@@ -106,12 +106,7 @@ fn read_output(edit input: Scanner) -> Output {
     return :call(Call { state: name, branch: tokens.read_name(edit input, "a branch") })
   }
 
-  label: Label = if input.eat_token("$") {
-    :matched
-  } else {
-    :fixed(tokens.read_text(edit input) else "")
-  }
-
+  label = read_label(edit input)
   var branches = List<List<Output>>()
   if input.eat_token("(") {
     branches.push(read_outputs(edit input))
@@ -120,6 +115,26 @@ fn read_output(edit input: Scanner) -> Output {
   }
 
   :node(Node { kind: name, label, branches })
+}
+
+// Reads what follows a new node's kind. Any `+` that's left over is an error to the caller.
+fn read_label(edit input: Scanner) -> Label {
+  claim if succeeds { input.remaining() <= (old input).remaining() }
+
+  before = tokens.read_text(edit input)
+  if before is some(text) {
+    if not input.eat_token("+") { return :fixed(text) }
+    input.expect_token("$")
+  } else if not input.eat_token("$") {
+    return :fixed("")
+  }
+
+  if input.eat_token("+") {
+    after = tokens.read_text(edit input) else fail input.error("expected a text in double quotes")
+    return :around(before else "", after)
+  }
+
+  if before is some(text) { :around(text, "") } else { :matched }
 }
 
 pub fn write(edit out: Text, table: Table) {
@@ -167,6 +182,19 @@ fn write_node(edit out: Text, node: Node) {
   match node.label {
     :fixed(text) => tokens.write_text(edit out, text)
     :matched => out.add(" $")
+    :around(before, after) => {
+      // One text is written even if both are empty, or it would be read back as `:matched`.
+      if not before.is_empty() or after.is_empty() {
+        tokens.write_exact_text(edit out, before)
+        out.add(" +")
+      }
+
+      out.add(" $")
+      if not after.is_empty() {
+        out.add(" +")
+        tokens.write_exact_text(edit out, after)
+      }
+    }
   }
 
   for number, branch in node.branches {

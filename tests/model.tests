@@ -60,7 +60,11 @@ fn fill(table: Table, outputs: [Output], branch_names: [Text], tree: Tree) -> Li
     match output {
       :node(node) => out.push(Tree {
         kind: node.kind,
-        text: if node.label is :fixed(text) { text } else { tree.text },
+        text: match node.label {
+          :fixed(text) => text
+          :matched => tree.text
+          :around(before, after) => before + tree.text + after
+        },
         branches: node.branches.map(branch => fill(table, branch, branch_names, tree)),
       })
       :call(call) => for at, name in branch_names {

@@ -5,7 +5,8 @@
 // then. Where it meets a call, whose output isn't known yet, that becomes a call of the pair.
 //
 // If the second tests a text that the first passes on from its input, the fused state makes that
-// test on the input instead, with a rule for each text that's tested.
+// test on the input instead, with a rule for each text that's tested. Any fixed text that the first
+// puts around it is taken off those texts, and one that doesn't have it needs no rule.
 import ./machine { Build, Call, Choice, Machine, Misfit, Piece, State }
 import ./meaning {
   Term, built, calls_run, calls_within, chosen, covers_kind, covers_kinds, leads_to, tests,
@@ -253,18 +254,53 @@ fn translate_piece(
 }
 
 // Returns the second machine's rule for a node that the first builds. If the node's text isn't
-// known, that's the rule for the other texts, so those with their own are excluded from the scope.
+// known, that's the rule for the other texts, so the input's texts that would lead to another rule
+// are excluded from the scope.
 fn rule_for_built(second: Machine, state: Size, build: Build, edit scope: Scope) -> [Piece] {
   from second
   proved require is_complete(second)
 
   count = build.branches.size
-  text: Str? = if build.label is :fixed(fixed) { fixed } else { scope.text }
+  text = known_text(build.label, scope.text)
   if text is none {
-    scope.excluded.add_all(second.choice(state, build.kind, count).texts)
+    scope.exclude(build.label, second.choice(state, build.kind, count).texts)
   }
 
   second.rule(state, build.kind, text, count)
+}
+
+// Returns the text that a label gives, or none if that depends on an input text that isn't known.
+fn known_text(label: Label, input: Text?) -> Text? {
+  if label is :fixed(text) { text } else { label.apply(try input) }
+}
+
+// Excludes each text of the input for which the label gives one of these. It isn't a fixed label.
+fn Scope.exclude(edit self, label: Label, tested: Set<Text>) {
+  if label is :around(before, after) {
+    @excluded.extend(tested.filter_map(text => between(before, text, after)))
+  } else {
+    @excluded.add_all(tested)
+  }
+}
+
+// Returns what's left of a text without this beginning and this end, which mustn't overlap.
+fn between(before: Text, text: Text, after: Text) -> Text? {
+  try (try text.strip_prefix(before)).strip_suffix(after)
+}
+
+// Returns one label that gives what `second` makes of the text that `first` gives.
+fn fuse_labels(first: Label, second: Label) -> Label {
+  claim every text: Text { result.gives(text) == second.gives(first.gives(text)) }
+
+  match second {
+    :fixed(_) => second
+    :matched => first
+    :around(before, after) => match first {
+      :fixed(text) => :fixed(second.apply(text))
+      :matched => second
+      :around(inner_before, inner_after) => :around(before + inner_before, inner_after + after)
+    }
+  }
 }
 
 // Returns what part of a rule of the second machine gives, when it matches a node that the first
@@ -340,9 +376,9 @@ fn fill_piece(
     :call(call) =>
       translate(second, call.state, matched.branches[call.branch], edit scope, edit pairs)
     :build(build) => {
-      // The label is copied last, so that it takes no room on the stack during the recursion.
+      // The label is made last, so that it takes no room on the stack during the recursion.
       branches = fill_branches(second, build, matched, edit scope, edit pairs)
-      label: Label = if build.label is :matched { matched.label } else { build.label }
+      label = fuse_labels(matched.label, build.label)
       [:build(Build { kind: build.kind, label, branches })]
     }
   }

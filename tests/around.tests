@@ -1,8 +1,8 @@
 // Fixed text before or after `$`.
 import scan { ParseError }
 import treefuse {
-  Kind, Label, Node, Rule, Table, Translation, Tree, format_table, format_trees, parse_table,
-  parse_trees,
+  Kind, Label, Misfit, Node, Rule, Table, Translation, Tree, format_table, format_trees, fuse,
+  parse_table, parse_trees,
 }
 
 fn translated(translation: Translation, trees: Str) -> Text {
@@ -121,4 +121,94 @@ test "patterns, declarations and trees have no +" {
 
   expect parse_table(`kinds a "x" + $; start s;`) fails ParseError { line: 1, column: 13, .. }
   expect parse_trees(`a "x" + "y"`) fails ParseError { line: 1, column: 7, .. }
+}
+
+fn fused(tables: [Text]) -> Translation { fuse(tables.map(table => Translation.parse(table))) }
+
+fn verdict(tables: [Text]) -> Text {
+  _ = fused(tables) catch :mismatch(mismatch) { return "{mismatch.misfit}" }
+  "fits"
+}
+
+test "a later stage's fixed texts go outside an earlier one's" {
+  translation = fused([
+    `kinds a; start s; s a => b "(" + $ + ")" b "x" b $;`,
+    `kinds b; start t; t b => c "[" + $ + "]" c $ c "y";`,
+  ])
+
+  expect format_table(translation.table()).lines().last()
+    == `s/t a => c "[(" + $ + ")]" c "(" + $ + ")" c "y" c "[x]" c "x" c "y" `
+      + `c "[" + $ + "]" c $ c "y";`
+}
+
+test "a later stage that rebuilds a node keeps its joined text" {
+  translation = fused([links, "kinds a(x) href text; start t; t else => *(t);"])
+  expect translated(translation, `ref "intro"()`) == `a(href "#intro")`
+}
+
+test "a later stage tests the joined text" {
+  original = fused([
+    `kinds a; start s; s a => b "ab" + $ + "ba";`,
+    """
+      kinds b; start t; t b => other $;
+      t b "abéba" => accent; t b "abba" => empty; t b "é" "aba" "abé" "éba" => never;
+      """,
+  ])
+
+  translation = if each(false, true) { reread(original) } else { original }
+  expect translated(translation, `a "é" a a "abba"`) == `accent empty other "ababbaba"`
+  expect translation.table().rules.map(rule => rule.pattern)
+    == [:text("a", "é"), :text("a", ""), :kind("a")]
+}
+
+test "a rule for a text that can't be joined causes no refusal" {
+  stages: List<Text> = [
+    `kinds a; start s; s a => b "#" + $;`,
+    `kinds b; start t; t b "top" => bad; t b => c;`,
+    "kinds c; start u; u c => c;",
+  ]
+
+  expect translated(fused(stages), `a "top"`) == "c"
+  expect verdict([stages[0], stages[1].replace("top", "#top"), stages[2]])
+    == "state u has no rule for kind bad"
+}
+
+test "a joined text has to be one that the next stage lists" {
+  tags = `kinds tag "h1" "h2"; start t; t tag "h1" => big; t tag => small;`
+  rule = `start s; s heading => tag "h" + $;`
+  expect translated(fused([`kinds heading "1" "2"; ` + rule, tags]), `heading "2" heading "1"`)
+    == "small big"
+  expect verdict([`kinds heading "1" "3"; ` + rule, tags])
+    == `state t has no rule for kind tag "h3"`
+  expect verdict(["kinds heading; " + rule, tags])
+    == "state t has no rule for kind tag with a text that isn't listed"
+}
+
+test "a branch that's discarded for one joined text isn't visited in the nodes that give it" {
+  translation = fused([
+    `kinds div(body); start a; a div => box "class-" + $(a@body);`,
+    `kinds box(body); start b; b box "class-draft" => ; b box => *(b);`,
+  ])
+
+  expect translated(translation, `div "draft"(junk)`) == ""
+  expect translated(translation, `div "class-draft"(junk)`) fails Misfit { kind: "junk", .. }
+  expect report(translation) == [`state a/b on kind div "draft" discards branch body`]
+}
+
+test "a later stage's rule fits just the input that joins to its text" (
+  before: Text,
+  text: Text,
+  after: Text,
+  other: Text,
+) {
+  rules: List<Rule> = [
+    Rule { state: "t", pattern: :text("b", before + text + after), output: [:rebuild("t")] },
+    Rule { state: "t", pattern: :otherwise, output: [] },
+  ]
+
+  second = Translation(Table { kinds: [Kind { name: "b" }], start: "t", rules })
+  translation = Translation(with_label(:around(before, after))).then(second)
+  expect translation.run([Tree { kind: "a", text }])
+    == [Tree { kind: "b", text: before + text + after }]
+  expect translation.run([Tree { kind: "a", text: other }]).is_empty() == (other != text)
 }

@@ -253,38 +253,51 @@ fn translate_piece(
   }
 }
 
-// Returns the second machine's rule for a node that the first builds. If the node's text isn't
-// known, that's the rule for the other texts, so the input's texts that would lead to another rule
-// are excluded from the scope.
+// Returns the second machine's rule for a node that the first builds.
 fn rule_for_built(second: Machine, state: Size, build: Build, edit scope: Scope) -> [Piece] {
   from second
   proved require is_complete(second)
 
+  match build.label {
+    :fixed(text) => second.rule(state, build.kind, text, build.branches.size)
+    :matched => rule_for_passed(second, state, build, "", "", edit scope)
+    :around(before, after) => rule_for_passed(second, state, build, before, after, edit scope)
+  }
+}
+
+// The same, for one that has the input's text between these two. If that isn't known, it's the rule
+// for the other texts, so the inputs that would lead to another rule are excluded from the scope.
+//
+// This and `fuse_labels` are each called from two places, which keeps them from being inlined. In
+// the recursion, their locals would leave room for fewer levels, as test/depth.sh would show.
+fn rule_for_passed(
+  second: Machine,
+  state: Size,
+  build: Build,
+  before: Str,
+  after: Str,
+  edit scope: Scope,
+) -> [Piece] {
+  from second
+  proved require is_complete(second)
+
   count = build.branches.size
-  text = known_text(build.label, scope.text)
-  if text is none {
-    scope.exclude(build.label, second.choice(state, build.kind, count).texts)
+  input: Label = if scope.text is some(text) { :fixed(text) } else { :matched }
+  if fuse_labels(input, build.label) is :fixed(text) {
+    return second.rule(state, build.kind, text, count)
   }
 
-  second.rule(state, build.kind, text, count)
-}
-
-// Returns the text that a label gives, or none if that depends on an input text that isn't known.
-fn known_text(label: Label, input: Text?) -> Text? {
-  if label is :fixed(text) { text } else { label.apply(try input) }
-}
-
-// Excludes each text of the input for which the label gives one of these. It isn't a fixed label.
-fn Scope.exclude(edit self, label: Label, tested: Set<Text>) {
-  if label is :around(before, after) {
-    @excluded.extend(tested.filter_map(text => between(before, text, after)))
-  } else {
-    @excluded.add_all(tested)
+  for tested in second.choice(state, build.kind, count).texts {
+    if between(before, tested, after) is some(text) { scope.excluded.add(text) }
   }
+
+  second.rule(state, build.kind, none, count)
 }
 
 // Returns what's left of a text without this beginning and this end, which mustn't overlap.
-fn between(before: Text, text: Text, after: Text) -> Text? {
+fn between(before: Str, text: Str, after: Str) -> Str? {
+  from text
+
   try (try text.strip_prefix(before)).strip_suffix(after)
 }
 

@@ -1,5 +1,5 @@
 // Which stages can be fused, when their kinds differ.
-import random
+import random { Rng }
 import treefuse { Misfit, Translation, Tree, format_table, format_trees, fuse, parse_trees }
 import ./chains { any_chain, other_text, texts_of }
 import ./samples { in_order, random_stages, random_trees }
@@ -42,14 +42,42 @@ fn misfit_in(stages: [Translation], input: [Tree]) -> Misfit? {
 }
 
 test "a list is refused just if some input would get its stages stuck" (seed: u32) {
-  check_random_stages(seed)
-}
-
-test "a stage that builds nothing can still get stuck on the roots" { check_random_stages(771) }
-
-fn check_random_stages(seed: u32) {
   var rng = random.new(seed)
   stages = random_stages(edit rng, rng.between(2, 4)).map(table => Translation(table))
+  check_stages(stages, edit rng)
+}
+
+test "a stage that builds nothing can still get stuck on the roots" {
+  first = Translation.parse("""
+    kinds leaf(z, x) two(y, z) extra "b"(y) one(z);
+    start s1;
+    s0 one => two "a"(, );
+    s1 two => one $();
+    s1 extra "b" => s0@y;
+    s1 leaf => *(s0) s0@x;
+    s1 one => leaf "a"(s0@*, );
+    s1 one "a" => s1@z s1@z;
+    s0 two => ;
+    s1 one "b" => one $(s0@z);
+    s0 leaf => s0@z *(s0);
+    s1 two "b" => two $(two $(s0@y, s1@y), *(s1));
+    s1 extra => leaf $(extra "b"(s0@y, s0@y, s1@y), one "f72"(s1@*));
+    s0 extra => *(s1) extra "b"(, *(s0), s1@y);
+    """)
+
+  second = Translation.parse("""
+    kinds leaf(z, y) one(z) extra "b"(x, y, z) two(z, y);
+    start s0;
+    s0 else => s0@*;
+    s0 extra => s0@x;
+    s0 leaf => s0@*;
+    """)
+
+  var rng = random.new(0)
+  check_stages([first, second], edit rng)
+}
+
+fn check_stages(stages: [Translation], edit rng: Rng) {
   tables = stages.map(stage => stage.table())
   kinds = tables[0].kinds
   fused = fuse(stages) catch error {
@@ -68,11 +96,13 @@ fn check_random_stages(seed: u32) {
 
     text = misfit.text else other_text
     expect not kind.texts.is_empty() and not kind.texts.has(text)
-    expect any_chain(
-      tables[..at],
-      9,
-      input => texts_of(kind.name, in_order(stages[..at], input)).has(text),
-    )
+    expect any_chain(tables[..at], 9, input => {
+      given = texts_of(kind.name, in_order(stages[..at], input))
+
+      // A text that could be anything may have had fixed ones put around it.
+      if misfit.text is none { given.any(joined => joined.contains(text)) } else { given.has(text) }
+    })
+
     return
   }
 

@@ -1,7 +1,7 @@
 // Random tables and trees. By default they have the same few kinds, so that any table can follow
 // any other.
 import random { Rng }
-import treefuse { Call, Kind, Node, Output, Rule, Table, Translation, Tree }
+import treefuse { Call, Kind, Label, Node, Output, Rule, Table, Translation, Tree }
 import ./model { states_on }
 
 pub const kinds: List<Kind> = [
@@ -10,8 +10,9 @@ pub const kinds: List<Kind> = [
   Kind { name: "two", branches: ["x", "y"] },
 ]
 
-// The texts that rules test and kinds list.
-pub const tested_texts: List<Text> = ["", "a", "b"]
+// The texts that rules test and kinds list. Each part of one is here too, so no other text can
+// become one by having more put around it.
+pub const tested_texts: List<Text> = ["", "a", "b", "ab"]
 
 // Returns a table with no gaps. Some of its states may be unreachable, or never build a node.
 pub fn random_table(edit rng: Rng, input: [Kind] = kinds, built: [Kind] = kinds) -> Table {
@@ -113,7 +114,7 @@ fn random_outputs(
       kind = pick(edit rng, built)
       outputs.push(:node(Node {
         kind: kind.name,
-        label: if rng.chance(0.5) { :matched } else { :fixed(random_text(edit rng, kind, "f")) },
+        label: random_label(edit rng, kind),
         branches: kind.branches.map(
           _ => random_outputs(edit rng, states, built, branches, depth - 1)
         ),
@@ -122,6 +123,17 @@ fn random_outputs(
   }
 
   outputs
+}
+
+// What goes before or after a matched text.
+const affixes: List<Text> = ["", "", "", "a", "a", "b", "b", "é"]
+
+fn random_label(edit rng: Rng, kind: Kind) -> Label {
+  match rng.below(3) {
+    0 => :fixed(random_text(edit rng, kind, "f"))
+    1 => :matched
+    else => :around(pick(edit rng, affixes), pick(edit rng, affixes))
+  }
 }
 
 pub fn random_trees(edit rng: Rng, depth: Int, input: [Kind] = kinds) -> List<Tree> {

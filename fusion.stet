@@ -287,16 +287,32 @@ fn rule_for_passed(
     return second.rule(state, build.kind, text, count)
   }
 
-  for tested in second.choice(state, build.kind, count).texts {
-    if between(before, tested, after) is some(text) { scope.excluded.add(text) }
+  scope.exclude(before, second.choice(state, build.kind, count).texts, after)
+  second.rule(state, build.kind, none, count)
+}
+
+// Excludes each text that becomes one of those tested when it's put between these two.
+fn Scope.exclude(edit self, before: Str, tested: Set<Text>, after: Str) {
+  claim narrows(self, old self)
+  claim every text: Text {
+    @excluded.has(text) == ((old @excluded).has(text) or tested.has(before + text + after))
   }
 
-  second.rule(state, build.kind, none, count)
+  for joined in tested {
+    invariant every text: Text {
+      whole = before + text + after
+      @excluded.has(text)
+        == ((old @excluded).has(text) or (tested.has(whole) and not _rest.has(whole)))
+    }
+
+    if between(before, joined, after) is some(text) { @excluded.add(text) }
+  }
 }
 
 // Returns what's left of a text without this beginning and this end, which mustn't overlap.
 fn between(before: Str, text: Str, after: Str) -> Str? {
   from text
+  claim every inner: Text { (result == inner) == (text == before + inner + after) }
 
   try (try text.strip_prefix(before)).strip_suffix(after)
 }

@@ -199,9 +199,7 @@ proof fn call_follows(second: Machine, known: Text?, state: Size, call: Call) {
 }
 
 // The text of the node that `build` makes from the source's.
-spec fn built_text(source: Source, build: Build) -> Text {
-  if build.label is :fixed(text) { text } else { source.text }
-}
+spec fn built_text(source: Source, build: Build) -> Text { build.label.gives(source.text) }
 
 proof fn build_has_rule(second: Machine, known: Text?, state: Int, build: Build) {
   claim every source: Source {
@@ -209,7 +207,7 @@ proof fn build_has_rule(second: Machine, known: Text?, state: Int, build: Build)
       (if known is some(only) {
         source.text == only
       } else {
-        not tests(second, state, build.kind, source.text)
+        build.label is :fixed(_) or not tests(second, state, build.kind, built_text(source, build))
       })
         and is_declared(second.kinds, build.kind, built_text(source, build), build.branches.size)
         and can_fill(

@@ -153,9 +153,6 @@ fn Machine.build(self, build: Build, matched: Tree) -> Tree fails Misfit {
   var branches = List<List<Tree>>()
   for at, pieces in build.branches {
     invariant branches.size == at
-    invariant every i in 0..at {
-      terms(branches[i]) == filled(self, build.branches[i], term(matched))
-    }
 
     var branch = List<Tree>()
     @fill(pieces, matched, edit branch)

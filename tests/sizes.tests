@@ -63,3 +63,19 @@ test "a glossary's texts add no rules to the states that don't test them" {
   for number in 0..10_000 { lookup.add("g word \"w{number}\" => known;") }
   expect fuse([Translation.parse(table), Translation.parse(lookup)]).table().rules.size == 11_000
 }
+
+test "a glossary of 10,000 joined texts is fused, and translates a million words" {
+  prefix = Translation.parse(`kinds word; start a; a word => word "x" + $;`)
+  fused = fuse([prefix, glossary("b", "x", "y", 10_000), prefix])
+  expect fused.table().rules.size == 10_001
+  expect format_trees(fused.run(parse_trees(`word "7" word "x7"`))) == `word "xy7" word "xxx7"`
+
+  words = List.filled_by(1_000_000, number => Tree { kind: "word", text: "{number % 20_000}" })
+  expect fused.run(words).count(word => word.text.starts_with("xy")) == 500_000
+}
+
+test "a thousand stages that add text make one rule" {
+  fused = fuse(List.filled(1_000, Translation.parse(`kinds a; start s; s a => a "(" + $ + ")";`)))
+  expect fused.table().rules.size == 1
+  expect fused.run(parse_trees(`a "x"`))[0].text == "(".repeat(1_000) + "x" + ")".repeat(1_000)
+}

@@ -46,6 +46,7 @@ A table declares the kinds of its input, with names for their branches, and then
 |-|-|
 | `kind` or `kind(OUTPUT, OUTPUT)` | A new node, with its branches |
 | `kind "text"` or `kind $` | One with that text, or with the matched node's. Branches may follow |
+| `kind "before" + $`, `kind $ + "after"` or `kind "before" + $ + "after"` | One with fixed text around the matched node's. Branches may follow |
 | `state@branch` | What that state makes of each node in the branch, joined |
 | `state@*` | The same, for all of the branches |
 | `*(state)` | The matched node's kind and text, around what the state makes of each branch |
@@ -53,6 +54,20 @@ A table declares the kinds of its input, with names for their branches, and then
 A rule sees only its state and the node's kind and text. It can't look at the children first, which is what lets tables be fused.
 
 `#` starts a comment. A name with anything but ASCII letters, digits and `_-.:/` goes in single quotes, as does a kind named `else`. A rule with a bare `else` is always for the other kinds. Both kinds of quotes have the escapes `\n \r \t \\ \" \'`. You can also build a `Table` as data, from the types in table.stet.
+
+## Putting text around `$`
+```text
+kinds ref(words) page text;
+start s;
+s ref => a(href "#" + $ s@words);
+s page => file $ + ".html" link "/" + $ + "/";
+s text => text $;
+```
+This turns `ref "intro"(text "see") page "tea"` into `a(href "#intro" text "see") file "tea.html" link "/tea/"`.
+- The parts are joined in order, with nothing put between them and nothing trimmed. If the matched node has no text, the new one gets just the fixed parts.
+- There's exactly one `$`, with at most one fixed text on each side, which may be empty. Spaces around `+` don't matter. Any other use of `+` is a parse error, as is one in a pattern, a declaration or a tree.
+- In fused stages, a later stage tests the joined text. After `href "#" + $`, its rule for `href "#top"` is used where the input's text is `top`, and one for `href "top"` is never used.
+- As data, the `Node`'s `label` is `:around(before, after)`, with `""` for a side that has no text.
 
 ## Testing a node's text
 ```text
@@ -68,7 +83,7 @@ s else => *(s);
 - A kind with no list, like `div`, can have any text. So each state needs a rule for the texts that it doesn't name.
 - A kind with a list, like `heading`, can have only those texts. Each is a case of its own, with its own problems and findings, and a state needs no rule for others. It's a mistake to list a text twice, or to have a rule for one that isn't listed. A run fails if it visits such a node.
 - A rule that's left with no case is allowed. It keeps no state alive, and gives no finding.
-- In fused stages, a rule tests the text that it would really get, whether an earlier stage wrote it or passed it on. They're refused if a stage could get a text that it doesn't list, so a kind with no list can't be passed on unchanged to one with a list.
+- In fused stages, a rule tests the text that it would really get, whether an earlier stage wrote it or passed it on. They're refused if a stage could get a text that it doesn't list, so the text of a kind with no list can't be passed on to one with a list, even with fixed text around it.
 
 A message about one text quotes it after the kind, as in `state s has no rule for kind heading "3"`. As data, that's the `text` of a `Case`, a `Site` or a `Misfit`, which is otherwise none. In a `Table`, the list is a `Kind`'s `texts`, and a rule's pattern is `:text(kind, text)`.
 
@@ -100,6 +115,7 @@ The claims are in treefuse.stet and proved.stet, and table_meaning.stet defines 
 - Each node that an accepted table declares gets exactly one rule, which fits it more exactly than any other, in whatever order the rules are.
 - A refusal names the state, kind and any text of every missing or competing rule, and names none falsely. That it lists all of a table's other mistakes is only tested.
 - A translation gives exactly what its table says, so removing states changes nothing. It runs on any tree of the kinds and texts that its table declares. This starts from the `Table`, so reading one from text is only tested.
+- That includes a node with fixed text around `$`, whose text is exactly the text before, then the matched node's, then the text after.
 
 **Fusing**
 - If the stages run in order on some input and can be fused, then the fused translation runs on it too, and gives exactly the same trees. It also runs on any tree that the first stage declares.
@@ -117,4 +133,4 @@ The claims are in treefuse.stet and proved.stet, and table_meaning.stet defines 
 Besides what's named above:
 - Which states are listed as removed, and why, and that no unreachable one is kept. Random tables are compared with a plain model.
 - What a `Misfit` says, the names of fused states, `table()` and the notation.
-- That a large glossary is quick to read, fuse and run.
+- That a large glossary is quick to read, fuse and run, and that 17 nesting stages fit the stack.

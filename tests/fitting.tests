@@ -77,13 +77,36 @@ test "a stage that builds nothing can still get stuck on the roots" {
   check_stages([first, second], edit rng)
 }
 
+test "stages are refused even if it takes a deep tree to get them stuck" {
+  tables: List<Text> = [
+    "kinds one(x) two(x); start s; s two => t@x; s one => ; t one => one $(s@x); t two => ;",
+    `kinds one(x); start s; s one "b" => t@x; s one => ; t one => one $(s@x);`,
+    "kinds one(x); start s; s one => t@x; t one => u@x; u one => one $(t@x);",
+    "kinds; start s;",
+  ]
+
+  stages = tables.map(table => Translation.parse(table))
+  expect fuse(stages) fails :mismatch(mismatch) and mismatch.stage == 3
+  expect misfit_in(stages, parse_trees(`two(one "b"(`.repeat(6) + ")".repeat(12))) is not none
+
+  var rng = random.new(0)
+  check_stages(stages, edit rng)
+}
+
+// A shortest chain that gets four stages stuck repeats no combination of their three states each.
+const longest_chain = 3 * 3 * 3 * 3
+
 fn check_stages(stages: [Translation], edit rng: Rng) {
   tables = stages.map(stage => stage.table())
   kinds = tables[0].kinds
   fused = fuse(stages) catch error {
     :mismatch(mismatch) = error else panic("there are stages")
     (at, misfit) = (mismatch.stage, mismatch.misfit)
-    expect any_chain(tables[..at + 1], 9, input => misfit_in(stages[..at + 1], input) is not none)
+    expect any_chain(
+      tables[..at + 1],
+      longest_chain,
+      input => misfit_in(stages[..at + 1], input) is not none,
+    )
     expect not any_chain(tables[..at], 3, input => misfit_in(stages[..at], input) is not none)
 
     // If the stage declares such a node, then it can be given a text that it doesn't list.
@@ -96,7 +119,7 @@ fn check_stages(stages: [Translation], edit rng: Rng) {
 
     text = misfit.text else other_text
     expect not kind.texts.is_empty() and not kind.texts.has(text)
-    expect any_chain(tables[..at], 9, input => {
+    expect any_chain(tables[..at], longest_chain, input => {
       given = texts_of(kind.name, in_order(stages[..at], input))
 
       // A text that could be anything may have had fixed ones put around it.

@@ -1,7 +1,7 @@
 import random
-import treefuse { Misfit, Translation, format_table, format_trees, fuse, parse_trees }
+import treefuse { Kind, Misfit, Translation, Tree, format_table, format_trees, fuse, parse_trees }
 import ./model
-import ./samples { node_count, random_table, random_trees }
+import ./samples { node_count, random_table, random_trees, tested_texts }
 
 fn stage(rules: Str) -> Translation {
   Translation.parse("kinds pair(left, right) leaf; start s; {rules}")
@@ -71,6 +71,19 @@ test "a fused chain gives what the model's stages do in order" (seed: u32) {
     expected = expected.map(trees => model.run(next, trees))
     expect inputs.map(trees => fused.run(trees)) == expected
     expect inputs.map(trees => model.run(fused.table(), trees)) == expected
+  }
+}
+
+// With one kind and no branches, a stage often tests a text that an earlier one has added to.
+test "a fused chain gives the model's texts, for each text that could matter" (seed: u32) {
+  var rng = random.new(seed)
+  words: List<Kind> = [Kind { name: "word" }]
+  input = (tested_texts + ["other"]).map(text => Tree { kind: "word", text })
+  for _ in 0..20 {
+    tables = List.filled_by(rng.between(2, 4), _ => random_table(edit rng, words, words))
+    var expected = copy input
+    for table in tables { expected = model.run(table, expected) }
+    expect fuse(tables.map(table => Translation(table))).run(input) == expected
   }
 }
 

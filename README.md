@@ -110,27 +110,31 @@ A message about one text quotes it after the kind, as in `state s has no rule fo
 ## What's proved
 The claims are in treefuse.stet and proved.stet, and table_meaning.stet defines what a table says. They rely on the claims of Stet's `graph` package. They're about the calls that return or fail, and not those that run out of memory or stack (see the limits above). A run is also proved to end, and not to panic for any other reason. For the other calls, that's only tested.
 
+The proofs are about tables, trees and refusals as data. Reading and writing the notation, and the wording of messages, are only tested.
+
 **Tables**
 - A table is accepted just if it's sound. Each state that it mentions needs exactly one rule for each case of each declared kind, and that rule may only call on the kind's branches. A kind's cases are its listed texts, or with no list, each text that the state names, and the rest. No kind, text or branch may be declared twice, and no rule may be for an undeclared kind or an unlisted text.
-- Each node that an accepted table declares gets exactly one rule, which fits it more exactly than any other, in whatever order the rules are.
+- In each state of an accepted table, a node of a declared kind and text gets exactly one rule. It's the one that fits most exactly, in whatever order the rules are.
 - A refusal names the state, kind and any text of every missing or competing rule, and names none falsely. That it lists all of a table's other mistakes is only tested.
-- A translation gives exactly what its table says, so removing states changes nothing. It runs on any tree of the kinds and texts that its table declares. This starts from the `Table`, so reading one from text is only tested.
+- A translation gives exactly what its table says, so removing states changes nothing. It runs on any tree of the kinds and texts that its table declares.
 - That includes a node with fixed text around `$`, whose text is exactly the text before, then the matched node's, then the text after.
 
 **Fusing**
-- If the stages run in order on some input and can be fused, then the fused translation runs on it too, and gives exactly the same trees. It also runs on any tree that the first stage declares.
+- If the stages run in order on some input and can be fused, then the fused translation runs on it too, and gives exactly the same trees. It also runs on any tree that the first stage declares. It may accept a tree that the first stage alone would refuse, if the bad node is in an unused branch.
 - A list of one or more stages is refused just if some tree that the first stage declares would get a later stage stuck, and the refusal gives the position of the first such stage. `then` refuses two stages in the same cases. Which state, kind and text it names is only tested.
 
 **Unused branches**
-- A run checks the kind, text and number of branches of each node that it visits. It's proved to fail just if there's a bad node among the roots, or in a branch that the output uses. So no other branch is checked, or can make it fail. A branch is used if something that it could hold would give another output than an empty one does.
+- A run fails just if there's a bad node among the roots, or in a branch that the output uses. So nothing in an unused branch can make it fail. A node is bad if its kind, text or number of branches isn't as declared. A branch is used if filling it in some way would give a different output from leaving it empty.
 - That holds for any number of fused stages, where the output is that of the stages in order.
-- The proof wouldn't notice a walk that can't fail and doesn't affect the output. That an unused branch takes no time is only tested.
+- That a run spends no time in an unused branch is only tested.
 
 **Findings**
-- They name each branch that one of the translation's rules calls on several times or not at all, with the right count and the rule's text if it has one, and no other branch. Each call that's counted is to a state that can build a node. This is about the rules that it runs. That those have the states, names, texts and calls of your table, less what was removed, is only tested.
+- They name each branch that a rule calls on several times or not at all, and no other branch. Each has the right count, and the rule's text if it has one. Only calls to states that can build a node are counted.
+- That's proved of the rules that the translation runs, so a removed state has no findings. That those rules match the ones you wrote, in their names, texts and calls, is only tested.
 
 ## What's only tested
 Besides what's named above:
 - Which states are listed as removed, and why, and that no unreachable one is kept. Random tables are compared with a plain model.
-- What a `Misfit` says, the names of fused states, `table()` and the notation.
+- What a `Misfit` says, the names of fused states, and `table()`.
+- That a fused pass builds no intermediate tree.
 - That a large glossary is quick to read, fuse and run, and that 17 nesting stages fit the stack.

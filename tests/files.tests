@@ -1,5 +1,7 @@
 // A text means the same however an editor saved it.
-import treefuse { Translation, Tree, format_trees, parse_table, parse_trees }
+import random { Rng }
+import scan { ParseError }
+import treefuse { Translation, Tree, format_table, format_trees, parse_table, parse_trees }
 
 test "a comment ends at a carriage return or a line feed" {
   end = each("\r", "\n", "\r\n")
@@ -11,4 +13,72 @@ test "a comment ends at a carriage return or a line feed" {
 test "a carriage return inside quotes is part of the text or name" {
   expect parse_trees("a \"x\r# y\" b") == [Tree { kind: "a", text: "x\r# y" }, Tree { kind: "b" }]
   expect parse_table("kinds; start 'x\r# y';").start == "x\r# y"
+}
+
+// These have every part of the notations, with a space around each token and none inside one.
+const table_sample = """
+  kinds a "1" "#\r" ( x , '#\n' ) 'else' ; start s ;
+   s a "1" "#\r" => b "<" + $ + ">" ( s @ x , s @ * ) c $ d "t" ;
+   s else => * ( s ) ;
+  """
+
+const trees_sample = "a \"#\r\n\" ( b 'c\r#' , d ( ) ) e"
+
+// Returns a sample's tokens. One is often left out, so that errors are compared too.
+fn tokens_of(sample: Str, edit rng: Rng) -> List<Text> {
+  var tokens: List<Text> = sample.split(' ').map(token => token.trim())
+  if rng.chance(0.5) { tokens.remove(rng.below(tokens.size)) }
+  tokens
+}
+
+const line_ends: List<Text> = ["\r", "\n", "\r\n"]
+const comments: List<Text> = ["", "#", "# c", "## é; \"", "#'\\"]
+
+// Puts one or two line ends before each token and after the last, with or without comments.
+fn laid_out(tokens: [Text], edit rng: Rng) -> Text {
+  var text = ""
+  for token in tokens + [comments[rng.below(comments.size)]] {
+    for _ in 0..rng.between(1, 2) {
+      text.add(comments[rng.below(comments.size)] + line_ends[rng.below(line_ends.size)])
+    }
+
+    text.add(token)
+  }
+
+  text
+}
+
+type Reading = read(Text) | refused(ParseError)
+
+fn reading(is_table: Bool, text: Str) -> Reading {
+  written = {
+    if is_table { format_table(parse_table(text)) } else { format_trees(parse_trees(text)) }
+  } catch ParseError(error) {
+    return :refused(error)
+  }
+
+  :read(written)
+}
+
+// What's read, or what's wrong without its place.
+fn meaning(is_table: Bool, text: Str) -> Text {
+  match reading(is_table, text) {
+    :read(written) => written
+    :refused(error) => "refused: {error.message}"
+  }
+}
+
+test "line ends and comments mean what a space does" (seed: u32, is_table: Bool) {
+  var rng = random.new(seed)
+  tokens = tokens_of(if is_table { table_sample } else { trees_sample }, edit rng)
+  expect meaning(is_table, laid_out(tokens, edit rng)) == meaning(is_table, tokens.join(" "))
+}
+
+test "the samples have no mistakes" {
+  expect reading(true, table_sample) is :read(_)
+  expect reading(false, trees_sample) is :read(_)
+}
+
+test "an error's line counts only line feeds" {
+  expect parse_trees("a # c\rb # d\r\nc\r)") fails ParseError { line: 2, column: 3, offset: 15, .. }
 }

@@ -14,6 +14,7 @@ None.
 8. Stages are refused only if some tree of the first one's kinds and texts would get them stuck when they're run in order.
 9. Each node gets exactly one rule, the most exact one that fits it, in whatever order I write the rules.
 10. Where I put fixed text around `$`, the new node's text is exactly the text before, then the matched node's text, then the text after.
+11. A table or a list of trees means the same whichever line ends it has outside quotes.
 
 ## Other rules
 - Rules that compete are refused even if their outputs are the same. Two `else` rules, or two for a whole kind, compete only over the cases that they're left with.
@@ -35,4 +36,4 @@ None.
 - A fused state's name is its stages' names joined by `/`, with `.2`, `.3` and so on added if that name is taken.
 - A fused translation's `removals` lists only the pairs that its last fusion made and then removed. Unreachable pairs are never made.
 - Fusing an empty list of stages fails.
-- A comment runs to the next line feed. A carriage return alone doesn't end it.
+- An error's line counts only line feeds, so a text whose lines end in a carriage return alone is all line 1.

@@ -53,7 +53,7 @@ A table declares the kinds of its input, with names for their branches, and then
 
 A rule sees only its state and the node's kind and text. It can't look at the children first, which is what lets tables be fused.
 
-`#` starts a comment. A name with anything but ASCII letters, digits and `_-.:/` goes in single quotes, as does a kind named `else`. A rule with a bare `else` is always for the other kinds. Both kinds of quotes have the escapes `\n \r \t \\ \" \'`. You can also build a `Table` as data, from the types in table.stet.
+In tables and trees, `#` starts a comment, which ends at a carriage return or a line feed. A name with anything but ASCII letters, digits and `_-.:/` goes in single quotes, as does a kind named `else`. A rule with a bare `else` is always for the other kinds. Both kinds of quotes have the escapes `\n \r \t \\ \" \'`. You can also build a `Table` as data, from the types in table.stet.
 
 ## Putting text around `$`
 ```text

@@ -6,12 +6,12 @@
 //     strip section "draft" "todo" => ;
 //     strip section => div "section-" + $(h1(strip@title) strip@body);
 //     strip else => *(strip);
-import scan { Scanner }
 import ../table { Call, Kind, Label, Node, Output, Pattern, Rule, Table }
+import ./reader { Reader }
 import ./tokens
 
 pub fn parse(text: Str) -> Table {
-  var input = tokens.new_scanner(text)
+  var input = Reader(text)
   tokens.expect_keyword(edit input, "kinds")
   var kinds = List<Kind>()
   while tokens.is_at_name(edit input) { kinds.push(read_kind(edit input)) }
@@ -27,7 +27,7 @@ pub fn parse(text: Str) -> Table {
   Table { kinds, start, rules }
 }
 
-fn read_kind(edit input: Scanner) -> Kind {
+fn read_kind(edit input: Reader) -> Kind {
   claim if succeeds { input.remaining() < (old input).remaining() }
 
   // A rule that spelled the kind this way would cover all of its state's gaps, and so hide them.
@@ -50,7 +50,7 @@ fn read_kind(edit input: Scanner) -> Kind {
 }
 
 // A rule with several texts is read as one for each.
-fn read_rules(edit input: Scanner) -> List<Rule> {
+fn read_rules(edit input: Reader) -> List<Rule> {
   claim if succeeds { input.remaining() < (old input).remaining() }
 
   state = tokens.read_name(edit input, "a state")
@@ -61,7 +61,7 @@ fn read_rules(edit input: Scanner) -> List<Rule> {
   patterns.map(pattern => Rule { state, pattern, output })
 }
 
-fn read_patterns(edit input: Scanner) -> List<Pattern> {
+fn read_patterns(edit input: Reader) -> List<Pattern> {
   claim if succeeds { input.remaining() <= (old input).remaining() }
 
   if tokens.eat_keyword(edit input, tokens.otherwise) { return [:otherwise] }
@@ -70,7 +70,7 @@ fn read_patterns(edit input: Scanner) -> List<Pattern> {
   if texts.is_empty() { [:kind(kind)] } else { texts.map(text => Pattern.text(kind, text)) }
 }
 
-fn read_texts(edit input: Scanner) -> List<Text> {
+fn read_texts(edit input: Reader) -> List<Text> {
   claim input.remaining() <= (old input).remaining()
 
   var texts = List<Text>()
@@ -78,7 +78,7 @@ fn read_texts(edit input: Scanner) -> List<Text> {
   texts
 }
 
-fn read_outputs(edit input: Scanner) -> List<Output> {
+fn read_outputs(edit input: Reader) -> List<Output> {
   max_depth tokens.max_nesting
   claim if succeeds { input.remaining() <= (old input).remaining() }
 
@@ -90,7 +90,7 @@ fn read_outputs(edit input: Scanner) -> List<Output> {
   outputs
 }
 
-fn read_output(edit input: Scanner) -> Output {
+fn read_output(edit input: Reader) -> Output {
   claim if succeeds { input.remaining() < (old input).remaining() }
 
   if input.eat_token("*") {
@@ -118,7 +118,7 @@ fn read_output(edit input: Scanner) -> Output {
 }
 
 // Reads what follows a new node's kind. Any `+` that's left over is an error to the caller.
-fn read_label(edit input: Scanner) -> Label {
+fn read_label(edit input: Reader) -> Label {
   claim if succeeds { input.remaining() <= (old input).remaining() }
 
   before = tokens.read_text(edit input)

@@ -1,5 +1,5 @@
 // The names and quoted texts that the notations for trees and for tables share.
-import scan { Scanner }
+import ./reader { Reader }
 
 const word_bytes =
   ascii_set_where(c => c is 'a'..='z' | 'A'..='Z' | '0'..='9' | '_' | '-' | '.' | ':' | '/')
@@ -10,26 +10,24 @@ pub const max_nesting = 2_000
 // The pattern that matches a state's other kinds. A name that's spelled this way is quoted.
 pub const otherwise = "else"
 
-pub fn new_scanner(text: Str) -> Scanner { scan.new(text, scan.Comments { line: "#" }) }
-
-pub fn is_at_name(edit input: Scanner) -> Bool {
+pub fn is_at_name(edit input: Reader) -> Bool {
   claim input.remaining() <= (old input).remaining()
 
   input.skip_to_token() is some(byte) and (word_bytes.has(byte) or byte == '\'')
 }
 
-pub fn eat_keyword(edit input: Scanner, keyword: Str) -> Bool {
+pub fn eat_keyword(edit input: Reader, keyword: Str) -> Bool {
   claim input.remaining() <= (old input).remaining()
 
   input.eat_keyword(keyword, word_bytes)
 }
 
-pub fn expect_keyword(edit input: Scanner, keyword: Str) {
+pub fn expect_keyword(edit input: Reader, keyword: Str) {
   if not eat_keyword(edit input, keyword) { fail input.error("expected {keyword}") }
 }
 
 // Reads a word, or any other name in single quotes. `what` says what was expected, for the error.
-pub fn read_name(edit input: Scanner, what: Str) -> Text {
+pub fn read_name(edit input: Reader, what: Str) -> Text {
   claim if succeeds { input.remaining() < (old input).remaining() }
 
   if input.eat_token("'") { return read_until_quote(edit input, "'") }
@@ -39,14 +37,14 @@ pub fn read_name(edit input: Scanner, what: Str) -> Text {
 }
 
 // Reads a text in double quotes, if one comes next.
-pub fn read_text(edit input: Scanner) -> Text? {
+pub fn read_text(edit input: Reader) -> Text? {
   claim input.remaining() <= (old input).remaining()
   claim if succeeds and result is not none { input.remaining() < (old input).remaining() }
 
   if input.eat_token(`"`) { read_until_quote(edit input, `"`) } else { none }
 }
 
-fn read_until_quote(edit input: Scanner, quote: Str) -> Text {
+fn read_until_quote(edit input: Reader, quote: Str) -> Text {
   claim input.remaining() <= (old input).remaining()
 
   start = input.offset()
@@ -61,7 +59,7 @@ fn read_until_quote(edit input: Scanner, quote: Str) -> Text {
   text
 }
 
-fn read_escape(edit input: Scanner) -> Char {
+fn read_escape(edit input: Reader) -> Char {
   claim input.remaining() <= (old input).remaining()
 
   start = input.offset()

@@ -2,18 +2,18 @@
 // any. Commas separate the branches, and spaces separate the nodes in a branch.
 //
 //     section(text "Title", para(text "One") para(text "Two"))
-import scan { Scanner }
 import ../tree { Tree }
+import ./reader { Reader }
 import ./tokens
 
 pub fn parse(text: Str) -> List<Tree> {
-  var input = tokens.new_scanner(text)
+  var input = Reader(text)
   trees = read_trees(edit input)
   input.expect_end()
   trees
 }
 
-fn read_trees(edit input: Scanner) -> List<Tree> {
+fn read_trees(edit input: Reader) -> List<Tree> {
   max_depth tokens.max_nesting
   claim if succeeds { input.remaining() <= (old input).remaining() }
 

@@ -82,3 +82,25 @@ test "the samples have no mistakes" {
 test "an error's line counts only line feeds" {
   expect parse_trees("a # c\rb # d\r\nc\r)") fails ParseError { line: 2, column: 3, offset: 15, .. }
 }
+
+const mark = "\u{feff}"
+
+test "a byte-order mark at the start is skipped" {
+  translation = Translation.parse("{mark}kinds a; start s; s a => x;")
+  expect format_trees(translation.run(parse_trees("{mark}a"))) == "x"
+  expect parse_trees(mark).is_empty()
+  expect parse_table("{mark}kinds a; start s; s a => x") fails ParseError {
+    line: 1,
+    column: 27,
+    offset: 29,
+    ..,
+  }
+}
+
+test "any other mark is kept inside quotes, ignored in a comment, and otherwise an error" {
+  expect parse_trees("a \"{mark}x\"") == [Tree { kind: "a", text: "{mark}x" }]
+  expect parse_trees("'{mark}' # {mark}") == [Tree { kind: mark }]
+  expect parse_trees("a {mark}b") fails ParseError { column: 3, offset: 2, .. }
+  expect parse_trees("\n{mark}b") fails ParseError { line: 2, column: 1, .. }
+  expect parse_table("{mark}{mark}kinds; start s;") fails ParseError { column: 1, offset: 3, .. }
+}

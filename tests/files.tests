@@ -104,3 +104,17 @@ test "any other mark is kept inside quotes, ignored in a comment, and otherwise 
   expect parse_trees("\n{mark}b") fails ParseError { line: 2, column: 1, .. }
   expect parse_table("{mark}{mark}kinds; start s;") fails ParseError { column: 1, offset: 3, .. }
 }
+
+// Slips that between them lead to each of the errors.
+const slips: List<Text> = ["", "", "else", "+", ")", "\"", `"\q"`, "é", mark]
+
+test "a mark at the start changes nothing but an error's offset" (seed: u32, is_table: Bool) {
+  var rng = random.new(seed)
+  var tokens = tokens_of(if is_table { table_sample } else { trees_sample }, edit rng)
+  tokens.insert(rng.between(1, tokens.size), slips[rng.below(slips.size)])
+  text = if rng.chance(0.5) { tokens.join(" ") } else { laid_out(tokens, edit rng) }
+  expect reading(is_table, mark + text) == match reading(is_table, text) {
+    :read(written) => Reading.read(written)
+    :refused(error) => :refused(ParseError { ..error, offset: error.offset + mark.size })
+  }
+}

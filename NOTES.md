@@ -14,7 +14,7 @@ None.
 8. Stages are refused only if some tree of the first one's kinds and texts would get them stuck when they're run in order.
 9. Each node gets exactly one rule, the most exact one that fits it, in whatever order I write the rules.
 10. Where I put fixed text around `$`, the new node's text is exactly the text before, then the matched node's text, then the text after.
-11. A table or a list of trees means the same whichever line ends it has outside quotes.
+11. A table or a list of trees means the same whichever line ends it has outside quotes, with or without a byte-order mark.
 
 ## Other rules
 - Rules that compete are refused even if their outputs are the same. Two `else` rules, or two for a whole kind, compete only over the cases that they're left with.

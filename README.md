@@ -55,6 +55,8 @@ A rule sees only its state and the node's kind and text. It can't look at the ch
 
 In tables and trees, `#` starts a comment, which ends at a carriage return or a line feed. A name with anything but ASCII letters, digits and `_-.:/` goes in single quotes, as does a kind named `else`. A rule with a bare `else` is always for the other kinds. Both kinds of quotes have the escapes `\n \r \t \\ \" \'`. You can also build a `Table` as data, from the types in table.stet.
 
+One byte-order mark at the very start of a table or of trees is skipped. An error's column doesn't count it, though its offset is into the text that you gave. Any other mark is kept inside quotes, and is an error elsewhere outside a comment.
+
 ## Putting text around `$`
 ```text
 kinds ref(words) page text;

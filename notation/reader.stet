@@ -2,12 +2,17 @@
 import scan { ParseError, Scanner }
 
 const line_ends = ascii_set("\r\n")
+const byte_order_mark = "\u{feff}"
 
 // A Scanner's own comments would run on past a carriage return, so this one has none. It's private
 // so that no token can be read without skipping them here.
-pub type Reader { scanner: Scanner }
+pub type Reader { scanner: Scanner, mark_size: Size }
 
-pub fn Reader.new(text: Str) -> Reader { Reader { scanner: scan.new(text) } }
+// The scanner never sees a byte-order mark at the start, so an error's column doesn't count it.
+pub fn Reader.new(text: Str) -> Reader {
+  rest = text.strip_prefix(byte_order_mark) else text
+  Reader { scanner: scan.new(rest), mark_size: text.size - rest.size }
+}
 
 pub fn Reader.offset(self) -> Size { @scanner.offset() }
 pub fn Reader.remaining(self) -> Size { @scanner.remaining() }
@@ -40,7 +45,7 @@ pub fn Reader.expect_token(edit self, token: Str) fails ParseError {
   claim @remaining() <= (old self).remaining()
 
   _ = @skip_to_token()
-  @scanner.expect_token(token)
+  @scanner.expect_token(token) catch error { fail @in_whole_text(error) }
 }
 
 pub fn Reader.eat_word(edit self, set: AsciiSet) -> Str {
@@ -60,7 +65,7 @@ pub fn Reader.eat_keyword(edit self, keyword: Str, set: AsciiSet) -> Bool {
 
 pub fn Reader.expect_end(edit self) fails ParseError {
   _ = @skip_to_token()
-  @scanner.expect_end()
+  @scanner.expect_end() catch error { fail @in_whole_text(error) }
 }
 
 // These read the text exactly as it is, for use inside quotes.
@@ -80,5 +85,10 @@ pub fn Reader.next(edit self) -> Char? {
 pub fn Reader.error(self, message: Str) -> ParseError { @error_at(@offset(), message) }
 
 pub fn Reader.error_at(self, at: Size, message: Str) -> ParseError {
-  @scanner.error_at(at, message)
+  @in_whole_text(@scanner.error_at(at, message))
+}
+
+// An error's offset is into the text that was given, so it does count the mark.
+fn Reader.in_whole_text(self, take error: ParseError) -> ParseError {
+  ParseError { ..error, offset: @mark_size + error.offset }
 }

@@ -40,6 +40,40 @@ test "a rule's mistakes are listed even if it competes with another" {
     == "state s has competing rules for kind a; state s calls branch y, which kind a doesn't have"
 }
 
+fn declared_twice(one: Str, other: Str) -> Text {
+  if each(false, true) { "kinds {one} {other}; start s;" } else { "kinds {other} {one}; start s;" }
+}
+
+const repeated = "kind h is declared more than once"
+
+test "a text is unlisted only if no declaration of its kind allows it" {
+  lists = declared_twice(`h "1"`, `h "2"`)
+  expect refusal(lists + `s h "1" => x; s h "2" => y;`) == repeated
+  expect refusal(lists + `s h "1" "2" "3" => x;`)
+    == repeated + `; state s has a rule for kind h "3", which isn't listed`
+  expect refusal(declared_twice(`h "1"`, "h") + `s h "2" => x; s h => y;`) == repeated
+}
+
+test "a branch is unknown only if no declaration of its kind has it" {
+  branches = declared_twice("h(a)", "h(b)")
+  expect refusal(branches + "s h => x(s@a);") == repeated
+  expect refusal(branches + "s h => x(s@a s@c);")
+    == "{repeated}; state s calls branch c, which kind h doesn't have"
+}
+
+test "each problem is listed once, where it first comes" {
+  expect refusal("kinds h h; start s;") == "{repeated}; state s has no rule for kind h"
+  expect refusal("kinds a; start s; s a => ; s z => ; s z => ;")
+    == "state s has a rule for undeclared kind z"
+  expect refusal("kinds h a(x, x, x) h a h; start s;").split_text("; ") == [
+    "kind a has more than one branch named x",
+    repeated,
+    "kind a is declared more than once",
+    "state s has no rule for kind h",
+    "state s has no rule for kind a",
+  ]
+}
+
 type StateName = p | q
 type KindName = a | b
 

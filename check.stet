@@ -51,7 +51,7 @@ Refused is Shown {
 
 pub fn check(table: Table) fails Refused {
   claim succeeds == is_sound(table)
-  claim if fails Refused(refused) { names_just_the_gaps(refused.problems, table) }
+  claim if fails Refused(refused) { is_right_refusal(refused.problems, table) }
 
   problems = declaration_problems(table) + rule_problems(table, table.states())
   if not problems.is_empty() { fail Refused { problems } }
@@ -138,7 +138,7 @@ fn rule_problems(table: Table, states: [Text]) -> List<Problem> {
     every kind in table.kinds { reports_gaps(result, table.rules, state, kind) }
   }
 
-  claim every problem in result { is_no_false_gap(problem, table) }
+  claim every problem in result { is_true(problem, table) }
 
   index = RuleIndex.new(table.rules)
   var problems = List<Problem>()
@@ -274,9 +274,10 @@ pub spec fn has_branches_for(kind: Kind, outputs: [Output]) -> Bool {
   }
 }
 
-// Whether the problems name each case that has no rule or several, and none falsely.
-pub spec fn names_just_the_gaps(problems: [Problem], table: Table) -> Bool {
-  (every problem in problems { is_no_false_gap(problem, table) }) and every state: Text {
+// Whether each problem is true and is listed once, and they name each case that has no rule or
+// several.
+pub spec fn is_right_refusal(problems: [Problem], table: Table) -> Bool {
+  problems.all_distinct(problem => problem) and (every problem in problems { is_true(problem, table) }) and every state: Text {
     if table.mentions(state) {
       every kind in table.kinds { reports_gaps(problems, table.rules, state, kind) }
     }
@@ -297,14 +298,57 @@ spec fn reports_gap(problems: [Problem], rules: [Rule], case: Case) -> Bool {
   count == 1 or problems.has(if count == 0 { :missing(case) } else { :competing(case) })
 }
 
-spec fn is_no_false_gap(problem: Problem, table: Table) -> Bool {
+spec fn is_true(problem: Problem, table: Table) -> Bool {
   match problem {
     :missing(case) => is_case_of(table, case) and rule_count(table.rules, case) == 0
     :competing(case) => is_case_of(table, case) and rule_count(table.rules, case) > 1
-    :unknown_kind(_) | :unknown_branch(_, _) | :unlisted_text(_) => true
-    :repeated_kind(_) | :repeated_branch(_, _) | :repeated_text(_, _) => true
+    :unknown_kind(case) => has_own_rule(table, case)
+      and not table.kinds.any(kind => kind.name == case.kind)
+    :unlisted_text(case) => has_own_rule(table, case)
+      and table.kinds.any(kind => kind.name == case.kind)
+      and case.text is some(text)
+      and not allows_text(table.kinds, case.kind, text)
+    :unknown_branch(case, branch) => is_case_of(table, case)
+      and (any rule in matching_rules(table.rules, case.state, case.kind, case.text) { calls_branch(rule.output, branch) })
+      and not has_branch(table.kinds, case.kind, branch)
+    :repeated_kind(name) => table.kinds.count(kind => kind.name == name) > 1
+    :repeated_branch(name, branch) => any kind in table.kinds { kind.name == name and is_repeated(kind.branches, branch) }
+    :repeated_text(name, text) => any kind in table.kinds { kind.name == name and is_repeated(kind.texts, text) }
   }
 }
+
+// Whether the state has a rule that names just this kind, and this text if there is one.
+spec fn has_own_rule(table: Table, case: Case) -> Bool {
+  any rule in table.rules {
+    rule.state == case.state and match rule.pattern {
+      :text(kind, text) => kind == case.kind and case.text == text
+      :kind(kind) => kind == case.kind and case.text is none
+      :otherwise => false
+    }
+  }
+}
+
+// Whether any declaration of this kind allows the text.
+spec fn allows_text(kinds: [Kind], name: Text, text: Text) -> Bool {
+  kinds.any(kind => kind.name == name and kind.allows(text))
+}
+
+// Whether any declaration of this kind has the branch.
+spec fn has_branch(kinds: [Kind], name: Text, branch: Text) -> Bool {
+  kinds.any(kind => kind.name == name and kind.branches.has(branch))
+}
+
+spec fn calls_branch(outputs: [Output], name: Text) -> Bool {
+  any output in outputs {
+    match output {
+      :node(node) => any branch in node.branches { calls_branch(branch, name) }
+      :call(call) => call.branch == name
+      :call_all(_) | :rebuild(_) => false
+    }
+  }
+}
+
+spec fn is_repeated(items: [Text], item: Text) -> Bool { items.count(other => other == item) > 1 }
 
 spec fn rule_count(rules: [Rule], case: Case) -> Int {
   matching_rules(rules, case.state, case.kind, case.text).size

@@ -1,5 +1,5 @@
 // Turns a table into a machine.
-import ./check { Refused, check, is_sound, names_just_the_gaps }
+import ./check { Refused, check, is_sound, is_right_refusal }
 import ./machine { Build, Call, Choice, Machine, Piece, State }
 import ./meaning {
   Term, calls_within, chosen, covers_kind, filled, filled_join, fits, is_complete, rule_for,
@@ -19,7 +19,7 @@ type Numbers = Map<Text, Size>
 
 pub fn compile(table: Table) -> Machine fails Refused {
   claim succeeds == is_sound(table)
-  claim if fails Refused(refused) { names_just_the_gaps(refused.problems, table) }
+  claim if fails Refused(refused) { is_right_refusal(refused.problems, table) }
   claim if succeeds { is_complete(result) }
   claim if succeeds {
     every nodes: List<Term> { fits(result.kinds, nodes) == table_declares(table, nodes) }

@@ -49,7 +49,7 @@ pub type Translation { machine: Machine, pub readonly removals: List<Removal> }
 // Fails if `check` would.
 pub fn Translation.new(table: Table) -> Translation fails Refused {
   claim succeeds == checking.is_sound(table)
-  claim if fails Refused(refused) { checking.names_just_the_gaps(refused.problems, table) }
+  claim if fails Refused(refused) { checking.is_right_refusal(refused.problems, table) }
   claim if succeeds { result.follows(table) }
 
   trimmed(compile(table))
@@ -73,7 +73,7 @@ pub fn Translation.parse(text: Str) -> Translation fails Refused | scan.ParseErr
     } else {
       not checking.is_sound(table)
         and fails Refused(refused)
-        and checking.names_just_the_gaps(refused.problems, table)
+        and checking.is_right_refusal(refused.problems, table)
     }
   }
 
@@ -180,7 +180,7 @@ pub fn Translation.table(self) -> Table { decompile(@machine) }
 // mentions and each case of the kinds that it declares.
 pub fn check(table: Table) fails Refused {
   claim succeeds == checking.is_sound(table)
-  claim if fails Refused(refused) { checking.names_just_the_gaps(refused.problems, table) }
+  claim if fails Refused(refused) { checking.is_right_refusal(refused.problems, table) }
 
   checking.check(table)
 }

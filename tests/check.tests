@@ -153,8 +153,9 @@ fn mistakes_in(table: Table) -> Set<Problem> {
     if rule.pattern is :text(name, text) {
       case = Case { state: rule.state, kind: name, text }
       declared = table.kinds.filter(kind => kind.name == name)
-      if declared.is_empty() { mistakes.add(:unknown_kind(case)) }
-      if declared.last() is some(kind) and not kind.texts.is_empty() and not kind.texts.has(text) {
+      if declared.is_empty() {
+        mistakes.add(:unknown_kind(case))
+      } else if not declared.any(kind => kind.texts.is_empty() or kind.texts.has(text)) {
         mistakes.add(:unlisted_text(case))
       }
     }
@@ -196,15 +197,18 @@ fn mistakes_in_case(table: Table, case: Case, kind: Kind) -> List<Problem> {
   var mistakes = List<Problem>()
   if rules.is_empty() { mistakes.push(:missing(case)) }
   if rules.size > 1 { mistakes.push(:competing(case)) }
+  branches = table.kinds.filter(other => other.name == kind.name).flat_map(other => other.branches)
   for call in rules.flat_map(rule => calls_of(rule.output)) {
-    if not kind.branches.has(call.branch) { mistakes.push(:unknown_branch(case, call.branch)) }
+    if not branches.has(call.branch) { mistakes.push(:unknown_branch(case, call.branch)) }
   }
 
   mistakes
 }
 
-test "a refusal lists each of a table's mistakes, and nothing else" (seed: u32) {
+test "a refusal lists each of a table's mistakes once, and nothing else" (seed: u32) {
   var rng = random.new(seed)
   table = careless_table(edit rng)
-  expect Set.of(problems_of(table)) == mistakes_in(table)
+  problems = problems_of(table)
+  expect Set.of(problems) == mistakes_in(table)
+  expect problems.size == mistakes_in(table).size
 }

@@ -15,12 +15,15 @@ None.
 9. Each node gets exactly one rule, the most exact one that fits it, in whatever order I write the rules.
 10. Where I put fixed text around `$`, the new node's text is exactly the text before, then the matched node's text, then the text after.
 11. A table or a list of trees means the same whichever line ends it has outside quotes, with or without a byte-order mark.
+12. Every problem in a refusal is true, and is listed once.
 
 ## Other rules
 - Rules that compete are refused even if their outputs are the same. Two `else` rules, or two for a whole kind, compete only over the cases that they're left with.
 - A gap is refused even in a state that's unreachable, since that's usually one that its author meant to call.
 - A state exists as soon as the table mentions it, so a misspelled one is reported as missing a rule for each kind.
 - A table is also refused for a rule on an undeclared kind, a call on a branch that the kind doesn't have, and a kind or a branch that's declared twice. The calls of a rule that's left with no case aren't checked, though the states that it names need their rules.
+- If a kind is declared more than once, a text is unlisted only if no declaration allows it, and a branch is unknown only if none has it. The cases of each declaration need their rules.
+- A problem that arises several times is listed where it first comes.
 - A kind's problems and findings come in the order of its list. With no list, they follow the order of the state's rules for texts, and those for the other texts come last.
 - A node of an undeclared kind, or with the wrong number of branches, is named without its text, since no text would fit.
 - If a stage would get stuck both on one text and on the texts that no rule names, the refusal is about the latter, and names no text.

@@ -92,7 +92,7 @@ A message about one text quotes it after the kind, as in `state s has no rule fo
 ## Calls
 | Call | What it does |
 |-|-|
-| `Translation.parse(text)`, `Translation.new(table)` | Checks a table, and fails with `Refused`, which lists all of its problems |
+| `Translation.parse(text)`, `Translation.new(table)` | Checks a table, and fails with `Refused`, which lists each of its problems once |
 | `translation.run(trees)` | Translates a list of trees. It fails with `Misfit` on reaching a node that isn't as the table declares |
 | `fuse(stages)`, `first.then(second)` | Makes one translation. It fails if a stage can give a node that the next would reach and has no rule for |
 | `translation.findings()` | Lists the rules that copy or discard a branch |
@@ -117,7 +117,7 @@ The proofs are about tables, trees and refusals as data. Reading and writing the
 **Tables**
 - A table is accepted just if it's sound. Each state that it mentions needs exactly one rule for each case of each declared kind, and that rule may only call on the kind's branches. A kind's cases are its listed texts, or with no list, each text that the state names, and the rest. No kind, text or branch may be declared twice, and no rule may be for an undeclared kind or an unlisted text.
 - In each state of an accepted table, a node of a declared kind and text gets exactly one rule. It's the one that fits most exactly, in whatever order the rules are.
-- A refusal names the state, kind and any text of every missing or competing rule, and names none falsely. That it lists all of a table's other mistakes is only tested.
+- Every problem in a refusal is true, and is listed once. It names the state, kind and any text of every missing or competing rule. That it lists all of a table's other mistakes, and the order of the list, are only tested.
 - A translation gives exactly what its table says, so removing states changes nothing. It runs on any tree of the kinds and texts that its table declares.
 - That includes a node with fixed text around `$`, whose text is exactly the text before, then the matched node's, then the text after.
 

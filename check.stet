@@ -53,57 +53,107 @@ pub fn check(table: Table) fails Refused {
   claim succeeds == is_sound(table)
   claim if fails Refused(refused) { is_right_refusal(refused.problems, table) }
 
-  problems = declaration_problems(table) + rule_problems(table, table.states())
-  if not problems.is_empty() { fail Refused { problems } }
+  declared = declared_by(table.kinds)
+  problems = declaration_problems(table)
+    + pattern_problems(table, declared)
+    + rule_problems(table, table.states(), declared)
+  if not problems.is_empty() { fail Refused { problems: each_once(problems) } }
+}
+
+// Keeps each problem where it first comes.
+fn each_once(take problems: List<Problem>) -> List<Problem> {
+  claim result.all_distinct(problem => problem)
+  claim every problem: Problem { result.has(problem) == (old problems).has(problem) }
+
+  var seen = Set<Problem>()
+  seen.reserve(problems.size)
+  for at, problem in take problems {
+    invariant every other: Problem { seen.has(other) == (old problems)[..at].has(other) }
+
+    seen.put(problem)
+  }
+
+  seen.into_list()
+}
+
+// What a kind may have. If it's declared more than once, that's whatever any declaration allows,
+// since a rule that fits one of them may need no mending.
+data Allowed { has_any_text: Bool = false, texts: Set<Text> = Set(), branches: Set<Text> = Set() }
+
+fn declared_by(kinds: [Kind]) -> Map<Text, Allowed> {
+  claim describes(result, kinds)
+
+  var declared = Map<Text, Allowed>()
+  for at, kind in kinds {
+    invariant describes(declared, kinds[..at])
+
+    edit allowed = declared.get_or_insert(kind.name, Allowed {})
+    if kind.texts.is_empty() { allowed.has_any_text = true }
+    allowed.texts.extend(kind.texts)
+    allowed.branches.extend(kind.branches)
+  }
+
+  declared
+}
+
+spec fn describes(declared: Map<Text, Allowed>, kinds: [Kind]) -> Bool {
+  every name: Text {
+    declared.has(name) == kinds.any(kind => kind.name == name)
+      and if declared.get(name) is some(allowed) {
+        (every text: Text {
+          (allowed.has_any_text or allowed.texts.has(text)) == allows_text(kinds, name, text)
+        })
+          and every branch: Text {
+            allowed.branches.has(branch) == has_branch(kinds, name, branch)
+          }
+      }
+  }
 }
 
 fn declaration_problems(table: Table) -> List<Problem> {
-  claim result.is_empty() == has_sound_declarations(table)
-  claim every problem in result { problem is not :missing(_) | :competing(_) }
+  claim result.is_empty() == are_distinct(table.kinds)
+  claim every problem in result { is_true(problem, table) }
 
-  // For each kind so far, the texts that it lists.
-  var problems = List<Problem>(), declared = Map<Text, Set<Text>>()
+  var problems = List<Problem>(), names = Set<Text>()
   for at, kind in table.kinds {
     invariant every name: Text {
-      declared.has(name) == table.kinds[..at].any(earlier => earlier.name == name)
+      names.has(name) == table.kinds[..at].any(earlier => earlier.name == name)
     }
 
     invariant problems.is_empty() == are_distinct(table.kinds[..at])
-    invariant if problems.is_empty() {
-      every earlier in table.kinds[..at] { has_list_of(declared, earlier) }
-    }
 
-    if declared.has(kind.name) { problems.push(:repeated_kind(kind.name)) }
-    declared[kind.name] = Set.of(kind.texts)
+    if not names.add(kind.name) { problems.push(:repeated_kind(kind.name)) }
     problems.extend(repeats(kind.texts).map(text => Problem.repeated_text(kind.name, text)))
     problems.extend(
       repeats(kind.branches).map(branch => Problem.repeated_branch(kind.name, branch))
     )
   }
 
+  problems
+}
+
+fn pattern_problems(table: Table, declared: Map<Text, Allowed>) -> List<Problem> {
+  proved require describes(declared, table.kinds)
+  claim result.is_empty() == every rule in table.rules { is_on_declared_kind(rule, table) }
+  claim every problem in result { is_true(problem, table) }
+
+  var problems = List<Problem>()
   for at, rule in table.rules {
     invariant problems.is_empty()
-      == (are_distinct(table.kinds)
-        and every earlier in table.rules[..at] { is_on_declared_kind(earlier, table) })
+      == every earlier in table.rules[..at] { is_on_declared_kind(earlier, table) }
 
     case = named_case(rule) else continue
     match declared.get(case.kind) {
       none => problems.push(:unknown_kind(case))
-      some(listed) => if case.text is some(text)
-          and not listed.is_empty()
-          and not listed.has(text) {
+      some(allowed) => if case.text is some(text)
+          and not allowed.has_any_text
+          and not allowed.texts.has(text) {
         problems.push(:unlisted_text(case))
       }
     }
   }
 
   problems
-}
-
-spec fn has_list_of(declared: Map<Text, Set<Text>>, kind: Kind) -> Bool {
-  declared.get(kind.name) is some(listed)
-    and listed.is_empty() == kind.texts.is_empty()
-    and every text: Text { listed.has(text) == kind.texts.has(text) }
 }
 
 fn named_case(rule: Rule) -> Case? {
@@ -117,6 +167,7 @@ fn named_case(rule: Rule) -> Case? {
 // Returns each item that's the same as an earlier one.
 fn repeats(items: [Text]) -> List<Text> {
   claim result.is_empty() == items.all_distinct(item => item)
+  claim every item in result { is_repeated(items, item) }
 
   var repeated = List<Text>(), seen = Set<Text>()
   for at, item in items {
@@ -128,10 +179,13 @@ fn repeats(items: [Text]) -> List<Text> {
   repeated
 }
 
-fn rule_problems(table: Table, states: [Text]) -> List<Problem> {
+fn rule_problems(table: Table, states: [Text], declared: Map<Text, Allowed>) -> List<Problem> {
   proved require every state in states { table.mentions(state) }
-  claim result.is_empty() == every state in states {
-    every kind in table.kinds { has_sound_cases(table.rules, state, kind) }
+  proved require describes(declared, table.kinds)
+  claim if are_distinct(table.kinds) {
+    result.is_empty() == every state in states {
+      every kind in table.kinds { has_sound_cases(table.rules, state, kind) }
+    }
   }
 
   claim every state in states {
@@ -143,59 +197,111 @@ fn rule_problems(table: Table, states: [Text]) -> List<Problem> {
   index = RuleIndex.new(table.rules)
   var problems = List<Problem>()
   for state in states {
-    for kind in table.kinds { problems.append(kind_problems(index, state, kind)) }
+    problems.append(state_problems(table, index, state, declared))
   }
 
   problems
 }
 
-fn kind_problems(index: RuleIndex, state: Text, kind: Kind) -> List<Problem> {
-  claim result.is_empty() == has_sound_cases(index.rules, state, kind)
+fn state_problems(
+  table: Table,
+  index: RuleIndex,
+  state: Text,
+  declared: Map<Text, Allowed>,
+) -> List<Problem> {
+  proved require table.mentions(state), index.rules == table.rules, describes(declared, table.kinds)
+  claim if are_distinct(table.kinds) {
+    result.is_empty() == every kind in table.kinds { has_sound_cases(table.rules, state, kind) }
+  }
+
+  claim every kind in table.kinds { reports_gaps(result, table.rules, state, kind) }
+  claim every problem in result { is_true(problem, table) }
+
+  var problems = List<Problem>()
+  for at, kind in table.kinds {
+    invariant if are_distinct(table.kinds) {
+      problems.is_empty()
+        == every earlier in table.kinds[..at] { has_sound_cases(table.rules, state, earlier) }
+    }
+
+    invariant every earlier in table.kinds[..at] {
+      reports_gaps(problems, table.rules, state, earlier)
+    }
+
+    invariant every problem in problems { is_true(problem, table) }
+
+    branches = declared[kind.name].branches
+    prove if are_distinct(table.kinds) { are_branches_of(branches, kind) }
+    problems.append(kind_problems(index, state, kind, branches))
+  }
+
+  problems
+}
+
+fn kind_problems(index: RuleIndex, state: Text, kind: Kind, branches: Set<Text>) -> List<Problem> {
+  claim if are_branches_of(branches, kind) {
+    result.is_empty() == has_sound_cases(index.rules, state, kind)
+  }
+
   claim reports_gaps(result, index.rules, state, kind)
   claim every problem in result {
-    if problem is :missing(case) | :competing(case) {
-      case.state == state
-        and case.kind == kind.name
-        and has_case(index.rules, state, kind, case.text)
-        and if problem is :missing(_) {
-          rule_count(index.rules, case) == 0
-        } else {
-          rule_count(index.rules, case) > 1
-        }
+    any text: Text? {
+      has_case(index.rules, state, kind, text)
+        and is_true_of(
+          problem,
+          Case { state, kind: kind.name, text },
+          matching_rules(index.rules, state, kind.name, text),
+          branches,
+        )
     }
   }
 
   texts = cases(index.texts(state, kind), kind)
   var problems = List<Problem>()
   for at, text in texts {
-    invariant problems.is_empty()
-      == every earlier in texts[..at] { is_sound_case(index.rules, state, kind, earlier) }
+    invariant if are_branches_of(branches, kind) {
+      problems.is_empty()
+        == every earlier in texts[..at] { is_sound_case(index.rules, state, kind, earlier) }
+    }
+
     invariant every earlier in texts[..at] {
       reports_gap(problems, index.rules, Case { state, kind: kind.name, text: earlier })
     }
 
-    problems.append(case_problems(state, kind, text, index.matching(state, kind.name, text)))
+    problems.append(
+      case_problems(
+        Case { state, kind: kind.name, text },
+        index.matching(state, kind.name, text),
+        branches,
+      )
+    )
   }
 
   problems
 }
 
-fn case_problems(state: Text, kind: Kind, text: Text?, rules: [Rule]) -> List<Problem> {
-  claim result.is_empty() == (rules.size == 1 and has_branches_for(kind, rules[0].output))
-
-  spec gap = Case { state, kind: kind.name, text }
-  claim rules.size != 0 or result.has(:missing(gap))
-  claim rules.size <= 1 or result.has(:competing(gap))
-  claim every problem in result {
-    problem is :unknown_branch(_, _)
-      or (problem == :missing(gap) and rules.size == 0)
-      or (problem == :competing(gap) and rules.size > 1)
+fn case_problems(case: Case, rules: [Rule], branches: Set<Text>) -> List<Problem> {
+  claim every kind: Kind {
+    if are_branches_of(branches, kind) {
+      result.is_empty() == (rules.size == 1 and has_branches_for(kind, rules[0].output))
+    }
   }
 
-  var unknown = Set<Text>()
-  for rule in rules { add_unknown_branches(rule.output, kind, edit unknown) }
+  claim rules.size != 0 or result.has(:missing(case))
+  claim rules.size <= 1 or result.has(:competing(case))
+  claim every problem in result { is_true_of(problem, case, rules, branches) }
 
-  case = Case { state, kind: kind.name, text }
+  var unknown = Set<Text>()
+  for at, rule in rules {
+    invariant every name: Text {
+      unknown.has(name)
+        == (not branches.has(name)
+          and any earlier in rules[..at] { calls_branch(earlier.output, name) })
+    }
+
+    add_unknown_branches(rule.output, branches, edit unknown)
+  }
+
   gaps: List<Problem> = match rules.size {
     0 => [:missing(case)]
     1 => []
@@ -205,20 +311,46 @@ fn case_problems(state: Text, kind: Kind, text: Text?, rules: [Rule]) -> List<Pr
   gaps + unknown.keys().map(branch => Problem.unknown_branch(case, branch))
 }
 
-fn add_unknown_branches(outputs: [Output], kind: Kind, edit unknown: Set<Text>) {
-  claim unknown.is_empty() == ((old unknown).is_empty() and has_branches_for(kind, outputs))
+// Whether this is a problem of a case that has these rules and these branches.
+spec fn is_true_of(problem: Problem, case: Case, rules: [Rule], branches: Set<Text>) -> Bool {
+  (problem == :missing(case) and rules.size == 0)
+    or (problem == :competing(case) and rules.size > 1)
+    or (problem is :unknown_branch(named, branch)
+      and named == case
+      and not branches.has(branch)
+      and any rule in rules { calls_branch(rule.output, branch) })
+}
 
-  for output in outputs {
-    spec was_empty = unknown.is_empty()
+spec fn are_branches_of(branches: Set<Text>, kind: Kind) -> Bool {
+  every branch: Text { branches.has(branch) == kind.branches.has(branch) }
+}
+
+fn add_unknown_branches(outputs: [Output], branches: Set<Text>, edit unknown: Set<Text>) {
+  claim every name: Text {
+    unknown.has(name)
+      == ((old unknown).has(name) or (calls_branch(outputs, name) and not branches.has(name)))
+  }
+
+  for at, output in outputs {
+    invariant every name: Text {
+      unknown.has(name)
+        == ((old unknown).has(name)
+          or (calls_branch(outputs[..at], name) and not branches.has(name)))
+    }
+
+    spec before = unknown
     match output {
       :node(node) => for number, branch in node.branches {
-        invariant unknown.is_empty()
-          == (was_empty
-            and every earlier in node.branches[..number] { has_branches_for(kind, earlier) })
+        invariant every name: Text {
+          unknown.has(name)
+            == (before.has(name)
+              or (not branches.has(name)
+                and any earlier in node.branches[..number] { calls_branch(earlier, name) }))
+        }
 
-        add_unknown_branches(branch, kind, edit unknown)
+        add_unknown_branches(branch, branches, edit unknown)
       }
-      :call(call) => if not kind.branches.has(call.branch) { unknown.add(call.branch) }
+      :call(call) => if not branches.has(call.branch) { unknown.add(call.branch) }
       :call_all(_) | :rebuild(_) => {}
     }
   }
@@ -265,6 +397,8 @@ pub spec fn is_sound_case(rules: [Rule], state: Text, kind: Kind, text: Text?) -
 
 // Whether this kind has each branch that the outputs call a state on.
 pub spec fn has_branches_for(kind: Kind, outputs: [Output]) -> Bool {
+  claim result == every name: Text { kind.branches.has(name) or not calls_branch(outputs, name) }
+
   every output in outputs {
     match output {
       :node(node) => every branch in node.branches { has_branches_for(kind, branch) }
@@ -277,11 +411,13 @@ pub spec fn has_branches_for(kind: Kind, outputs: [Output]) -> Bool {
 // Whether each problem is true and is listed once, and they name each case that has no rule or
 // several.
 pub spec fn is_right_refusal(problems: [Problem], table: Table) -> Bool {
-  problems.all_distinct(problem => problem) and (every problem in problems { is_true(problem, table) }) and every state: Text {
-    if table.mentions(state) {
-      every kind in table.kinds { reports_gaps(problems, table.rules, state, kind) }
+  problems.all_distinct(problem => problem)
+    and (every problem in problems { is_true(problem, table) })
+    and every state: Text {
+      if table.mentions(state) {
+        every kind in table.kinds { reports_gaps(problems, table.rules, state, kind) }
+      }
     }
-  }
 }
 
 spec fn reports_gaps(problems: [Problem], rules: [Rule], state: Text, kind: Kind) -> Bool {
@@ -302,18 +438,24 @@ spec fn is_true(problem: Problem, table: Table) -> Bool {
   match problem {
     :missing(case) => is_case_of(table, case) and rule_count(table.rules, case) == 0
     :competing(case) => is_case_of(table, case) and rule_count(table.rules, case) > 1
-    :unknown_kind(case) => has_own_rule(table, case)
-      and not table.kinds.any(kind => kind.name == case.kind)
+    :unknown_kind(case) =>
+      has_own_rule(table, case) and not table.kinds.any(kind => kind.name == case.kind)
     :unlisted_text(case) => has_own_rule(table, case)
       and table.kinds.any(kind => kind.name == case.kind)
       and case.text is some(text)
       and not allows_text(table.kinds, case.kind, text)
     :unknown_branch(case, branch) => is_case_of(table, case)
-      and (any rule in matching_rules(table.rules, case.state, case.kind, case.text) { calls_branch(rule.output, branch) })
+      and (any rule in matching_rules(table.rules, case.state, case.kind, case.text) {
+        calls_branch(rule.output, branch)
+      })
       and not has_branch(table.kinds, case.kind, branch)
     :repeated_kind(name) => table.kinds.count(kind => kind.name == name) > 1
-    :repeated_branch(name, branch) => any kind in table.kinds { kind.name == name and is_repeated(kind.branches, branch) }
-    :repeated_text(name, text) => any kind in table.kinds { kind.name == name and is_repeated(kind.texts, text) }
+    :repeated_branch(name, branch) => any kind in table.kinds {
+      kind.name == name and is_repeated(kind.branches, branch)
+    }
+    :repeated_text(name, text) => any kind in table.kinds {
+      kind.name == name and is_repeated(kind.texts, text)
+    }
   }
 }
 

@@ -64,11 +64,19 @@ pub fn any_chain<E>(
   false
 }
 
-// The sequences of states in which the stages, or the first few, reach the end of the path.
+// The sequences of states in which the stages, or the first few, reach the end of the path. A
+// stage that gets stuck on another node may reach it too.
 fn visitors(stages: [Table], path: [Step]) -> List<Text> {
   var found = Set<Text>(), trees = around(path, [Tree { kind: model.probe }])
   for stage in stages {
-    trees = model.run(stage, trees) catch _ { break }
+    trees = model.run(stage, trees) catch _ {
+      for node in model.arrivals(stage, stage.start, trees) {
+        if node.kind == model.probe { found.add("{node.text} {node.state}") }
+      }
+
+      break
+    }
+
     found.extend(texts_of(model.probe, trees))
   }
 

@@ -21,6 +21,26 @@ fn translate(table: Table, state: Text, trees: [Tree]) -> List<Tree> {
   })
 }
 
+// A node that a state gets.
+pub data Arrival { state: Text, kind: Text, text: Text, branches: Int }
+
+// Where `run` would get stuck on a node, this goes on to the others, but not inside that one.
+pub fn arrivals(table: Table, state: Text, trees: [Tree]) -> List<Arrival> {
+  var found = List<Arrival>()
+  for tree in trees {
+    found.push(Arrival { state, kind: tree.kind, text: tree.text, branches: tree.branches.size })
+    kind = table.kinds.first_where(kind => declares(kind, tree)) else continue
+    output = rule_for(table, state, tree.kind, tree.text).output
+    for at, name in kind.branches {
+      for next in Set.of(states_on(name, output)) {
+        found.append(arrivals(table, next, tree.branches[at]))
+      }
+    }
+  }
+
+  found
+}
+
 fn declares(kind: Kind, tree: Tree) -> Bool {
   kind.name == tree.kind
     and kind.branches.size == tree.branches.size

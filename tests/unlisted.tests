@@ -1,5 +1,9 @@
 // When a refusal to fuse names one text, and when it's about any that isn't listed.
-import treefuse { Translation, fuse }
+import random { Rng }
+import treefuse { Kind, Misfit, Table, Translation, fuse }
+import ./chains { any_chain, other_text }
+import ./model
+import ./samples { kinds, random_stages, random_table, tested_texts }
 
 fn verdict(tables: [Text]) -> Text {
   _ = fuse(tables.map(table => Translation.parse(table))) catch error { return "{error}" }
@@ -24,4 +28,40 @@ test "no text is named if the state can also get the kind with any text" {
 test "a text is named if the state can only get certain ones" {
   expect verdict([`kinds a; start s; s a => tag "zz" tag "h1";`, tag]) == no_rule + ` "zz"`
   expect verdict([`kinds a "h1" "q"; start s; s a => tag $;`, tag]) == no_rule + ` "q"`
+}
+
+fn with_lists(edit rng: Rng) -> List<Kind> {
+  kinds.map(kind => Kind { ..kind, texts: rng.sample(tested_texts, rng.below(4)) })
+}
+
+// Returns two stages that are refused for a text, or for all the unlisted ones.
+fn refused_stages(edit rng: Rng) -> (List<Table>, Misfit) {
+  loop {
+    tables: List<Table> = if rng.chance(0.5) {
+      random_stages(edit rng, 2)
+    } else {
+      [random_table(edit rng, with_lists(edit rng)), random_table(edit rng, with_lists(edit rng))]
+    }
+
+    stages = tables.map(table => Translation(table))
+    _ = stages[0].then(stages[1]) catch misfit {
+      if misfit.declared != misfit.branches { continue }
+      return (stages.map(stage => stage.table()), misfit)
+    }
+  }
+}
+
+// A shortest chain that leads two stages to a rule repeats no pair of their three states each.
+const longest_chain = 3 * 3
+
+test "a refusal names a text just if its state can't get that kind with any text" (seed: u32) {
+  var rng = random.new(seed)
+  (tables, misfit) = refused_stages(edit rng)
+  can_get_any = any_chain(tables, longest_chain, input => {
+    model.arrivals(tables[1], tables[1].start, model.run(tables[0], input)).any(node => {
+      node.state == misfit.state and node.kind == misfit.kind and node.text.contains(other_text)
+    })
+  })
+
+  expect (misfit.text is none) == can_get_any
 }

@@ -26,7 +26,8 @@ None.
 - A problem that arises several times is listed where it first comes.
 - A kind's problems and findings come in the order of its list. With no list, they follow the order of the state's rules for texts, and those for the other texts come last.
 - A node of an undeclared kind, or with the wrong number of branches, is named without its text, since no text would fit.
-- If a stage would get stuck both on one text and on the texts that no rule names, the refusal is about the latter, and names no text.
+- A refusal to fuse names one text only if that state can't also get that kind with an unrestricted text from the input. If it can, but only with the wrong number of branches, the refusal is about those. A state never gets what's inside a node that it's stuck on.
+- Where different states or kinds would get stuck, any one may be named.
 - Output kinds aren't declared. They're checked when another stage is fused on.
 - Branches pass from stage to stage by position. Their names aren't compared, so `pair(x, y)` fits a stage that declares `pair(y, x)`.
 - Input is checked only where it's visited. So a fused translation may accept a tree that its first stage would refuse, if the bad node is in a branch that the output never uses.

@@ -85,7 +85,7 @@ s else => *(s);
 - A kind with no list, like `div`, can have any text. So each state needs a rule for the texts that it doesn't name.
 - A kind with a list, like `heading`, can have only those texts. Each is a case of its own, with its own problems and findings, and a state needs no rule for others. It's a mistake to list a text twice, or to have a rule for one that isn't listed. A run fails if it visits such a node.
 - A rule that's left with no case is allowed. It keeps no state alive, and gives no finding.
-- In fused stages, a rule tests the text that it would really get, whether an earlier stage wrote it or passed it on. They're refused if a stage could get a text that it doesn't list, so the text of a kind with no list can't be passed on to one with a list, even with fixed text around it.
+- In fused stages, a rule tests the text that it would really get, whether an earlier stage wrote it or passed it on. They're refused if a stage could get a text that it doesn't list, so the text of a kind with no list can't be passed on to one with a list, even with fixed text around it. The refusal names one text only if that state can't also get that kind with any text from the input.
 
 A message about one text quotes it after the kind, as in `state s has no rule for kind heading "3"`. As data, that's the `text` of a `Case`, a `Site` or a `Misfit`, which is otherwise none. In a `Table`, the list is a `Kind`'s `texts`, and a rule's pattern is `:text(kind, text)`.
 

@@ -7,7 +7,7 @@
 // If the second tests a text that the first passes on from its input, the fused state makes that
 // test on the input instead, with a rule for each text that's tested. Any fixed text that the first
 // puts around it is taken off those texts, and one that doesn't have it needs no rule.
-import ./machine { Build, Call, Choice, Machine, Misfit, Piece, State }
+import ./machine { Build, Call, Choice, Machine, Misfit, Piece, State, calls_in }
 import ./meaning {
   Term, built, calls_run, calls_within, chosen, covers_kind, covers_kinds, leads_to, tests,
   text_beyond, total_size, filled, filled_join, fits, has_call, holding, is_complete, is_declared,
@@ -15,7 +15,7 @@ import ./meaning {
 }
 import ./table { Kind, Label }
 
-part proofs/fitting, proofs/fusion
+part proofs/fitting, proofs/fusion, widening
 
 data Pair { first: Size, second: Size }
 
@@ -69,7 +69,10 @@ pub fn fuse(first: Machine, second: Machine) -> Machine fails Misfit {
 
     spec before = pairs.keys()
     pair = pairs.key_at(states.size)
-    choices = choices_of(first, second, pair, edit pairs)
+    choices = choices_of(first, second, pair, edit pairs) catch misfit {
+      fail widen(first, second, misfit)
+    }
+
     prove every number in 0..states.size {
       is_state_of(first, second, pairs.keys(), states[number].choices, before[number])
     } by {

@@ -30,6 +30,49 @@ test "a text is named if the state can only get certain ones" {
   expect verdict([`kinds a "h1" "q"; start s; s a => tag $;`, tag]) == no_rule + ` "q"`
 }
 
+test "a text that an earlier test has settled isn't any text" {
+  second = `kinds box(x) tag "h1"; start t; t box "1" => t@x; t box => ; t tag => ok;`
+  expect verdict([`kinds a; start s; s a => tag "zz" box $(tag $);`, second]) == no_rule + ` "zz"`
+  expect verdict([`kinds a(x); start s; s a => tag "zz" box $(r@x); r a => tag $;`, second])
+    == unlisted
+  expect verdict([`kinds a; start s; s a => tag "zz"; s a "q" => tag $;`, tag]) == no_rule + ` "zz"`
+}
+
+test "any text counts only where that state gets it" {
+  first = `kinds a; start s; s a => tag "zz" box(tag $);`
+  second = `kinds box(x) tag "h1"; start t; t tag => ok; u else => ok; t box => `
+  expect verdict([first, second + "t@x;"]) == unlisted
+  expect verdict([first, second + each(";", "u@x;")]) == no_rule + ` "zz"`
+
+  nested = `kinds a; start s; s a => tag "zz"(tag $());`
+  expect verdict([nested, `kinds tag "h1"(x); start t; t tag => *(t);`]) == no_rule + ` "zz"`
+}
+
+test "any text counts after another misfit, or after several stages" {
+  expect verdict([`kinds a; start s; s a => tag "zz" junk tag $() tag $;`, tag]) == unlisted
+  expect verdict([`kinds a; start s; s a => b "zz" b $;`, "kinds b; start m; m b => tag $;", tag])
+    == unlisted.replace("position 1", "position 2")
+}
+
+test "any text with the wrong number of branches is refused for that" {
+  expect verdict([`kinds a; start s; s a => tag "zz" tag $();`, tag])
+    == no_rule + " with 1 branch, only with 0"
+}
+
+// Its states go round a cycle, one step for each level.
+fn cycle(head: Str, period: Int) -> Text {
+  var table: Text = head
+  for state in 0..period { table.add("{state} else => *({(state + 1) % period});") }
+  table
+}
+
+test "stages with 25 million pairs of states are refused without trying them all" {
+  rule = each(`0 b => tag "zz";`, `0 b => tag "zz" tag $;`)
+  first = cycle("kinds a(x) b; start 0; {rule}", 5_000)
+  second = cycle(`kinds a(x) b tag "h1"; start 0;`, 5_001)
+  expect verdict([first, second]).ends_with(if rule.contains("$") { "listed" } else { `"zz"` })
+}
+
 fn with_lists(edit rng: Rng) -> List<Kind> {
   kinds.map(kind => Kind { ..kind, texts: rng.sample(tested_texts, rng.below(4)) })
 }

@@ -21,15 +21,21 @@ pub fn Reader.remaining(self) -> Size { @scanner.remaining() }
 pub fn Reader.skip_to_token(edit self) -> u8? {
   claim @remaining() <= (old self).remaining()
 
-  _ = @scanner.skip_to_token()
+  if @scanner.skip_to_token() == '#' { @skip_comments() }
+  @scanner.peek_byte()
+}
+
+// With this loop in `skip_to_token`, a WebAssembly release runs out of stack on a table that's
+// within the limit on nesting.
+fn Reader.skip_comments(edit self) {
+  claim @remaining() <= (old self).remaining()
+
   while @scanner.eat("#") {
     decreases @scanner.remaining()
 
     _ = @scanner.eat_until_one_of(line_ends)
     _ = @scanner.skip_to_token()
   }
-
-  @scanner.peek_byte()
 }
 
 // These skip to the next token, and then do what a Scanner's methods of the same names do.

@@ -1,10 +1,31 @@
 #!/bin/sh
-# Checks the depths that README.md says will fit the stack.
+# Tries each safe depth in README.md's table, in the builds that it's given for. How much stack a
+# call takes depends on the build, and on what's inlined. With --release, it tries releases in place
+# of development builds.
 set -e
-stet build bench/depth.stet -o tmp/depth
-tmp/depth fuse 17
-tmp/depth run 50000
 
-# README.md names no build, so it promises these too.
-stet run bench/depth.stet --wasm -- run 50000
-stet run bench/depth.stet -- fuse 17
+# Sets $native and $web from a call's row.
+read_row() {
+  row=$(grep "^| \`$1\`.* | [0-9,]* | [0-9,]* |$" README.md) || {
+    echo "README.md gives no safe depths for $1" >&2
+    exit 1
+  }
+
+  native=$(echo "$row" | awk -F'|' '{ gsub(/[, ]/, "", $3); print $3 }')
+  web=$(echo "$row" | awk -F'|' '{ gsub(/[, ]/, "", $4); print $4 }')
+}
+
+fits() {
+  echo "$*"
+  "$@"
+}
+
+stet build bench/depth.stet -o tmp/depth
+fits tmp/depth fuse 17
+for call in run parse_trees format_trees parse_table format_table Translation.new fuse; do
+  read_row $call
+  fits tmp/depth $call "$native"
+  fits stet run bench/depth.stet "$@" -- $call "$native"
+  fits stet run bench/depth.stet "$@" --wasm -- $call "$web"
+  fits stet run bench/depth.stet "$@" --js -- $call "$web"
+done

@@ -104,10 +104,33 @@ A message about one text quotes it after the kind, as in `state s has no rule fo
 ## Costs and limits
 - A node's rule is found by hashing its kind and text, and not by a search. Two glossaries of 10,000 words were read and fused in 0.05 s, and translated a million words in 0.2 s. With ten words, whose rules fit in the processor's cache, that took 0.1 s.
 - Each state has its own copy of a rule for each text of a listed kind. For other kinds, it has one for each text that it tests.
-- Fusing makes a state for each combination of the stages' states that can occur, so their numbers can multiply, as can the sizes of rules that copy or nest. `fuse` goes from left to right, so it makes those rules even if a later stage drops them. Five stages of `s a => a(a(s@x s@x))` need gigabytes, and 18 of `s a => a(a(s@x))` overflow the stack.
+- Fusing makes a state for each combination of the stages' states that can occur, so their numbers can multiply, as can the sizes of rules that copy or nest. `fuse` goes from left to right, so it makes those rules even if a later stage drops them. Five stages of `s a => a(a(s@x s@x))` need gigabytes.
 - If a stage copies a branch, the fused pass repeats the earlier stages' work on it for each copy, and can be much slower than the stages in order. `findings` shows where.
-- The notation is read up to 1,999 levels deep, and fails with `TooDeep` beyond that. Deeper trees and fused rules can be written, but not read back.
-- Running is recursive, and panics if it runs out of stack. That depends on the depths of both the input and the output. With `*(state)` rules, 50,000 levels fit a program's stack and 150,000 don't. Rules that nest their calls leave room for fewer, and a fused pass can need more stack than any of its stages. A long list in one branch needs no depth.
+- The times on this page are for an optimized native build.
+
+## How deep a document may be
+The calls are recursive, and panic if they run out of stack. A long list in one branch needs no depth. **Let in up to 50,000 levels in a native program, and up to 300 as WebAssembly or JavaScript.** Allow fewer if your rules make the output deeper than the input, since it has to be within that depth too.
+
+These depths are safe, whether or not the build is optimized:
+
+| Call, and what's deep | Native | WebAssembly or JavaScript |
+|-|-:|-:|
+| `run`: the input and the output | 50,000 | 300 |
+| `parse_trees`: the trees | 1,999 | 1,999 |
+| `format_trees`: the trees | 150,000 | 1,500 |
+| `parse_table`: a rule's output | 1,999 | 1,000 |
+| `format_table`: a rule's output | 100,000 | 1,000 |
+| `Translation.new`, and then `table` and `findings`: a rule's output | 70,000 | 800 |
+| `fuse`: this many stages of `s a => a(a(s@x))`, each of which doubles the rule's depth | 16 | 8 |
+
+- Native means a program or a test, with Stet's usual stack of 64 MiB. The figures were measured on x86-64 Linux. They don't hold for a native library that another language calls, which gets its caller's stack, and that's often 8 MiB or less.
+- The others were measured as programs in Node 22, with its usual stack. A browser's may be smaller, and your own calls use some of it too.
+- The figures leave some room. In the worst build, `run` panicked at about 90,000 levels natively and 600 as WebAssembly, `format_trees` at 300,000 and 2,900, and `Translation.new` at 125,000 and 1,400.
+- The notation is read up to 1,999 levels deep, and fails with `TooDeep` beyond that. But as unoptimized WebAssembly, `parse_table` panics first, at about 1,500. Deeper trees and fused rules can be written, up to the depths above, but not read back. `Translation.parse` has the limits of both `parse_table` and `Translation.new`.
+- Seventeen of those stages fuse only in an optimized native build. Their rule is 131,072 levels deep, so even there `Translation.new` panics on their `table()`. Eighteen overflow the stack.
+- A fused pass can need more stack than any of its stages, since its rules can nest more deeply.
+
+test/depth.sh tries the table's figures, and slow/depth.sh does so in releases.
 
 ## What's proved
 The claims are in treefuse.stet and proved.stet, and table_meaning.stet defines what a table says. They rely on the claims of Stet's `graph` package. They're about the calls that return or fail, and not those that run out of memory or stack (see the limits above). A run is also proved to end, and not to panic for any other reason. For the other calls, that's only tested.
@@ -123,7 +146,7 @@ The proofs are about tables, trees and refusals as data. Reading and writing the
 
 **Fusing**
 - If the stages run in order on some input and can be fused, then the fused translation runs on it too, and gives exactly the same trees. It also runs on any tree that the first stage declares. It may accept a tree that the first stage alone would refuse, if the bad node is in an unused branch.
-- A list of one or more stages is refused just if some tree that the first stage declares would get a later stage stuck, and the refusal gives the position of the first such stage. `then` refuses two stages in the same cases. Which state, kind and text it names is only tested.
+- A list of one or more stages is refused just if some tree that the first stage declares would get a later stage stuck, and the refusal gives the position of the first such stage. `then` refuses two stages in the same cases. Which state and kind it names, and whether it names a text, are only tested.
 
 **Unused branches**
 - A run fails just if there's a bad node among the roots, or in a branch that the output uses. So nothing in an unused branch can make it fail. A node is bad if its kind, text or number of branches isn't as declared. A branch is used if filling it in some way would give a different output from leaving it empty.
@@ -139,4 +162,4 @@ Besides what's named above:
 - Which states are listed as removed, and why, and that no unreachable one is kept. Random tables are compared with a plain model.
 - What a `Misfit` says, the names of fused states, and `table()`.
 - That a fused pass builds no intermediate tree.
-- That a large glossary is quick to read, fuse and run, and that 17 nesting stages fit the stack.
+- That a large glossary is quick to read, fuse and run, and that the safe depths fit the stack.

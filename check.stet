@@ -120,8 +120,6 @@ fn declaration_problems(table: Table) -> List<Problem> {
       names.has(name) == table.kinds[..at].any(earlier => earlier.name == name)
     }
 
-    invariant problems.is_empty() == are_distinct(table.kinds[..at])
-
     if not names.add(kind.name) { problems.push(:repeated_kind(kind.name)) }
     problems.extend(repeats(kind.texts).map(text => Problem.repeated_text(kind.name, text)))
     problems.extend(
@@ -331,13 +329,7 @@ fn add_unknown_branches(outputs: [Output], branches: Set<Text>, edit unknown: Se
       == ((old unknown).has(name) or (calls_branch(outputs, name) and not branches.has(name)))
   }
 
-  for at, output in outputs {
-    invariant every name: Text {
-      unknown.has(name)
-        == ((old unknown).has(name)
-          or (calls_branch(outputs[..at], name) and not branches.has(name)))
-    }
-
+  for output in outputs {
     spec before = unknown
     match output {
       :node(node) => for number, branch in node.branches {

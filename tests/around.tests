@@ -1,21 +1,9 @@
 // Fixed text before or after `$`.
 import scan { ParseError }
 import treefuse {
-  Kind, Label, Misfit, Node, Rule, Table, Translation, Tree, format_table, format_trees, fuse,
-  parse_table, parse_trees,
+  Kind, Label, Misfit, Node, Rule, Table, Translation, Tree, format_table, parse_table, parse_trees,
 }
-
-fn translated(translation: Translation, trees: Str) -> Text {
-  format_trees(translation.run(parse_trees(trees)))
-}
-
-fn report(translation: Translation) -> List<Text> {
-  translation.findings().map(finding => "{finding}")
-}
-
-fn reread(translation: Translation) -> Translation {
-  Translation.parse(format_table(translation.table()))
-}
+import ./helpers { fused, report, reread, translated }
 
 const links = `kinds ref(words) text; start s; s ref => a(href "#" + $ s@words); s text => text $;`
 
@@ -122,8 +110,6 @@ test "patterns, declarations and trees have no +" {
   expect parse_table(`kinds a "x" + $; start s;`) fails ParseError { line: 1, column: 13, .. }
   expect parse_trees(`a "x" + "y"`) fails ParseError { line: 1, column: 7, .. }
 }
-
-fn fused(tables: [Text]) -> Translation { fuse(tables.map(table => Translation.parse(table))) }
 
 fn verdict(tables: [Text]) -> Text {
   _ = fused(tables) catch :mismatch(mismatch) { return "{mismatch.misfit}" }

@@ -2,11 +2,12 @@
 import random { Rng }
 import scan { ParseError }
 import treefuse { Translation, Tree, format_table, format_trees, parse_table, parse_trees }
+import ./helpers { translated }
 
 test "a comment ends at a carriage return or a line feed" {
   end = each("\r", "\n", "\r\n")
   table = ["kinds a b;", "start s;", "s else => x;", "# c", "s b => y;", ""].join(end)
-  expect format_trees(Translation.parse(table).run(parse_trees("a b"))) == "x y"
+  expect translated(Translation.parse(table), "a b") == "x y"
   expect format_trees(parse_trees("a # c{end}b")) == "a b"
 }
 
@@ -87,7 +88,7 @@ const mark = "\u{feff}"
 
 test "a byte-order mark at the start is skipped" {
   translation = Translation.parse("{mark}kinds a; start s; s a => x;")
-  expect format_trees(translation.run(parse_trees("{mark}a"))) == "x"
+  expect translated(translation, "{mark}a") == "x"
   expect parse_trees(mark).is_empty()
   expect parse_table("{mark}kinds a; start s; s a => x") fails ParseError {
     line: 1,

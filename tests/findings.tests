@@ -1,15 +1,8 @@
 import random
 import treefuse { Finding, Site, Table, Translation }
+import ./helpers { report, stage }
 import ./model
 import ./samples { random_kinds, random_table }
-
-fn stage(rules: Str) -> Translation {
-  Translation.parse("kinds pair(left, right) leaf; start s; {rules}")
-}
-
-fn report(translation: Translation) -> List<Text> {
-  translation.findings().map(finding => "{finding}")
-}
 
 expect report(stage("s else => *(s);")).is_empty()
 

@@ -1,7 +1,8 @@
 // Which stages can be fused, when their kinds differ.
 import random { Rng }
-import treefuse { Misfit, Translation, Tree, format_table, format_trees, fuse, parse_trees }
+import treefuse { Misfit, Translation, Tree, format_table, fuse, parse_trees }
 import ./chains { any_chain, other_text, texts_of }
+import ./helpers { translated }
 import ./samples { in_order, random_stages, random_trees }
 
 fn verdict(first: Str, second: Str) -> Text {
@@ -33,7 +34,7 @@ test "only the nodes that the second stage would reach have to fit" {
 test "branches are matched by their position, whatever their names are" {
   first = Translation.parse("kinds pair(x, y) leaf; start s; s else => *(s);")
   second = Translation.parse("kinds leaf pair(y, x); start t; t pair => t@x; t leaf => *(t);")
-  expect format_trees(first.then(second).run(parse_trees(`pair(leaf "1", leaf "2")`))) == `leaf "2"`
+  expect translated(first.then(second), `pair(leaf "1", leaf "2")`) == `leaf "2"`
 }
 
 fn misfit_in(stages: [Translation], input: [Tree]) -> Misfit? {

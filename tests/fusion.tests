@@ -1,11 +1,8 @@
 import random
-import treefuse { Kind, Misfit, Translation, Tree, format_table, format_trees, fuse, parse_trees }
+import treefuse { Kind, Misfit, Translation, Tree, format_table, fuse, parse_trees }
+import ./helpers { stage, translated }
 import ./model
 import ./samples { node_count, random_table, random_trees, tested_texts }
-
-fn stage(rules: Str) -> Translation {
-  Translation.parse("kinds pair(left, right) leaf; start s; {rules}")
-}
 
 test "the fused table has a state for each pair that's reached" {
   mirror = stage("s pair => pair(s@right, s@left); s leaf => *(s);")
@@ -22,7 +19,7 @@ test "the fused table has a state for each pair that's reached" {
 test "a text comes from the last stage that set it" {
   first = stage(`s else => leaf $ leaf "first";`)
   second = stage(`s else => a $ b "second";`)
-  expect format_trees(first.then(second).run(parse_trees(`leaf "input"`)))
+  expect translated(first.then(second), `leaf "input"`)
     == `a "input" b "second" a "first" b "second"`
 }
 
@@ -47,7 +44,7 @@ test "a stage that can give what the next has no rule for is refused" {
 
 test "a node that the next stage never reaches needs no rule there" {
   fused = stage("s else => pair(leaf, other);").then(stage("s pair => s@left; s leaf => leaf;"))
-  expect format_trees(fused.run(parse_trees("leaf"))) == "leaf"
+  expect translated(fused, "leaf") == "leaf"
 }
 
 test "pairs whose names would be the same are told apart" {
@@ -55,7 +52,7 @@ test "pairs whose names would be the same are told apart" {
   second = Translation.parse("kinds k(x); start b/c; b/c k => one(c@x); c k => two(b/c@x);")
   table = first.then(second).table()
   expect table.rules.map(rule => rule.state) == ["a/b/c", "a/b/c.2"]
-  expect format_trees(Translation(table).run(parse_trees("k(k(k()))"))) == "one(two(one()))"
+  expect translated(Translation(table), "k(k(k()))") == "one(two(one()))"
 }
 
 test "a fused chain gives what the model's stages do in order" (seed: u32) {

@@ -1,4 +1,5 @@
 import treefuse { Translation, Tree, format_trees, fuse, parse_trees }
+import ./helpers { cycle, translated }
 
 // Returns a chain of `depth` links, with an end inside the last.
 fn chain(depth: Int) -> List<Tree> {
@@ -9,9 +10,7 @@ fn chain(depth: Int) -> List<Tree> {
 
 // Passes a chain on, and adds a mark after the end if its depth is a multiple of `period`.
 fn counter(period: Int) -> Translation {
-  var table = "kinds link(next) end mark; start 0; 0 end => end mark;"
-  for state in 0..period { table.add("{state} else => *({(state + 1) % period});") }
-  Translation.parse(table)
+  Translation.parse(cycle("kinds link(next) end mark; start 0; 0 end => end mark;", period))
 }
 
 fn marks(trees: [Tree]) -> Int { format_trees(trees).count("mark") }
@@ -49,8 +48,7 @@ fn glossary(state: Str, from: Str, to: Str, size: Int) -> Translation {
 // Searching the texts for each word would take 10^10 steps.
 test "two glossaries of 10,000 words are fused, and translate a million" {
   fused = fuse([glossary("a", "w", "x", 10_000), glossary("b", "x", "y", 10_000)])
-  expect format_trees(fused.run(parse_trees(`word "w7" word "x7" word "z7"`)))
-    == `word "y7" word "y7" word "z7"`
+  expect translated(fused, `word "w7" word "x7" word "z7"`) == `word "y7" word "y7" word "z7"`
 
   words = List.filled_by(1_000_000, number => Tree { kind: "word", text: "w{number % 20_000}" })
   expect fused.run(words).count(word => word.text.starts_with("y")) == 500_000
@@ -68,7 +66,7 @@ test "a glossary of 10,000 joined texts is fused, and translates a million words
   prefix = Translation.parse(`kinds word; start a; a word => word "x" + $;`)
   fused = fuse([prefix, glossary("b", "x", "y", 10_000), prefix])
   expect fused.table().rules.size == 10_001
-  expect format_trees(fused.run(parse_trees(`word "7" word "x7"`))) == `word "xy7" word "xxx7"`
+  expect translated(fused, `word "7" word "x7"`) == `word "xy7" word "xxx7"`
 
   words = List.filled_by(1_000_000, number => Tree { kind: "word", text: "{number % 20_000}" })
   expect fused.run(words).count(word => word.text.starts_with("xy")) == 500_000

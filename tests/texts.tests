@@ -1,17 +1,9 @@
 // Rules for a node's text.
 import scan { ParseError }
 import treefuse {
-  Case, Misfit, Refused, Rule, Site, Table, Translation, check, format_table, format_trees, fuse,
-  parse_table, parse_trees,
+  Case, Misfit, Refused, Rule, Site, Table, Translation, check, format_table, parse_table,
 }
-
-fn translated(translation: Translation, trees: Str) -> Text {
-  format_trees(translation.run(parse_trees(trees)))
-}
-
-fn report(translation: Translation) -> List<Text> {
-  translation.findings().map(finding => "{finding}")
-}
+import ./helpers { fused, report, reread, translated }
 
 fn problems(table: Str) -> List<Text> {
   check(parse_table(table)) catch Refused(refused) {
@@ -102,12 +94,6 @@ test "a translation's table has its rules for texts" {
     s text => text $;
 
     """
-}
-
-fn fused(tables: [Text]) -> Translation { fuse(tables.map(table => Translation.parse(table))) }
-
-fn reread(translation: Translation) -> Translation {
-  Translation.parse(format_table(translation.table()))
 }
 
 test "a later stage tests the text that it would get" {

@@ -1,6 +1,7 @@
 import random
 import treefuse { Removal, Table, Translation, format_table, format_trees, parse_trees }
 import ./chains { any_chain }
+import ./helpers { translated }
 import ./model
 import ./samples { random_kinds, random_table }
 
@@ -31,7 +32,7 @@ test "a branch isn't visited by states that would build nothing from it" {
 
   expect translation.removals == [:silent("ping"), :silent("pong")]
   expect "{translation.removals[0]}" == "state ping was removed, since it never builds a node"
-  expect format_trees(translation.run(parse_trees("pair(leaf, unreadable)"))) == "out(leaf, )"
+  expect translated(translation, "pair(leaf, unreadable)") == "out(leaf, )"
 }
 
 test "a silent start state stays, but looks no further than the roots" {

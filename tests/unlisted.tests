@@ -2,6 +2,7 @@
 import random { Rng }
 import treefuse { Kind, Misfit, Table, Translation, fuse }
 import ./chains { any_chain, other_text }
+import ./helpers { cycle }
 import ./model
 import ./samples { kinds, random_stages, random_table, tested_texts }
 
@@ -57,13 +58,6 @@ test "any text counts after another misfit, or after several stages" {
 test "any text with the wrong number of branches is refused for that" {
   expect verdict([`kinds a; start s; s a => tag "zz" tag $();`, tag])
     == no_rule + " with 1 branch, only with 0"
-}
-
-// Its states go round a cycle, one step for each level.
-fn cycle(head: Str, period: Int) -> Text {
-  var table: Text = head
-  for state in 0..period { table.add("{state} else => *({(state + 1) % period});") }
-  table
 }
 
 test "stages with 25 million pairs of states are refused without trying them all" {

@@ -3,12 +3,9 @@
 import random { Rng }
 import treefuse { Kind, Misfit, Translation, Tree, format_trees, fuse, parse_trees }
 import ./chains { Step, any_chain, around, steps_of }
+import ./helpers { stage, translated }
 import ./model
 import ./samples { in_order, kinds, random_stages, random_table }
-
-fn stage(rules: Str) -> Translation {
-  Translation.parse("kinds pair(left, right) leaf; start s; {rules}")
-}
 
 test "a branch that a later stage discards isn't visited" {
   mirror = stage("s pair => pair(s@right, s@left); s leaf => *(s);")
@@ -23,7 +20,7 @@ test "a branch isn't searched for what an earlier stage has removed" {
   list_leaves = stage("s else => list(find@*); find leaf => leaf; find pair => find@*;")
   fused = fuse([no_leaves, list_leaves])
   expect fused.removals == [:silent("s/find")]
-  expect format_trees(fused.run(parse_trees("pair(unreadable, unreadable)"))) == "list()"
+  expect translated(fused, "pair(unreadable, unreadable)") == "list()"
 }
 
 test "a branch isn't visited if only the last of several stages has no use for it" {

@@ -1,0 +1,31 @@
+// Calls that take and give text, so that a test can show a table and its answer on a few lines.
+import treefuse { Translation, format_table, format_trees, fuse, parse_trees }
+
+// A translation of pairs and leaves, which starts in state s.
+pub fn stage(rules: Str) -> Translation {
+  Translation.parse("kinds pair(left, right) leaf; start s; {rules}")
+}
+
+// Adds states that keep each node, and go round a cycle by one step for each level. They're named
+// from 0 on, and `head` is the rest of the table.
+pub fn cycle(head: Str, period: Int) -> Text {
+  var table: Text = head
+  for state in 0..period { table.add("{state} else => *({(state + 1) % period});") }
+  table
+}
+
+pub fn translated(translation: Translation, trees: Str) -> Text {
+  format_trees(translation.run(parse_trees(trees)))
+}
+
+// A translation's findings, as they're shown.
+pub fn report(translation: Translation) -> List<Text> {
+  translation.findings().map(finding => "{finding}")
+}
+
+// Writes a translation's table out, and reads it back.
+pub fn reread(translation: Translation) -> Translation {
+  Translation.parse(format_table(translation.table()))
+}
+
+pub fn fused(tables: [Text]) -> Translation { fuse(tables.map(table => Translation.parse(table))) }

@@ -1,43 +1,93 @@
+// Which tables are refused, and with what problems.
 import random { Rng }
 import treefuse {
   Call, Case, Kind, Node, Output, Pattern, Problem, Refused, Rule, Table, check, parse_table,
 }
+import ./helpers { levels }
 import ./model
 
-fn refusal(table: Str) -> Text {
-  check(parse_table(table)) catch Refused(refused) { return "{refused}" }
-  "accepted"
+fn problems(table: Table) -> List<Problem> {
+  check(table) catch refused {
+    expect not refused.problems.is_empty()
+    return refused.problems
+  }
+
+  []
 }
 
-test refusal {
-  "kinds a(x) b; start s; s a => s@x; s b => b;"         => "accepted"
-  "kinds; start s;"                                      => "accepted"
+fn messages(table: Str) -> List<Text> { problems(parse_table(table)).map(problem => "{problem}") }
 
-  "kinds a(x) b; start s; s a => s@x;"                   => "state s has no rule for kind b"
-  "kinds a; start typo; s a => a;"                       => "state typo has no rule for kind a"
-  "kinds a(x); start s; s a => a(b(t@x));"               => "state t has no rule for kind a"
-  "kinds a(x); start s; s a => t@*;"                     => "state t has no rule for kind a"
-  "kinds a(x); start s; s a => *(t);"                    => "state t has no rule for kind a"
-  "kinds a b; start s; s else => ; unused a => ;"        => "state unused has no rule for kind b"
+test messages {
+  "kinds a(x) b; start s; s a => s@x; s b => b;"         => []
+  "kinds; start s;"                                      => []
 
-  "kinds a; start s; s a => b; s a => c;"                => "state s has competing rules for kind a"
-  "kinds a; start s; s a => b; s a => b;"                => "state s has competing rules for kind a"
-  "kinds a b; start s; s else => ; s a => ; s else => ;" => "state s has competing rules for kind b"
-  "kinds a b; start s; s else => ; s a => a;"            => "accepted"
+  "kinds a(x) b; start s; s a => s@x;"                   => ["state s has no rule for kind b"]
+  "kinds a; start typo; s a => a;"                       => ["state typo has no rule for kind a"]
+  "kinds a(x); start s; s a => a(b(t@x));"               => ["state t has no rule for kind a"]
+  "kinds a(x); start s; s a => t@*;"                     => ["state t has no rule for kind a"]
+  "kinds a(x); start s; s a => *(t);"                    => ["state t has no rule for kind a"]
+  "kinds a b; start s; s else => ; unused a => ;"        => ["state unused has no rule for kind b"]
 
-  "kinds a; start s; s else => ; s b => ;"               => "state s has a rule for undeclared kind b"
-  "kinds a(x); start s; s a => a(s@y s@y);"              => "state s calls branch y, which kind a doesn't have"
-  "kinds a(x) b; start s; s else => s@x;"                => "state s calls branch x, which kind b doesn't have"
-  "kinds a a(x); start s; s a => ;"                      => "kind a is declared more than once"
-  "kinds a(x, x); start s; s a => ;"                     => "kind a has more than one branch named x"
+  "kinds a; start s; s a => b; s a => c;"                => ["state s has competing rules for kind a"]
+  "kinds a; start s; s a => b; s a => b;"                => ["state s has competing rules for kind a"]
+  "kinds a b; start s; s else => ; s a => ; s else => ;" => ["state s has competing rules for kind b"]
+  "kinds a b; start s; s else => ; s a => a;"            => []
+
+  "kinds a; start s; s else => ; s b => ;"               => ["state s has a rule for undeclared kind b"]
+  "kinds a(x); start s; s a => a(s@y s@y);"              => ["state s calls branch y, which kind a doesn't have"]
+  "kinds a(x) b; start s; s else => s@x;"                => ["state s calls branch x, which kind b doesn't have"]
+  "kinds a a(x); start s; s a => ;"                      => ["kind a is declared more than once"]
+  "kinds a(x, x); start s; s a => ;"                     => ["kind a has more than one branch named x"]
 }
 
-expect refusal("kinds a b; start s; s b => ; s b => ;")
-  == "state s has no rule for kind a; state s has competing rules for kind b"
+test "a refusal shows all of its problems" {
+  expect check(parse_table("kinds a b; start s; s b => ; s b => ;")) fails Refused(refused)
+    and "{refused}" == "state s has no rule for kind a; state s has competing rules for kind b"
+}
 
 test "a rule's mistakes are listed even if it competes with another" {
-  expect refusal("kinds a(x); start s; s a => ; s a => s@y;")
-    == "state s has competing rules for kind a; state s calls branch y, which kind a doesn't have"
+  expect messages("kinds a(x); start s; s a => ; s a => s@y;") == [
+    "state s has competing rules for kind a",
+    "state s calls branch y, which kind a doesn't have",
+  ]
+}
+
+test "a text's rules compete, and the kind's other texts still need one" {
+  table = `kinds code text; start s; s code "py" => a; s code "py" "sh" => b; s text => ;`
+  expect messages(table)
+    == [`state s has competing rules for kind code "py"`, "state s has no rule for kind code"]
+
+  expect check(parse_table(table)) fails Refused(refused)
+    and refused.problems[0] == :competing(Case { state: "s", kind: "code", text: "py" })
+}
+
+test "a mistake in a rule for a text gives the text" {
+  start = "kinds a(x); start s; s else => ; "
+  expect messages(start + `s a "1" "1" => ;`) == [`state s has competing rules for kind a "1"`]
+  expect messages(start + `s b "1" => ;`) == [`state s has a rule for undeclared kind b "1"`]
+  expect messages(start + `s a "1" => s@y;`)
+    == [`state s calls branch y, which kind a "1" doesn't have`]
+}
+
+test "each listed text needs a rule, and no other may have one" {
+  expect messages(levels + `s heading "1" "2" => *(s); s heading "4" => ;`) == [
+    `state s has a rule for kind heading "4", which isn't listed`,
+    `state s has no rule for kind heading "3"`,
+  ]
+
+  expect messages(levels + `s heading "1" "2" => *(s); s heading "3" => ;`).is_empty()
+  expect messages(`kinds a "x" "" "x"; start s; s a "" => ;`)
+    == [`kind a "x" is listed more than once`, `state s has no rule for kind a "x"`]
+}
+
+test "problems are given for each listed text, whatever the rule is for" {
+  rule = each("s heading => ;", "s else => ;")
+  expect messages(levels + `s heading "2" => *(s);` + rule + rule)
+    == ["1", "3"].map(text => "state s has competing rules for kind heading \"{text}\"")
+}
+
+test "rules that are left with no case don't compete, and their branches aren't checked" {
+  expect messages(`kinds a "x"; start s; s a "x" => ; s a => s@y; s a => ;`).is_empty()
 }
 
 fn declared_twice(one: Str, other: Str) -> Text {
@@ -48,24 +98,24 @@ const repeated = "kind h is declared more than once"
 
 test "a text is unlisted only if no declaration of its kind allows it" {
   lists = declared_twice(`h "1"`, `h "2"`)
-  expect refusal(lists + `s h "1" => x; s h "2" => y;`) == repeated
-  expect refusal(lists + `s h "1" "2" "3" => x;`)
-    == repeated + `; state s has a rule for kind h "3", which isn't listed`
-  expect refusal(declared_twice(`h "1"`, "h") + `s h "2" => x; s h => y;`) == repeated
+  expect messages(lists + `s h "1" => x; s h "2" => y;`) == [repeated]
+  expect messages(lists + `s h "1" "2" "3" => x;`)
+    == [repeated, `state s has a rule for kind h "3", which isn't listed`]
+  expect messages(declared_twice(`h "1"`, "h") + `s h "2" => x; s h => y;`) == [repeated]
 }
 
 test "a branch is unknown only if no declaration of its kind has it" {
   branches = declared_twice("h(a)", "h(b)")
-  expect refusal(branches + "s h => x(s@a);") == repeated
-  expect refusal(branches + "s h => x(s@a s@c);")
-    == "{repeated}; state s calls branch c, which kind h doesn't have"
+  expect messages(branches + "s h => x(s@a);") == [repeated]
+  expect messages(branches + "s h => x(s@a s@c);")
+    == [repeated, "state s calls branch c, which kind h doesn't have"]
 }
 
 test "each problem is listed once, where it first comes" {
-  expect refusal("kinds h h; start s;") == "{repeated}; state s has no rule for kind h"
-  expect refusal("kinds a; start s; s a => ; s z => ; s z => ;")
-    == "state s has a rule for undeclared kind z"
-  expect refusal("kinds h a(x, x, x) h a h; start s;").split_text("; ") == [
+  expect messages("kinds h h; start s;") == [repeated, "state s has no rule for kind h"]
+  expect messages("kinds a; start s; s a => ; s z => ; s z => ;")
+    == ["state s has a rule for undeclared kind z"]
+  expect messages("kinds h a(x, x, x) h a h; start s;") == [
     "kind a has more than one branch named x",
     repeated,
     "kind a is declared more than once",
@@ -98,12 +148,7 @@ test "just the cases without exactly one rule are named" (heads: List<(StateName
   }
 
   table = Table { kinds: [Kind { name: "a" }, Kind { name: "b" }], start: "p", rules }
-  expect problems_of(table) == expected
-}
-
-fn problems_of(table: Table) -> List<Problem> {
-  check(table) catch refused { return refused.problems }
-  []
+  expect problems(table) == expected
 }
 
 // Its names are drawn from so few that it's likely to have several mistakes at once.
@@ -208,7 +253,7 @@ fn mistakes_in_case(table: Table, case: Case, kind: Kind) -> List<Problem> {
 test "a refusal lists each of a table's mistakes once, and nothing else" (seed: u32) {
   var rng = random.new(seed)
   table = careless_table(edit rng)
-  problems = problems_of(table)
-  expect Set.of(problems) == mistakes_in(table)
-  expect problems.size == mistakes_in(table).size
+  listed = problems(table)
+  expect Set.of(listed) == mistakes_in(table)
+  expect listed.size == mistakes_in(table).size
 }

@@ -29,3 +29,6 @@ pub fn reread(translation: Translation) -> Translation {
 }
 
 pub fn fused(tables: [Text]) -> Translation { fuse(tables.map(table => Translation.parse(table))) }
+
+// The start of a table whose kind lists its texts. It has no rules for headings yet.
+pub const levels = `kinds heading "1" "2" "3"(title) text; start s; s text => text $;`

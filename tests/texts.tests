@@ -1,17 +1,7 @@
 // Rules for a node's text.
 import scan { ParseError }
-import treefuse {
-  Case, Misfit, Refused, Rule, Site, Table, Translation, check, format_table, parse_table,
-}
-import ./helpers { fused, report, reread, translated }
-
-fn problems(table: Str) -> List<Text> {
-  check(parse_table(table)) catch Refused(refused) {
-    return refused.problems.map(problem => "{problem}")
-  }
-
-  []
-}
+import treefuse { Misfit, Rule, Site, Table, Translation, format_table, parse_table }
+import ./helpers { fused, levels, report, reread, translated }
 
 const headings = """
   kinds heading(title) text;
@@ -50,23 +40,6 @@ test "a finding about one text gives it" {
 
   expect report(Translation.parse(`kinds a(x); start s; s a => ; s a "\"\n" => a(s@x s@x);`))
     == [`state s on kind a "\"\n" copies branch x (2 calls)`, "state s on kind a discards branch x"]
-}
-
-test "a text's rules compete, and the kind's other texts still need one" {
-  table = `kinds code text; start s; s code "py" => a; s code "py" "sh" => b; s text => ;`
-  expect problems(table)
-    == [`state s has competing rules for kind code "py"`, "state s has no rule for kind code"]
-
-  expect check(parse_table(table)) fails Refused(refused)
-    and refused.problems[0] == :competing(Case { state: "s", kind: "code", text: "py" })
-}
-
-test "a mistake in a rule for a text gives the text" {
-  start = "kinds a(x); start s; s else => ; "
-  expect problems(start + `s a "1" "1" => ;`) == [`state s has competing rules for kind a "1"`]
-  expect problems(start + `s b "1" => ;`) == [`state s has a rule for undeclared kind b "1"`]
-  expect problems(start + `s a "1" => s@y;`)
-    == [`state s calls branch y, which kind a "1" doesn't have`]
 }
 
 test "a rule with several texts is read as one for each" {
@@ -149,19 +122,6 @@ test "a branch that's discarded for one text isn't visited in nodes with that te
   expect report(translation) == [`state a/b on kind div "draft" discards branch body`]
 }
 
-const levels = `kinds heading "1" "2" "3"(title) text; start s; s text => text $;`
-
-test "each listed text needs a rule, and no other may have one" {
-  expect problems(levels + `s heading "1" "2" => *(s); s heading "4" => ;`) == [
-    `state s has a rule for kind heading "4", which isn't listed`,
-    `state s has no rule for kind heading "3"`,
-  ]
-
-  expect problems(levels + `s heading "1" "2" => *(s); s heading "3" => ;`).is_empty()
-  expect problems(`kinds a "x" "" "x"; start s; s a "" => ;`)
-    == [`kind a "x" is listed more than once`, `state s has no rule for kind a "x"`]
-}
-
 test "a rule that's left with no case keeps no state alive and gives no finding" {
   translation = Translation.parse(
     levels + `s heading "1" "2" => *(s); s heading "3" => ; s heading => t@title; t else => x;`
@@ -169,17 +129,13 @@ test "a rule that's left with no case keeps no state alive and gives no finding"
 
   expect translation.removals == [:unreachable("t")]
   expect report(translation) == [`state s on kind heading "3" discards branch title`]
-  expect problems(`kinds a "x"; start s; s a "x" => ; s a => s@y; s a => ;`).is_empty()
 }
 
-test "problems and findings are given for each listed text, whatever the rule is for" {
+test "findings are given for each listed text, whatever the rule is for" {
   rule = each("s heading => ;", "s else => ;")
   table = levels + `s heading "2" => *(s);` + rule
   expect report(Translation.parse(table))
     == ["1", "3"].map(text => "state s on kind heading \"{text}\" discards branch title")
-
-  expect problems(table + rule)
-    == ["1", "3"].map(text => "state s has competing rules for kind heading \"{text}\"")
 }
 
 test "a run fails on visiting a text that isn't listed" {

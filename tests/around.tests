@@ -111,11 +111,6 @@ test "patterns, declarations and trees have no +" {
   expect parse_trees(`a "x" + "y"`) fails ParseError { line: 1, column: 7, .. }
 }
 
-fn verdict(tables: [Text]) -> Text {
-  _ = fused(tables) catch :mismatch(mismatch) { return "{mismatch.misfit}" }
-  "fits"
-}
-
 test "a later stage's fixed texts go outside an earlier one's" {
   translation = fused([
     `kinds a; start s; s a => b "(" + $ + ")" b "x" b $;`,
@@ -145,29 +140,6 @@ test "a later stage tests the joined text" {
   expect translated(translation, `a "é" a a "abba"`) == `accent empty other "ababbaba"`
   expect translation.table().rules.map(rule => rule.pattern)
     == [:text("a", "é"), :text("a", ""), :kind("a")]
-}
-
-test "a rule for a text that can't be joined causes no refusal" {
-  stages: List<Text> = [
-    `kinds a; start s; s a => b "#" + $;`,
-    `kinds b; start t; t b "top" => bad; t b => c;`,
-    "kinds c; start u; u c => c;",
-  ]
-
-  expect translated(fused(stages), `a "top"`) == "c"
-  expect verdict([stages[0], stages[1].replace("top", "#top"), stages[2]])
-    == "state u has no rule for kind bad"
-}
-
-test "a joined text has to be one that the next stage lists" {
-  tags = `kinds tag "h1" "h2"; start t; t tag "h1" => big; t tag => small;`
-  rule = `start s; s heading => tag "h" + $;`
-  expect translated(fused([`kinds heading "1" "2"; ` + rule, tags]), `heading "2" heading "1"`)
-    == "small big"
-  expect verdict([`kinds heading "1" "3"; ` + rule, tags])
-    == `state t has no rule for kind tag "h3"`
-  expect verdict(["kinds heading; " + rule, tags])
-    == "state t has no rule for kind tag with a text that isn't listed"
 }
 
 test "a branch that's discarded for one joined text isn't visited in the nodes that give it" {

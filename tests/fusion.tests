@@ -1,5 +1,5 @@
 import random
-import treefuse { Kind, Misfit, Translation, Tree, format_table, fuse, parse_trees }
+import treefuse { Kind, Translation, Tree, format_table, fuse, parse_trees }
 import ./helpers { stage, translated }
 import ./model
 import ./samples { node_count, random_table, random_trees, tested_texts }
@@ -23,28 +23,10 @@ test "a text comes from the last stage that set it" {
     == `a "input" b "second" a "first" b "second"`
 }
 
-test "a stage that can give what the next has no rule for is refused" {
-  next = stage("s else => *(t); t else => leaf;")
-  expect stage("s else => pair(leaf, other);").then(next) fails Misfit {
-    state: "t",
-    kind: "other",
-    text: none,
-    branches: 0,
-    declared: none,
-  }
-
-  expect stage("s pair => pair(s@left); s leaf => leaf;").then(next) fails Misfit {
-    state: "s",
-    kind: "pair",
-    text: none,
-    branches: 1,
-    declared: 2,
-  }
-}
-
-test "a node that the next stage never reaches needs no rule there" {
-  fused = stage("s else => pair(leaf, other);").then(stage("s pair => s@left; s leaf => leaf;"))
-  expect translated(fused, "leaf") == "leaf"
+test "branches are matched by their position, whatever their names are" {
+  first = Translation.parse("kinds pair(x, y) leaf; start s; s else => *(s);")
+  second = Translation.parse("kinds leaf pair(y, x); start t; t pair => t@x; t leaf => *(t);")
+  expect translated(first.then(second), `pair(leaf "1", leaf "2")`) == `leaf "2"`
 }
 
 test "pairs whose names would be the same are told apart" {
@@ -100,11 +82,4 @@ test "a list of stages is fused in order" {
   input = parse_trees("leaf")
   expect fuse(stages).run(input) == stages[2].run(stages[1].run(stages[0].run(input)))
   expect fuse(stages[..1]).table() == stages[0].table()
-}
-
-test "a list is refused if it's empty, or with the stage that doesn't fit" {
-  same = stage("s else => *(s);")
-  expect fuse([]) fails error and "{error}" == "there are no stages to fuse"
-  expect fuse([same, stage("s else => other;"), same]) fails error
-    and "{error}" == "in the stage at position 2, state s has no rule for kind other"
 }

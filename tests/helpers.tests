@@ -32,3 +32,24 @@ pub fn fused(tables: [Text]) -> Translation { fuse(tables.map(table => Translati
 
 // The start of a table whose kind lists its texts. It has no rules for headings yet.
 pub const levels = `kinds heading "1" "2" "3"(title) text; start s; s text => text $;`
+
+// Two stages that list the texts of their headings.
+pub const shift = """
+  kinds heading "1" "2"(title) text;
+  start up;
+  up heading "1" => heading "2"(up@title);
+  up heading "2" => heading "3"(up@title);
+  up text => text $;
+  """
+
+pub const html = """
+  kinds heading "1" "2" "3"(title) text;
+  start html;
+  html heading "1" => h1(html@title);
+  html heading "2" => h2(html@title);
+  html heading "3" => h3(html@title);
+  html text => text $;
+  """
+
+// Passes on headings with any text.
+pub const unchanged = "kinds heading(title) text; start c; c else => *(c);"

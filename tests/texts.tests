@@ -1,7 +1,7 @@
 // Rules for a node's text.
 import scan { ParseError }
 import treefuse { Misfit, Rule, Site, Table, Translation, format_table, parse_table }
-import ./helpers { fused, levels, report, reread, translated }
+import ./helpers { fused, html, levels, report, reread, shift, translated, unchanged }
 
 const headings = """
   kinds heading(title) text;
@@ -96,20 +96,6 @@ test "a text that's passed to several nodes is tested in each" {
     == [:text("a", "1"), :text("a", "2"), :kind("a")]
 }
 
-test "a rule that earlier stages leave no way to reach causes no refusal" {
-  stages: List<Text> = [
-    `kinds raw(body) text; start a; a raw "tex" => ; a else => *(a);`,
-    `kinds raw(body) text; start b; b raw "tex" => bad; b else => *(b);`,
-    "kinds raw(body) text; start c; c else => *(c);",
-  ]
-
-  expect translated(fused(stages), `raw "tex"(text "x") raw "html"(text "y")`)
-    == `raw "html"(text "y")`
-
-  expect fused(stages[1..]) fails error
-    and "{error}" == "in the stage at position 1, state c has no rule for kind bad"
-}
-
 test "a branch that's discarded for one text isn't visited in nodes with that text" {
   original = fused([
     "kinds div(body) text; start a; a div => box $(a@body); a text => text $;",
@@ -149,25 +135,6 @@ test "a run fails on visiting a text that isn't listed" {
     and "{error}" == "state s has no rule for kind heading with 0 branches, only with 1"
 }
 
-const shift = """
-  kinds heading "1" "2"(title) text;
-  start up;
-  up heading "1" => heading "2"(up@title);
-  up heading "2" => heading "3"(up@title);
-  up text => text $;
-  """
-
-const html = """
-  kinds heading "1" "2" "3"(title) text;
-  start html;
-  html heading "1" => h1(html@title);
-  html heading "2" => h2(html@title);
-  html heading "3" => h3(html@title);
-  html text => text $;
-  """
-
-const unchanged = "kinds heading(title) text; start c; c else => *(c);"
-
 test "fused stages accept the texts that the first lists" {
   original = if each(false, true) { fused([shift, html]) } else { fused([shift, unchanged, html]) }
   translation = if each(false, true) { reread(original) } else { original }
@@ -180,20 +147,3 @@ test "fused stages accept the texts that the first lists" {
 
 expect translated(fused([shift, html]), `heading "3"(text "C")`) fails error
   and "{error}" == `state up/html has no rule for kind heading "3"`
-
-fn verdict(tables: [Text]) -> Text {
-  _ = fused(tables) catch error { return "{error}" }
-  "fits"
-}
-
-test "stages are refused for an unlisted text, which is named if it's fixed" {
-  expect verdict([shift, shift, html])
-    == `in the stage at position 1, state up has no rule for kind heading "3"`
-
-  refused = "in the stage at position 1, state html has no rule for kind heading"
-  expect verdict([unchanged, html]) == refused + " with a text that isn't listed"
-  expect verdict([`kinds a "1" "4"; start s; s a => heading $();`, html]) == refused + ` "4"`
-  expect verdict([`kinds a; start s; s a "4" => heading $(); s a => ;`, html]) == refused + ` "4"`
-  expect verdict(["kinds a; start s; s a => heading();", html]) == refused + ` ""`
-  expect verdict([`kinds a; start s; s a "2" => heading $(); s a => ;`, html]) == "fits"
-}

@@ -1,7 +1,8 @@
 import random
-import treefuse { Translation, format_table }
+import treefuse { Translation, format_table, fuse }
+import ./helpers { reread }
 import ./model
-import ./samples { random_table, random_trees }
+import ./samples { random_stages, random_table, random_trees }
 
 test "a translation's table spells out each rule" {
   translation = Translation.parse("kinds pair(x, y) leaf; start s; s else => *(s) s@*;")
@@ -22,4 +23,17 @@ test "a translation's table means what the original did" (seed: u32) {
 
   trees = random_trees(edit rng, 4)
   expect model.run(table, trees) == model.run(original, trees)
+}
+
+test "a fused table that's written out and read back is as it was" (seed: u32) {
+  var rng = random.new(seed)
+  stages = random_stages(edit rng, rng.between(2, 4)).map(table => Translation(table))
+  original = fuse(stages) catch _ { return }
+  kinds = stages[0].table().kinds
+  input = random_trees(edit rng, 2, kinds)
+
+  read_back = reread(original)
+  expect read_back.table().kinds == kinds
+  expect read_back.run(input) == original.run(input)
+  expect read_back.findings() == original.findings()
 }

@@ -1,6 +1,6 @@
 // Which stages can be fused, and what a refusal says of those that can't.
 import random { Rng }
-import treefuse { Kind, Misfit, Table, Translation, Tree, format_table, fuse, parse_trees }
+import treefuse { Kind, Misfit, Mismatch, Table, Translation, Tree, fuse, parse_trees }
 import ./chains { any_chain, other_text, texts_of }
 import ./helpers { cycle, fused, html, shift, stage, translated, unchanged }
 import ./model
@@ -116,10 +116,64 @@ fn misfit_in(stages: [Translation], input: [Tree]) -> Misfit? {
   none
 }
 
-test "a list is refused just if some input would get its stages stuck" (seed: u32) {
+// A shortest chain that gets four stages stuck repeats no combination of their three states each.
+const longest_chain = 3 * 3 * 3 * 3
+
+// Some input has to get the stage that's named stuck, and none may get an earlier one stuck.
+fn expect_right_stage(stages: [Translation], at: Size) {
+  tables = stages.map(stage => stage.table())
+  expect any_chain(
+    tables[..at + 1],
+    longest_chain,
+    input => misfit_in(stages[..at + 1], input) is not none,
+  )
+  expect not any_chain(tables[..at], 3, input => misfit_in(stages[..at], input) is not none)
+}
+
+// If the stage declares a node like the misfit, then it can be given a text that it doesn't list.
+fn expect_right_text(stages: [Translation], mismatch: Mismatch) {
+  tables = stages.map(stage => stage.table())
+  (at, misfit) = (mismatch.stage, mismatch.misfit)
+  kind = tables[at].kinds.first_where(
+    kind => (kind.name, kind.branches.size) == (misfit.kind, misfit.branches)
+  ) else {
+    expect misfit.text is none
+    return
+  }
+
+  text = misfit.text else other_text
+  expect not kind.texts.is_empty() and not kind.texts.has(text)
+  expect any_chain(tables[..at], longest_chain, input => {
+    given = texts_of(kind.name, in_order(stages[..at], input))
+
+    // A text that could be anything may have had fixed ones put around it.
+    if misfit.text is none { given.any(joined => joined.contains(text)) } else { given.has(text) }
+  })
+}
+
+fn expect_true_refusal(stages: [Translation]) {
+  expect fuse(stages) fails :mismatch(_)
+  _ = fuse(stages) catch :mismatch(mismatch) {
+    expect_right_stage(stages, mismatch.stage)
+    expect_right_text(stages, mismatch)
+  }
+}
+
+test "a list is refused only if some input would get its stages stuck" (seed: u32) {
   var rng = random.new(seed)
   stages = random_stages(edit rng, rng.between(2, 4)).map(table => Translation(table))
-  check_stages(stages, edit rng)
+  _ = fuse(stages) catch _ { expect_true_refusal(stages) }
+}
+
+test "a list that's accepted never gets stuck, and gives what its stages do" (seed: u32) {
+  var rng = random.new(seed)
+  stages = random_stages(edit rng, rng.between(2, 4)).map(table => Translation(table))
+  translation = fuse(stages) catch _ { return }
+  tables = stages.map(stage => stage.table())
+  expect not any_chain(tables, 3, input => translation.run(input) != in_order(stages, input))
+
+  input = random_trees(edit rng, 2, tables[0].kinds)
+  expect translation.run(input) == in_order(stages, input)
 }
 
 test "a stage that builds nothing can still get stuck on the roots" {
@@ -148,8 +202,7 @@ test "a stage that builds nothing can still get stuck on the roots" {
     s0 leaf => s0@*;
     """)
 
-  var rng = random.new(0)
-  check_stages([first, second], edit rng)
+  expect_true_refusal([first, second])
 }
 
 test "stages are refused even if it takes a deep tree to get them stuck" {
@@ -163,55 +216,7 @@ test "stages are refused even if it takes a deep tree to get them stuck" {
   stages = tables.map(table => Translation.parse(table))
   expect fuse(stages) fails :mismatch(mismatch) and mismatch.stage == 3
   expect misfit_in(stages, parse_trees(`two(one "b"(`.repeat(6) + ")".repeat(12))) is not none
-
-  var rng = random.new(0)
-  check_stages(stages, edit rng)
-}
-
-// A shortest chain that gets four stages stuck repeats no combination of their three states each.
-const longest_chain = 3 * 3 * 3 * 3
-
-fn check_stages(stages: [Translation], edit rng: Rng) {
-  tables = stages.map(stage => stage.table())
-  declared = tables[0].kinds
-  translation = fuse(stages) catch error {
-    :mismatch(mismatch) = error else panic("there are stages")
-    (at, misfit) = (mismatch.stage, mismatch.misfit)
-    expect any_chain(
-      tables[..at + 1],
-      longest_chain,
-      input => misfit_in(stages[..at + 1], input) is not none,
-    )
-    expect not any_chain(tables[..at], 3, input => misfit_in(stages[..at], input) is not none)
-
-    // If the stage declares such a node, then it can be given a text that it doesn't list.
-    kind = tables[at].kinds.first_where(
-      kind => (kind.name, kind.branches.size) == (misfit.kind, misfit.branches)
-    ) else {
-      expect misfit.text is none
-      return
-    }
-
-    text = misfit.text else other_text
-    expect not kind.texts.is_empty() and not kind.texts.has(text)
-    expect any_chain(tables[..at], longest_chain, input => {
-      given = texts_of(kind.name, in_order(stages[..at], input))
-
-      // A text that could be anything may have had fixed ones put around it.
-      if misfit.text is none { given.any(joined => joined.contains(text)) } else { given.has(text) }
-    })
-
-    return
-  }
-
-  expect not any_chain(tables, 3, input => translation.run(input) != in_order(stages, input))
-  input = random_trees(edit rng, 2, declared)
-  expect translation.run(input) == in_order(stages, input)
-
-  reread = Translation.parse(format_table(translation.table()))
-  expect reread.table().kinds == declared
-  expect reread.run(input) == translation.run(input)
-  expect reread.findings() == translation.findings()
+  expect_true_refusal(stages)
 }
 
 // When a refusal to fuse names one text, and when it's about any that isn't listed.

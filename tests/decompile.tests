@@ -1,6 +1,6 @@
 import random
 import treefuse { Translation, format_table, fuse }
-import ./helpers { reread }
+import ./helpers { headings, reread }
 import ./model
 import ./samples { random_stages, random_table, random_trees }
 
@@ -11,6 +11,20 @@ test "a translation's table spells out each rule" {
     start s;
     s pair => pair $(s@x, s@y) s@x s@y;
     s leaf => leaf $;
+
+    """
+}
+
+test "a translation's table has its rules for texts" {
+  expect format_table(Translation.parse(headings).table()) == """
+    kinds heading(title) text;
+    start s;
+    s heading "1" => h1(s@title);
+    s heading "2" => h2(s@title);
+    s heading "3" => h2(s@title);
+    s heading "" => ;
+    s heading => heading $(s@title);
+    s text => text $;
 
     """
 }

@@ -1,6 +1,6 @@
 import random
 import treefuse { Finding, Site, Table, Translation }
-import ./helpers { report, stage }
+import ./helpers { headings, levels, report, stage }
 import ./model
 import ./samples { random_kinds, random_table }
 
@@ -17,6 +17,32 @@ test "calls are counted in any state and at any depth" {
 test "a call that can give nothing counts as discarding" {
   expect report(stage("s pair => s@left t@right t@left; s leaf => leaf; t else => t@*;"))
     == ["state s on kind pair discards branch right"]
+}
+
+test "a finding about one text gives it" {
+  translation = Translation.parse(headings)
+  expect report(translation) == [`state s on kind heading "" discards branch title`]
+  expect translation.findings()
+    == [:discards(Site { state: "s", kind: "heading", text: "", branch: "title" })]
+
+  expect report(Translation.parse(`kinds a(x); start s; s a => ; s a "\"\n" => a(s@x s@x);`))
+    == [`state s on kind a "\"\n" copies branch x (2 calls)`, "state s on kind a discards branch x"]
+}
+
+test "findings are given for each listed text, whatever the rule is for" {
+  rule = each("s heading => ;", "s else => ;")
+  table = levels + `s heading "2" => *(s);` + rule
+  expect report(Translation.parse(table))
+    == ["1", "3"].map(text => "state s on kind heading \"{text}\" discards branch title")
+}
+
+test "a rule that's left with no case keeps no state alive and gives no finding" {
+  translation = Translation.parse(
+    levels + `s heading "1" "2" => *(s); s heading "3" => ; s heading => t@title; t else => x;`
+  )
+
+  expect translation.removals == [:unreachable("t")]
+  expect report(translation) == [`state s on kind heading "3" discards branch title`]
 }
 
 test "a fused translation is judged by its own rules" {

@@ -1,6 +1,6 @@
 import random
-import treefuse { Kind, Translation, Tree, format_table, fuse, parse_trees }
-import ./helpers { stage, translated }
+import treefuse { Kind, Misfit, Translation, Tree, format_table, fuse, parse_trees }
+import ./helpers { fused, html, reread, shift, stage, translated, unchanged }
 import ./model
 import ./samples { node_count, random_table, random_trees, tested_texts }
 
@@ -37,19 +37,59 @@ test "pairs whose names would be the same are told apart" {
   expect translated(Translation(table), "k(k(k()))") == "one(two(one()))"
 }
 
+test "a later stage tests the text that it would get" {
+  translation = fused([
+    `kinds a; start s; s a => b "x" b b $; s a "y" => b $;`,
+    `kinds b; start t; t b "x" => ex; t b "y" => why; t b "" => empty; t b => other $;`,
+  ])
+
+  expect translated(translation, `a "x"`) == "ex empty ex"
+  expect translated(translation, `a "y"`) == "why"
+  expect translated(translation, `a "z"`) == `ex empty other "z"`
+  expect translated(translation, "a") == "ex empty empty"
+}
+
+test "a text that's passed to several nodes is tested in each" {
+  translation = fused([
+    "kinds a; start s; s a => outer $(inner $);",
+    """
+      kinds outer(x) inner; start t;
+      t outer "1" => one(u@x); t outer => outer(t@x); t inner "2" => two; t inner => inner;
+      u inner "1" => again; u inner "3" => never; u else => ;
+      """,
+  ])
+
+  expect translated(translation, `a "1" a "2" a "3"`) == "one(again) outer(two) outer(inner)"
+  expect translation.table().rules.map(rule => rule.pattern)
+    == [:text("a", "1"), :text("a", "2"), :kind("a")]
+}
+
+test "fused stages accept the texts that the first lists" {
+  original = if each(false, true) { fused([shift, html]) } else { fused([shift, unchanged, html]) }
+  translation = if each(false, true) { reread(original) } else { original }
+  expect translated(translation, `heading "1"(text "A") heading "2"(text "B")`)
+    == `h2(text "A") h3(text "B")`
+
+  expect translated(translation, `heading "3"(text "C")`) fails Misfit(misfit)
+    and misfit.text == "3"
+}
+
+expect translated(fused([shift, html]), `heading "3"(text "C")`) fails error
+  and "{error}" == `state up/html has no rule for kind heading "3"`
+
 test "a fused chain gives what the model's stages do in order" (seed: u32) {
   var rng = random.new(seed)
   first = random_table(edit rng)
   inputs = List.filled_by(4, _ => random_trees(edit rng, 3))
-  var fused = Translation(first), expected = inputs.map(trees => model.run(first, trees))
+  var translation = Translation(first), expected = inputs.map(trees => model.run(first, trees))
   for _ in 0..4 {
     // Copying can make each stage's output exponentially larger than the last.
     if expected.any(trees => node_count(trees) > 200) { break }
     next = random_table(edit rng)
-    fused = fused.then(Translation(next))
+    translation = translation.then(Translation(next))
     expected = expected.map(trees => model.run(next, trees))
-    expect inputs.map(trees => fused.run(trees)) == expected
-    expect inputs.map(trees => model.run(fused.table(), trees)) == expected
+    expect inputs.map(trees => translation.run(trees)) == expected
+    expect inputs.map(trees => model.run(translation.table(), trees)) == expected
   }
 }
 

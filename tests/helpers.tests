@@ -30,6 +30,16 @@ pub fn reread(translation: Translation) -> Translation {
 
 pub fn fused(tables: [Text]) -> Translation { fuse(tables.map(table => Translation.parse(table))) }
 
+// Has rules for some texts of a kind that doesn't list them.
+pub const headings = """
+  kinds heading(title) text;
+  start s;
+  s else => *(s);
+  s heading "1" => h1(s@title);
+  s heading "2" "3" => h2(s@title);
+  s heading "" => ;
+  """
+
 // The start of a table whose kind lists its texts. It has no rules for headings yet.
 pub const levels = `kinds heading "1" "2" "3"(title) text; start s; s text => text $;`
 

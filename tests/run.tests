@@ -1,6 +1,6 @@
 import random
-import treefuse { Misfit, Refused, Translation }
-import ./helpers { translated }
+import treefuse { Misfit, Refused, Table, Translation, parse_table }
+import ./helpers { headings, levels, translated }
 import ./model
 import ./samples { random_kinds, random_table, random_trees }
 
@@ -50,6 +50,37 @@ test "a node that doesn't fit is named, with the state that met it" {
 test "a discarded branch isn't visited" {
   expect translated(with_rules("s pair => s@left; s else => *(s);"), "pair(leaf, unreadable)")
     == "leaf"
+}
+
+test "a node gets the rule for exactly its text" {
+  input = `heading "1"(text "A") heading "3"(text "B") heading(text "C") heading "1 "(text "D")`
+  expect translated(Translation.parse(headings), input)
+    == `h1(text "A") h2(text "B") heading "1 "(text "D")`
+}
+
+test "the most exact rule wins, in any order" {
+  table = parse_table(`kinds a b; start s; s a "x" => exact; s a => whole; s else => other;`)
+  var rules = copy table.rules
+  rules.swap(0, each(0..3))
+  rules.swap(1, each(1..3))
+  expect translated(Translation(Table { ..table, rules }), `a "x" a "X" a b "x"`)
+    == "exact whole whole other"
+}
+
+test "each state has its own texts" {
+  table = `kinds a(x); start s; s a "1" => one(t@x); s a => a(t@x); t a "2" => two; t a => a;`
+  expect translated(Translation.parse(table), `a "1"(a "1"() a "2"()) a "2"()`) == "one(a two) a()"
+}
+
+test "a run fails on visiting a text that isn't listed" {
+  translation = Translation.parse(levels + `s heading "3" => ; s else => *(s);`)
+  unlisted = Misfit { state: "s", kind: "heading", text: "", branches: 1, declared: 1 }
+  expect translated(translation, `heading "1"(heading())`) fails Misfit(misfit)
+    and misfit == unlisted
+  expect "{unlisted}" == `state s has no rule for kind heading ""`
+  expect translated(translation, `heading "3"(heading "4"())`) == ""
+  expect translated(translation, `heading "4"`) fails error
+    and "{error}" == "state s has no rule for kind heading with 0 branches, only with 1"
 }
 
 test "a translation gives what the model does" (seed: u32) {

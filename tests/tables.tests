@@ -41,6 +41,19 @@ test "any table reads back as it was written" (table: Table) {
   expect parse_table(format_table(table)) == table
 }
 
+test "a rule with several texts is read as one for each" {
+  expect parse_table(`kinds a; start s; s a "x" "" => ;`).rules == [
+    Rule { state: "s", pattern: :text("a", "x"), output: [] },
+    Rule { state: "s", pattern: :text("a", ""), output: [] },
+  ]
+}
+
+test "a bare else takes no text, though a kind named else does" {
+  expect parse_table(`kinds a; start s; s else "x" => ;`) fails ParseError { column: 26, .. }
+  expect parse_table(`kinds 'else'; start s; s 'else' "x" => ;`).rules[0].pattern
+    == :text("else", "x")
+}
+
 test "a kind may begin with a keyword" {
   expect parse_table("kinds elsewhere; start s; s elsewhere => ;").rules[0].pattern
     == :kind("elsewhere")

@@ -3,7 +3,7 @@
 import random { Rng }
 import treefuse { Kind, Misfit, Translation, Tree, format_trees, fuse, parse_trees }
 import ./chains { Step, any_chain, around, steps_of }
-import ./helpers { stage, translated }
+import ./helpers { fused, report, reread, stage, translated }
 import ./model
 import ./samples { in_order, kinds, random_stages, random_table }
 
@@ -18,9 +18,9 @@ test "a branch that a later stage discards isn't visited" {
 test "a branch isn't searched for what an earlier stage has removed" {
   no_leaves = stage("s leaf => ; s pair => *(s);")
   list_leaves = stage("s else => list(find@*); find leaf => leaf; find pair => find@*;")
-  fused = fuse([no_leaves, list_leaves])
-  expect fused.removals == [:silent("s/find")]
-  expect translated(fused, "pair(unreadable, unreadable)") == "list()"
+  translation = fuse([no_leaves, list_leaves])
+  expect translation.removals == [:silent("s/find")]
+  expect translated(translation, "pair(unreadable, unreadable)") == "list()"
 }
 
 test "a branch isn't visited if only the last of several stages has no use for it" {
@@ -32,12 +32,24 @@ test "a branch isn't visited if only the last of several stages has no use for i
   expect format_trees(fuse([mirror, same, same, same, leftmost]).run(input)) == `leaf "kept"`
 }
 
+test "a branch that's discarded for one text isn't visited in nodes with that text" {
+  original = fused([
+    "kinds div(body) text; start a; a div => box $(a@body); a text => text $;",
+    `kinds box(body) text; start b; b box "draft" => ; b else => *(b);`,
+  ])
+
+  translation = if each(false, true) { reread(original) } else { original }
+  expect translated(translation, `div "draft"(junk) div "note"(text "x")`) == `box "note"(text "x")`
+  expect translated(translation, `div "note"(junk)`) fails Misfit { kind: "junk", .. }
+  expect report(translation) == [`state a/b on kind div "draft" discards branch body`]
+}
+
 // A walk that checked no kinds would get past the other tests. Here it would take 10^10 steps.
 test "the size of an unused branch costs nothing" {
-  fused = fuse([stage("s else => *(s);"), stage("s pair => s@left; s leaf => leaf;")])
+  translation = fuse([stage("s else => *(s);"), stage("s pair => s@left; s leaf => leaf;")])
   leaf = Tree { kind: "leaf" }
   input = [Tree { kind: "pair", branches: [[leaf], List.filled(200_000, leaf)] }]
-  for _ in 0..50_000 { expect fused.run(input) == [leaf] }
+  for _ in 0..50_000 { expect translation.run(input) == [leaf] }
 }
 
 // Returns those of a few random paths whose last branch is visited.

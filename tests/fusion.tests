@@ -1,6 +1,6 @@
 import random
-import treefuse { Kind, Misfit, Translation, Tree, format_table, fuse, parse_trees }
-import ./helpers { fused, html, reread, shift, stage, translated, unchanged }
+import treefuse { Kind, Misfit, Rule, Table, Translation, Tree, format_table, fuse, parse_trees }
+import ./helpers { fused, html, links, reread, shift, stage, translated, unchanged, with_label }
 import ./model
 import ./samples { node_count, random_table, random_trees, tested_texts }
 
@@ -76,6 +76,55 @@ test "fused stages accept the texts that the first lists" {
 
 expect translated(fused([shift, html]), `heading "3"(text "C")`) fails error
   and "{error}" == `state up/html has no rule for kind heading "3"`
+
+test "a later stage's fixed texts go outside an earlier one's" {
+  translation = fused([
+    `kinds a; start s; s a => b "(" + $ + ")" b "x" b $;`,
+    `kinds b; start t; t b => c "[" + $ + "]" c $ c "y";`,
+  ])
+
+  expect format_table(translation.table()).lines().last()
+    == `s/t a => c "[(" + $ + ")]" c "(" + $ + ")" c "y" c "[x]" c "x" c "y" `
+      + `c "[" + $ + "]" c $ c "y";`
+}
+
+test "a later stage that rebuilds a node keeps its joined text" {
+  translation = fused([links, "kinds a(x) href text; start t; t else => *(t);"])
+  expect translated(translation, `ref "intro"()`) == `a(href "#intro")`
+}
+
+test "a later stage tests the joined text" {
+  original = fused([
+    `kinds a; start s; s a => b "ab" + $ + "ba";`,
+    """
+      kinds b; start t; t b => other $;
+      t b "abéba" => accent; t b "abba" => empty; t b "é" "aba" "abé" "éba" => never;
+      """,
+  ])
+
+  translation = if each(false, true) { reread(original) } else { original }
+  expect translated(translation, `a "é" a a "abba"`) == `accent empty other "ababbaba"`
+  expect translation.table().rules.map(rule => rule.pattern)
+    == [:text("a", "é"), :text("a", ""), :kind("a")]
+}
+
+test "a later stage's rule fits just the input that joins to its text" (
+  before: Text,
+  text: Text,
+  after: Text,
+  other: Text,
+) {
+  rules: List<Rule> = [
+    Rule { state: "t", pattern: :text("b", before + text + after), output: [:rebuild("t")] },
+    Rule { state: "t", pattern: :otherwise, output: [] },
+  ]
+
+  second = Translation(Table { kinds: [Kind { name: "b" }], start: "t", rules })
+  translation = Translation(with_label(:around(before, after))).then(second)
+  expect translation.run([Tree { kind: "a", text }])
+    == [Tree { kind: "b", text: before + text + after }]
+  expect translation.run([Tree { kind: "a", text: other }]).is_empty() == (other != text)
+}
 
 test "a fused chain gives what the model's stages do in order" (seed: u32) {
   var rng = random.new(seed)

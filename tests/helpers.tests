@@ -1,5 +1,7 @@
 // Calls that take and give text, so that a test can show a table and its answer on a few lines.
-import treefuse { Translation, format_table, format_trees, fuse, parse_trees }
+import treefuse {
+  Kind, Label, Node, Rule, Table, Translation, format_table, format_trees, fuse, parse_trees,
+}
 
 // A translation of pairs and leaves, which starts in state s.
 pub fn stage(rules: Str) -> Translation {
@@ -12,6 +14,12 @@ pub fn cycle(head: Str, period: Int) -> Text {
   var table: Text = head
   for state in 0..period { table.add("{state} else => *({(state + 1) % period});") }
   table
+}
+
+// A table whose only rule turns each `a` into a `b` with this label.
+pub fn with_label(label: Label) -> Table {
+  rule = Rule { state: "s", pattern: :kind("a"), output: [:node(Node { kind: "b", label })] }
+  Table { kinds: [Kind { name: "a" }], start: "s", rules: [rule] }
 }
 
 pub fn translated(translation: Translation, trees: Str) -> Text {
@@ -29,6 +37,10 @@ pub fn reread(translation: Translation) -> Translation {
 }
 
 pub fn fused(tables: [Text]) -> Translation { fuse(tables.map(table => Translation.parse(table))) }
+
+// Puts a fixed text before the one that it passes on.
+pub const links =
+  `kinds ref(words) text; start s; s ref => a(href "#" + $ s@words); s text => text $;`
 
 // Has rules for some texts of a kind that doesn't list them.
 pub const headings = """

@@ -1,6 +1,6 @@
 import random
-import treefuse { Misfit, Refused, Table, Translation, parse_table }
-import ./helpers { headings, levels, translated }
+import treefuse { Kind, Misfit, Node, Refused, Rule, Table, Translation, Tree, parse_table }
+import ./helpers { headings, levels, links, report, reread, translated, with_label }
 import ./model
 import ./samples { random_kinds, random_table, random_trees }
 
@@ -25,6 +25,61 @@ test "a rule can swap, copy, drop and unwrap" {
 
 test "a new node has the rule's text, the matched node's, or none" {
   expect translated(with_rules(`s else => a "new" b $ c;`), `leaf "old"`) == `a "new" b "old" c`
+}
+
+test "a text can go before the matched node's" {
+  translation = Translation.parse(links)
+  expect translated(translation, `ref "intro"(text "see")`) == `a(href "#intro" text "see")`
+  expect translation.findings().is_empty()
+}
+
+test "a text can go after it or on both sides, in the notation or as data" {
+  parsed = Translation.parse(`kinds page; start s; s page => file $+".html" link "/" + $ + "/";`)
+  rule = Rule {
+    state: "s",
+    pattern: :kind("page"),
+    output: [
+      :node(Node { kind: "file", label: :around("", ".html") }),
+      :node(Node { kind: "link", label: :around("/", "/") }),
+    ],
+  }
+
+  built = Translation(Table { kinds: [Kind { name: "page" }], start: "s", rules: [rule] })
+  for translation in [parsed, built, reread(parsed), reread(built)] {
+    expect translated(translation, `page "tea" page page " é "`)
+      == `file "tea.html" link "/tea/" file ".html" link "//" file " é .html" link "/ é /"`
+  }
+}
+
+test "branches may follow, and the fixed texts have escapes" {
+  translation = Translation.parse("""
+    kinds code(lines) text; start s;
+    s code "" => pre(s@lines);
+    s code => pre "language-" + $(s@lines);
+    s else => text "\\"" + $ + "\\"";
+    """)
+
+  expect translated(translation, `code "rust"(text "x") code(text "y")`)
+    == `pre "language-rust"(text "\"x\"") pre(text "\"y\"")`
+}
+
+test "a fixed text may be empty, or hold a $ or a +" {
+  translation = Translation.parse("""
+    kinds heading "1" "2"(title); start s;
+    s heading => tag "h" + $ mark "$" + $ + "+" same "" + $ + "";
+    """)
+
+  expect translated(translation, `heading "2"()`) == `tag "h2" mark "$2+" same "2"`
+  expect report(translation) == [
+    `state s on kind heading "1" discards branch title`,
+    `state s on kind heading "2" discards branch title`,
+  ]
+}
+
+test "any three texts are joined exactly" (before: Text, text: Text, after: Text) {
+  translation = reread(Translation(with_label(:around(before, after))))
+  expect translation.run([Tree { kind: "a", text }])
+    == [Tree { kind: "b", text: [before, text, after].join("") }]
 }
 
 test "states remember what's above a node" {

@@ -1,5 +1,6 @@
 import scan { ParseError }
-import treefuse { Call, Kind, Node, Output, Rule, Table, format_table, parse_table }
+import treefuse { Call, Kind, Node, Output, Rule, Table, format_table, parse_table, parse_trees }
+import ./helpers { with_label }
 
 const sample = """
   kinds pair(left, right) leaf 'else';
@@ -124,6 +125,50 @@ test "a mistake is reported with its place" {
 
   expect parse_table("kinds a(); start s;") fails ParseError { message: "expected a branch", .. }
   expect parse_table("kinds a; start s;\ns a => b\ns a => c;") fails ParseError { line: 3, .. }
+}
+
+fn with_output(output: Str) -> Table { parse_table("kinds a; start s; s a => {output};") }
+
+test "spaces and comments around a + don't matter" {
+  output = each(`b"x"+$+"y"`, `b  "x"  +  $  +  "y" `, "b \"x\" # One\n+\n$\t+ # Two\n\"y\"")
+  expect with_output(output) == with_label(:around("x", "y"))
+}
+
+test "each form is written as it's read" {
+  output = each(`b "x" + $`, `b $ + "y"`, `b "x" + $ + "\n"(c, d)`, `b "" + $`, "b $")
+  expect format_table(with_output(output)) == "kinds a;\nstart s;\ns a => {output};\n"
+}
+
+test "any other use of + in an output is an error, with its place" {
+  // The output begins in column 26.
+  (output, column, message) = each(
+    (`b "x" + "y"`, 34, "expected `$`"),
+    (`b $ + $`, 32, "expected a text in double quotes"),
+    (`b "x" +`, 33, "expected `$`"),
+    (`b + $`, 28, "expected `;`"),
+    (`b "x" $`, 32, "expected `;`"),
+    (`b "x" + "y" + $`, 34, "expected `$`"),
+    (`b $ + "x" + "y"`, 36, "expected `;`"),
+    (`b $ +`, 31, "expected a text in double quotes"),
+    (`b $ + 'x'`, 32, "expected a text in double quotes"),
+    (`b "x" + + $`, 34, "expected `$`"),
+    (`b $(c) + "x"`, 33, "expected `;`"),
+    (`*(s) + "x"`, 31, "expected `;`"),
+  )
+
+  expect with_output(output) fails ParseError(error)
+    and (error.line, error.column, error.message[..]) == (1, column, message)
+}
+
+test "patterns, declarations and trees have no +" {
+  expect parse_table(`kinds a; start s; s a "x" + $ => ;`) fails ParseError {
+    line: 1,
+    column: 27,
+    ..,
+  }
+
+  expect parse_table(`kinds a "x" + $; start s;`) fails ParseError { line: 1, column: 13, .. }
+  expect parse_trees(`a "x" + "y"`) fails ParseError { line: 1, column: 7, .. }
 }
 
 test "nesting is limited" {

@@ -44,6 +44,17 @@ test "a branch that's discarded for one text isn't visited in nodes with that te
   expect report(translation) == [`state a/b on kind div "draft" discards branch body`]
 }
 
+test "a branch that's discarded for one joined text isn't visited in the nodes that give it" {
+  translation = fused([
+    `kinds div(body); start a; a div => box "class-" + $(a@body);`,
+    `kinds box(body); start b; b box "class-draft" => ; b box => *(b);`,
+  ])
+
+  expect translated(translation, `div "draft"(junk)`) == ""
+  expect translated(translation, `div "class-draft"(junk)`) fails Misfit { kind: "junk", .. }
+  expect report(translation) == [`state a/b on kind div "draft" discards branch body`]
+}
+
 // A walk that checked no kinds would get past the other tests. Here it would take 10^10 steps.
 test "the size of an unused branch costs nothing" {
   translation = fuse([stage("s else => *(s);"), stage("s pair => s@left; s leaf => leaf;")])

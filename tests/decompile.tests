@@ -1,3 +1,4 @@
+// The table that a translation gives back.
 import random
 import treefuse { Translation, format_table, fuse }
 import ./helpers { headings, reread }

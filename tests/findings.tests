@@ -1,3 +1,4 @@
+// Which rules are pointed out as copying or discarding a branch.
 import random
 import treefuse { Finding, Site, Table, Translation }
 import ./helpers { headings, levels, report, stage }

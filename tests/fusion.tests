@@ -1,3 +1,4 @@
+// What fused stages give. refusals.tests has those that can't be fused.
 import random
 import treefuse { Kind, Misfit, Rule, Table, Translation, Tree, format_table, fuse, parse_trees }
 import ./helpers { fused, html, links, reread, shift, stage, translated, unchanged, with_label }
@@ -155,7 +156,7 @@ test "a fused chain gives the model's texts, for each text that could matter" (s
   }
 }
 
-test "it doesn't matter which stages are fused first" (seed: u32) {
+test "stages that fit give the same trees, whichever are fused first" (seed: u32) {
   var rng = random.new(seed)
   a = Translation(random_table(edit rng))
   b = Translation(random_table(edit rng))

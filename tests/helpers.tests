@@ -1,4 +1,4 @@
-// Calls that take and give text, so that a test can show a table and its answer on a few lines.
+// The calls and tables that several files of tests share.
 import treefuse {
   Kind, Label, Node, Rule, Table, Translation, format_table, format_trees, fuse, parse_trees,
 }

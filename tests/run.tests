@@ -1,3 +1,4 @@
+// What one translation gives, and when a run fails.
 import random
 import treefuse { Kind, Misfit, Node, Refused, Rule, Table, Translation, Tree, parse_table }
 import ./helpers { headings, levels, links, report, reread, translated, with_label }

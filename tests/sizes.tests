@@ -1,3 +1,4 @@
+// Large tables and trees, and long lists of stages.
 import treefuse { Translation, Tree, format_trees, fuse, parse_trees }
 import ./helpers { cycle, translated }
 

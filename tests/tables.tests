@@ -1,3 +1,4 @@
+// Reading and writing tables.
 import scan { ParseError }
 import treefuse { Call, Kind, Node, Output, Rule, Table, format_table, parse_table, parse_trees }
 import ./helpers { with_label }

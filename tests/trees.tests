@@ -1,3 +1,4 @@
+// Reading and writing trees.
 import scan { ParseError }
 import treefuse { Tree, format_trees, parse_trees }
 

@@ -1,3 +1,4 @@
+// Which states are removed.
 import random
 import treefuse { Removal, Table, Translation, format_table, format_trees, parse_trees }
 import ./chains { any_chain }

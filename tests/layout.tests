@@ -1,4 +1,4 @@
-// A text means the same however an editor saved it.
+// Line ends, comments and byte-order marks. A text means the same however an editor saved it.
 import random { Rng }
 import scan { ParseError }
 import treefuse { Translation, Tree, format_table, format_trees, parse_table, parse_trees }

@@ -1,7 +1,8 @@
 // Which tables are refused, and with what problems.
 import random { Rng }
 import treefuse {
-  Call, Case, Kind, Node, Output, Pattern, Problem, Refused, Rule, Table, check, parse_table,
+  Call, Case, Kind, Node, Output, Pattern, Problem, Refused, Rule, Table, Translation, check,
+  parse_table,
 }
 import ./helpers { levels }
 import ./model
@@ -90,6 +91,12 @@ test "rules that are left with no case don't compete, and their branches aren't 
   expect messages(`kinds a "x"; start s; s a "x" => ; s a => s@y; s a => ;`).is_empty()
 }
 
+test "a state that's only named by a rule with no case needs its rules, and is then removed" {
+  table = `kinds a "x"; start s; s a "x" => y; s a => t@nope;`
+  expect messages(table) == [`state t has no rule for kind a "x"`]
+  expect Translation.parse(table + "t a => ;").removals == [:unreachable("t")]
+}
+
 fn declared_twice(one: Str, other: Str) -> Text {
   if each(false, true) { "kinds {one} {other}; start s;" } else { "kinds {other} {one}; start s;" }
 }
@@ -121,6 +128,21 @@ test "each problem is listed once, where it first comes" {
     "kind a is declared more than once",
     "state s has no rule for kind h",
     "state s has no rule for kind a",
+  ]
+}
+
+test "problems with declarations come first, then those with patterns, then each state's" {
+  table = `kinds a "x" "x"(y, y) b b; start s; s z => ; s a "q" => ; s a => t@w; s b => ; s b => ;`
+  expect messages(table) == [
+    `kind a "x" is listed more than once`,
+    "kind a has more than one branch named y",
+    "kind b is declared more than once",
+    "state s has a rule for undeclared kind z",
+    `state s has a rule for kind a "q", which isn't listed`,
+    `state s calls branch w, which kind a "x" doesn't have`,
+    "state s has competing rules for kind b",
+    `state t has no rule for kind a "x"`,
+    "state t has no rule for kind b",
   ]
 }
 

@@ -1,7 +1,7 @@
 // Which rules are pointed out as copying or discarding a branch.
 import random
-import treefuse { Finding, Site, Table, Translation }
-import ./helpers { headings, levels, report, stage }
+import treefuse { Finding, Site, Table, Translation, format_table }
+import ./helpers { fused, headings, levels, report, stage }
 import ./model
 import ./samples { random_kinds, random_table }
 
@@ -54,6 +54,17 @@ test "a fused translation is judged by its own rules" {
   expect report(doubled.then(doubled)) == ["state s/s on kind pair copies branch left (4 calls)"]
 }
 
+test "a text that a later stage tests has its own rule and findings, even with the same output" {
+  translation = fused([
+    `kinds d(b); start s; s d => box "c-" + $(s@b);`,
+    `kinds box(b); start t; t box "c-x" => y; t box => y;`,
+  ])
+
+  expect format_table(translation.table()).lines()[2..] == [`s/t d "x" => y;`, "s/t d => y;"]
+  expect report(translation)
+    == [`state s/t on kind d "x" discards branch b`, "state s/t on kind d discards branch b"]
+}
+
 // Works from a table as it was written, with the states and calls that are to be removed.
 fn expected_findings(table: Table) -> List<Finding> {
   reached = model.reached_from(table, table.start)
@@ -85,6 +96,6 @@ test "just the branches that aren't used once are pointed out" (seed: u32) {
 
 test "a fused translation's findings count no useless state or call" (seed: u32) {
   var rng = random.new(seed)
-  fused = Translation(random_table(edit rng)).then(Translation(random_table(edit rng)))
-  expect fused.findings() == expected_findings(fused.table())
+  translation = Translation(random_table(edit rng)).then(Translation(random_table(edit rng)))
+  expect translation.findings() == expected_findings(translation.table())
 }

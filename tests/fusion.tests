@@ -38,6 +38,16 @@ test "pairs whose names would be the same are told apart" {
   expect translated(Translation(table), "k(k(k()))") == "one(two(one()))"
 }
 
+test "each further pair with the same name gets the next number" {
+  translation = fused([
+    "kinds k(x); start a; a k => k(a/b@x); a/b k => k(a/b/c@x); a/b/c k => k(a@x);",
+    "kinds k(x); start b/c/d; b/c/d k => one(c/d@x); c/d k => two(d@x); d k => three(b/c/d@x);",
+  ])
+
+  expect translation.table().rules.map(rule => rule.state) == ["a/b/c/d", "a/b/c/d.2", "a/b/c/d.3"]
+  expect translated(translation, "k(k(k(k())))") == "one(two(three(one())))"
+}
+
 test "a later stage tests the text that it would get" {
   translation = fused([
     `kinds a; start s; s a => b "x" b b $; s a "y" => b $;`,

@@ -64,6 +64,17 @@ test "a node that the next stage never reaches needs no rule there" {
   expect translated(translation, "leaf") == "leaf"
 }
 
+test "stages that are refused as a list may be accepted if the later ones are fused first" {
+  head = "kinds doc(b) draft(b) text;"
+  a = head + "start s; s draft => draft(junk); s else => *(s);"
+  b = head + "start t; t else => *(t);"
+  c = head + "start u; u draft => ; u else => *(u);"
+  expect verdict([a, b, c]) == at_stage(1) + "state t has no rule for kind junk"
+
+  translation = Translation.parse(a).then(Translation.parse(b).then(Translation.parse(c)))
+  expect translated(translation, `doc(draft(text) text "x")`) == `doc(text "x")`
+}
+
 test "a rule that earlier stages leave no way to reach causes no refusal" {
   stages: List<Text> = [
     `kinds raw(body) text; start a; a raw "tex" => ; a else => *(a);`,

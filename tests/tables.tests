@@ -140,6 +140,11 @@ test "each form is written as it's read" {
   expect format_table(with_output(output)) == "kinds a;\nstart s;\ns a => {output};\n"
 }
 
+test "an empty text is left out, unless both of those around $ are empty" {
+  table = with_output(`b "" + $ + "" c "" + $ + "y" d "x" + $ + "" e ""`)
+  expect format_table(table).lines().last() == `s a => b "" + $ c $ + "y" d "x" + $ e;`
+}
+
 test "any other use of + in an output is an error, with its place" {
   // The output begins in column 26.
   (output, column, message) = each(

@@ -1,6 +1,6 @@
 // Which states are removed.
 import random
-import treefuse { Removal, Table, Translation, format_table, format_trees, parse_trees }
+import treefuse { Removal, Table, Translation, format_table, format_trees, fuse, parse_trees }
 import ./chains { any_chain }
 import ./helpers { translated }
 import ./model
@@ -62,6 +62,19 @@ test "a state that's only named where it can't be called is unreachable" {
     """)
 
   expect translation.removals == [:unreachable("no_branches"), :unreachable("covers_nothing")]
+}
+
+test "a fused translation lists only what its last fusion removed" {
+  no_leaves = Translation.parse("kinds pair(l, r) leaf; start s; s leaf => ; s pair => *(s);")
+  list_leaves = Translation.parse("""
+    kinds pair(l, r) leaf; start t;
+    t else => list(find@*); find leaf => leaf; find pair => find@*;
+    """)
+
+  same = Translation.parse("kinds list(x) leaf; start u; u else => *(u);")
+  expect fuse([no_leaves, list_leaves]).removals.map(removal => "{removal}")
+    == ["state s/find was removed, since it never builds a node"]
+  expect fuse([no_leaves, list_leaves, same]).removals.is_empty()
 }
 
 fn expected_removals(table: Table) -> List<Removal> {

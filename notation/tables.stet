@@ -141,7 +141,7 @@ pub fn write(edit out: Text, table: Table) {
   out.add("kinds")
   for kind in table.kinds {
     out.add(" {tokens.format_name(kind.name)}")
-    for text in kind.texts { tokens.write_exact_text(edit out, text) }
+    for text in kind.texts { tokens.write_text(edit out, text) }
     if not kind.branches.is_empty() {
       out.add("({kind.branches.map(branch => tokens.format_name(branch)).join(", ")})")
     }
@@ -153,7 +153,7 @@ pub fn write(edit out: Text, table: Table) {
     match rule.pattern {
       :text(name, text) => {
         tokens.write_name(edit out, name)
-        tokens.write_exact_text(edit out, text)
+        tokens.write_text(edit out, text)
       }
       :kind(name) => tokens.write_name(edit out, name)
       :otherwise => out.add(tokens.otherwise)
@@ -180,19 +180,19 @@ fn write_outputs(edit out: Text, outputs: [Output]) {
 fn write_node(edit out: Text, node: Node) {
   tokens.write_name(edit out, node.kind)
   match node.label {
-    :fixed(text) => tokens.write_text(edit out, text)
+    :fixed(text) => tokens.write_text_unless_empty(edit out, text)
     :matched => out.add(" $")
     :around(before, after) => {
       // One text is written even if both are empty, or it would be read back as `:matched`.
       if not before.is_empty() or after.is_empty() {
-        tokens.write_exact_text(edit out, before)
+        tokens.write_text(edit out, before)
         out.add(" +")
       }
 
       out.add(" $")
       if not after.is_empty() {
         out.add(" +")
-        tokens.write_exact_text(edit out, after)
+        tokens.write_text(edit out, after)
       }
     }
   }

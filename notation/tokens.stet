@@ -103,20 +103,20 @@ fn write_quoted(edit out: Text, text: Str, quote: Char) {
   out.push_char(quote)
 }
 
-// Writes a node's text, with the space before it. An empty text is left out.
+// Writes a text in double quotes, with a space before it.
 pub fn write_text(edit out: Text, text: Str) {
-  if not text.is_empty() { write_exact_text(edit out, text) }
-}
-
-// Writes a text that's tested, with the space before it. Here an empty one has to be written too.
-pub fn write_exact_text(edit out: Text, text: Str) {
   out.push(' ')
   write_quoted(edit out, text, '"')
+}
+
+// The same, for a node's own text, which is read as empty if it's left out.
+pub fn write_text_unless_empty(edit out: Text, text: Str) {
+  if not text.is_empty() { write_text(edit out, text) }
 }
 
 // Names a kind in a message, with the text if it's about one.
 pub fn describe_kind(kind: Str, text: Text?) -> Text {
   var out: Text = kind
-  if text is some(exact) { write_exact_text(edit out, exact) }
+  if text is some(exact) { write_text(edit out, exact) }
   out
 }

@@ -38,7 +38,7 @@ pub fn write(edit out: Text, trees: [Tree]) {
   for at, tree in trees {
     if at > 0 { out.push(' ') }
     tokens.write_name(edit out, tree.kind)
-    tokens.write_text(edit out, tree.text)
+    tokens.write_text_unless_empty(edit out, tree.text)
     for number, branch in tree.branches {
       out.add(if number == 0 { "(" } else { ", " })
       write(edit out, branch)

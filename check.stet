@@ -1,6 +1,6 @@
 // Finds what would keep a table from giving exactly one translation of every tree.
-import ./notation/tokens { describe_kind }
 import ./table { Kind, Output, Rule, RuleIndex, Table, cases, has_case, matching_rules }
+import ./wording { describe_kind }
 
 // A cell of a table. With no text, it's for the kind's texts that have no cell of their own.
 pub data Case { state: Text, kind: Text, text: Text? = none }

@@ -2,8 +2,8 @@
 import ./check { Case }
 import ./machine { Choice, Machine, Piece, State, calls_in }
 import ./meaning { calls_on }
-import ./notation/tokens { describe_kind }
 import ./table { Kind }
+import ./wording { describe_kind }
 
 // A branch of the node that one rule matches. It has a text if the rule is for just that one.
 pub data Site { state: Text, kind: Text, text: Text? = none, branch: Text }

@@ -4,9 +4,9 @@ import ./meaning {
   is_runnable, length_of, length_of_all, rule_for, runs_on, size_of, size_of_all, term, terms,
   tests, translated,
 }
-import ./notation/tokens { describe_kind }
 import ./table { Kind, Label }
 import ./tree { Tree }
+import ./wording { describe_kind }
 
 // `kinds` has each input kind under its name. The first state is the start.
 pub data Machine { kinds: Map<Text, Kind>, states: List<State> }

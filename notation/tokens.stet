@@ -113,10 +113,3 @@ pub fn write_text(edit out: Text, text: Str) {
 pub fn write_text_unless_empty(edit out: Text, text: Str) {
   if not text.is_empty() { write_text(edit out, text) }
 }
-
-// Names a kind in a message, with the text if it's about one.
-pub fn describe_kind(kind: Str, text: Text?) -> Text {
-  var out: Text = kind
-  if text is some(exact) { write_text(edit out, exact) }
-  out
-}

@@ -4,4 +4,4 @@ set -e
 sh test/depth.sh --release
 
 # Unlike a development build, a release has room for the deepest table that the notation allows.
-stet run bench/depth.stet --release --wasm -- parse_table 1999
+stet run tests/depth.stet --release --wasm -- parse_table 1999

@@ -20,12 +20,12 @@ fits() {
   "$@"
 }
 
-stet build bench/depth.stet -o tmp/depth
+stet build tests/depth.stet -o tmp/depth
 fits tmp/depth fuse 17
 for call in run parse_trees format_trees parse_table format_table Translation.new fuse; do
   read_row $call
   fits tmp/depth $call "$native"
-  fits stet run bench/depth.stet "$@" -- $call "$native"
-  fits stet run bench/depth.stet "$@" --wasm -- $call "$web"
-  fits stet run bench/depth.stet "$@" --js -- $call "$web"
+  fits stet run tests/depth.stet "$@" -- $call "$native"
+  fits stet run tests/depth.stet "$@" --wasm -- $call "$web"
+  fits stet run tests/depth.stet "$@" --js -- $call "$web"
 done

@@ -1,5 +1,6 @@
-// Makes one of the package's calls on something deep, and panics if it doesn't fit the stack. Its
-// arguments are the call's name and the depth, or for `fuse`, the number of nesting stages.
+// The program that test/depth.sh and slow/depth.sh run. It makes one of the package's calls on
+// something deep, and panics if it doesn't fit the stack. Its arguments are the call's name and the
+// depth, or for `fuse`, the number of nesting stages.
 import treefuse {
   Kind, Node, Output, Rule, Table, Translation, Tree, format_table, format_trees, fuse, parse_table,
   parse_trees,

@@ -1,13 +1,13 @@
 // Turns a table into a machine.
-import ./check { Refused, check, is_sound, is_right_refusal }
+import ./check { check, is_right_refusal, is_sound }
 import ./machine { Build, Call, Choice, Machine, Piece, State }
 import ./meaning {
   Term, calls_within, chosen, covers_kind, filled, filled_join, fits, is_complete, rule_for,
   size_of, size_of_all, translated,
 }
+import ./problems { Refused }
 import ./table {
-  Kind, Output, Rule, RuleIndex, Table, cases, has_case, matching_rules, other_texts_match_alike,
-  tests_text,
+  Kind, Output, Rule, RuleIndex, Table, cases, matching_rules, other_texts_match_alike,
 }
 import ./table_meaning {
   branches_give, is_of_kind, joined, outputs_give, rule_gives, table_declares, table_gives,

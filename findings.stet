@@ -1,14 +1,11 @@
 // Points out the rules that don't use each branch exactly once.
-import ./check { Case }
 import ./machine { Choice, Machine, Piece, State, calls_in }
 import ./meaning { calls_on }
-import ./table { Kind }
+import ./table { Case, Kind }
 import ./wording { describe_kind }
 
 // A branch of the node that one rule matches. It has a text if the rule is for just that one.
 pub data Site { state: Text, kind: Text, text: Text? = none, branch: Text }
-
-fn Site.subject(self) -> Text { describe_kind(@kind, @text) }
 
 pub type Finding =
   // The rule translates the branch this many times, which compounds if such nodes are nested.
@@ -19,9 +16,10 @@ pub type Finding =
 Finding is Shown {
   fn text(self) -> Text {
     match self {
-      :copies(site, times) =>
-        "state {site.state} on kind {site.subject()} copies branch {site.branch} ({times} calls)"
-      :discards(site) => "state {site.state} on kind {site.subject()} discards branch {site.branch}"
+      :copies(Site { state, kind, text, branch }, times) =>
+        "state {state} on kind {describe_kind(kind, text)} copies branch {branch} ({times} calls)"
+      :discards(Site { state, kind, text, branch }) =>
+        "state {state} on kind {describe_kind(kind, text)} discards branch {branch}"
     }
   }
 }

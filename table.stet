@@ -128,6 +128,9 @@ pub spec fn names_state(outputs: [Output], state: Text) -> Bool {
   }
 }
 
+// A cell of a table. With no text, it's for the kind's texts that have no cell of their own.
+pub data Case { state: Text, kind: Text, text: Text? = none }
+
 // A state needs one rule for each case of a kind. Those are its listed texts. With no list, they're
 // the texts that the state has rules for, and none, which stands for all the others.
 pub spec fn has_case(rules: [Rule], state: Text, kind: Kind, text: Text?) -> Bool {

@@ -15,6 +15,7 @@ import ./meaning {
 }
 import ./notation/tables as table_notation
 import ./notation/trees as tree_notation
+import ./problems
 import ./table as tables
 import ./table_meaning { table_declares, table_gives }
 import ./tree
@@ -32,9 +33,9 @@ pub type Node = tables.Node
 pub type Call = tables.Call
 pub type Label = tables.Label
 
-pub type Refused = checking.Refused
-pub type Problem = checking.Problem
-pub type Case = checking.Case
+pub type Refused = problems.Refused
+pub type Problem = problems.Problem
+pub type Case = tables.Case
 pub type Misfit = machine.Misfit
 pub type Removal = trimming.Removal
 pub type Finding = finding.Finding

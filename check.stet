@@ -34,11 +34,11 @@ fn each_once(take problems: List<Problem>) -> List<Problem> {
 data Allowed { has_any_text: Bool = false, texts: Set<Text> = Set(), branches: Set<Text> = Set() }
 
 fn declared_by(kinds: [Kind]) -> Map<Text, Allowed> {
-  claim describes(result, kinds)
+  claim sums_up_kinds(result, kinds)
 
   var declared = Map<Text, Allowed>()
   for at, kind in kinds {
-    invariant describes(declared, kinds[..at])
+    invariant sums_up_kinds(declared, kinds[..at])
 
     edit allowed = declared.get_or_insert(kind.name, Allowed {})
     if kind.texts.is_empty() { allowed.has_any_text = true }
@@ -49,7 +49,8 @@ fn declared_by(kinds: [Kind]) -> Map<Text, Allowed> {
   declared
 }
 
-spec fn describes(declared: Map<Text, Allowed>, kinds: [Kind]) -> Bool {
+// Whether this has just the declared kinds, each with all that its declarations allow.
+spec fn sums_up_kinds(declared: Map<Text, Allowed>, kinds: [Kind]) -> Bool {
   every name: Text {
     declared.has(name) == kinds.any(kind => kind.name == name)
       and if declared.get(name) is some(allowed) {
@@ -65,7 +66,7 @@ spec fn describes(declared: Map<Text, Allowed>, kinds: [Kind]) -> Bool {
 
 fn declaration_problems(table: Table) -> List<Problem> {
   claim result.is_empty() == are_distinct(table.kinds)
-  claim every problem in result { is_true(problem, table) }
+  claim every problem in result { is_problem_of_table(problem, table) }
 
   var problems = List<Problem>(), names = Set<Text>()
   for at, kind in table.kinds {
@@ -84,9 +85,9 @@ fn declaration_problems(table: Table) -> List<Problem> {
 }
 
 fn pattern_problems(table: Table, declared: Map<Text, Allowed>) -> List<Problem> {
-  proved require describes(declared, table.kinds)
+  proved require sums_up_kinds(declared, table.kinds)
   claim result.is_empty() == every rule in table.rules { is_on_declared_kind(rule, table) }
-  claim every problem in result { is_true(problem, table) }
+  claim every problem in result { is_problem_of_table(problem, table) }
 
   var problems = List<Problem>()
   for at, rule in table.rules {
@@ -132,7 +133,7 @@ fn repeats(items: [Text]) -> List<Text> {
 
 fn rule_problems(table: Table, states: [Text], declared: Map<Text, Allowed>) -> List<Problem> {
   proved require every state in states { table.mentions(state) }
-  proved require describes(declared, table.kinds)
+  proved require sums_up_kinds(declared, table.kinds)
   claim if are_distinct(table.kinds) {
     result.is_empty() == every state in states {
       every kind in table.kinds { has_sound_cases(table.rules, state, kind) }
@@ -143,7 +144,7 @@ fn rule_problems(table: Table, states: [Text], declared: Map<Text, Allowed>) -> 
     every kind in table.kinds { reports_gaps(result, table.rules, state, kind) }
   }
 
-  claim every problem in result { is_true(problem, table) }
+  claim every problem in result { is_problem_of_table(problem, table) }
 
   index = RuleIndex.new(table.rules)
   var problems = List<Problem>()
@@ -160,13 +161,15 @@ fn state_problems(
   state: Text,
   declared: Map<Text, Allowed>,
 ) -> List<Problem> {
-  proved require table.mentions(state), index.rules == table.rules, describes(declared, table.kinds)
+  proved require table.mentions(state),
+    index.rules == table.rules,
+    sums_up_kinds(declared, table.kinds)
   claim if are_distinct(table.kinds) {
     result.is_empty() == every kind in table.kinds { has_sound_cases(table.rules, state, kind) }
   }
 
   claim every kind in table.kinds { reports_gaps(result, table.rules, state, kind) }
-  claim every problem in result { is_true(problem, table) }
+  claim every problem in result { is_problem_of_table(problem, table) }
 
   var problems = List<Problem>()
   for at, kind in table.kinds {
@@ -179,7 +182,7 @@ fn state_problems(
       reports_gaps(problems, table.rules, state, earlier)
     }
 
-    invariant every problem in problems { is_true(problem, table) }
+    invariant every problem in problems { is_problem_of_table(problem, table) }
 
     branches = declared[kind.name].branches
     prove if are_distinct(table.kinds) { are_branches_of(branches, kind) }
@@ -198,7 +201,7 @@ fn kind_problems(index: RuleIndex, state: Text, kind: Kind, branches: Set<Text>)
   claim every problem in result {
     any text: Text? {
       has_case(index.rules, state, kind, text)
-        and is_true_of(
+        and is_problem_of_case(
           problem,
           Case { state, kind: kind.name, text },
           matching_rules(index.rules, state, kind.name, text),
@@ -240,7 +243,7 @@ fn case_problems(case: Case, rules: [Rule], branches: Set<Text>) -> List<Problem
 
   claim rules.size != 0 or result.has(:missing(case))
   claim rules.size <= 1 or result.has(:competing(case))
-  claim every problem in result { is_true_of(problem, case, rules, branches) }
+  claim every problem in result { is_problem_of_case(problem, case, rules, branches) }
 
   var unknown = Set<Text>()
   for at, rule in rules {
@@ -263,7 +266,12 @@ fn case_problems(case: Case, rules: [Rule], branches: Set<Text>) -> List<Problem
 }
 
 // Whether this is a problem of a case that has these rules and these branches.
-spec fn is_true_of(problem: Problem, case: Case, rules: [Rule], branches: Set<Text>) -> Bool {
+spec fn is_problem_of_case(
+  problem: Problem,
+  case: Case,
+  rules: [Rule],
+  branches: Set<Text>,
+) -> Bool {
   (problem == :missing(case) and rules.size == 0)
     or (problem == :competing(case) and rules.size > 1)
     or (problem is :unknown_branch(named, branch)
@@ -303,15 +311,13 @@ fn add_unknown_branches(outputs: [Output], branches: Set<Text>, edit unknown: Se
 
 // Whether a table has none of the problems.
 pub spec fn is_sound(table: Table) -> Bool {
-  has_sound_declarations(table) and every state: Text {
-    if table.mentions(state) {
-      every kind in table.kinds { has_sound_cases(table.rules, state, kind) }
+  are_distinct(table.kinds)
+    and (every rule in table.rules { is_on_declared_kind(rule, table) })
+    and every state: Text {
+      if table.mentions(state) {
+        every kind in table.kinds { has_sound_cases(table.rules, state, kind) }
+      }
     }
-  }
-}
-
-pub spec fn has_sound_declarations(table: Table) -> Bool {
-  are_distinct(table.kinds) and every rule in table.rules { is_on_declared_kind(rule, table) }
 }
 
 // Whether no two kinds have the same name, and no kind repeats a text or a branch.
@@ -321,6 +327,7 @@ pub spec fn are_distinct(kinds: [Kind]) -> Bool {
   }
 }
 
+// Whether the table declares any kind that the rule's pattern names, and allows its text.
 spec fn is_on_declared_kind(rule: Rule, table: Table) -> Bool {
   match rule.pattern {
     :text(name, text) => table.kinds.any(kind => kind.name == name and kind.allows(text))
@@ -357,7 +364,7 @@ pub spec fn has_branches_for(kind: Kind, outputs: [Output]) -> Bool {
 // several.
 pub spec fn is_right_refusal(problems: [Problem], table: Table) -> Bool {
   problems.all_distinct(problem => problem)
-    and (every problem in problems { is_true(problem, table) })
+    and (every problem in problems { is_problem_of_table(problem, table) })
     and every state: Text {
       if table.mentions(state) {
         every kind in table.kinds { reports_gaps(problems, table.rules, state, kind) }
@@ -379,7 +386,8 @@ spec fn reports_gap(problems: [Problem], rules: [Rule], case: Case) -> Bool {
   count == 1 or problems.has(if count == 0 { :missing(case) } else { :competing(case) })
 }
 
-spec fn is_true(problem: Problem, table: Table) -> Bool {
+// Whether the table really has this problem.
+spec fn is_problem_of_table(problem: Problem, table: Table) -> Bool {
   match problem {
     :missing(case) => is_case_of(table, case) and rule_count(table.rules, case) == 0
     :competing(case) => is_case_of(table, case) and rule_count(table.rules, case) > 1

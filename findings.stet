@@ -97,11 +97,11 @@ spec fn is_about_choice(finding: Finding, state: Text, kind: Kind, choice: Choic
 spec fn is_about_rule(finding: Finding, case: Case, branches: [Text], rule: [Piece]) -> Bool {
   any number, branch in branches {
     site = Site { state: case.state, kind: case.kind, text: case.text, branch }
-    describes(finding, site, calls_on(rule, number))
+    is_about_site(finding, site, calls_on(rule, number))
   }
 }
 
-spec fn describes(finding: Finding, site: Site, calls: Int) -> Bool {
+spec fn is_about_site(finding: Finding, site: Site, calls: Int) -> Bool {
   match finding {
     :copies(named, times) => named == site and times == calls and calls > 1
     :discards(named) => named == site and calls == 0

@@ -1,6 +1,6 @@
 // This file is only here for its proofs, and the package's users can't import it.
-import ./check { is_sound, is_sound_case }
 import ./meaning { Term, same_trees, terms }
+import ./soundness { is_sound, is_sound_case }
 import ./table {
   Kind, Pattern, Rule, Table, has_case, is_for_text, matching_rules, other_texts_match_alike,
 }

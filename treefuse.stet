@@ -16,6 +16,7 @@ import ./meaning {
 import ./notation/tables as table_notation
 import ./notation/trees as tree_notation
 import ./problems
+import ./soundness { is_right_refusal, is_sound }
 import ./table as tables
 import ./table_meaning { table_declares, table_gives }
 import ./tree
@@ -49,8 +50,8 @@ pub type Translation { machine: Machine, pub readonly removals: List<Removal> }
 
 // Fails if `check` would.
 pub fn Translation.new(table: Table) -> Translation fails Refused {
-  claim succeeds == checking.is_sound(table)
-  claim if fails Refused(refused) { checking.is_right_refusal(refused.problems, table) }
+  claim succeeds == is_sound(table)
+  claim if fails Refused(refused) { is_right_refusal(refused.problems, table) }
   claim if succeeds { result.follows(table) }
 
   trimmed(compile(table))
@@ -70,11 +71,9 @@ fn trimmed(untrimmed: Machine) -> Translation {
 pub fn Translation.parse(text: Str) -> Translation fails Refused | scan.ParseError | TooDeep {
   claim if parse_table(text) returns table {
     if succeeds {
-      checking.is_sound(table) and result.follows(table)
+      is_sound(table) and result.follows(table)
     } else {
-      not checking.is_sound(table)
-        and fails Refused(refused)
-        and checking.is_right_refusal(refused.problems, table)
+      not is_sound(table) and fails Refused(refused) and is_right_refusal(refused.problems, table)
     }
   }
 
@@ -180,8 +179,8 @@ pub fn Translation.table(self) -> Table { decompile(@machine) }
 // Fails with all of a table's problems, unless it has exactly one rule for each state that it
 // mentions and each case of the kinds that it declares.
 pub fn check(table: Table) fails Refused {
-  claim succeeds == checking.is_sound(table)
-  claim if fails Refused(refused) { checking.is_right_refusal(refused.problems, table) }
+  claim succeeds == is_sound(table)
+  claim if fails Refused(refused) { is_right_refusal(refused.problems, table) }
 
   checking.check(table)
 }

@@ -2,10 +2,10 @@
 import ./check { check }
 import ./machine { Build, Call, Choice, Machine, Piece, State }
 import ./meaning {
-  Term, calls_within, chosen, covers_kind, filled, filled_join, fits, is_complete, rule_for,
-  size_of, size_of_all, translated,
+  Term, chosen, filled, filled_join, fits, rule_for, size_of, size_of_all, translated,
 }
 import ./problems { Refused }
+import ./shape { calls_within, covers_kind, is_complete }
 import ./soundness { is_right_refusal, is_sound }
 import ./table {
   Kind, Output, Rule, RuleIndex, Table, cases, matching_rules, other_texts_match_alike,

@@ -1,6 +1,6 @@
 // Points out the rules that don't use each branch exactly once.
 import ./machine { Choice, Machine, Piece, State, calls_in }
-import ./meaning { calls_on }
+import ./shape { calls_on }
 import ./table { Case, Kind }
 import ./wording { describe_kind }
 

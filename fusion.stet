@@ -9,10 +9,11 @@
 // puts around it is taken off those texts, and one that doesn't have it needs no rule.
 import ./machine { Build, Call, Choice, Machine, Misfit, Piece, State, calls_in }
 import ./meaning {
-  Term, built, calls_run, calls_within, chosen, covers_kind, covers_kinds, leads_to, tests,
-  text_beyond, total_size, filled, filled_join, fits, has_call, holding, is_complete, is_declared,
-  length_of, length_of_all, rule_for, runs_on, size_of_all, translated, translated_join,
+  Term, built, calls_run, chosen, filled, filled_join, fits, is_declared, length_of, length_of_all,
+  rule_for, runs_on, size_of_all, translated, translated_join,
 }
+import ./proofs/witnesses { holding, leads_to, text_beyond, total_size }
+import ./shape { calls_within, covers_kind, covers_kinds, has_call, is_complete, tests }
 import ./table { Kind, Label }
 
 part proofs/fitting, proofs/fusion, widening

@@ -1,9 +1,9 @@
 // A checked table, with numbers in place of the names of its states and branches.
 import ./meaning {
-  Term, built, calls_exist, calls_on, calls_run, filled, has_call, is_complete, is_declared,
-  is_runnable, length_of, length_of_all, rule_for, runs_on, size_of, size_of_all, term, terms,
-  tests, translated,
+  Term, built, calls_run, filled, is_declared, length_of, length_of_all, rule_for, runs_on, size_of,
+  size_of_all, term, terms, translated,
 }
+import ./shape { calls_exist, calls_on, has_call, is_complete, is_runnable, tests }
 import ./table { Kind, Label }
 import ./tree { Tree }
 import ./wording { describe_kind }

@@ -1,10 +1,9 @@
 // Finds the states that build a node on some input.
 import graph { Graph }
 import ./machine { Call, Machine, Piece, State, calls_in }
-import ./meaning {
-  Term, can_build, filled, fits, has_call, holding, is_complete, is_declared, rule_for, size_of_all,
-  text_for, translated,
-}
+import ./meaning { Term, filled, fits, is_declared, rule_for, size_of_all, translated }
+import ./proofs/witnesses { holding, text_for }
+import ./shape { can_build, has_call, is_complete }
 
 part proofs/productive
 

@@ -10,12 +10,11 @@ import ./decompile { decompile }
 import ./findings as finding
 import ./fusion
 import ./machine { Machine }
-import ./meaning {
-  calls_only_builders, fits, is_complete, is_declared, runs_if_fits, runs_on, terms, translated,
-}
+import ./meaning { fits, is_declared, runs_if_fits, runs_on, terms, translated }
 import ./notation/tables as table_notation
 import ./notation/trees as tree_notation
 import ./problems
+import ./shape { calls_only_builders, is_complete }
 import ./soundness { is_right_refusal, is_sound }
 import ./table as tables
 import ./table_meaning { table_declares, table_gives }

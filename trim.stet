@@ -1,13 +1,11 @@
 // Removes the states that can't add anything to a machine's output.
 import graph { Graph }
 import ./machine { Build, Call, Choice, Machine, Piece, State }
-import ./meaning {
-  Term, calls_only_builders, calls_run, can_build, filled, has_call, is_complete, rule_for, runs_on,
-  size_of, size_of_all, translated,
-}
+import ./meaning { Term, calls_run, filled, rule_for, runs_on, size_of, size_of_all, translated }
 import ./productive {
   are_quiet, callees, covers_builders, productive_states, silent_states_give_nothing,
 }
+import ./shape { calls_only_builders, can_build, has_call, is_complete }
 
 part proofs/trim
 

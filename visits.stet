@@ -5,9 +5,10 @@
 // visits a branch just if a bad node there would make it fail.
 import ./machine { Call, Machine, Piece }
 import ./meaning {
-  Term, built, calls_only_builders, calls_run, can_build, filled, fits, given_by, has_call,
-  is_declared, length_of_all, rule_for, runs_on, size_of_all, translated, translated_join,
+  Term, built, calls_run, filled, fits, given_by, is_declared, length_of_all, rule_for, runs_on,
+  size_of_all, translated, translated_join,
 }
+import ./shape { calls_only_builders, can_build, has_call }
 import ./table { Kind }
 
 part proofs/visits

@@ -7,9 +7,7 @@ import ./meaning {
 import ./problems { Refused }
 import ./shape { calls_within, covers_kind, is_complete }
 import ./soundness { is_right_refusal, is_sound }
-import ./table {
-  Kind, Output, Rule, RuleIndex, Table, cases, matching_rules, other_texts_match_alike,
-}
+import ./table { Kind, Output, Rule, RuleIndex, Table, matching_rules, other_texts_match_alike }
 import ./table_meaning {
   branches_give, is_of_kind, joined, outputs_give, rule_gives, table_declares, table_gives,
 }
@@ -82,13 +80,14 @@ fn compile_choice(index: RuleIndex, state: Text, kind: Kind, numbers: Numbers) -
   claim covers_kind(result, kind)
 
   texts = index.texts(state, kind)
-  rules = cases(texts, kind).map(text => {
-    [rule] =
-      index.matching(state, kind.name, text) else panic("a checked table has one rule per case")
-    compile_outputs(rule.output, kind, numbers)
-  })
+  rules = texts.map(text => compile_case(index, state, kind, text, numbers))
+  other: List<Piece>? = if kind.texts.is_empty() {
+    compile_case(index, state, kind, none, numbers)
+  } else {
+    none
+  }
 
-  choice = Choice { texts, rules }
+  choice = Choice { texts, rules, other }
   prove every node: Term {
     if kind.allows(node.text) {
       has_rule_for(index.rules, numbers, choice, state, kind, node.text)
@@ -100,6 +99,18 @@ fn compile_choice(index: RuleIndex, state: Text, kind: Kind, numbers: Numbers) -
   }
 
   choice
+}
+
+fn compile_case(
+  index: RuleIndex,
+  state: Text,
+  kind: Kind,
+  text: Text?,
+  numbers: Numbers,
+) -> List<Piece> {
+  [rule] =
+    index.matching(state, kind.name, text) else panic("a checked table has one rule per case")
+  compile_outputs(rule.output, kind, numbers)
 }
 
 fn compile_outputs(outputs: [Output], kind: Kind, numbers: Numbers) -> List<Piece> {

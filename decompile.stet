@@ -9,11 +9,12 @@ pub fn decompile(machine: Machine) -> Table {
     for at, kind in kinds {
       choice = state.choices[at]
       for number, pieces in choice.rules {
-        pattern: Pattern = match choice.text_at(number) {
-          some(text) => :text(kind.name, text)
-          none => :kind(kind.name)
-        }
+        pattern = Pattern.text(kind.name, choice.texts.key_at(number))
+        rules.push(Rule { state: state.name, pattern, output: outputs_of(pieces, kind, machine) })
+      }
 
+      if choice.other is some(pieces) {
+        pattern = Pattern.kind(kind.name)
         rules.push(Rule { state: state.name, pattern, output: outputs_of(pieces, kind, machine) })
       }
     }

@@ -48,9 +48,12 @@ fn choice_findings(state: Text, kind: Kind, choice: Choice) -> List<Finding> {
 
   var found = List<Finding>()
   for at, rule in choice.rules {
-    found.append(
-      rule_findings(Case { state, kind: kind.name, text: choice.text_at(at) }, kind.branches, rule)
-    )
+    text = choice.texts.key_at(at)
+    found.append(rule_findings(Case { state, kind: kind.name, text }, kind.branches, rule))
+  }
+
+  if choice.other is some(rule) {
+    found.append(rule_findings(Case { state, kind: kind.name }, kind.branches, rule))
   }
 
   found
@@ -88,10 +91,12 @@ spec fn is_about_state(finding: Finding, state: State, kinds: Map<Text, Kind>) -
 }
 
 spec fn is_about_choice(finding: Finding, state: Text, kind: Kind, choice: Choice) -> Bool {
-  any at, rule in choice.rules {
-    text: Text? = if at < choice.texts.size { choice.texts.key_at(at) } else { none }
+  (any at, rule in choice.rules {
+    text = choice.texts.key_at(at)
     is_about_rule(finding, Case { state, kind: kind.name, text }, kind.branches, rule)
-  }
+  })
+    or (choice.other is some(rule)
+      and is_about_rule(finding, Case { state, kind: kind.name }, kind.branches, rule))
 }
 
 spec fn is_about_rule(finding: Finding, case: Case, branches: [Text], rule: [Piece]) -> Bool {

@@ -12,8 +12,10 @@ import ./meaning {
   Term, built, calls_run, chosen, filled, filled_join, fits, is_declared, length_of, length_of_all,
   rule_for, runs_on, size_of_all, translated, translated_join,
 }
-import ./proofs/witnesses { holding, leads_to, text_beyond, total_size }
-import ./shape { calls_within, covers_kind, covers_kinds, has_call, is_complete, tests }
+import ./proofs/witnesses { holding, text_beyond, total_size }
+import ./shape {
+  all_calls_within, calls_within, covers_kind, covers_kinds, has_call, is_complete, tests,
+}
 import ./table { Kind, Label }
 
 part proofs/fitting, proofs/fusion, widening
@@ -117,8 +119,7 @@ fn choices_of(first: Machine, second: Machine, pair: Pair, edit pairs: Pairs) ->
 // Returns what a state of the second machine makes of the first's rules for one kind. The rule for
 // any other texts is made first, since that shows which texts the second tests.
 fn translate_choice(second: Machine, state: Size, original: Choice, edit pairs: Pairs) -> Choice {
-  proved require is_complete(second),
-    original.texts.size <= original.rules.size <= original.texts.size + 1
+  proved require is_complete(second)
   claim if succeeds { (old pairs).keys().is_prefix_of(pairs.keys()) }
   claim if succeeds { is_choice_of(second, pairs.keys(), result, state, original) }
   claim if succeeds {
@@ -135,9 +136,9 @@ fn translate_choice(second: Machine, state: Size, original: Choice, edit pairs: 
   }
 
   var others = Scope { text: none, excluded: copy original.texts }
-  var last: List<Piece>? = none
-  if original.rules.get(original.position(none)) is some(rule) {
-    last = translate(second, state, rule, edit others, edit pairs)
+  var other: List<Piece>? = none
+  if original.other is some(rule) {
+    other = translate(second, state, rule, edit others, edit pairs)
   }
 
   spec before = pairs.keys()
@@ -149,7 +150,7 @@ fn translate_choice(second: Machine, state: Size, original: Choice, edit pairs: 
     }
 
     invariant every count: Int {
-      if every rule in original.rules { calls_within(rule, count) } {
+      if all_calls_within(original, count) {
         every rule in rules { calls_within(rule, count) }
       }
     }
@@ -162,13 +163,11 @@ fn translate_choice(second: Machine, state: Size, original: Choice, edit pairs: 
     }
 
     var scope = Scope { text }
-    rules.push(
-      translate(second, state, original.rules[original.position(text)], edit scope, edit pairs)
-    )
+    rule = original.rule(text) else panic("only the rule for the other texts excludes any")
+    rules.push(translate(second, state, rule, edit scope, edit pairs))
   }
 
-  if take last is some(rule) { rules.push(rule) }
-  Choice { texts: take others.excluded, rules }
+  Choice { texts: take others.excluded, rules, other }
 }
 
 // Returns what a state of the second machine makes of part of a rule of the first.

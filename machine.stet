@@ -3,7 +3,7 @@ import ./meaning {
   Term, built, calls_run, filled, is_declared, length_of, length_of_all, rule_for, runs_on, size_of,
   size_of_all, term, terms, translated,
 }
-import ./shape { calls_exist, calls_on, has_call, is_complete, is_runnable, tests }
+import ./shape { calls_exist, calls_on, choice_calls, has_call, is_complete, is_runnable, tests }
 import ./table { Kind, Label }
 import ./tree { Tree }
 import ./wording { describe_kind }
@@ -14,22 +14,30 @@ pub data Machine { kinds: Map<Text, Kind>, states: List<State> }
 // A state has one choice for each of the machine's kinds, in the same order.
 pub data State { name: Text, choices: List<Choice> }
 
-// A state's rules for one kind. There's one for each of `texts`, in the same order, and then one
-// for the kind's other texts. If the kind lists its texts, it has just those, and no last rule.
-pub data Choice { texts: Set<Text>, rules: List<List<Piece>> }
+// A state's rules for one kind. `rules` has one for each of `texts`, in the same order, and `other`
+// is the rule for the other texts. A kind that lists its texts has just those, and no `other`.
+pub data Choice { texts: Set<Text>, rules: List<List<Piece>>, other: List<Piece>? }
+  where rules.size == texts.size
 
 pub type Piece = build(Build) | call(Call)
 pub data Build { kind: Text, label: Label, branches: List<List<Piece>> }
 pub data Call { state: Size, branch: Size }
 
-// Returns where the rule for this text is, or with none, the rule for the other texts.
-pub fn Choice.position(self, text: Str?) -> Int {
-  if text is some(known) and @texts.position(known) is some(at) { at } else { @texts.size }
+// Returns the rule that this text gets, or with none, the rule for the other texts.
+pub fn Choice.rule(self, text: Str?) -> [Piece]? {
+  from self
+
+  if text is some(known) and @texts.position(known) is some(at) { return @rules[at] }
+  if @other is some(other) { other } else { none }
 }
 
-// Returns the text that a rule is for, or none if it's for the other texts.
-pub fn Choice.text_at(self, at: Size) -> Text? {
-  if at < @texts.size { @texts.key_at(at) } else { none }
+// Returns the calls that any of its rules make.
+pub fn Choice.calls(self) -> List<Call> {
+  claim every call: Call { result.has(call) == choice_calls(self, call) }
+
+  var calls = @rules.flat_map(rule => calls_in(rule))
+  if @other is some(rule) { calls.append(calls_in(rule)) }
+  calls
 }
 
 // Returns all of a rule's calls, including those inside the nodes that it builds.
@@ -88,10 +96,8 @@ pub fn Machine.rule(self, state: Size, kind: Text, text: Str?, branches: Size) -
     }
   }
 
-  choice = @choice(state, kind, branches)
-  at = choice.position(text)
-  if at < choice.rules.size { return choice.rules[at] }
-  fail Misfit { state: @states[state].name, kind, text, branches, declared: branches }
+  @choice(state, kind, branches).rule(text)
+    else fail Misfit { state: @states[state].name, kind, text, branches, declared: branches }
 }
 
 // Nodes are checked as they're reached. Checking them first would visit the discarded branches.

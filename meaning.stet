@@ -51,8 +51,7 @@ pub spec fn rule_for(
 
 // The rule for this text if it has its own, and otherwise the one for the other texts.
 pub spec fn chosen(choice: Choice, text: Text) -> [Piece] {
-  at = choice.texts.position(text) else choice.texts.size
-  if at < choice.rules.size { choice.rules[at] } else { [] }
+  if choice.texts.position(text) is some(at) { choice.rules[at] } else { choice.other else [] }
 }
 
 // What a state makes of each of these nodes, joined.

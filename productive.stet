@@ -1,9 +1,9 @@
 // Finds the states that build a node on some input.
 import graph { Graph }
-import ./machine { Call, Machine, Piece, State, calls_in }
-import ./meaning { Term, filled, fits, is_declared, rule_for, size_of_all, translated }
-import ./proofs/witnesses { holding, text_for }
-import ./shape { can_build, has_call, is_complete }
+import ./machine { Call, Choice, Machine, Piece, State }
+import ./meaning { Term, chosen, filled, fits, is_declared, rule_for, size_of_all, translated }
+import ./proofs/witnesses { holding, other_text }
+import ./shape { can_build, choice_calls, has_call, is_complete }
 
 part proofs/productive
 
@@ -53,9 +53,13 @@ pub fn productive_states(machine: Machine, called: [List<Int>]) -> List<Bool> {
   is_productive
 }
 
-fn builds_a_node(state: State) -> Bool {
-  state.choices.any(choice => choice.rules.any(rule => rule.any(piece => piece is :build(_))))
+fn builds_a_node(state: State) -> Bool { state.choices.any(choice => has_building_rule(choice)) }
+
+fn has_building_rule(choice: Choice) -> Bool {
+  choice.rules.any(rule => has_node(rule)) or (choice.other is some(rule) and has_node(rule))
 }
+
+fn has_node(rule: [Piece]) -> Bool { rule.any(piece => piece is :build(_)) }
 
 // Returns a pair for each call, of the state that's called and its caller.
 fn reversed_calls(called: [List<Int>]) -> List<(Int, Int)> {
@@ -92,16 +96,12 @@ fn search(count: Size, edges: [(Int, Int)], starts: [Int]) -> List<Int> {
 pub fn callees(state: State) -> List<Int> {
   claim every callee: Int { result.has(callee) == calls_state(state, callee) }
 
-  state.choices.flat_map(choice => {
-    choice.rules.flat_map(rule => calls_in(rule).map(call => Int(call.state)))
-  })
+  state.choices.flat_map(choice => choice.calls().map(call => Int(call.state)))
 }
 
 pub spec fn calls_state(state: State, callee: Int) -> Bool {
   any choice in state.choices {
-    any rule in choice.rules {
-      any call: Call { has_call(rule, call) and call.state == callee }
-    }
+    any call: Call { choice_calls(choice, call) and call.state == callee }
   }
 }
 
@@ -117,13 +117,16 @@ spec fn are_callees(machine: Machine, called: [List<Int>]) -> Bool {
 pub spec fn covers_builders(machine: Machine, is_productive: [Bool]) -> Bool {
   is_productive.size == machine.states.size and every number, state in machine.states {
     is_productive[number] or every choice in state.choices {
-      choice.rules.all(rule => rule.all(piece => is_silent_call(piece, is_productive)))
+      choice.rules.all(rule => is_silent(rule, is_productive))
+        and is_silent(choice.other else [], is_productive)
     }
   }
 }
 
-spec fn is_silent_call(piece: Piece, is_productive: [Bool]) -> Bool {
-  piece is :call(call) and is_productive.get(call.state) == false
+spec fn is_silent(rule: [Piece], is_productive: [Bool]) -> Bool {
+  every piece in rule {
+    piece is :call(call) and is_productive.get(call.state) == false
+  }
 }
 
 // Whether the states that aren't marked give nothing for these nodes.

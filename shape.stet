@@ -13,6 +13,12 @@ pub spec fn has_call(pieces: [Piece], call: Call) -> Bool {
   }
 }
 
+// Whether any of a choice's rules makes this call.
+pub spec fn choice_calls(choice: Choice, call: Call) -> Bool {
+  (any rule in choice.rules { has_call(rule, call) })
+    or (choice.other is some(rule) and has_call(rule, call))
+}
+
 // How many calls part of a rule makes on this branch.
 pub spec fn calls_on(pieces: [Piece], branch: Int) -> Int {
   pieces.sum(piece => match piece {
@@ -26,6 +32,12 @@ pub spec fn calls_within(pieces: [Piece], count: Int) -> Bool {
   every call: Call {
     if has_call(pieces, call) { call.branch < count }
   }
+}
+
+// The same, for all of a choice's rules.
+pub spec fn all_calls_within(choice: Choice, count: Int) -> Bool {
+  (every rule in choice.rules { calls_within(rule, count) })
+    and calls_within(choice.other else [], count)
 }
 
 // Whether each call is to a state that exists, on one of this many branches.
@@ -45,11 +57,11 @@ pub spec fn tests(machine: Machine, state: Int, kind: Text, text: Text) -> Bool 
 
 // Whether there's a rule for just the texts that the kind allows, which only calls on its branches.
 pub spec fn covers_kind(choice: Choice, kind: Kind) -> Bool {
-  (every rule in choice.rules { calls_within(rule, kind.branches.size) })
+  all_calls_within(choice, kind.branches.size)
     and if kind.texts.is_empty() {
-      choice.rules.size == choice.texts.size + 1
+      choice.other is not none
     } else {
-      choice.rules.size == choice.texts.size
+      choice.other is none
         and (every text in kind.texts { choice.texts.has(text) })
         and every text in choice.texts { kind.texts.has(text) }
     }
@@ -75,11 +87,9 @@ pub spec fn can_build(machine: Machine, state: Int) -> Bool {
 pub spec fn calls_only_builders(machine: Machine) -> Bool {
   every state in machine.states {
     every choice in state.choices {
-      every rule in choice.rules {
-        every call: Call {
-          if has_call(rule, call) {
-            call.state < machine.states.size and can_build(machine, call.state)
-          }
+      every call: Call {
+        if choice_calls(choice, call) {
+          call.state < machine.states.size and can_build(machine, call.state)
         }
       }
     }

@@ -200,6 +200,7 @@ pub fn RuleIndex.texts(self, state: Text, kind: Kind) -> Set<Text> {
 }
 
 // Returns a case for each of these texts, and then one for any others that the kind can have.
+// A refusal lists their problems in this order.
 pub fn cases(texts: Set<Text>, kind: Kind) -> List<Text?> {
   claim result.size == texts.size + Int(kind.texts.is_empty())
   claim every at, text in result {

@@ -98,7 +98,11 @@ fn Plan.states(self, machine: Machine, kept: [Size]) -> List<State> {
 fn Plan.renumber_choices(self, choices: [Choice]) -> List<Choice> {
   claim are_renumbered(self, result, choices)
 
-  choices.map(choice => Choice { texts: choice.texts, rules: @renumber_each(choice.rules) })
+  choices.map(choice => Choice {
+    texts: choice.texts,
+    rules: @renumber_each(choice.rules),
+    other: choice.other.map(rule => @renumber(rule)),
+  })
 }
 
 fn Plan.renumber_each(self, lists: [List<Piece>]) -> List<List<Piece>> {

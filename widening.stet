@@ -33,7 +33,7 @@ fn widen(first: Machine, second: Machine, misfit: Misfit) -> Misfit {
 // Whether a rule for the other texts passes its text on to a node of this kind.
 fn can_pass_any_text(first: Machine, kind: Text) -> Bool {
   first.states.any(state => state.choices.any(choice => {
-    choice.rules.get(choice.position(none)) is some(rule) and passes_text(rule, kind)
+    choice.other is some(rule) and passes_text(rule, kind)
   }))
 }
 
@@ -53,13 +53,12 @@ fn Search.follow_choice(edit self, second: Machine, state: Size, choice: Choice)
 
   states = Set.of([state])
   var others = Scope { text: none, excluded: copy choice.texts }
-  if choice.rules.get(choice.position(none)) is some(rule) {
-    @follow(second, states, rule, edit others)
-  }
+  if choice.other is some(rule) { @follow(second, states, rule, edit others) }
 
   for text in others.excluded {
     var scope = Scope { text }
-    @follow(second, states, choice.rules[choice.position(text)], edit scope)
+    rule = choice.rule(text) else panic("only the rule for the other texts excludes any")
+    @follow(second, states, rule, edit scope)
   }
 }
 

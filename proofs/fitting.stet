@@ -83,19 +83,32 @@ spec fn can_fill(
 spec fn can_choose(first: Machine, second: Machine, state: Int, choice: Choice) -> Bool {
   opaque
   every known: Text? {
-    number = if known is some(text) {
-      choice.texts.position(text) else choice.texts.size
-    } else {
-      choice.texts.size
-    }
-
-    if number < choice.rules.size {
+    if gets_a_rule(choice, known) {
       any source: Source {
         identical(source.first, first)
-          and can_translate(source, second, known, state, choice.rules[number])
+          and can_translate(
+            source,
+            second,
+            known,
+            state,
+            chosen(choice, sample(second, choice, known)),
+          )
       }
     }
   }
+}
+
+// Whether there's a rule for this text, or with none, for the other texts.
+spec fn gets_a_rule(choice: Choice, known: Text?) -> Bool {
+  choice.other is not none or (known is some(text) and choice.texts.has(text))
+}
+
+// The text if it's known, and otherwise one that neither machine tests.
+spec fn sample(second: Machine, choice: Choice, known: Text?) -> Text {
+  claim is_sample(result, second, known)
+  claim known is not none or not choice.texts.has(result)
+
+  known else text_beyond(longest_test(second) + total_size(choice.texts))
 }
 
 // What holds of a pair holds of each of its rules, and of each part of those.
@@ -107,24 +120,21 @@ proof fn rules_follow(first: Machine, second: Machine, pair: Pair, at: Int) {
   spec choice = first.states[pair.first].choices[at]
   claim can_choose(first, second, pair.second, choice)
 
-  spec other = text_beyond(longest_test(second) + total_size(choice.texts))
   prove every known: Text? {
-    number = if known is some(text) {
-      choice.texts.position(text) else choice.texts.size
-    } else {
-      choice.texts.size
-    }
-
-    if number < choice.rules.size {
+    if gets_a_rule(choice, known) {
       any source: Source {
         identical(source.first, first)
-          and can_translate(source, second, known, pair.second, choice.rules[number])
+          and can_translate(
+            source,
+            second,
+            known,
+            pair.second,
+            chosen(choice, sample(second, choice, known)),
+          )
       }
     }
   } by {
-    spec sample = known else other
-    spec found = choice.texts.position(sample) else choice.texts.size
-    if found < choice.rules.size { rule_follows(first, second, pair, at, found, known, sample) }
+    rule_follows(first, second, pair, at, known, sample(second, choice, known))
   }
 }
 
@@ -133,17 +143,15 @@ proof fn rule_follows(
   second: Machine,
   pair: Pair,
   at: Int,
-  number: Int,
   known: Text?,
   text: Text,
 ) {
   require is_complete(first), pair.first < first.states.size, 0 <= at < first.kinds.size
   require can_follow(first, second, pair), is_sample(text, second, known)
-  require 0 <= number < first.states[pair.first].choices[at].rules.size
-  require leads_to(first.states[pair.first].choices[at], text, number)
+  require gets_a_rule(first.states[pair.first].choices[at], text)
 
   spec source = source_at(first, at, text)
-  spec rule = first.states[pair.first].choices[at].rules[number]
+  spec rule = chosen(first.states[pair.first].choices[at], text)
   claim can_translate(source, second, known, pair.second, rule)
 
   prove every node: Term {

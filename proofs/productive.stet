@@ -5,6 +5,13 @@ spec fn is_caller(machine: Machine, caller: Int, callee: Int) -> Bool {
   0 <= caller < machine.states.size and calls_state(machine.states[caller], callee)
 }
 
+// Whether the calls that a rule makes outside any node are all to states that this one calls.
+spec fn are_called_by(state: State, rule: [Piece]) -> Bool {
+  every piece in rule {
+    if piece is :call(call) { has_call(rule, call) and calls_state(state, call.state) }
+  }
+}
+
 // A marked state builds a node on some input. That input is a chain that follows the calls.
 
 proof fn found_states_build(machine: Machine, builders: [Int], found: [Int], count: Int) {
@@ -40,13 +47,12 @@ proof fn builder_can_build(machine: Machine, state: Size) {
   claim can_build(machine, state)
 
   prove every at, choice in machine.states[state].choices {
-    every number, rule in choice.rules {
-      if rule.any(piece => piece is :build(_)) { can_build(machine, state) }
-    }
+    if has_building_rule(choice) { can_build(machine, state) }
   } by {
-    spec node = node_for(machine, state, at, number, 0, [])
-    built_node_is_given(machine, rule, node)
-    rule_can_build(machine, state, rule, node)
+    spec text = text_building(choice)
+    spec node = node_for(machine, at, text, 0, [])
+    built_node_is_given(machine, chosen(choice, text), node)
+    rule_can_build(machine, state, chosen(choice, text), node)
   }
 }
 
@@ -56,40 +62,44 @@ proof fn caller_can_build(machine: Machine, state: Size, callee: Int) {
   claim can_build(machine, state)
 
   prove every at, choice in machine.states[state].choices {
-    every number, rule in choice.rules {
-      every call: Call {
-        if has_call(rule, call) and call.state == callee { can_build(machine, state) }
-      }
+    every call: Call {
+      if choice_calls(choice, call) and call.state == callee { can_build(machine, state) }
     }
   } by {
+    spec text = text_calling(choice, call)
+    spec rule = chosen(choice, text)
     prove every nodes: List<Term> {
       if fits(machine.kinds, nodes) and translated(machine, callee, nodes).size > 0 {
         can_build(machine, state)
       }
     } by {
-      spec node = node_for(machine, state, at, number, call.branch, nodes)
+      spec node = node_for(machine, at, text, call.branch, nodes)
       called_output_is_given(machine, rule, call, node)
       rule_can_build(machine, state, rule, node)
     }
   }
 }
 
-// A node that gets one of a state's rules, and has these nodes in one of its branches.
-spec fn node_for(
-  machine: Machine,
-  state: Int,
-  at: Int,
-  number: Int,
-  branch: Int,
-  nodes: [Term],
-) -> Term {
-  require is_complete(machine), 0 <= state < machine.states.size, 0 <= at < machine.kinds.size
-  require 0 <= number < machine.states[state].choices[at].rules.size
-  claim is_declared(machine.kinds, result.kind, result.text, result.branches.size)
-  claim rule_for(machine, state, result.kind, result.text, result.branches.size)
-    == machine.states[state].choices[at].rules[number]
+// A text whose rule builds a node, if there is one.
+spec fn text_building(choice: Choice) -> Text {
+  claim if has_building_rule(choice) { chosen(choice, result).any(piece => piece is :build(_)) }
 
-  text = text_for(machine.states[state].choices[at], number)
+  at = choice.rules.find_where(rule => has_node(rule)) else return other_text(choice)
+  choice.texts.key_at(at)
+}
+
+// A text whose rule makes this call, if there is one.
+spec fn text_calling(choice: Choice, call: Call) -> Text {
+  claim if choice_calls(choice, call) { has_call(chosen(choice, result), call) }
+
+  at = choice.rules.find_where(rule => has_call(rule, call)) else return other_text(choice)
+  choice.texts.key_at(at)
+}
+
+// A node of one of the machine's kinds, with these nodes in one of its branches.
+spec fn node_for(machine: Machine, at: Int, text: Text, branch: Int, nodes: [Term]) -> Term {
+  require 0 <= at < machine.kinds.size
+
   holding(machine.kinds.key_at(at), text, machine.kinds.value_at(at).branches.size, branch, nodes)
 }
 
@@ -139,11 +149,8 @@ proof fn others_call_each_other(machine: Machine, is_productive: [Bool]) {
 
   prove every state in machine.states {
     every choice in state.choices {
-      every rule in choice.rules {
-        every piece in rule {
-          if piece is :call(call) { has_call(rule, call) and calls_state(state, call.state) }
-        }
-      }
+      (every rule in choice.rules { are_called_by(state, rule) })
+        and are_called_by(state, choice.other else [])
     }
   }
 }
@@ -181,7 +188,7 @@ proof fn silent_rule_gives_nothing(
   node: Term,
 ) {
   require every branch in node.branches { are_quiet(machine, is_productive, branch) }
-  require every piece in rule { is_silent_call(piece, is_productive) }
+  require is_silent(rule, is_productive)
   decreases rule.size
   claim filled(machine, rule, node).size == 0
 

@@ -41,6 +41,9 @@ spec fn are_renumbered(plan: Plan, made: [Choice], choices: [Choice]) -> Bool {
     identical(made[at].texts, choices[at].texts)
       and each_stands_for(plan, made[at].rules, choices[at].rules)
       and each_keeps_calls(plan, made[at].rules, choices[at].rules)
+      and (made[at].other is none) == (choices[at].other is none)
+      and stands_for(plan, made[at].other else [], choices[at].other else [])
+      and keeps_calls(plan, made[at].other else [], choices[at].other else [])
   }
 }
 

@@ -32,19 +32,9 @@ pub spec fn total_size(texts: Set<Text>) -> Int {
   texts.keys().sum(text => text.size)
 }
 
-// Whether this is the text of a choice's rule, or for the last rule, one of the other texts.
-pub spec fn leads_to(choice: Choice, text: Text, number: Int) -> Bool {
-  number == (choice.texts.position(text) else choice.texts.size)
-}
+// A text that gets the rule for the other texts.
+pub spec fn other_text(choice: Choice) -> Text {
+  claim not choice.texts.has(result)
 
-// A text that gets this one of a choice's rules.
-pub spec fn text_for(choice: Choice, number: Int) -> Text {
-  require 0 <= number <= choice.texts.size
-  claim leads_to(choice, result, number)
-
-  if number < choice.texts.size {
-    choice.texts.key_at(number)
-  } else {
-    text_beyond(total_size(choice.texts))
-  }
+  text_beyond(total_size(choice.texts))
 }

@@ -25,8 +25,9 @@ data Pair { first: Size, second: Size }
 // The pairs that have been called so far. A pair's position is its number in the fused machine.
 type Pairs = Map<Pair, ()>
 
-// The input's texts that a rule is being made for. That's just `text` if there is one, and
-// otherwise all but the `excluded` ones, which get rules of their own.
+// The input's texts that a rule is being made for. That's just `text` if there is one. Otherwise
+// it's those that get the first machine's rule for the other texts, less the `excluded` ones, which
+// the second machine turns out to test.
 data Scope { text: Text?, excluded: Set<Text> = Set() }
 
 // Only the pairs that the start leads to are made. It fails if some input would make the first
@@ -116,8 +117,7 @@ fn choices_of(first: Machine, second: Machine, pair: Pair, edit pairs: Pairs) ->
   choices
 }
 
-// Returns what a state of the second machine makes of the first's rules for one kind. The rule for
-// any other texts is made first, since that shows which texts the second tests.
+// Returns what a state of the second machine makes of the first's rules for one kind.
 fn translate_choice(second: Machine, state: Size, original: Choice, edit pairs: Pairs) -> Choice {
   proved require is_complete(second)
   claim if succeeds { (old pairs).keys().is_prefix_of(pairs.keys()) }
@@ -135,23 +135,23 @@ fn translate_choice(second: Machine, state: Size, original: Choice, edit pairs: 
     }
   }
 
-  var others = Scope { text: none, excluded: copy original.texts }
-  var other: List<Piece>? = none
-  if original.other is some(rule) {
-    other = translate(second, state, rule, edit others, edit pairs)
-  }
+  var rules = List<List<Piece>>(), other: List<Piece>? = none
+  spec var done = List<Text>()
+  spec var others = Scope { text: none }
+  texts = split_by_texts(original, (rule, edit scope) => {
+    invariant (old pairs).keys().is_prefix_of(pairs.keys())
+    invariant rules.size == done.size
+    invariant every i in 0..rules.size {
+      is_rule_for(second, pairs.keys(), done[i], rules[i], state, original)
+    }
 
-  spec before = pairs.keys()
-  var rules = List<List<Piece>>()
-  for at, text in others.excluded.keys() {
-    invariant rules.size == at and before.is_prefix_of(pairs.keys())
-    invariant every i in 0..at {
-      is_rule_for(second, pairs.keys(), others.excluded.key_at(i), rules[i], state, original)
+    invariant if other is some(made) {
+      is_translation(second, pairs.keys(), others, made, state, original.other else [])
     }
 
     invariant every count: Int {
       if all_calls_within(original, count) {
-        every rule in rules { calls_within(rule, count) }
+        every made in rules { calls_within(made, count) }
       }
     }
 
@@ -162,12 +162,40 @@ fn translate_choice(second: Machine, state: Size, original: Choice, edit pairs: 
       }
     }
 
+    made = translate(second, state, rule, edit scope, edit pairs)
+    if scope.text is some(text) {
+      rules.push(made)
+      spec done = done + [text]
+    } else {
+      other = made
+      spec others = scope
+    }
+  })
+
+  choice = Choice { texts, rules, other }
+  prove done == choice.texts.keys()
+  proof cases_join(second, pairs.keys(), others, choice, state, original)
+  choice
+}
+
+// Visits each case that a fused state has for one kind, with the first machine's rule for it. The
+// other texts go first, since that visit finds the ones that the second machine tests. It returns
+// the texts that are cases of their own, in the order that they were visited.
+inline fn split_by_texts<E>(choice: Choice, visit: fn([Piece], edit Scope) fails E) -> Set<Text>
+    fails E {
+  var others = Scope { text: none }
+  if choice.other is some(rule) { visit(rule, edit others) }
+
+  texts = choice.texts.union(others.excluded)
+  for text in texts {
     var scope = Scope { text }
-    rule = original.rule(text) else panic("only the rule for the other texts excludes any")
-    rules.push(translate(second, state, rule, edit scope, edit pairs))
+    visit(
+      choice.rule(text) else panic("only the rule for the other texts excludes any"),
+      edit scope,
+    )
   }
 
-  Choice { texts: take others.excluded, rules, other }
+  texts
 }
 
 // Returns what a state of the second machine makes of part of a rule of the first.

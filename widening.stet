@@ -17,8 +17,12 @@ fn widen(first: Machine, second: Machine, misfit: Misfit) -> Misfit {
   search.pairs[Pair { first: 0, second: 0 }] = ()
   while done < search.pairs.size {
     pair = search.pairs.key_at(done)
+    states = Set.of([pair.second])
     for choice in first.states[pair.first].choices {
-      search.follow_choice(second, pair.second, choice)
+      _ = split_by_texts(
+        choice,
+        (rule, edit scope) => search.follow(second, states, rule, edit scope),
+      )
     }
 
     if search.open.has(unlisted) { return unlisted }
@@ -45,21 +49,6 @@ fn passes_text(pieces: [Piece], kind: Text) -> Bool {
   }
 
   false
-}
-
-// Follows the rules that `translate_choice` would, for the same texts.
-fn Search.follow_choice(edit self, second: Machine, state: Size, choice: Choice) {
-  proved require is_complete(second)
-
-  states = Set.of([state])
-  var others = Scope { text: none, excluded: copy choice.texts }
-  if choice.other is some(rule) { @follow(second, states, rule, edit others) }
-
-  for text in others.excluded {
-    var scope = Scope { text }
-    rule = choice.rule(text) else panic("only the rule for the other texts excludes any")
-    @follow(second, states, rule, edit scope)
-  }
 }
 
 // Follows these states of the second machine through part of a rule of the first. A state that has

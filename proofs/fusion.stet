@@ -235,6 +235,30 @@ proof fn fillings_join(
   prove pieces[..at + 1] == pieces[..at] + [pieces[at]]
 }
 
+// A choice is made one case at a time. `others` is the scope of its rule for the other texts.
+
+proof fn cases_join(
+  second: Machine,
+  pairs: [Pair],
+  others: Scope,
+  made: Choice,
+  state: Int,
+  original: Choice,
+) {
+  require others.text is none, (made.other is none) == (original.other is none)
+  require every text in original.texts { made.texts.has(text) }
+  require every text in others.excluded { made.texts.has(text) }
+  require every at, rule in made.rules {
+    is_rule_for(second, pairs, made.texts.key_at(at), rule, state, original)
+  }
+
+  require if made.other is some(rule) {
+    is_translation(second, pairs, others, rule, state, original.other else [])
+  }
+
+  claim is_choice_of(second, pairs, made, state, original)
+}
+
 // The induction.
 
 proof fn product_agrees(

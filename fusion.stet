@@ -7,6 +7,7 @@
 // If the second tests a text that the first passes on from its input, the fused state makes that
 // test on the input instead, with a rule for each text that's tested. Any fixed text that the first
 // puts around it is taken off those texts, and one that doesn't have it needs no rule.
+import hint
 import ./machine { Build, Call, Choice, Machine, Misfit, Piece, State, calls_in }
 import ./meaning {
   Term, built, calls_run, chosen, filled, filled_join, fits, is_declared, length_of, length_of_all,
@@ -289,35 +290,19 @@ fn rule_for_built(second: Machine, state: Size, build: Build, edit scope: Scope)
   from second
   proved require is_complete(second)
 
-  match build.label {
-    :fixed(text) => second.rule(state, build.kind, text, build.branches.size)
-    :matched => rule_for_passed(second, state, build, "", "", edit scope)
-    :around(before, after) => rule_for_passed(second, state, build, before, after, edit scope)
-  }
-}
-
-// The same, for one that has the input's text between these two. If that isn't known, it's the rule
-// for the other texts, so the inputs that would lead to another rule are excluded from the scope.
-//
-// This and `fuse_labels` are each called from two places, which keeps them from being inlined. In
-// the recursion, their locals would leave room for fewer levels, as test/depth.sh would show.
-fn rule_for_passed(
-  second: Machine,
-  state: Size,
-  build: Build,
-  before: Str,
-  after: Str,
-  edit scope: Scope,
-) -> [Piece] {
-  from second
-  proved require is_complete(second)
-
+  hint.no_inline()  // Its locals mustn't take room in the recursion's stack frames.
   count = build.branches.size
-  input: Label = if scope.text is some(text) { :fixed(text) } else { :matched }
-  if fuse_labels(input, build.label) is :fixed(text) {
-    return second.rule(state, build.kind, text, count)
+  (before, after) = match build.label {
+    :fixed(text) => return second.rule(state, build.kind, text, count)
+    :matched => ("", "")
+    :around(before, after) => (before[..], after[..])
   }
 
+  if scope.text is some(text) {
+    return second.rule(state, build.kind, before + text + after, count)
+  }
+
+  // The text isn't known, so this is for the inputs that lead to the rule for the other texts.
   scope.exclude(before, second.choice(state, build.kind, count).texts, after)
   second.rule(state, build.kind, none, count)
 }
@@ -352,6 +337,7 @@ fn between(before: Str, text: Str, after: Str) -> Str? {
 fn fuse_labels(first: Label, second: Label) -> Label {
   claim every text: Text { result.gives(text) == second.gives(first.gives(text)) }
 
+  hint.no_inline()  // Its locals mustn't take room in the recursion's stack frames.
   match second {
     :fixed(_) => second
     :matched => first

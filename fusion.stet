@@ -1,7 +1,7 @@
 // Fuses two machines into one, by running the second on the first's rules in place of its output.
 //
 // A fused state is a pair of states, and gives what the second would make of the first's output.
-// Where the second meets a node that a rule of the first builds, its own rule is applied there and
+// Where the second meets a node that a rule of the first builds, its own rule is inlined there and
 // then. Where it meets a call, whose output isn't known yet, that becomes a call of the pair.
 //
 // If the second tests a text that the first passes on from its input, the fused state makes that
@@ -112,14 +112,14 @@ fn choices_of(first: Machine, second: Machine, pair: Pair, edit pairs: Pairs) ->
     invariant choices.size == at and (old pairs).keys().is_prefix_of(pairs.keys())
 
     proof if can_follow(first, second, pair) { rules_follow(first, second, pair, at) }
-    choices.push(translate_choice(second, pair.second, original, edit pairs))
+    choices.push(fuse_choice(second, pair.second, original, edit pairs))
   }
 
   choices
 }
 
 // Returns what a state of the second machine makes of the first's rules for one kind.
-fn translate_choice(second: Machine, state: Size, original: Choice, edit pairs: Pairs) -> Choice {
+fn fuse_choice(second: Machine, state: Size, original: Choice, edit pairs: Pairs) -> Choice {
   proved require is_complete(second)
   claim if succeeds { (old pairs).keys().is_prefix_of(pairs.keys()) }
   claim if succeeds { is_choice_of(second, pairs.keys(), result, state, original) }
@@ -147,7 +147,7 @@ fn translate_choice(second: Machine, state: Size, original: Choice, edit pairs: 
     }
 
     invariant if other is some(made) {
-      is_translation(second, pairs.keys(), others, made, state, original.other else [])
+      is_fusion(second, pairs.keys(), others, made, state, original.other else [])
     }
 
     invariant every count: Int {
@@ -163,7 +163,7 @@ fn translate_choice(second: Machine, state: Size, original: Choice, edit pairs: 
       }
     }
 
-    made = translate(second, state, rule, edit scope, edit pairs)
+    made = fuse_pieces(second, state, rule, edit scope, edit pairs)
     if scope.text is some(text) {
       rules.push(made)
       spec done = done + [text]
@@ -199,8 +199,9 @@ inline fn split_by_texts<E>(choice: Choice, visit: fn([Piece], edit Scope) fails
   texts
 }
 
-// Returns what a state of the second machine makes of part of a rule of the first.
-fn translate(
+// Returns the pieces of a fused rule, for what a state of the second machine makes of part of a
+// rule of the first.
+fn fuse_pieces(
   second: Machine,
   state: Size,
   pieces: [Piece],
@@ -215,12 +216,12 @@ fn translate(
   }
 
   claim if succeeds {
-    is_translation(second, pairs.keys(), scope, result, state, pieces)
+    is_fusion(second, pairs.keys(), scope, result, state, pieces)
   }
 
   claim if succeeds { adds_no_branch(result, pieces) }
   claim every source: Source {
-    if can_translate(source, second, (old scope).text, state, pieces)
+    if can_fuse(source, second, (old scope).text, state, pieces)
         and all_follow(source.first, second, (old pairs).keys()) {
       succeeds and all_follow(source.first, second, pairs.keys())
     }
@@ -229,24 +230,24 @@ fn translate(
   var out = List<Piece>()
   for at, piece in pieces {
     invariant every source: Source {
-      if can_translate(source, second, (old scope).text, state, pieces)
+      if can_fuse(source, second, (old scope).text, state, pieces)
           and all_follow(source.first, second, (old pairs).keys()) {
         all_follow(source.first, second, pairs.keys())
       }
     }
 
-    proof each_piece_translates(second, scope.text, state, pieces, at)
+    proof each_piece_fuses(second, scope.text, state, pieces, at)
 
     // allow(deep-input): this goes as deep as running the second machine on the rule's output would.
-    next = translate_piece(second, state, piece, edit scope, edit pairs)
-    proof translations_join(second, pairs.keys(), scope, out, next, state, pieces, at)
+    next = fuse_piece(second, state, piece, edit scope, edit pairs)
+    proof fusions_join(second, pairs.keys(), scope, out, next, state, pieces, at)
     out.append(next)
   }
 
   out
 }
 
-fn translate_piece(
+fn fuse_piece(
   second: Machine,
   state: Size,
   piece: Piece,
@@ -260,12 +261,12 @@ fn translate_piece(
   }
 
   claim if succeeds {
-    is_translation(second, pairs.keys(), scope, result, state, [piece])
+    is_fusion(second, pairs.keys(), scope, result, state, [piece])
   }
 
   claim if succeeds { adds_no_branch(result, [piece]) }
   claim every source: Source {
-    if can_translate(source, second, (old scope).text, state, [piece])
+    if can_fuse(source, second, (old scope).text, state, [piece])
         and all_follow(source.first, second, (old pairs).keys()) {
       succeeds and all_follow(source.first, second, pairs.keys())
     }
@@ -280,7 +281,7 @@ fn translate_piece(
     :build(build) => {
       proof build_has_rule(second, scope.text, state, build)
       rule = rule_for_built(second, state, build, edit scope)
-      fill(second, rule, build, edit scope, edit pairs)
+      inline_pieces(second, rule, build, edit scope, edit pairs)
     }
   }
 }
@@ -349,9 +350,9 @@ fn fuse_labels(first: Label, second: Label) -> Label {
   }
 }
 
-// Returns what part of a rule of the second machine gives, when it matches a node that the first
-// builds.
-fn fill(
+// Returns the pieces of a fused rule, for what part of a rule of the second machine gives when it
+// matches a node that the first builds.
+fn inline_pieces(
   second: Machine,
   pieces: [Piece],
   matched: Build,
@@ -365,12 +366,12 @@ fn fill(
   }
 
   claim if succeeds {
-    is_filling(second, pairs.keys(), scope, result, pieces, matched)
+    is_inlining(second, pairs.keys(), scope, result, pieces, matched)
   }
 
   claim if succeeds { adds_no_branch(result, [:build(matched)]) }
   claim every source: Source {
-    if can_fill(source, second, (old scope).text, pieces, matched)
+    if can_inline(source, second, (old scope).text, pieces, matched)
         and all_follow(source.first, second, (old pairs).keys()) {
       succeeds and all_follow(source.first, second, pairs.keys())
     }
@@ -379,21 +380,21 @@ fn fill(
   var out = List<Piece>()
   for at, piece in pieces {
     invariant every source: Source {
-      if can_fill(source, second, (old scope).text, pieces, matched)
+      if can_inline(source, second, (old scope).text, pieces, matched)
           and all_follow(source.first, second, (old pairs).keys()) {
         all_follow(source.first, second, pairs.keys())
       }
     }
 
-    next = fill_piece(second, piece, matched, edit scope, edit pairs)
-    proof fillings_join(second, pairs.keys(), scope, out, next, pieces, at, matched)
+    next = inline_piece(second, piece, matched, edit scope, edit pairs)
+    proof inlinings_join(second, pairs.keys(), scope, out, next, pieces, at, matched)
     out.append(next)
   }
 
   out
 }
 
-fn fill_piece(
+fn inline_piece(
   second: Machine,
   piece: Piece,
   matched: Build,
@@ -407,12 +408,12 @@ fn fill_piece(
   }
 
   claim if succeeds {
-    is_filling(second, pairs.keys(), scope, result, [piece], matched)
+    is_inlining(second, pairs.keys(), scope, result, [piece], matched)
   }
 
   claim if succeeds { adds_no_branch(result, [:build(matched)]) }
   claim every source: Source {
-    if can_fill(source, second, (old scope).text, [piece], matched)
+    if can_inline(source, second, (old scope).text, [piece], matched)
         and all_follow(source.first, second, (old pairs).keys()) {
       succeeds and all_follow(source.first, second, pairs.keys())
     }
@@ -420,17 +421,17 @@ fn fill_piece(
 
   match piece {
     :call(call) =>
-      translate(second, call.state, matched.branches[call.branch], edit scope, edit pairs)
+      fuse_pieces(second, call.state, matched.branches[call.branch], edit scope, edit pairs)
     :build(build) => {
       // The label is made last, so that it takes no room on the stack during the recursion.
-      branches = fill_branches(second, build, matched, edit scope, edit pairs)
+      branches = inline_branches(second, build, matched, edit scope, edit pairs)
       label = fuse_labels(matched.label, build.label)
       [:build(Build { kind: build.kind, label, branches })]
     }
   }
 }
 
-fn fill_branches(
+fn inline_branches(
   second: Machine,
   build: Build,
   matched: Build,
@@ -445,7 +446,7 @@ fn fill_branches(
 
   claim if succeeds {
     result.size == build.branches.size and every i in 0..result.size {
-      is_filling(second, pairs.keys(), scope, result[i], build.branches[i], matched)
+      is_inlining(second, pairs.keys(), scope, result[i], build.branches[i], matched)
     }
   }
 
@@ -454,7 +455,7 @@ fn fill_branches(
   }
 
   claim every source: Source {
-    if can_fill(source, second, (old scope).text, [:build(build)], matched)
+    if can_inline(source, second, (old scope).text, [:build(build)], matched)
         and all_follow(source.first, second, (old pairs).keys()) {
       succeeds and all_follow(source.first, second, pairs.keys())
     }
@@ -465,13 +466,13 @@ fn fill_branches(
     invariant branches.size == at and (old pairs).keys().is_prefix_of(pairs.keys())
 
     invariant every source: Source {
-      if can_fill(source, second, (old scope).text, [:build(build)], matched)
+      if can_inline(source, second, (old scope).text, [:build(build)], matched)
           and all_follow(source.first, second, (old pairs).keys()) {
         all_follow(source.first, second, pairs.keys())
       }
     }
 
-    branches.push(fill(second, pieces, matched, edit scope, edit pairs))
+    branches.push(inline_pieces(second, pieces, matched, edit scope, edit pairs))
   }
 
   branches

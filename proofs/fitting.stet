@@ -46,7 +46,7 @@ spec fn longest_test(machine: Machine) -> Int {
 }
 
 // Whether this state of the second machine runs on whatever these pieces of the rule give.
-spec fn can_translate(
+spec fn can_fuse(
   source: Source,
   second: Machine,
   known: Text?,
@@ -62,7 +62,7 @@ spec fn can_translate(
 }
 
 // Whether the calls in the second machine's `pieces` run on whatever `matched` builds.
-spec fn can_fill(
+spec fn can_inline(
   source: Source,
   second: Machine,
   known: Text?,
@@ -86,13 +86,7 @@ spec fn can_choose(first: Machine, second: Machine, state: Int, choice: Choice) 
     if gets_a_rule(choice, known) {
       any source: Source {
         identical(source.first, first)
-          and can_translate(
-            source,
-            second,
-            known,
-            state,
-            chosen(choice, sample(second, choice, known)),
-          )
+          and can_fuse(source, second, known, state, chosen(choice, sample(second, choice, known)))
       }
     }
   }
@@ -124,7 +118,7 @@ proof fn rules_follow(first: Machine, second: Machine, pair: Pair, at: Int) {
     if gets_a_rule(choice, known) {
       any source: Source {
         identical(source.first, first)
-          and can_translate(
+          and can_fuse(
             source,
             second,
             known,
@@ -152,7 +146,7 @@ proof fn rule_follows(
 
   spec source = source_at(first, at, text)
   spec rule = chosen(first.states[pair.first].choices[at], text)
-  claim can_translate(source, second, known, pair.second, rule)
+  claim can_fuse(source, second, known, pair.second, rule)
 
   prove every node: Term {
     if is_matched(source, node) { runs_on(second, pair.second, filled(first, rule, node)) }
@@ -172,24 +166,18 @@ spec fn source_at(first: Machine, at: Int, text: Text) -> Source {
   }
 }
 
-proof fn each_piece_translates(
-  second: Machine,
-  known: Text?,
-  state: Int,
-  pieces: [Piece],
-  at: Int,
-) {
+proof fn each_piece_fuses(second: Machine, known: Text?, state: Int, pieces: [Piece], at: Int) {
   require 0 <= at < pieces.size
   claim every source: Source {
-    if can_translate(source, second, known, state, pieces) {
-      can_translate(source, second, known, state, [pieces[at]])
+    if can_fuse(source, second, known, state, pieces) {
+      can_fuse(source, second, known, state, [pieces[at]])
     }
   }
 }
 
 proof fn call_follows(second: Machine, known: Text?, state: Size, call: Call) {
   claim every source: Source {
-    if can_translate(source, second, known, state, [:call(call)]) {
+    if can_fuse(source, second, known, state, [:call(call)]) {
       can_follow(source.first, second, Pair { first: call.state, second: state })
     }
   } by {
@@ -211,14 +199,14 @@ spec fn built_text(source: Source, build: Build) -> Text { build.label.gives(sou
 
 proof fn build_has_rule(second: Machine, known: Text?, state: Int, build: Build) {
   claim every source: Source {
-    if can_translate(source, second, known, state, [:build(build)]) {
+    if can_fuse(source, second, known, state, [:build(build)]) {
       (if known is some(only) {
         source.text == only
       } else {
         build.label is :fixed(_) or not tests(second, state, build.kind, built_text(source, build))
       })
         and is_declared(second.kinds, build.kind, built_text(source, build), build.branches.size)
-        and can_fill(
+        and can_inline(
           source,
           second,
           known,

@@ -1,8 +1,8 @@
 // Why a fused machine gives what its two machines do in order.
 //
 // The proof is by induction on the input. If each fused state is right on a node's branches, then
-// each fused rule is right on that node. `translate` and `fill` show that step as they make the
-// rules.
+// each fused rule is right on that node. `fuse_pieces` and `inline_pieces` show that step as they
+// make the rules.
 part of fusion
 
 // A node of the input, and two machines that might meet it. The fused one isn't finished while its
@@ -64,7 +64,7 @@ spec fn translates(
 }
 
 // The same, for any node whose text is in the scope.
-spec fn is_translation(
+spec fn is_fusion(
   second: Machine,
   pairs: [Pair],
   scope: Scope,
@@ -120,7 +120,7 @@ spec fn is_choice_of(
 }
 
 // Whether `made` gives what the second machine's `pieces` do, for the node that `matched` builds.
-spec fn is_filling(
+spec fn is_inlining(
   second: Machine,
   pairs: [Pair],
   scope: Scope,
@@ -186,7 +186,7 @@ proof fn state_lasts(
 
 // A rule is made one piece at a time.
 
-proof fn translations_join(
+proof fn fusions_join(
   second: Machine,
   pairs: [Pair],
   scope: Scope,
@@ -197,9 +197,9 @@ proof fn translations_join(
   at: Int,
 ) {
   require 0 <= at < pieces.size
-  require is_translation(second, pairs, scope, made, state, pieces[..at])
-  require is_translation(second, pairs, scope, next, state, [pieces[at]])
-  claim is_translation(second, pairs, scope, made + next, state, pieces[..at + 1])
+  require is_fusion(second, pairs, scope, made, state, pieces[..at])
+  require is_fusion(second, pairs, scope, next, state, [pieces[at]])
+  claim is_fusion(second, pairs, scope, made + next, state, pieces[..at + 1])
 
   prove every scene: Scene {
     if agree_below(second, pairs, scene) and is_in(scope, scene.node.text) {
@@ -217,7 +217,7 @@ proof fn translations_join(
   }
 }
 
-proof fn fillings_join(
+proof fn inlinings_join(
   second: Machine,
   pairs: [Pair],
   scope: Scope,
@@ -228,9 +228,9 @@ proof fn fillings_join(
   matched: Build,
 ) {
   require 0 <= at < pieces.size
-  require is_filling(second, pairs, scope, made, pieces[..at], matched)
-  require is_filling(second, pairs, scope, next, [pieces[at]], matched)
-  claim is_filling(second, pairs, scope, made + next, pieces[..at + 1], matched)
+  require is_inlining(second, pairs, scope, made, pieces[..at], matched)
+  require is_inlining(second, pairs, scope, next, [pieces[at]], matched)
+  claim is_inlining(second, pairs, scope, made + next, pieces[..at + 1], matched)
 
   prove pieces[..at + 1] == pieces[..at] + [pieces[at]]
 }
@@ -253,7 +253,7 @@ proof fn cases_join(
   }
 
   require if made.other is some(rule) {
-    is_translation(second, pairs, others, rule, state, original.other else [])
+    is_fusion(second, pairs, others, rule, state, original.other else [])
   }
 
   claim is_choice_of(second, pairs, made, state, original)

@@ -19,7 +19,7 @@ import ./shape {
 }
 import ./table { Kind, Label }
 
-part proofs/fitting, proofs/fusion, widening
+part proofs/fitting, proofs/fusion, proofs/jobs, widening
 
 data Pair { first: Size, second: Size }
 
@@ -211,30 +211,13 @@ fn fuse_pieces(
   proved require is_complete(second)
   decreases (length_of_all(pieces), 2, 0, 0)
   claim terminates
-  claim if succeeds {
-    (old pairs).keys().is_prefix_of(pairs.keys()) and narrows(scope, old scope)
-  }
 
-  claim if succeeds {
-    is_fusion(second, pairs.keys(), scope, result, state, pieces)
-  }
-
-  claim if succeeds { adds_no_branch(result, pieces) }
-  claim every source: Source {
-    if can_fuse(source, second, (old scope).text, state, pieces)
-        and all_follow(source.first, second, (old pairs).keys()) {
-      succeeds and all_follow(source.first, second, pairs.keys())
-    }
-  }
+  spec job = fusing(second, state, pieces, old scope, old pairs)
+  claim if succeeds { job.is_done(result, scope, pairs) } else { job.cannot_fit() }
 
   var out = List<Piece>()
   for at, piece in pieces {
-    invariant every source: Source {
-      if can_fuse(source, second, (old scope).text, state, pieces)
-          and all_follow(source.first, second, (old pairs).keys()) {
-        all_follow(source.first, second, pairs.keys())
-      }
-    }
+    invariant job.is_on_track(scope, pairs)
 
     proof each_piece_fuses(second, scope.text, state, pieces, at)
 
@@ -256,21 +239,9 @@ fn fuse_piece(
 ) -> List<Piece> {
   proved require is_complete(second)
   decreases (length_of(piece), 1, 0, 0)
-  claim if succeeds {
-    (old pairs).keys().is_prefix_of(pairs.keys()) and narrows(scope, old scope)
-  }
 
-  claim if succeeds {
-    is_fusion(second, pairs.keys(), scope, result, state, [piece])
-  }
-
-  claim if succeeds { adds_no_branch(result, [piece]) }
-  claim every source: Source {
-    if can_fuse(source, second, (old scope).text, state, [piece])
-        and all_follow(source.first, second, (old pairs).keys()) {
-      succeeds and all_follow(source.first, second, pairs.keys())
-    }
-  }
+  spec job = fusing(second, state, [piece], old scope, old pairs)
+  claim if succeeds { job.is_done(result, scope, pairs) } else { job.cannot_fit() }
 
   match piece {
     :call(call) => {
@@ -361,30 +332,13 @@ fn inline_pieces(
 ) -> List<Piece> {
   proved require is_complete(second)
   decreases (length_of(:build(matched)), 0, length_of_all(pieces), 2)
-  claim if succeeds {
-    (old pairs).keys().is_prefix_of(pairs.keys()) and narrows(scope, old scope)
-  }
 
-  claim if succeeds {
-    is_inlining(second, pairs.keys(), scope, result, pieces, matched)
-  }
-
-  claim if succeeds { adds_no_branch(result, [:build(matched)]) }
-  claim every source: Source {
-    if can_inline(source, second, (old scope).text, pieces, matched)
-        and all_follow(source.first, second, (old pairs).keys()) {
-      succeeds and all_follow(source.first, second, pairs.keys())
-    }
-  }
+  spec job = inlining(second, pieces, matched, old scope, old pairs)
+  claim if succeeds { job.is_done(result, scope, pairs) } else { job.cannot_fit() }
 
   var out = List<Piece>()
   for at, piece in pieces {
-    invariant every source: Source {
-      if can_inline(source, second, (old scope).text, pieces, matched)
-          and all_follow(source.first, second, (old pairs).keys()) {
-        all_follow(source.first, second, pairs.keys())
-      }
-    }
+    invariant job.is_on_track(scope, pairs)
 
     next = inline_piece(second, piece, matched, edit scope, edit pairs)
     proof inlinings_join(second, pairs.keys(), scope, out, next, pieces, at, matched)
@@ -403,21 +357,9 @@ fn inline_piece(
 ) -> List<Piece> {
   proved require is_complete(second)
   decreases (length_of(:build(matched)), 0, length_of(piece), 1)
-  claim if succeeds {
-    (old pairs).keys().is_prefix_of(pairs.keys()) and narrows(scope, old scope)
-  }
 
-  claim if succeeds {
-    is_inlining(second, pairs.keys(), scope, result, [piece], matched)
-  }
-
-  claim if succeeds { adds_no_branch(result, [:build(matched)]) }
-  claim every source: Source {
-    if can_inline(source, second, (old scope).text, [piece], matched)
-        and all_follow(source.first, second, (old pairs).keys()) {
-      succeeds and all_follow(source.first, second, pairs.keys())
-    }
-  }
+  spec job = inlining(second, [piece], matched, old scope, old pairs)
+  claim if succeeds { job.is_done(result, scope, pairs) } else { job.cannot_fit() }
 
   match piece {
     :call(call) =>
@@ -440,37 +382,19 @@ fn inline_branches(
 ) -> List<List<Piece>> {
   proved require is_complete(second)
   decreases (length_of(:build(matched)), 0, length_of(:build(build)), 0)
-  claim if succeeds {
-    (old pairs).keys().is_prefix_of(pairs.keys()) and narrows(scope, old scope)
-  }
 
+  spec job = inlining(second, [:build(build)], matched, old scope, old pairs)
   claim if succeeds {
-    result.size == build.branches.size and every i in 0..result.size {
-      is_inlining(second, pairs.keys(), scope, result[i], build.branches[i], matched)
-    }
-  }
-
-  claim if succeeds {
-    every branch in result { adds_no_branch(branch, [:build(matched)]) }
-  }
-
-  claim every source: Source {
-    if can_inline(source, second, (old scope).text, [:build(build)], matched)
-        and all_follow(source.first, second, (old pairs).keys()) {
-      succeeds and all_follow(source.first, second, pairs.keys())
-    }
+    job.is_on_track(scope, pairs)
+      and are_inlinings(second, pairs.keys(), scope, result, build.branches, matched)
+  } else {
+    job.cannot_fit()
   }
 
   var branches = List<List<Piece>>()
   for at, pieces in build.branches {
-    invariant branches.size == at and (old pairs).keys().is_prefix_of(pairs.keys())
-
-    invariant every source: Source {
-      if can_inline(source, second, (old scope).text, [:build(build)], matched)
-          and all_follow(source.first, second, (old pairs).keys()) {
-        all_follow(source.first, second, pairs.keys())
-      }
-    }
+    invariant branches.size == at
+    invariant job.is_on_track(scope, pairs)
 
     branches.push(inline_pieces(second, pieces, matched, edit scope, edit pairs))
   }

@@ -140,6 +140,21 @@ spec fn is_inlining(
   }
 }
 
+// The same for each branch of a node, none of which calls on a branch that `matched` doesn't.
+spec fn are_inlinings(
+  second: Machine,
+  pairs: [Pair],
+  scope: Scope,
+  made: [List<Piece>],
+  branches: [List<Piece>],
+  matched: Build,
+) -> Bool {
+  made.size == branches.size and every at in 0..made.size {
+    is_inlining(second, pairs, scope, made[at], branches[at], matched)
+      and adds_no_branch(made[at], [:build(matched)])
+  }
+}
+
 // Whether these are the rules of a pair's state.
 spec fn is_state_of(
   first: Machine,

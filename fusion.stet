@@ -121,7 +121,10 @@ fn choices_of(first: Machine, second: Machine, pair: Pair, edit pairs: Pairs) ->
 // Returns what a state of the second machine makes of the first's rules for one kind.
 fn fuse_choice(second: Machine, state: Size, original: Choice, edit pairs: Pairs) -> Choice {
   proved require is_complete(second)
-  claim if succeeds { (old pairs).keys().is_prefix_of(pairs.keys()) }
+  claim if succeeds {
+    adds_fitting_pairs(second, state, original, old pairs, pairs)
+  }
+
   claim if succeeds { is_choice_of(second, pairs.keys(), result, state, original) }
   claim if succeeds {
     every kind: Kind {
@@ -132,35 +135,20 @@ fn fuse_choice(second: Machine, state: Size, original: Choice, edit pairs: Pairs
   claim every first: Machine {
     if can_choose(first, second, state, original)
         and all_follow(first, second, (old pairs).keys()) {
-      succeeds and all_follow(first, second, pairs.keys())
+      succeeds
     }
   }
 
   var rules = List<List<Piece>>(), other: List<Piece>? = none
+
+  // The proof keeps the texts that `rules` are for, and the scope of `other`.
   spec var done = List<Text>()
   spec var others = Scope { text: none }
   texts = split_by_texts(original, (rule, edit scope) => {
-    invariant (old pairs).keys().is_prefix_of(pairs.keys())
-    invariant rules.size == done.size
-    invariant every i in 0..rules.size {
-      is_rule_for(second, pairs.keys(), done[i], rules[i], state, original)
-    }
-
+    invariant adds_fitting_pairs(second, state, original, old pairs, pairs)
+    invariant are_rules_for(second, pairs.keys(), done, rules, state, original)
     invariant if other is some(made) {
       is_fusion(second, pairs.keys(), others, made, state, original.other else [])
-    }
-
-    invariant every count: Int {
-      if all_calls_within(original, count) {
-        every made in rules { calls_within(made, count) }
-      }
-    }
-
-    invariant every first: Machine {
-      if can_choose(first, second, state, original)
-          and all_follow(first, second, (old pairs).keys()) {
-        all_follow(first, second, pairs.keys())
-      }
     }
 
     made = fuse_pieces(second, state, rule, edit scope, edit pairs)
@@ -190,10 +178,8 @@ inline fn split_by_texts<E>(choice: Choice, visit: fn([Piece], edit Scope) fails
   texts = choice.texts.union(others.excluded)
   for text in texts {
     var scope = Scope { text }
-    visit(
-      choice.rule(text) else panic("only the rule for the other texts excludes any"),
-      edit scope,
-    )
+    rule = choice.rule(text) else panic("only the rule for the other texts excludes any")
+    visit(rule, edit scope)
   }
 
   texts

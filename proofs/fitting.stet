@@ -92,6 +92,21 @@ spec fn can_choose(first: Machine, second: Machine, state: Int, choice: Choice) 
   }
 }
 
+// Whether pairs have only been added, and they all follow if the choice and the earlier ones did.
+spec fn adds_fitting_pairs(
+  second: Machine,
+  state: Int,
+  choice: Choice,
+  before: Pairs,
+  pairs: Pairs,
+) -> Bool {
+  before.keys().is_prefix_of(pairs.keys()) and every first: Machine {
+    if can_choose(first, second, state, choice) and all_follow(first, second, before.keys()) {
+      all_follow(first, second, pairs.keys())
+    }
+  }
+}
+
 // Whether there's a rule for this text, or with none, for the other texts.
 spec fn gets_a_rule(choice: Choice, known: Text?) -> Bool {
   choice.other is not none or (known is some(text) and choice.texts.has(text))

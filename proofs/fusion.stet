@@ -97,7 +97,27 @@ spec fn is_rule_for(
   }
 }
 
-// The same, for any node, and the rules that the two choices have for it.
+// The same for each of these texts, with calls on no later branches than `original` has.
+spec fn are_rules_for(
+  second: Machine,
+  pairs: [Pair],
+  texts: [Text],
+  made: [List<Piece>],
+  state: Int,
+  original: Choice,
+) -> Bool {
+  made.size == texts.size
+    and (every at in 0..made.size {
+      is_rule_for(second, pairs, texts[at], made[at], state, original)
+    })
+    and every count: Int {
+      if all_calls_within(original, count) {
+        every rule in made { calls_within(rule, count) }
+      }
+    }
+}
+
+// Whether `translates` holds for any node, and the rules that the two choices have for it.
 spec fn is_choice_of(
   second: Machine,
   pairs: [Pair],

@@ -53,7 +53,7 @@ spec fn final_output_uses(stages: [Translation], nodes: [Term], place: Place) ->
   }
 }
 
-// Rule 9. A translation follows the `matching_rules` of its table. For a node that the table
+// Rule 8. A translation follows the `matching_rules` of its table. For a node that the table
 // declares, that's one rule, which fits the node more exactly than any other does.
 pub proof fn node_gets_the_most_exact_rule(table: Table, state: Text, kind: Kind, node: Term) {
   require is_sound(table), table.mentions(state), table.kinds.has(kind), is_of_kind(node, kind)

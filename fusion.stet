@@ -162,6 +162,8 @@ fn fuse_choice(second: Machine, state: Size, original: Choice, edit pairs: Pairs
   })
 
   choice = Choice { texts, rules, other }
+
+  // Each text either has its own rule, or is in the scope of the rule for the other texts.
   prove done == choice.texts.keys()
   proof cases_join(second, pairs.keys(), others, choice, state, original)
   choice

@@ -7,7 +7,6 @@
 // If the second tests a text that the first passes on from its input, the fused state makes that
 // test on the input instead, with a rule for each text that's tested. Any fixed text that the first
 // puts around it is taken off those texts, and one that doesn't have it needs no rule.
-import hint
 import ./machine { Build, Call, Choice, Machine, Misfit, Piece, State, calls_in }
 import ./meaning {
   Term, built, calls_run, chosen, filled, filled_join, fits, is_declared, length_of, length_of_all,
@@ -245,26 +244,35 @@ fn fuse_piece(
   }
 }
 
-// Returns the second machine's rule for a node that the first builds.
+// Returns the second machine's rule for a node that the first builds. If its text comes from the
+// input and isn't known, that's the rule for the other texts, so the inputs that would lead to
+// another rule are excluded from the scope.
+//
+// This and `fuse_labels` are each called from two places, which keeps them from being inlined. In
+// the recursion, their locals would leave room for fewer levels, as test/depth.sh would show.
 fn rule_for_built(second: Machine, state: Size, build: Build, edit scope: Scope) -> [Piece] {
   from second
   proved require is_complete(second)
+  claim if succeeds {
+    narrows(scope, old scope) and every node: Term {
+      if is_in(scope, node.text) { is_rule_for_built(second, state, build, node.text, result) }
+    }
+  }
 
-  hint.no_inline()  // Its locals mustn't take room in the recursion's stack frames.
+  kind = build.kind
   count = build.branches.size
-  (before, after) = match build.label {
-    :fixed(text) => return second.rule(state, build.kind, text, count)
-    :matched => ("", "")
-    :around(before, after) => (before[..], after[..])
+
+  // A fixed text is the commonest, and this saves copying it.
+  if build.label is :fixed(text) { return second.rule(state, kind, text, count) }
+
+  input: Label = if scope.text is some(text) { :fixed(text) } else { :matched }
+  match fuse_labels(input, build.label) {
+    :fixed(text) => return second.rule(state, kind, text, count)
+    :matched => scope.exclude("", second.choice(state, kind, count).texts, "")
+    :around(before, after) => scope.exclude(before, second.choice(state, kind, count).texts, after)
   }
 
-  if scope.text is some(text) {
-    return second.rule(state, build.kind, before + text + after, count)
-  }
-
-  // The text isn't known, so this is for the inputs that lead to the rule for the other texts.
-  scope.exclude(before, second.choice(state, build.kind, count).texts, after)
-  second.rule(state, build.kind, none, count)
+  second.rule(state, kind, none, count)
 }
 
 // Excludes each text that becomes one of those tested when it's put between these two.
@@ -297,7 +305,6 @@ fn between(before: Str, text: Str, after: Str) -> Str? {
 fn fuse_labels(first: Label, second: Label) -> Label {
   claim every text: Text { result.gives(text) == second.gives(first.gives(text)) }
 
-  hint.no_inline()  // Its locals mustn't take room in the recursion's stack frames.
   match second {
     :fixed(_) => second
     :matched => first

@@ -49,6 +49,19 @@ spec fn narrows(scope: Scope, wider: Scope) -> Bool {
   scope.text == wider.text and every text in wider.excluded { scope.excluded.has(text) }
 }
 
+// Whether this is the second machine's rule for the node that `build` makes from this text.
+spec fn is_rule_for_built(
+  second: Machine,
+  state: Int,
+  build: Build,
+  matched: Text,
+  rule: [Piece],
+) -> Bool {
+  text = build.label.gives(matched)
+  is_declared(second.kinds, build.kind, text, build.branches.size)
+    and rule == rule_for(second, state, build.kind, text, build.branches.size)
+}
+
 // Whether `made` gives what this state of the second machine makes of what `pieces` give.
 spec fn translates(
   second: Machine,

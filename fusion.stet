@@ -26,9 +26,9 @@ data Pair { first: Size, second: Size }
 type Pairs = Map<Pair, ()>
 
 // The input's texts that a rule is being made for. That's just `text` if there is one. Otherwise
-// it's those that get the first machine's rule for the other texts, less the `excluded` ones, which
-// the second machine turns out to test.
-data Scope { text: Text?, excluded: Set<Text> = Set() }
+// it's all but `own_texts`, which are those known so far to need their own rules in the fused
+// state.
+data Scope { text: Text?, own_texts: Set<Text> = Set() }
 
 // Only the pairs that the start leads to are made. It fails if some input would make the first
 // machine give a node that the second reaches and has no rule for.
@@ -168,18 +168,19 @@ fn fuse_choice(second: Machine, state: Size, original: Choice, edit pairs: Pairs
   choice
 }
 
-// Visits each case that a fused state has for one kind, with the first machine's rule for it. The
-// other texts go first, since that visit finds the ones that the second machine tests. It returns
-// the texts that are cases of their own, in the order that they were visited.
+// Visits each case that a fused state has for one kind, with the first machine's rule for it. A
+// text is a case of its own if the first machine has a rule for it, or if the second tests it. The
+// other texts go first, since that visit finds those tests. Returns the texts in the order of their
+// visits.
 inline fn split_by_texts<E>(choice: Choice, visit: fn([Piece], edit Scope) fails E) -> Set<Text>
     fails E {
-  var others = Scope { text: none }
+  var others = Scope { text: none, own_texts: copy choice.texts }
   if choice.other is some(rule) { visit(rule, edit others) }
 
-  texts = choice.texts.union(others.excluded)
+  texts = take others.own_texts
   for text in texts {
     var scope = Scope { text }
-    rule = choice.rule(text) else panic("only the rule for the other texts excludes any")
+    rule = choice.rule(text) else panic("only the rule for the other texts adds any")
     visit(rule, edit scope)
   }
 
@@ -246,7 +247,7 @@ fn fuse_piece(
 
 // Returns the second machine's rule for a node that the first builds. If its text comes from the
 // input and isn't known, that's the rule for the other texts, so the inputs that would lead to
-// another rule are excluded from the scope.
+// another rule are added to the scope's `own_texts`.
 //
 // This and `fuse_labels` are each called from two places, which keeps them from being inlined. In
 // the recursion, their locals would leave room for fewer levels, as test/depth.sh would show.
@@ -268,28 +269,29 @@ fn rule_for_built(second: Machine, state: Size, build: Build, edit scope: Scope)
   input: Label = if scope.text is some(text) { :fixed(text) } else { :matched }
   match fuse_labels(input, build.label) {
     :fixed(text) => return second.rule(state, kind, text, count)
-    :matched => scope.exclude("", second.choice(state, kind, count).texts, "")
-    :around(before, after) => scope.exclude(before, second.choice(state, kind, count).texts, after)
+    :matched => scope.add_own_texts("", second.choice(state, kind, count).texts, "")
+    :around(before, after) =>
+      scope.add_own_texts(before, second.choice(state, kind, count).texts, after)
   }
 
   second.rule(state, kind, none, count)
 }
 
-// Excludes each text that becomes one of those tested when it's put between these two.
-fn Scope.exclude(edit self, before: Str, tested: Set<Text>, after: Str) {
+// Adds each text that becomes one of those tested when it's put between these two.
+fn Scope.add_own_texts(edit self, before: Str, tested: Set<Text>, after: Str) {
   claim narrows(self, old self)
   claim every text: Text {
-    @excluded.has(text) == ((old @excluded).has(text) or tested.has(before + text + after))
+    @own_texts.has(text) == ((old @own_texts).has(text) or tested.has(before + text + after))
   }
 
   for joined in tested {
     invariant every text: Text {
       whole = before + text + after
-      @excluded.has(text)
-        == ((old @excluded).has(text) or (tested.has(whole) and not _rest.has(whole)))
+      @own_texts.has(text)
+        == ((old @own_texts).has(text) or (tested.has(whole) and not _rest.has(whole)))
     }
 
-    if between(before, joined, after) is some(text) { @excluded.add(text) }
+    if between(before, joined, after) is some(text) { @own_texts.add(text) }
   }
 }
 

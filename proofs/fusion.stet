@@ -42,11 +42,11 @@ spec fn agree_below(second: Machine, pairs: [Pair], scene: Scene) -> Bool {
 }
 
 spec fn is_in(scope: Scope, text: Text) -> Bool {
-  if scope.text is some(only) { text == only } else { not scope.excluded.has(text) }
+  if scope.text is some(only) { text == only } else { not scope.own_texts.has(text) }
 }
 
 spec fn narrows(scope: Scope, wider: Scope) -> Bool {
-  scope.text == wider.text and every text in wider.excluded { scope.excluded.has(text) }
+  scope.text == wider.text and every text in wider.own_texts { scope.own_texts.has(text) }
 }
 
 // Whether this is the second machine's rule for the node that `build` makes from this text.
@@ -295,7 +295,7 @@ proof fn cases_join(
 ) {
   require others.text is none, (made.other is none) == (original.other is none)
   require every text in original.texts { made.texts.has(text) }
-  require every text in others.excluded { made.texts.has(text) }
+  require every text in others.own_texts { made.texts.has(text) }
   require every at, rule in made.rules {
     is_rule_for(second, pairs, made.texts.key_at(at), rule, state, original)
   }
